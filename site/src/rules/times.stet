@@ -1,0 +1,63 @@
+// Times of day and spans of time, both in whole milliseconds.
+
+pub type Millis = Int
+
+pub const second = 1000
+pub const minute = 60 * second
+pub const hour = 60 * minute
+pub const day = 24 * hour
+
+// Reads a time of day such as 9:03:07 or 09:03:07.25. The seconds are required, since a spreadsheet
+// that has cut them off would otherwise give wrong results in silence.
+pub fn parse_time(text: Str) -> Millis? {
+  (whole, fraction) = text.cut(if text.has(',') { ',' } else { '.' })
+  [hours, minutes, seconds] = whole.split(':').list() else return none
+  if hours.size > 2 { return none }
+
+  (try hours.parse_digits(10)) * hour
+    + (try parse_sixtieths(minutes)) * minute
+    + (try parse_sixtieths(seconds)) * second
+    + (try parse_fraction(fraction else "0"))
+}
+
+fn parse_sixtieths(text: Str) -> Int? {
+  number = try text.parse_digits(10)
+  if text.size == 2 and number < 60 { number } else { none }
+}
+
+fn parse_fraction(digits: Str) -> Millis? {
+  if digits.is_empty() or not digits.bytes.all(c => c.is_digit()) { return none }
+  digits.first_bytes(3).pad_end(3, '0').parse_digits(10)
+}
+
+// In a race that runs past midnight, 00:30 comes after a gun at 23:00.
+pub fn on_race_day(time: Millis, gun: Millis) -> Millis {
+  if time < gun - 12 * hour { time + day } else { time }
+}
+
+// Writes a time of day as 09:03:07, with up to three decimals, which are cut and not rounded.
+pub fn clock_text(time: Millis, decimals: Int = 0) -> Text {
+  of_day = time.floor_mod(day)
+  "{(of_day / hour).zero_pad(2)}:{minutes_and_seconds(of_day)}{decimals_text(of_day, decimals)}"
+}
+
+// Writes a span as 3:41:07, or as 41:07 if it's under an hour.
+pub fn span_text(span: Millis, decimals: Int = 0) -> Text {
+  if span < 0 { return "−{span_text(-span, decimals)}" }
+
+  whole = if span < hour {
+    "{span / minute}:{(span % minute / second).zero_pad(2)}"
+  } else {
+    "{span / hour}:{minutes_and_seconds(span)}"
+  }
+
+  whole + decimals_text(span, decimals)
+}
+
+fn minutes_and_seconds(time: Millis) -> Text {
+  "{(time % hour / minute).zero_pad(2)}:{(time % minute / second).zero_pad(2)}"
+}
+
+fn decimals_text(time: Millis, decimals: Int) -> Text {
+  if decimals == 0 { "" } else { ".{(time % second).zero_pad(3).first_bytes(decimals)}" }
+}
