@@ -1,0 +1,46 @@
+// A leg runs from one accepted crossing to the next, past any checkpoints that were missed.
+import json { Json }
+import ./course { Course, start }
+import ./route { Crossing, Route }
+import ./times { Millis }
+
+pub data Leg { from: Int, to: Int, meters: Int, span: Millis }
+pub Leg is Json
+
+// A pace is in seconds for each kilometer, which is the same as milliseconds for each meter.
+pub type Pace = Int where 30 <= it < 3600
+
+pub data Limits { fastest: Pace = 150, slowest: Pace = 900 } where fastest < slowest
+pub Limits is Json
+
+pub fn Leg.is_too_fast(self, limits: Limits) -> Bool { @span < limits.fastest * @meters }
+
+pub fn Leg.is_too_slow(self, limits: Limits) -> Bool { @span > limits.slowest * @meters }
+
+pub fn Leg.is_possible(self, limits: Limits) -> Bool {
+  not @is_too_fast(limits) and not @is_too_slow(limits)
+}
+
+// The time for each kilometer, to the nearest second.
+pub fn Leg.pace(self) -> Millis { (@span + @meters / 2) / @meters * 1000 }
+
+// The leg that ends at `next`. With no crossing before it, that begins at the gun.
+pub fn leg_to(course: Course, gun: Millis, before: [Crossing], next: Crossing) -> Leg {
+  from = before.last()?.checkpoint else start
+  Leg {
+    from,
+    to: next.checkpoint,
+    meters: course.meters(next.checkpoint) - course.meters(from),
+    span: next.time() - (before.last()?.time() else gun),
+  }
+}
+
+pub fn legs_of(course: Course, route: Route) -> List<Leg> {
+  var legs = List<Leg>()
+  for at, crossing in route.crossings {
+    if crossing.checkpoint == start { continue }
+    legs.push(leg_to(course, route.gun, route.crossings[..at], crossing))
+  }
+
+  legs
+}
