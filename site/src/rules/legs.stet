@@ -36,6 +36,13 @@ pub fn leg_to(course: Course, gun: Millis, before: [Crossing], next: Crossing) -
 }
 
 pub fn legs_of(course: Course, route: Route) -> List<Leg> {
+  claim every i in 1..route.crossings.size {
+    (from, to) = (route.crossings[i - 1], route.crossings[i])
+    any leg in result {
+      leg.meters == meters_between(course, from, to) and leg.span == to.time() - from.time()
+    }
+  }
+
   var legs = List<Leg>()
   for at, crossing in route.crossings {
     if crossing.checkpoint == start { continue }
@@ -43,4 +50,9 @@ pub fn legs_of(course: Course, route: Route) -> List<Leg> {
   }
 
   legs
+}
+
+pub spec fn meters_between(course: Course, from: Crossing, to: Crossing) -> Int {
+  (course.checkpoints.get(to.checkpoint)?.meters else 0)
+    - (course.checkpoints.get(from.checkpoint)?.meters else 0)
 }

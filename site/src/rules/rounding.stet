@@ -1,4 +1,5 @@
 // How a measured time becomes an official one.
+import json { Json }
 import ./times { Millis }
 
 pub table Rounding | label: Str                 | unit: Millis | decimals: Int {
@@ -7,6 +8,8 @@ pub table Rounding | label: Str                 | unit: Millis | decimals: Int {
   down_to_second   | "Down to the whole second" | 1000         | 0
   up_to_tenth      | "Up to the tenth"          | 100          | 1
 }
+
+pub Rounding is Json
 
 pub fn Rounding.apply(self, time: Millis) -> Millis {
   claim result % @unit == 0

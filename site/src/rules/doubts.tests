@@ -1,0 +1,27 @@
+import ./choose { out_and_back, passages_of, route_of }
+import ./times { minute }
+
+pub fn doubts_in(story: Str) -> List<Doubt> {
+  doubts_about(out_and_back(), route_of(story), passages_of(story), Limits {})
+}
+
+fn leg(from: Int, to: Int, minutes: Int) -> Leg {
+  Leg { from, to, meters: (to - from) * 5000, span: minutes * minute }
+}
+
+test "there's no doubt about a full race, a warm-up, a wander or a runner who stops" {
+  expect doubts_in(each("A-9 A1 A3 B26 C51 B76 A101 A120", "A1 B26 C51", "A1", "")).is_empty()
+}
+
+expect doubts_in("B26 B76 A101") == [:missed(0), :missed(2)]
+expect doubts_in("A1 B26 C51 B76") == [:missed(4)]
+expect doubts_in("A1 B26 B46 A71") == [:missed(2), :too_fast(leg(1, 3, 20))]
+
+test "a pace that's exactly at a limit is possible" {
+  expect doubts_in("A1 B26 B51 A126") == [:missed(2)]
+  expect doubts_in("A1 B26 B51 A127") == [:missed(2), :too_slow(leg(3, 4, 76))]
+}
+
+test "a cool-down that happens to fill a gap in the race isn't believed" {
+  expect doubts_in("A1 B26 C51 A101 B115 A140") == [:earlier_finish(101 * minute)]
+}
