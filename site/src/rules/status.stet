@@ -25,7 +25,7 @@ pub fn status_of(
   course: Course,
   route: Route,
   doubts: [Doubt],
-  decision: Decision?,
+  decision: read Decision?,
   settings: Settings,
 ) -> Status {
   spec is_cleared = doubts.is_empty() or decision == some(:accepted(Evidence.of(route, doubts)))
