@@ -1,6 +1,6 @@
 // Step 1: correct each mat's clock from the times that the crew compared it with the race clock.
 import ./reads { Read }
-import ./times { Millis }
+import ./times { Millis, on_race_day }
 
 // The mat's clock said `shown` when the race clock said `actual`.
 pub data Check { shown: Millis, actual: Millis }
@@ -52,7 +52,20 @@ pub fn Clock.correct(self, shown: Millis) -> Millis {
   from.actual + (shown - from.shown) * (to.actual - from.actual) / (to.shown - from.shown)
 }
 
+// Places a time that this clock showed on the race's day, even if the clock is hours out.
+pub fn Clock.unwrap(self, shown: Millis, gun: Millis) -> Millis {
+  error = @checks.first().map(check => check.shown - check.actual) else 0
+  on_race_day(shown, gun + error)
+}
+
 // A mat that has no checks is trusted.
-pub fn correct_reads(reads: [Read], clocks: Map<Text, Clock>) -> List<Read> {
-  reads.map(it => Read { ..it, time: clocks.get(it.mat)?.correct(it.shown) else it.shown })
+pub fn correct_reads(reads: [Read], clocks: Map<Text, Clock>, gun: Millis) -> List<Read> {
+  reads.map(it => {
+    time = match clocks.get(it.mat) {
+      some(clock) => clock.correct(clock.unwrap(it.shown, gun))
+      none => on_race_day(it.shown, gun)
+    }
+
+    Read { ..it, time }
+  })
 }

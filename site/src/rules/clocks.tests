@@ -1,3 +1,5 @@
+import ./times { hour }
+
 fn clock_of(checks: [(Millis, Millis)]) -> Clock {
   var clock = Clock()
   for (shown, actual) in checks { _ = clock.add(Check { shown, actual }) }
@@ -29,5 +31,12 @@ test "correcting never swaps two reads of one mat" (checks: List<(u8, u8)>, a: u
 test "a clock corrects only its own mat's reads" {
   reads = ["A", "B"].map(mat => Read { line: 1, mat, chip: "7", shown: 900, time: 900 })
   clocks = Map.of(["A"], mat => (Text(mat), clock_of([(500, 400)])))
-  expect correct_reads(reads, clocks).map(it => (it.shown, it.time)) == [(900, 800), (900, 900)]
+  expect correct_reads(reads, clocks, 0).map(it => (it.shown, it.time)) == [(900, 800), (900, 900)]
+}
+
+test "a mat's midnight needn't be the race's" {
+  reads = [23, 1].map(at => Read { line: 1, mat: "A", chip: "7", shown: at * hour, time: 0 })
+  clocks = Map.of(["A"], mat => (Text(mat), clock_of([(22 * hour, 9 * hour)])))
+  expect correct_reads(reads, clocks, 9 * hour).map(it => it.time / hour) == [10, 12]
+  expect correct_reads(reads, Map(), 22 * hour).map(it => it.time / hour) == [23, 25]
 }

@@ -30,9 +30,12 @@ fn parse_fraction(digits: Str) -> Millis? {
   digits.first_bytes(3).pad_end(3, '0').parse_digits(10)
 }
 
-// In a race that runs past midnight, 00:30 comes after a gun at 23:00.
+// A race's day begins six hours before its gun, so 00:30 comes after a gun at 23:00.
 pub fn on_race_day(time: Millis, gun: Millis) -> Millis {
-  if time < gun - 12 * hour { time + day } else { time }
+  claim gun - 6 * hour <= result < gun + 18 * hour and (result - time) % day == 0
+
+  dawn = gun - 6 * hour
+  dawn + (time - dawn).floor_mod(day)
 }
 
 // Writes a time of day as 09:03:07, with up to three decimals, which are cut and not rounded.

@@ -34,4 +34,5 @@ expect span_text(-5000) == "−0:05"
 
 expect on_race_day(30 * minute, 23 * hour) == day + 30 * minute
 expect on_race_day(22 * hour, 23 * hour) == 22 * hour
+expect on_race_day(23 * hour, 1 * hour) == -1 * hour
 expect on_race_day(6 * hour, 9 * hour) == 6 * hour

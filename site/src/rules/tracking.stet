@@ -13,6 +13,8 @@ import ./times { Millis }
 
 pub data Race {
   course: Course,
+  // The gun of the first wave that's listed, which says where the race's day begins.
+  gun: Millis,
   runners: List<Runner>,
   chips: Chips,
   clocks: Map<Text, Clock>,
@@ -34,7 +36,7 @@ pub fn track_race(race: Race, gap: Millis, limits: Limits) -> Tracking {
     }
   }
 
-  dealt = race.chips.deal(correct_reads(race.reads, race.clocks))
+  dealt = race.chips.deal(correct_reads(race.reads, race.clocks, race.gun))
   var tracks = List<Frozen<Track>>()
   for runner in race.runners {
     reads = dealt.by_bib.get(runner.bib) else []
