@@ -1,0 +1,111 @@
+// Splits pasted text into rows. Each line stands by itself, so that one bad line spoils no other,
+// and files with different separators or headers can follow one another.
+import csv
+import unicode
+import ../rules/times { Millis, parse_time }
+import ./sheet { Problem, Sheet }
+
+// The cells are trimmed, and in the order of the sheet's columns.
+pub data Row { line: Int, cells: List<Text> }
+
+pub data BadRow { message: Text }
+
+// Where each of the sheet's columns is in a line, and how many cells a line may have.
+data Layout { positions: List<Int?>, width: Int }
+
+// Calls `use_row` for each row, and returns a problem for each that it or the splitting refuses.
+pub fn for_each_row(sheet: Sheet, text: Str, use_row: fn(Row) fails BadRow) -> List<Problem> {
+  columns = sheet.columns()
+  var layout = Layout {
+    positions: List.filled_by(columns.size, at => some(at)),
+    width: columns.size,
+  }
+
+  var problems = List<Problem>()
+  for index, line in text.lines() {
+    if line.trim().starts_with("#") { continue }
+    {
+      cells = split_cells(line)
+      if cells.is_empty() { continue }
+      if header_layout(cells, columns, sheet.required) is some(found) {
+        layout = found
+      } else {
+        use_row(Row { line: index + 1, cells: layout.arrange(cells) })
+      }
+    } catch bad {
+      problems.push(Problem { line: index + 1, message: bad.message })
+    }
+  }
+
+  problems
+}
+
+// Blank cells at the end of the line are left out.
+fn split_cells(line: Str) -> List<Text> fails BadRow {
+  var cells = if line.has('"') {
+    quoted_cells(line)
+  } else {
+    line.split(separator_in(line)).list().map(cell => Text(unicode.trim(cell)))
+  }
+
+  while cells.last() is some("") { _ = cells.pop() }
+  cells
+}
+
+fn separator_in(text: Str) -> csv.Separator {
+  if text.has('\t') { '\t' } else if text.has(';') { ';' } else { ',' }
+}
+
+fn quoted_cells(line: Str) -> List<Text> fails BadRow {
+  var unquoted = ""
+  for at, piece in line.split('"').list() {
+    if at % 2 == 0 { unquoted.add(piece) }
+  }
+
+  separator = separator_in(unquoted)
+  strict =
+    csv.repair(line, separator, csv.Leniency { quotes: :allow_bare, trim_around_quotes: true })
+  rows = csv.rows(strict, separator) catch _ { fail BadRow { message: "Its quotes don't match." } }
+  rows.flatten().map(cell => Text(unicode.trim(cell)))
+}
+
+fn header_layout(cells: [Text], columns: [Text], required: Int) -> Layout? {
+  if not cells.any(cell => is_name_of(columns[0], cell)) { return none }
+  positions = columns.map(column => cells.find_where(cell => is_name_of(column, cell)))
+  if positions[..required].has(none) { none } else { Layout { positions, width: cells.size } }
+}
+
+fn is_name_of(column: Str, cell: Str) -> Bool {
+  cell.equals_no_case_ascii(column) or cell.equals_no_case_ascii(other_name(column))
+}
+
+table other_name(column: Str) -> Str {
+  "mat"    => "reader"
+  "chip"   => "tag"
+  "gender" => "sex"
+  "km"     => "distance"
+  "gun"    => "time"
+  else     => column
+}
+
+fn Layout.arrange(self, cells: [Text]) -> List<Text> fails BadRow {
+  if cells.size > @width {
+    fail BadRow { message: "It has {cells.size} values, but there are only {@width} columns." }
+  }
+
+  @positions.map(position => if position is some(at) and at < cells.size { cells[at] } else { "" })
+}
+
+pub fn Row.text(self, at: Int, what: Str) -> Text fails BadRow {
+  if @cells[at].is_empty() { fail BadRow { message: "The {what} is missing." } }
+  @cells[at]
+}
+
+// The code of a mat, a chip or a bib, which is the same in capitals or not.
+pub fn Row.code(self, at: Int, what: Str) -> Text fails BadRow { @text(at, what).upper_ascii() }
+
+pub fn Row.time(self, at: Int) -> Millis fails BadRow {
+  text = @text(at, "time")
+  parse_time(text)
+    else fail BadRow { message: "“{text}” isn't a time like 9:05:00 or 13:05:00.25." }
+}

@@ -1,0 +1,33 @@
+fn rows_in(text: Str, sheet: Sheet = :reads) -> List<Text> {
+  var found = List<Text>()
+  problems = for_each_row(sheet, text, row => found.push("{row.line}: {row.cells.join("|")}"))
+  found + problems.map(it => "{it.line else 0}! {it.message}")
+}
+
+test "commas, semicolons and tabs all separate, and blank lines and comments are skipped" {
+  expect rows_in("a, 1 ,x\r\n\n# note\nb;2;y,5\n,,\nc\t3\tz\t\nd")
+    == ["1: a|1|x", "4: b|2|y,5", "6: c|3|z", "7: d||"]
+}
+
+test "a header puts the columns after it in any order, among others" {
+  expect rows_in("\u{feff}Time,Signal,Tag,Reader\nx,-60,1,a\nmat,chip,time\nb,2,y")
+    == ["2: a|1|x", "4: b|2|y"]
+  expect rows_in("name,bib,age\nAda,7,36", :runners) == ["2: 7|Ada||36||"]
+}
+
+test "a quoted cell can hold a separator" {
+  expect rows_in(`7,"Lee, Ann",F`, :runners) == ["1: 7|Lee, Ann|F|||"]
+  expect rows_in(`7, "Lee, Ann", F`, :runners) == ["1: 7|Lee, Ann|F|||"]
+  expect rows_in(`7,"Lee; Ann",F`, :runners) == ["1: 7|Lee; Ann|F|||"]
+  expect rows_in(`7,Ann "Ace" Lee`, :runners) == [`1: 7|Ann "Ace" Lee||||`]
+}
+
+test "a bad line spoils no other" {
+  expect rows_in("a,1,9:00:00,5\n\"b,2\nc,3,z") == [
+    "3: c|3|z",
+    "1! It has 4 values, but there are only 3 columns.",
+    "2! Its quotes don't match.",
+  ]
+}
+
+test "no text is a crash" (text: Text, sheet: Sheet) { _ = rows_in(text, sheet) }

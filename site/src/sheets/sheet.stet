@@ -1,0 +1,22 @@
+// The six sheets of text that the crew pastes.
+
+// A sheet's first `required` columns have to be in its header, if it has one. A mistake in a sheet
+// that `is_vital` would spoil everyone's time, so there are no results until it's mended.
+pub table Sheet | title: Str   | header: Str                          | required: Int | is_vital: Bool {
+  course        | "Course"     | "checkpoint, km, mat"                | 3             | true
+  waves         | "Waves"      | "wave, gun"                          | 2             | true
+  runners       | "Runners"    | "bib, name, gender, age, wave, chip" | 2             | false
+  reads         | "Reads"      | "mat, chip, time"                    | 3             | false
+  swaps         | "Chip swaps" | "bib, chip, time"                    | 3             | false
+  clocks        | "Mat clocks" | "mat, shown, actual"                 | 3             | true
+}
+
+pub fn Sheet.columns(self) -> List<Text> {
+  @header.split(',').list().map(name => Text(name.trim()))
+}
+
+// Something that's wrong with a line, or with the whole sheet if there's no line.
+pub data Problem { line: Int?, message: Text }
+
+// All that could be read from a sheet, and what was wrong with the rest.
+pub data Parsed<T> { value: T, problems: List<Problem> }
