@@ -1,4 +1,5 @@
 // The six sheets of text that the crew pastes.
+import json { Json }
 
 // A sheet's first `required` columns have to be in its header, if it has one. A mistake in a sheet
 // that `is_vital` would spoil everyone's time, so there are no results until it's mended.
@@ -20,3 +21,25 @@ pub data Problem { line: Int?, message: Text }
 
 // All that could be read from a sheet, and what was wrong with the rest.
 pub data Parsed<T> { value: T, problems: List<Problem> }
+
+pub data Sheets {
+  course: Text = "",
+  waves: Text = "",
+  runners: Text = "",
+  reads: Text = "",
+  swaps: Text = "",
+  clocks: Text = "",
+}
+
+pub Sheets is Json
+
+pub fn Sheets.text(self, sheet: Sheet) -> Str {
+  match sheet {
+    :course => @course
+    :waves => @waves
+    :runners => @runners
+    :reads => @reads
+    :swaps => @swaps
+    :clocks => @clocks
+  }
+}

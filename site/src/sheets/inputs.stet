@@ -1,0 +1,55 @@
+// All six sheets, read together.
+import ../rules/chips { Chips, Handover, before_the_race }
+import ../rules/tracking { Race }
+import ./parse { parse_clocks, parse_course, parse_reads, parse_runners, parse_swaps, parse_waves }
+import ./sheet { Problem, Sheet, Sheets }
+
+// How one sheet fared. `rows` counts those that could be read.
+pub data Report { key sheet: Sheet, rows: Int, problems: List<Problem> }
+
+pub fn Report.is_missing(self) -> Bool {
+  @rows == 0 and @problems.is_empty() and @sheet is not :swaps | :clocks
+}
+
+pub fn Report.stops_results(self) -> Bool {
+  if @problems.is_empty() { @is_missing() } else { @sheet.is_vital }
+}
+
+// There's a race to time unless one of the reports stops it.
+pub data Inputs { reports: List<Report>, race: Frozen<Race>? }
+
+pub fn read_inputs(sheets: Sheets) -> Inputs {
+  course = parse_course(sheets.course)
+  waves = parse_waves(sheets.waves)
+  gun = waves.value.first()?.gun else 0
+  runners = parse_runners(sheets.runners, waves.value)
+  reads = parse_reads(sheets.reads)
+  swaps = parse_swaps(sheets.swaps, runners.value, gun)
+  clocks = parse_clocks(sheets.clocks, course.value, gun)
+  checks = clocks.value.values().sum(clock => clock.checks.size)
+  reports: List<Report> = [
+    Report {
+      sheet: :course,
+      rows: course.value?.checkpoints.size else 0,
+      problems: course.problems,
+    },
+    Report { sheet: :waves, rows: waves.value.size, problems: waves.problems },
+    Report { sheet: :runners, rows: runners.value.size, problems: runners.problems },
+    Report { sheet: :reads, rows: reads.value.size, problems: reads.problems },
+    Report { sheet: :swaps, rows: swaps.value.size, problems: swaps.problems },
+    Report { sheet: :clocks, rows: checks, problems: clocks.problems },
+  ]
+  if reports.any(it => it.stops_results()) { return Inputs { reports, race: none } }
+
+  issued = runners.value.map(it => Handover { bib: it.bib, chip: it.chip, time: before_the_race })
+  race = Race {
+    course: course.value else panic("a course that can't be read stops the results"),
+    gun,
+    runners: runners.value,
+    chips: Chips(issued + swaps.value),
+    clocks: clocks.value,
+    reads: reads.value,
+  }
+
+  Inputs { reports, race: Frozen.of(race) }
+}
