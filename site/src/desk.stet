@@ -1,0 +1,61 @@
+// The page's state: what the crew has pasted and decided, and all that follows from it.
+import json { Json }
+import storage
+import ./listing { Entry, list_everyone }
+import ./rules/course { Course }
+import ./rules/settings { Settings }
+import ./rules/standings { Outcome, Standing, finishers, judge, rank }
+import ./rules/status { Decision }
+import ./rules/times { second }
+import ./rules/tracking { Tracking, track_race }
+import ./sample/sample
+import ./sheets/inputs { read_inputs }
+import ./sheets/sheet { Sheets }
+
+// Everything but the sheets. The decisions are by bib.
+pub data Rulings {
+  title: Text = "",
+  settings: Settings = Settings {},
+  decisions: Map<Text, Decision> = Map(),
+}
+
+pub Rulings is Json
+
+const sheets_key = "race"
+
+// The sheets can run to megabytes, which is more than a slot holds.
+live saved_sheets = storage.records<Sheets>("sheets")
+live saved_rulings = storage.slot("rulings", Rulings { title: sample.title })
+
+pub live is_loading = @saved_sheets.is_loading
+pub live is_sample = not @saved_sheets.all.has(sheets_key)
+pub live sheets: Sheets = @saved_sheets.all.get(sheets_key) else sample.make_sample().sheets
+
+pub live title = if @saved_rulings.value.title.is_blank() {
+  "Untitled race"
+} else {
+  @saved_rulings.value.title
+}
+
+pub live settings = @saved_rulings.value.settings
+pub live decisions = @saved_rulings.value.decisions
+
+// The slow steps read only these two settings, so a change to any other doesn't run them again.
+live gap = @settings.gap_seconds * second
+live limits = @settings.limits
+
+pub live inputs = read_inputs(@sheets)
+pub live course: Course? = @inputs.race?.course
+
+pub live tracking: Tracking = match @inputs.race {
+  some(race) => track_race(race.value, @gap, @limits)
+  none => Tracking { tracks: [], unclaimed: [] }
+}
+
+pub live outcomes: List<Outcome> = match @course {
+  some(course) => judge(@tracking.tracks, course, @decisions, @settings)
+  none => []
+}
+
+pub live standings: List<Standing> = rank(finishers(@outcomes, @settings.age_bands))
+pub live entries: List<Entry> = list_everyone(@standings, @outcomes, @settings.age_bands)

@@ -1,0 +1,53 @@
+// A small race whose results were worked out by hand, for the page's tests.
+import json
+import test_tabs { BrowserTab, open_blank_tab }
+import ./sheets/sheet { Sheets }
+
+// The course goes out and back over mat B, whose clock is a minute fast.
+//
+//   1 Ada    warms up, runs 40:00.2 and wanders back over the finish
+//   2 Bo     runs 40:00.9 from the later wave, on a new chip from 9:25
+//   3 Cy     runs 39:00.0, and has the best gun time too
+//   4 Dee    runs 44:00.0 but isn't read at the turn
+//   5 Eli    covers the 3 km to the turn in 3 minutes, and finishes in 35:00.0
+//   6 Fay    is read everywhere but the finish
+//   7 Gus    stays home
+//   8 Hana   runs 50:00.0
+pub const small_race = Sheets {
+  course: "Start,0,S\nOut,2,B\nTurn,5,T\nBack,8,B\nFinish,10,F",
+  waves: "Early,9:00:00\nLate,9:10:00",
+  runners: """
+    1,Ada,F,34,Early
+    2,Bo,M,41,Late
+    3,Cy,M,47,Early
+    4,Dee,F,36,Early
+    5,Eli,M,22,Early
+    6,Fay,F,58,Early
+    7,Gus,M,30,Late
+    8,Hana,F,39,Late
+    """,
+  reads: [
+    "F,1,8:40:00 S,1,9:00:28 S,1,9:00:30 B,1,9:09:30 T,1,9:20:30 B,1,9:33:30",
+    "F,1,9:40:30.2 F,1,9:40:31 F,1,9:50:00",
+    "S,2,9:10:10 B,2,9:19:10 T,N2,9:30:10 B,N2,9:43:10 F,N2,9:50:10.9",
+    "S,3,9:00:05 B,3,9:09:05 T,3,9:20:05 B,3,9:32:05 F,3,9:39:05",
+    "S,4,9:01:00 B,4,9:10:00 B,4,9:36:00 F,4,9:45:00",
+    "S,5,9:00:00 B,5,9:09:00 T,5,9:11:00 B,5,9:27:00 F,5,9:35:00",
+    "S,6,9:00:00 B,6,9:11:00 T,6,9:25:00 B,6,9:41:00",
+    "S,8,9:11:00 B,8,9:22:00 T,8,9:36:00 B,8,9:52:00 F,8,10:01:00",
+    "T,DOG,9:15:00",
+  ]
+    .map(line => Text(line))
+    .join(" ")
+    .replace(" ", "\n"),
+  swaps: "2,N2,9:25:00",
+  clocks: "B,8:01:00,8:00:00",
+}
+
+pub fn open_race(sheets: Sheets = small_race) -> BrowserTab {
+  tab = open_blank_tab()
+  tab.visit("/")
+  tab.store_file("sheets/race", json.encode(sheets).bytes)
+  tab.reload()
+  tab
+}
