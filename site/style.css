@@ -5,8 +5,6 @@
 :root {
   --radius: 8px;
   --ink: #0c2229;
-  --on-ink: #eef7f6;
-  --on-ink-muted: #9dbcbf;
   --high-vis: #d8f34b;
   --held: light-dark(#c26a00, #f5b14c);
   --impossible: light-dark(#c92a3a, #ff7b86);
@@ -16,9 +14,12 @@
 .inner { box-sizing: border-box; max-width: 76rem; margin-inline: auto; padding-inline: clamp(1rem, 3vw, 2rem) }
 main.inner { padding-block: 1.5rem 4rem }
 
-.masthead { background: var(--ink); color: var(--on-ink); padding-block: 1.25rem }
-.masthead h1 { font-size: clamp(1.6rem, 4vw, 2.4rem); font-weight: 800; letter-spacing: -0.02em; overflow-wrap: anywhere }
-.masthead .brand { color: var(--high-vis); font-size: 0.8rem; font-weight: 700; letter-spacing: 0.12em; text-transform: uppercase }
+.masthead { background: var(--ink); color: var(--foreground); padding-top: 1.5rem }
+.masthead h1 { margin: 0; font-size: clamp(1.6rem, 4vw, 2.4rem); font-weight: 800; letter-spacing: -0.02em; overflow-wrap: anywhere }
+.masthead .brand { display: block; min-height: 0; margin: 0; color: var(--high-vis); font-size: 0.8rem; font-weight: 700; letter-spacing: 0.12em; text-transform: uppercase }
+.masthead [role=tablist] { gap: 1.75rem; margin-top: 1rem; border: 0; box-shadow: none; overflow-x: auto }
+.masthead [role=tab] { padding-block: 0.75rem; font-size: 1rem; white-space: nowrap }
+.masthead [role=tab][aria-selected=true] { box-shadow: inset 0 -4px var(--high-vis) }
 
 .bib {
   display: inline-block;
@@ -32,3 +33,10 @@ main.inner { padding-block: 1.5rem 4rem }
   font-weight: 700;
   text-align: center;
 }
+
+.screen { --gap: 1.75rem }
+.screen > * { --gap: 0.75rem }
+
+.sheets { display: grid; grid-template-columns: 12rem minmax(0, 1fr); gap: 2rem; align-items: start; --code-min-height: 14rem; --code-max-height: 50vh }
+.sheet-label { display: grid; text-align: start; line-height: 1.3; padding-block: 0.25rem }
+.left-out { display: flex; flex-wrap: wrap; align-items: center; justify-content: space-between }

@@ -1,15 +1,41 @@
 // The page's frame.
+import widgets/tabs
 import ./desk
+import ./navigation { Screen }
+import ./views/notices { LeftOutLines, NoResultsYet }
 import ./views/results { Results }
+import ./views/sheet_editor { SheetScreen }
 
 view Page() {
   if desk.is_loading { return }
 
-  <header class="masthead">
+  <header class="masthead dark">
     <div class="inner">
       <p class="brand">"Mat to Medal"</p>
       <h1>{desk.title}</h1>
+      <tabs.Tabs
+        id="screens"
+        aria-label="Screens"
+        items={Screen.all}
+        selected={navigation.screen}
+        on.select={navigation.show(value)}
+      >
+        view label(screen) { "{screen.title}" }
+      </tabs.Tabs>
     </div>
   </header>
-  <main class="inner"><Results/></main>
+  <main class="inner">
+    <tabs.Panel id="screens" class="stack screen"><CurrentScreen/></tabs.Panel>
+  </main>
+}
+
+view CurrentScreen() {
+  if navigation.screen is :sheets {
+    <SheetScreen/>
+  } else if desk.course is not none {
+    <LeftOutLines/>
+    <Results/>
+  } else {
+    <NoResultsYet/>
+  }
 }

@@ -10,7 +10,7 @@ import ./rules/times { second }
 import ./rules/tracking { Tracking, track_race }
 import ./sample/sample
 import ./sheets/inputs { read_inputs }
-import ./sheets/sheet { Sheets }
+import ./sheets/sheet { Sheet, Sheets }
 
 // Everything but the sheets. The decisions are by bib.
 pub data Rulings {
@@ -59,3 +59,25 @@ pub live outcomes: List<Outcome> = match @course {
 
 pub live standings: List<Standing> = rank(finishers(@outcomes, @settings.age_bands))
 pub live entries: List<Entry> = list_everyone(@standings, @outcomes, @settings.age_bands)
+
+// What has been typed but not yet saved. It waits for a pause, since a large race takes a while to
+// time.
+pub var draft: (Sheet, Text)? = none
+
+pub action type_into(sheet: Sheet, text: Text) {
+  restart if running
+
+  @draft = (sheet, text)
+  await sleep(300ms)
+  save_draft()
+}
+
+pub fn save_draft() {
+  (sheet, text) = @draft.take() else return
+  @saved_sheets.set(sheets_key, @sheets.with_text(sheet, text))
+}
+
+pub fn set_sheet(sheet: Sheet, text: Str) {
+  save_draft()
+  @saved_sheets.set(sheets_key, @sheets.with_text(sheet, text))
+}

@@ -1,6 +1,6 @@
 // A small race whose results were worked out by hand, for the page's tests.
 import json
-import test_tabs { BrowserTab, open_blank_tab }
+import test_tabs { BrowserTab, css, open_tab }
 import ./sheets/sheet { Sheets }
 
 // The course goes out and back over mat B, whose clock is a minute fast.
@@ -45,9 +45,26 @@ pub const small_race = Sheets {
 }
 
 pub fn open_race(sheets: Sheets = small_race) -> BrowserTab {
-  tab = open_blank_tab()
-  tab.visit("/")
+  tab = open_tab("/")
   tab.store_file("sheets/race", json.encode(sheets).bytes)
   tab.reload()
   tab
+}
+
+pub fn open_screen(tab: BrowserTab, title: Str) {
+  tab.click(css(".masthead [role=tab]", text: title))
+}
+
+pub fn open_sheet(tab: BrowserTab, title: Str) {
+  open_screen(tab, "Data")
+  tab.click(css(".sheet-label b", text: title))
+}
+
+// The place, name and time of each official finisher, as the Results screen shows them.
+pub fn places(tab: BrowserTab) -> List<Text> {
+  open_screen(tab, "Results")
+  tab.texts(css(".results tbody tr")).filter(row => row.ends_with("Official")).map(row => {
+    cells = row.words().list()
+    "{cells[0]} {cells[2]} {cells[3]}"
+  })
 }

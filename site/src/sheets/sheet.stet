@@ -43,3 +43,18 @@ pub fn Sheets.text(self, sheet: Sheet) -> Str {
     :clocks => @clocks
   }
 }
+
+pub fn Sheets.with_text(self, sheet: Sheet, text: Str) -> Sheets {
+  claim every it: Sheet {
+    result.text(it) == (if it == sheet { text } else { @text(it) })
+  }
+
+  match sheet {
+    :course => Sheets { ..self, course: text }
+    :waves => Sheets { ..self, waves: text }
+    :runners => Sheets { ..self, runners: text }
+    :reads => Sheets { ..self, reads: text }
+    :swaps => Sheets { ..self, swaps: text }
+    :clocks => Sheets { ..self, clocks: text }
+  }
+}

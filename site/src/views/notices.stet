@@ -1,0 +1,35 @@
+// What the other screens say when the sheets are missing or have mistakes.
+import icons { Icon }
+import ../desk
+import ../navigation
+import ../sheets/inputs { Report }
+
+pub view NoResultsYet() {
+  <div class="empty">
+    <Icon name={icons.clipboard_paste}/>
+    <h2>"No results yet"</h2>
+    <p>"They appear as soon as these sheets are ready."</p>
+    <div class="row">
+      for report in desk.inputs.reports if report.stops_results() { <MendButton report={report}/> }
+    </div>
+  </div>
+}
+
+pub view LeftOutLines() {
+  for report in desk.inputs.reports if not report.problems.is_empty() {
+    <div class="alert warning left-out">
+      <p>
+        "These results leave out {report.problems.size.with_noun("bad line")} of the {report.sheet.title} sheet."
+      </p>
+      <MendButton report={report}/>
+    </div>
+  }
+}
+
+view MendButton(report: Report) {
+  verb = if report.is_missing() { "Paste" } else { "Mend" }
+
+  <button on.click={navigation.show_sheet(report.sheet)}>
+    "{verb} the {report.sheet.title.lower_ascii()}"
+  </button>
+}

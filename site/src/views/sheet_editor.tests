@@ -1,0 +1,53 @@
+import test_tabs { BrowserTab, css, wait }
+import ../helpers { open_race, open_sheet, places, small_race }
+import ../sheets/sheet { Sheets }
+
+with test_tabs
+
+test "a race that's pasted sheet by sheet gets its results, and outlasts a reload" {
+  tab = open_race(Sheets {})
+  expect tab.texts(css(".empty button"))
+    == ["Paste the course", "Paste the waves", "Paste the runners", "Paste the reads"]
+  for sheet in Sheet.all {
+    open_sheet(tab, sheet.title)
+    tab.paste("{sheet.title} sheet", small_race.text(sheet))
+  }
+
+  wait(1s)
+  expect tab.texts(css(".sheet-label small"))
+    == ["5 checkpoints", "2 waves", "8 runners", "38 reads", "1 swap", "1 check"]
+  tab.reload()
+  expect places(tab) == ["1 Cy 39:00", "2 Ada 40:01", "2 Bo 40:01", "4 Hana 50:00"]
+}
+
+test "what was just typed counts, even if the person leaves at once" {
+  tab = open_race()
+  open_sheet(tab, "Chip swaps")
+  tab.type("Chip swaps sheet", "")
+  expect places(tab) == ["1 Cy 39:00", "2 Ada 40:01", "3 Hana 50:00"]
+}
+
+test "a bad read is named by its line, and the results say that they leave it out" {
+  tab = open_race(Sheets { ..small_race, reads: "\nF,1,noon\n{small_race.reads}" })
+  expect tab.is_visible("These results leave out 1 bad line of the Reads sheet.")
+  tab.click("Mend the reads")
+  expect tab.texts(css(".problems li"))
+    == ["Line 2: “noon” isn't a time like 9:05:00 or 13:05:00.25."]
+}
+
+test "a mistake in the course takes the results away until it's mended" {
+  tab = open_race(Sheets { ..small_race, course: small_race.course.replace("10", "ten") })
+  expect places(tab).is_empty()
+  tab.click("Mend the course")
+  tab.type("Course sheet", small_race.course)
+  expect places(tab).size == 4
+}
+
+test "an open sheet follows a change in another tab" {
+  (tab, other) = (open_race(), test_tabs.open_tab("/"))
+  open_sheet(tab, "Waves")
+  open_sheet(other, "Waves")
+  other.type("Waves sheet", "Solo,9:00:00")
+  wait(1s)
+  expect tab.value("Waves sheet") == "Solo,9:00:00"
+}
