@@ -40,3 +40,19 @@ main.inner { padding-block: 1.5rem 4rem }
 .sheets { display: grid; grid-template-columns: 12rem minmax(0, 1fr); gap: 2rem; align-items: start; --code-min-height: 14rem; --code-max-height: 50vh }
 .sheet-label { display: grid; text-align: start; line-height: 1.3; padding-block: 0.25rem }
 .left-out { display: flex; flex-wrap: wrap; align-items: center; justify-content: space-between }
+
+.runner-link { color: inherit; font-weight: 600; text-align: start; text-decoration-color: var(--border) }
+.estimate { color: var(--muted-foreground); font-style: italic }
+.impossible { color: var(--impossible); font-weight: 700 }
+
+.doubts { display: grid; gap: 0.35rem; margin: 0; padding: 0; list-style: none }
+.doubts li { display: flex; gap: 0.5rem; margin: 0 }
+.doubts svg { flex: none; margin-top: 0.2em; color: var(--held) }
+.doubts .is-pace svg { color: var(--impossible) }
+
+dialog.runner { width: min(48rem, 100vw); max-width: 100vw }
+.runner .stack { grid-template-columns: minmax(0, 1fr) }
+.runner h3 { margin: 0.75rem 0 -0.5rem }
+.runner-heading { display: flex; align-items: center; gap: 0.75rem }
+.runner-heading hgroup { flex: 1; min-width: 0 }
+.runner-heading .bib { font-size: 1.3rem }

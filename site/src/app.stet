@@ -4,6 +4,7 @@ import ./desk
 import ./navigation { Screen }
 import ./views/notices { LeftOutLines, NoResultsYet }
 import ./views/results { Results }
+import ./views/runner_sheet { RunnerSheet }
 import ./views/sheet_editor { SheetScreen }
 
 view Page() {
@@ -27,6 +28,9 @@ view Page() {
   <main class="inner">
     <tabs.Panel id="screens" class="stack screen"><CurrentScreen/></tabs.Panel>
   </main>
+  if navigation.runner is some(bib) and desk.course is some(course) {
+    <RunnerSheet bib={bib} course={course}/>
+  }
 }
 
 view CurrentScreen() {

@@ -9,6 +9,13 @@ pub table Screen | title: Str {
 pub var screen = Screen.results
 pub var sheet = Sheet.course
 
+// The bib of the runner whose drawer is open.
+pub var runner: Text? = none
+
 pub fn show(next: Screen) { @screen = next }
 
 pub fn show_sheet(next: Sheet) { (@screen, @sheet) = (:sheets, next) }
+
+pub fn open_runner(bib: Str) { @runner = bib }
+
+pub fn close_runner() { @runner = none }

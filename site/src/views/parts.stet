@@ -1,6 +1,11 @@
 // Small pieces that several screens share.
+import icons { Icon }
 import ../desk
+import ../navigation
+import ../rules/course { Course }
 import ../rules/times { Millis, span_text }
+import ../rules/tracking { Track }
+import ../wording { explain }
 
 // Writes a time that has been rounded, to as many decimals as the rounding keeps.
 pub fn official_text(time: Millis) -> Text { span_text(time, desk.settings.rounding.decimals) }
@@ -18,4 +23,21 @@ pub view StatusBadge(label: Str) {
   >
     {label}
   </span>
+}
+
+pub view RunnerLink(bib: Str, name: Str) {
+  <button class="link runner-link" on.click={navigation.open_runner(bib)}>{name}</button>
+}
+
+pub view Doubts(track: Track, course: Course) {
+  if track.doubts.is_empty() { return }
+  <ul class="doubts">
+    for at, doubt in track.doubts key at {
+      is_pace = doubt is :too_fast(_) | :too_slow(_)
+      <li class.is-pace={is_pace}>
+        <Icon name={if is_pace { icons.gauge } else { icons.circle_dashed }}/>
+        <span>{explain(doubt, track, course)}</span>
+      </li>
+    }
+  </ul>
 }

@@ -2,7 +2,7 @@
 import extra/data_table { DataTable, column }
 import ../desk
 import ../listing { Entry }
-import ./parts { Bib, StatusBadge, official_text }
+import ./parts { Bib, RunnerLink, StatusBadge, official_text }
 
 pub view Results() {
   live columns = [
@@ -29,7 +29,7 @@ view Cell(entry: Entry, field: Str) {
   match field {
     "place" => if entry.place is some(place) { <b>"{place}"</b> }
     "bib" => <Bib bib={entry.bib}/>
-    "name" => "{entry.name}"
+    "name" => <RunnerLink bib={entry.bib} name={entry.name}/>
     "time" => if entry.time is some(time) { <b>{official_text(time)}</b> }
     "gender" => <PlaceIn group={entry.gender} place={entry.gender_place}/>
     "group" => <PlaceIn group={entry.group} place={entry.group_place}/>

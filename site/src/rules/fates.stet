@@ -1,0 +1,22 @@
+// What became of each passage, so that the page can say why one wasn't used.
+import ./course { Course }
+import ./passages { Passage }
+import ./route { Route }
+
+pub table Fate     | label: Str {
+  accepted         | "Accepted"
+  off_course       | "The mat isn't on the course"
+  before_the_gun   | "Before their gun"
+  before_the_start | "Before their start"
+  after_the_finish | "After their finish"
+  out_of_sequence  | "Doesn't fit their route"
+}
+
+pub fn fate_of(passage: Passage, course: Course, route: Route) -> Fate {
+  if route.use_of(passage) is not none { return :accepted }
+  if not course.has_mat(passage.mat) { return :off_course }
+  if passage.last < route.gun { return :before_the_gun }
+  if passage.first < route.started() { return :before_the_start }
+  has_finished = route.time_at(course.finish()) is some(finished) and passage.first > finished
+  if has_finished { :after_the_finish } else { :out_of_sequence }
+}

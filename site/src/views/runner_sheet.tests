@@ -1,0 +1,63 @@
+import test_tabs { css }
+import ../helpers { open_race, small_race }
+import ../sheets/sheet { Sheets }
+
+with test_tabs
+
+test "a runner's drawer has their places, their splits and why each passage was used or not" {
+  tab = open_race()
+  tab.click("Ada")
+  expect tab.texts(css(".runner .stats div"))
+    == ["Chip time 40:01", "Overall #2", "Women #1", "F 30–39 #1"]
+  expect tab.texts(css(".splits tbody tr")) == [
+    "Start 0 09:00:30.0 0:00.0",
+    "Out 2 09:08:30.0 8:00.0 4:00/km",
+    "Turn 5 09:20:30.0 20:00.0 4:00/km",
+    "Back 8 09:32:30.0 32:00.0 4:00/km",
+    "Finish 10 09:40:30.2 40:00.2 4:00/km",
+  ]
+  expect tab.texts(css(".passages tbody tr")) == [
+    "08:40:00.0 F 1 1 1 Before their gun",
+    "09:00:28.0 S 1 2 2 Start",
+    "09:08:30.0 B 1 1 4 Out",
+    "09:20:30.0 T 1 1 5 Turn",
+    "09:32:30.0 B 1 1 6 Back",
+    "09:40:30.2 F 1 2 7 Finish",
+    "09:50:00.0 F 1 1 9 After their finish",
+  ]
+  tab.click("Close")
+  expect tab.count(css(".runner")) == 0
+}
+
+test "a missed finish is estimated, and gives no time or place" {
+  tab = open_race()
+  tab.click("Fay")
+  expect tab.texts(css(".splits tbody tr")).last() == "Finish 10 estimated ≈ 50:00"
+  expect tab.texts(css(".doubts li"))
+    == ["No read at the finish. An estimate can't stand in for one."]
+  expect tab.count(css(".runner .stats")) == 0
+}
+
+test "an impossible pace is marked and explained" {
+  tab = open_race()
+  tab.click("Eli")
+  expect tab.texts(css(".splits .impossible")) == ["1:00/km"]
+  expect tab.texts(css(".doubts li")) == ["Too fast from Out to Turn: 3 km in 3:00, or 1:00/km."]
+}
+
+test "someone who went with an earlier wave is pointed out" {
+  tab = open_race(Sheets {
+    ..small_race,
+    runners: small_race.runners.replace("47,Early", "47,Late"),
+  })
+
+  tab.click("Cy")
+  expect tab.texts(css(".doubts li")).first()
+    == "No start after their gun, so they're timed from the gun. The start mat saw them 9:55 before it, so check their wave."
+}
+
+test "someone who was never read has an empty drawer that says so" {
+  tab = open_race()
+  tab.click("Gus")
+  expect tab.is_visible("No mat read their chip.")
+}

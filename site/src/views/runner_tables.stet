@@ -1,0 +1,122 @@
+// One runner's splits, and the passages that they were chosen from.
+import fields
+import extra/data_table { Table, column }
+import ../desk
+import ../rules/course { Course }
+import ../rules/fates { fate_of }
+import ../rules/legs { legs_of }
+import ../rules/passages { Passage }
+import ../rules/splits { split_at }
+import ../rules/times { clock_text, span_text }
+import ../rules/tracking { Track }
+import ../wording { km_text, pace_text }
+
+data SplitRow {
+  at: Int,
+  checkpoint: Text,
+  km: Text,
+  clock: Text = "",
+  elapsed: Text = "",
+  pace: Text = "",
+  is_estimate: Bool = false,
+  is_impossible: Bool = false,
+}
+
+SplitRow is fields.Fields
+
+fn split_row(track: Track, course: Course, at: Int) -> SplitRow {
+  var row = SplitRow { at, checkpoint: course.name(at), km: km_text(course.meters(at)) }
+  began = track.route.started()
+  match split_at(course, track.route, at) {
+    :measured(time) => (row.clock, row.elapsed) = (clock_text(time, 1), span_text(time - began, 1))
+    :estimated(time) => (row.elapsed, row.is_estimate) = ("≈ {span_text(time - began)}", true)
+    :unknown => row.elapsed = "–"
+  }
+
+  if legs_of(course, track.route).first_where(leg => leg.to == at) is some(leg) {
+    (row.pace, row.is_impossible) =
+      (pace_text(leg.pace()), not leg.is_possible(desk.settings.limits))
+  }
+
+  row
+}
+
+pub view Splits(track: Track, course: Course) {
+  live rows = List.filled_by(course.checkpoints.size, at => split_row(track, course, at))
+  live table = data_table.table(
+    @rows,
+    row => "{row.at}",
+    columns: [
+      column("checkpoint", "Checkpoint", sortable: false),
+      column("km", "km", sortable: false, numeric: true),
+      column("clock", "Time of day", sortable: false, numeric: true),
+      column("elapsed", "Since their start", sortable: false, numeric: true),
+      column("pace", "Pace", sortable: false, numeric: true),
+    ],
+    is_paged: false,
+  )
+
+  <Table table={@table} label="Splits" cards={false} class="splits">
+    view cell(row, field) {
+      <span
+        class.estimate={row.is_estimate}
+        class.impossible={row.is_impossible and field == "pace"}
+      >
+        if row.is_estimate and field == "clock" {
+          "estimated"
+        } else {
+          "{@table.cell_text(row, field)}"
+        }
+      </span>
+    }
+  </Table>
+}
+
+data PassageRow { line: Int, mat: Text, clock: Text, chip: Text, reads: Int, fate: Text, is_accepted: Bool }
+PassageRow is fields.Fields
+
+fn passage_row(passage: Passage, track: Track, course: Course) -> PassageRow {
+  first = passage.reads[0]
+  used_for = track.route.use_of(passage)
+  PassageRow {
+    line: first.line,
+    mat: passage.mat,
+    clock: clock_text(passage.first, 1),
+    chip: first.chip,
+    reads: passage.reads.size,
+    fate: match used_for {
+      some(at) => course.name(at)
+      none => fate_of(passage, course, track.route).label
+    },
+    is_accepted: used_for is not none,
+  }
+}
+
+pub view Passages(track: Track, course: Course) {
+  live rows = track.passages.sorted_by(it => it.first).map(it => passage_row(it, track, course))
+  live table = data_table.table(
+    @rows,
+    row => "{row.line}",
+    columns: [
+      column("clock", "First read", sortable: false),
+      column("mat", "Mat", sortable: false),
+      column("chip", "Chip", sortable: false),
+      column("reads", "Reads", sortable: false, numeric: true),
+      column("line", "From line", sortable: false, numeric: true),
+      column("fate", "Used for", sortable: false),
+    ],
+    is_paged: false,
+  )
+
+  <Table
+    table={@table}
+    label="Passages"
+    empty="No mat read their chip."
+    cards={false}
+    class="passages"
+  >
+    view cell(row, field) {
+      <span class.muted={not row.is_accepted}>"{@table.cell_text(row, field)}"</span>
+    }
+  </Table>
+}

@@ -1,0 +1,38 @@
+// Puts the pipeline's findings into words.
+import ./rules/course { Course, start }
+import ./rules/doubts { Doubt }
+import ./rules/legs { Leg }
+import ./rules/times { Millis, clock_text, span_text }
+import ./rules/tracking { Track }
+
+// Writes 5000 meters as "5", and 42,195 as "42.195".
+pub fn km_text(meters: Int) -> Text { "{F64(meters) / 1000.0}" }
+
+pub fn pace_text(pace: Millis) -> Text { "{span_text(pace)}/km" }
+
+pub fn leg_name(leg: Leg, course: Course) -> Text {
+  "{course.name(leg.from)} to {course.name(leg.to)}"
+}
+
+pub fn explain(doubt: Doubt, track: Track, course: Course) -> Text {
+  match doubt {
+    :missed(at) if at == start => explain_missed_start(track, course)
+    :missed(at) if at == course.finish() =>
+      "No read at the finish. An estimate can't stand in for one."
+    :missed(at) => "No read at {course.name(at)}."
+    :too_fast(leg) => "Too fast from {describe(leg, course)}."
+    :too_slow(leg) => "Too slow from {describe(leg, course)}."
+    :earlier_finish(time) => "The finish mat also saw them earlier, at {clock_text(time)}."
+  }
+}
+
+fn describe(leg: Leg, course: Course) -> Text {
+  "{leg_name(leg, course)}: {km_text(leg.meters)} km in {span_text(leg.span)}, or {pace_text(leg.pace())}"
+}
+
+fn explain_missed_start(track: Track, course: Course) -> Text {
+  (mat, gun) = (course.checkpoints[start].mat, track.route.gun)
+  opening = "No start after their gun, so they're timed from the gun."
+  early = track.passages.last_where(it => it.mat == mat and it.last < gun) else return opening
+  "{opening} The start mat saw them {span_text(gun - early.last)} before it, so check their wave."
+}
