@@ -6,6 +6,7 @@
   --radius: 8px;
   --ink: #0c2229;
   --high-vis: #d8f34b;
+  --runner: light-dark(#0f8290, #4cc7d4);
   --held: light-dark(#c26a00, #f5b14c);
   --impossible: light-dark(#c92a3a, #ff7b86);
   font-variant-numeric: tabular-nums;

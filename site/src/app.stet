@@ -2,6 +2,7 @@
 import widgets/tabs
 import ./desk
 import ./navigation { Screen }
+import ./views/charts { RaceChart }
 import ./views/notices { LeftOutLines, NoResultsYet }
 import ./views/results { Results }
 import ./views/runner_sheet { RunnerSheet }
@@ -10,6 +11,18 @@ import ./views/sheet_editor { SheetScreen }
 view Page() {
   if desk.is_loading { return }
 
+  <div>
+    <Masthead/>
+    <main class="inner">
+      <tabs.Panel id="screens" class="stack screen"><CurrentScreen/></tabs.Panel>
+    </main>
+    if navigation.runner is some(bib) and desk.course is some(course) {
+      <RunnerSheet bib={bib} course={course}/>
+    }
+  </div>
+}
+
+view Masthead() {
   <header class="masthead dark">
     <div class="inner">
       <p class="brand">"Mat to Medal"</p>
@@ -21,23 +34,18 @@ view Page() {
         selected={navigation.screen}
         on.select={navigation.show(value)}
       >
-        view label(screen) { "{screen.title}" }
+        view label(screen) { <span>{screen.title}</span> }
       </tabs.Tabs>
     </div>
   </header>
-  <main class="inner">
-    <tabs.Panel id="screens" class="stack screen"><CurrentScreen/></tabs.Panel>
-  </main>
-  if navigation.runner is some(bib) and desk.course is some(course) {
-    <RunnerSheet bib={bib} course={course}/>
-  }
 }
 
 view CurrentScreen() {
   if navigation.screen is :sheets {
     <SheetScreen/>
-  } else if desk.course is not none {
+  } else if desk.course is some(course) {
     <LeftOutLines/>
+    <RaceChart course={course}/>
     <Results/>
   } else {
     <NoResultsYet/>

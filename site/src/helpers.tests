@@ -52,7 +52,7 @@ pub fn open_race(sheets: Sheets = small_race) -> BrowserTab {
 }
 
 pub fn open_screen(tab: BrowserTab, title: Str) {
-  tab.click(css(".masthead [role=tab]", text: title))
+  tab.click(css(".masthead [role=tab] span", text: title))
 }
 
 pub fn open_sheet(tab: BrowserTab, title: Str) {

@@ -7,6 +7,7 @@ import ../navigation
 import ../rules/course { Course }
 import ../rules/standings { Outcome }
 import ../rules/times { clock_text }
+import ./charts { RunnerChart, RunnerKey }
 import ./parts { Bib, Doubts, StatusBadge, official_text }
 import ./runner_tables { Passages, Splits }
 
@@ -24,6 +25,8 @@ pub view RunnerSheet(bib: Str, course: Course) {
       <Heading outcome={outcome} entry={entry}/>
       <Places entry={entry}/>
       <Doubts track={outcome.track.value} course={course}/>
+      <RunnerChart track={outcome.track} course={course}/>
+      <RunnerKey/>
       <h3>"Splits"</h3>
       <Splits track={outcome.track.value} course={course}/>
       <h3>"Passages"</h3>

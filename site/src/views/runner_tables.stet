@@ -72,7 +72,16 @@ pub view Splits(track: Track, course: Course) {
   </Table>
 }
 
-data PassageRow { line: Int, mat: Text, clock: Text, chip: Text, reads: Int, fate: Text, is_accepted: Bool }
+data PassageRow {
+  line: Int,
+  mat: Text,
+  clock: Text,
+  chip: Text,
+  reads: Int,
+  fate: Text,
+  is_accepted: Bool,
+}
+
 PassageRow is fields.Fields
 
 fn passage_row(passage: Passage, track: Track, course: Course) -> PassageRow {
