@@ -57,3 +57,6 @@ dialog.runner { width: min(48rem, 100vw); max-width: 100vw }
 .runner-heading { display: flex; align-items: center; gap: 0.75rem }
 .runner-heading hgroup { flex: 1; min-width: 0 }
 .runner-heading .bib { font-size: 1.3rem }
+
+.section-heading { display: flex; flex-wrap: wrap; align-items: center; justify-content: space-between; gap: 0.75rem }
+main h2 { font-size: 1.25rem }

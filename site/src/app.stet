@@ -1,10 +1,12 @@
 // The page's frame.
+import widgets/dialog
 import widgets/tabs
 import ./desk
 import ./navigation { Screen }
 import ./views/charts { RaceChart }
 import ./views/notices { LeftOutLines, NoResultsYet }
 import ./views/results { Results }
+import ./views/review { Review }
 import ./views/runner_sheet { RunnerSheet }
 import ./views/sheet_editor { SheetScreen }
 
@@ -19,6 +21,7 @@ view Page() {
     if navigation.runner is some(bib) and desk.course is some(course) {
       <RunnerSheet bib={bib} course={course}/>
     }
+    <dialog.ConfirmDialog/>
   </div>
 }
 
@@ -34,7 +37,12 @@ view Masthead() {
         selected={navigation.screen}
         on.select={navigation.show(value)}
       >
-        view label(screen) { <span>{screen.title}</span> }
+        view label(screen) {
+          <span>{screen.title}</span>
+          if screen is :review and not desk.held.is_empty() {
+            <b class="badge warning">{desk.held.size.with_commas()}</b>
+          }
+        }
       </tabs.Tabs>
     </div>
   </header>
@@ -45,8 +53,13 @@ view CurrentScreen() {
     <SheetScreen/>
   } else if desk.course is some(course) {
     <LeftOutLines/>
-    <RaceChart course={course}/>
-    <Results/>
+    match navigation.screen {
+      :review => <Review course={course}/>
+      else => {
+        <RaceChart course={course}/>
+        <Results/>
+      }
+    }
   } else {
     <NoResultsYet/>
   }

@@ -5,7 +5,7 @@ import ./listing { Entry, list_everyone }
 import ./rules/course { Course }
 import ./rules/settings { Settings }
 import ./rules/standings { Outcome, Standing, finishers, judge, rank }
-import ./rules/status { Decision }
+import ./rules/status { Decision, Evidence }
 import ./rules/times { second }
 import ./rules/tracking { Tracking, track_race }
 import ./sample/sample
@@ -57,6 +57,7 @@ pub live outcomes: List<Outcome> = match @course {
   none => []
 }
 
+pub live held: List<Outcome> = @outcomes.filter(it => it.status is :held(_))
 pub live standings: List<Standing> = rank(finishers(@outcomes, @settings.age_bands))
 pub live entries: List<Entry> = list_everyone(@standings, @outcomes, @settings.age_bands)
 
@@ -80,4 +81,24 @@ pub fn save_draft() {
 pub fn set_sheet(sheet: Sheet, text: Str) {
   save_draft()
   @saved_sheets.set(sheets_key, @sheets.with_text(sheet, text))
+}
+
+// Accepts these finishes as they were seen. Another tab may have disqualified one since, which
+// stands.
+pub fn accept(seen: [Outcome]) {
+  @saved_rulings.change(rulings => {
+    for outcome in seen {
+      track = outcome.track
+      if rulings.decisions.get(track.runner.bib) is some(:disqualified) { continue }
+      rulings.decisions[track.runner.bib] = :accepted(Evidence.of(track.route, track.doubts))
+    }
+  })
+}
+
+pub fn disqualify(bib: Str) {
+  @saved_rulings.change(it => it.decisions[bib] = :disqualified)
+}
+
+pub fn reopen(bib: Str) {
+  @saved_rulings.change(it => _ = it.decisions.swap_remove(bib))
 }

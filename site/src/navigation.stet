@@ -3,6 +3,7 @@ import ./sheets/sheet { Sheet }
 
 pub table Screen | title: Str {
   results        | "Results"
+  review         | "Review"
   sheets         | "Data"
 }
 

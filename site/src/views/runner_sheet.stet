@@ -9,6 +9,7 @@ import ../rules/standings { Outcome }
 import ../rules/times { clock_text }
 import ./charts { RunnerChart, RunnerKey }
 import ./parts { Bib, Doubts, StatusBadge, official_text }
+import ./review { Ruling }
 import ./runner_tables { Passages, Splits }
 
 pub view RunnerSheet(bib: Str, course: Course) {
@@ -25,6 +26,7 @@ pub view RunnerSheet(bib: Str, course: Course) {
       <Heading outcome={outcome} entry={entry}/>
       <Places entry={entry}/>
       <Doubts track={outcome.track.value} course={course}/>
+      <Ruling outcome={outcome}/>
       <RunnerChart track={outcome.track} course={course}/>
       <RunnerKey/>
       <h3>"Splits"</h3>

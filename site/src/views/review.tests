@@ -1,0 +1,102 @@
+import test_tabs { BrowserTab, css, open_tab, wait }
+import ../helpers { open_race, open_screen, open_sheet, places, small_race }
+import ../sheets/sheet { Sheets }
+
+with test_tabs
+
+fn cases(tab: BrowserTab) -> List<Text> {
+  open_screen(tab, "Review")
+  tab.texts(css(".case header"))
+}
+
+test "held finishes are listed fastest first, with the place that each would take" {
+  tab = open_race()
+  expect cases(tab) == ["5 Eli Held", "4 Dee Held"]
+  expect tab.texts(css(".ruling small")) == ["Would be #1 overall", "Would be #4 overall"]
+  expect tab.texts(css(".ruling .primary")) == ["Accept 35:00", "Accept 44:00"]
+  expect tab.texts(css(".masthead .badge")) == ["2"]
+}
+
+test "decisions change the results, outlast a reload and can be reopened" {
+  tab = open_race()
+  open_screen(tab, "Review")
+  tab.click("Accept Dee")
+  tab.click("Disqualify Eli")
+  expect tab.is_visible("Every finish is decided") and tab.count(css(".masthead .badge")) == 0
+  tab.reload()
+  expect places(tab) == ["1 Cy 39:00", "2 Ada 40:01", "2 Bo 40:01", "4 Dee 44:00", "5 Hana 50:00"]
+  expect cases(tab) == ["5 Eli Disqualified", "4 Dee Official"]
+  tab.click("Reopen Dee")
+  tab.click("Reopen Eli")
+  expect cases(tab) == ["5 Eli Held", "4 Dee Held"]
+}
+
+test "an acceptance lapses when the runner's reads change, and a disqualification doesn't" {
+  tab = open_race()
+  open_screen(tab, "Review")
+  tab.click("Accept Dee")
+  tab.click("Disqualify Eli")
+  open_sheet(tab, "Mat clocks")
+  tab.type("Mat clocks sheet", "F,8:02:00,8:00:00")
+  expect cases(tab) == ["5 Eli Disqualified", "4 Dee Held"]
+  expect tab.is_visible("This was accepted, but the evidence has changed since.")
+}
+
+test "a clean finish can be disqualified from its drawer, and a missing one can't be accepted" {
+  tab = open_race()
+  tab.click("Fay")
+  expect tab.count(css(".runner .ruling button")) == 0
+  tab.click("Close")
+  tab.click("Cy")
+  tab.click("Disqualify Cy")
+  tab.click("Close")
+  expect places(tab) == ["1 Ada 40:01", "1 Bo 40:01", "3 Hana 50:00"]
+  expect cases(tab) == ["5 Eli Held", "3 Cy Disqualified", "4 Dee Held"]
+}
+
+// Hana misses the turn too, and Cy the start.
+fn race_with_more_gaps() -> Sheets {
+  Sheets {
+    ..small_race,
+    reads: small_race.reads.replace("T,8,9:36:00", "").replace("S,3,9:00:05", ""),
+  }
+}
+
+test "those who missed one split can be accepted together, after a warning" {
+  tab = open_race(race_with_more_gaps())
+  open_screen(tab, "Review")
+  tab.click("Accept the 2 that missed only one split")
+  tab.click("Cancel")
+  expect tab.count(css(".case.is-held")) == 4
+  tab.click("Accept the 2 that missed only one split")
+  tab.click("Accept them")
+  expect cases(tab) == ["5 Eli Held", "3 Cy Held", "4 Dee Official", "8 Hana Official"]
+}
+
+test "accepting doesn't undo a disqualification that another tab made meanwhile" {
+  (tab, other) = (open_race(race_with_more_gaps()), open_tab("/"))
+  open_screen(tab, "Review")
+  tab.click("Accept the 2 that missed only one split")
+  open_screen(other, "Review")
+  other.click("Disqualify Dee")
+  tab.click("Accept them")
+  wait(1s)
+  expect cases(other) == ["5 Eli Held", "3 Cy Held", "4 Dee Disqualified", "8 Hana Official"]
+}
+
+test "a long review has pages, and a clean race has none" {
+  bibs = List.filled_by(13, at => at + 10)
+  tab = open_race(Sheets {
+    ..small_race,
+    runners: bibs.map(bib => "{bib},Runner{bib},,,Early").join("\n"),
+    reads: bibs.map(bib => "F,{bib},10:{bib}:00").join("\n"),
+    swaps: "",
+  })
+
+  expect cases(tab).size == 12
+  tab.click("Next page")
+  expect cases(tab) == ["22 Runner22 Held"]
+
+  clean = open_race(Sheets { ..small_race, runners: "1,Ada,F,34,Early", swaps: "" })
+  expect cases(clean).is_empty() and clean.is_visible("Nothing to review")
+}
