@@ -60,3 +60,7 @@ dialog.runner { width: min(48rem, 100vw); max-width: 100vw }
 
 .section-heading { display: flex; flex-wrap: wrap; align-items: center; justify-content: space-between; gap: 0.75rem }
 main h2 { font-size: 1.25rem }
+
+.overview { display: grid; grid-template-columns: minmax(0, 1fr) auto; gap: 1.5rem 2.5rem }
+.overview > .leaders { width: 17rem; align-content: center }
+.overview > .leaders:empty { display: none }

@@ -3,8 +3,9 @@ import widgets/dialog
 import widgets/tabs
 import ./desk
 import ./navigation { Screen }
-import ./views/charts { RaceChart }
+import ./views/exception_lists { Exceptions }
 import ./views/notices { LeftOutLines, NoResultsYet }
+import ./views/podiums { AgeGroups }
 import ./views/results { Results }
 import ./views/review { Review }
 import ./views/runner_sheet { RunnerSheet }
@@ -55,10 +56,9 @@ view CurrentScreen() {
     <LeftOutLines/>
     match navigation.screen {
       :review => <Review course={course}/>
-      else => {
-        <RaceChart course={course}/>
-        <Results/>
-      }
+      :age_groups => <AgeGroups/>
+      :exceptions => <Exceptions course={course}/>
+      else => <Results course={course}/>
     }
   } else {
     <NoResultsYet/>

@@ -68,3 +68,7 @@ pub fn places(tab: BrowserTab) -> List<Text> {
     "{cells[0]} {cells[2]} {cells[3]}"
   })
 }
+
+pub fn open_runner(tab: BrowserTab, name: Str) {
+  tab.click(css(".results .runner-link", text: name))
+}

@@ -3,7 +3,9 @@ import ./sheets/sheet { Sheet }
 
 pub table Screen | title: Str {
   results        | "Results"
+  age_groups     | "Age groups"
   review         | "Review"
+  exceptions     | "Exceptions"
   sheets         | "Data"
 }
 

@@ -1,5 +1,5 @@
 import test_tabs { BrowserTab, css }
-import ../helpers { open_race }
+import ../helpers { open_race, open_runner }
 
 with test_tabs
 
@@ -20,7 +20,7 @@ test "the race's chart has a line for everyone who was seen, and the noise aroun
 // Dee's chart runs from 8:58 to 9:47, and she should have reached the turn at 9:22.
 test "a runner's chart has an estimate where they were missed" {
   tab = open_race()
-  tab.click("Dee")
+  open_runner(tab, "Dee")
   expect tab.count(css(".runner circle.measured")) == 4
   expect spot(tab, ".runner circle.estimated") == "48.98% 50%"
   expect tab.count(css(".runner .leg.skips")) == 1 and tab.count(css(".runner .leg.too-odd")) == 0
@@ -29,7 +29,7 @@ test "a runner's chart has an estimate where they were missed" {
 // Eli's runs from 8:58 to 9:37, and his impossible leg is from 9:08 to 9:11.
 test "a runner's chart marks the leg that's impossible" {
   tab = open_race()
-  tab.click("Eli")
+  open_runner(tab, "Eli")
   expect ["x1", "y1", "x2", "y2"].map(name => tab.attribute(css(".leg.too-odd"), name) else "")
     == ["25.64%", "80%", "33.33%", "50%"]
 }

@@ -2,9 +2,26 @@
 import extra/data_table { DataTable, column }
 import ../desk
 import ../listing { Entry }
+import ../rules/course { Course }
+import ./charts { RaceChart }
 import ./parts { Bib, RunnerLink, StatusBadge, official_text }
+import ./podiums { Leaders }
 
-pub view Results() {
+pub view Results(course: Course) {
+  <div class="overview">
+    <section class="stack">
+      <hgroup>
+        <h2>"The race, as the mats heard it"</h2>
+        <p>"Each line is a runner, and steeper is faster. Click one to see their splits."</p>
+      </hgroup>
+      <RaceChart course={course}/>
+    </section>
+    <Leaders/>
+  </div>
+  <Overall/>
+}
+
+view Overall() {
   live columns = [
     column("place", "Place", numeric: true, searchable: false),
     column("bib", "Bib"),

@@ -1,5 +1,5 @@
 import test_tabs { BrowserTab, css, open_tab, wait }
-import ../helpers { open_race, open_screen, open_sheet, places, small_race }
+import ../helpers { open_race, open_runner, open_screen, open_sheet, places, small_race }
 import ../sheets/sheet { Sheets }
 
 with test_tabs
@@ -44,10 +44,10 @@ test "an acceptance lapses when the runner's reads change, and a disqualificatio
 
 test "a clean finish can be disqualified from its drawer, and a missing one can't be accepted" {
   tab = open_race()
-  tab.click("Fay")
+  open_runner(tab, "Fay")
   expect tab.count(css(".runner .ruling button")) == 0
   tab.click("Close")
-  tab.click("Cy")
+  open_runner(tab, "Cy")
   tab.click("Disqualify Cy")
   tab.click("Close")
   expect places(tab) == ["1 Ada 40:01", "1 Bo 40:01", "3 Hana 50:00"]

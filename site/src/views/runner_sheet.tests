@@ -1,12 +1,12 @@
 import test_tabs { css }
-import ../helpers { open_race, small_race }
+import ../helpers { open_race, open_runner, small_race }
 import ../sheets/sheet { Sheets }
 
 with test_tabs
 
 test "a runner's drawer has their places, their splits and why each passage was used or not" {
   tab = open_race()
-  tab.click("Ada")
+  open_runner(tab, "Ada")
   expect tab.texts(css(".runner .stats div"))
     == ["Chip time 40:01", "Overall #2", "Women #1", "F 30–39 #1"]
   expect tab.texts(css(".splits tbody tr")) == [
@@ -31,7 +31,7 @@ test "a runner's drawer has their places, their splits and why each passage was 
 
 test "a missed finish is estimated, and gives no time or place" {
   tab = open_race()
-  tab.click("Fay")
+  open_runner(tab, "Fay")
   expect tab.texts(css(".splits tbody tr")).last() == "Finish 10 estimated ≈ 50:00"
   expect tab.texts(css(".doubts li"))
     == ["No read at the finish. An estimate can't stand in for one."]
@@ -40,7 +40,7 @@ test "a missed finish is estimated, and gives no time or place" {
 
 test "an impossible pace is marked and explained" {
   tab = open_race()
-  tab.click("Eli")
+  open_runner(tab, "Eli")
   expect tab.texts(css(".splits .impossible")) == ["1:00/km"]
   expect tab.texts(css(".doubts li")) == ["Too fast from Out to Turn: 3 km in 3:00, or 1:00/km."]
 }
@@ -51,13 +51,13 @@ test "someone who went with an earlier wave is pointed out" {
     runners: small_race.runners.replace("47,Early", "47,Late"),
   })
 
-  tab.click("Cy")
+  open_runner(tab, "Cy")
   expect tab.texts(css(".doubts li")).first()
     == "No start after their gun, so they're timed from the gun. The start mat saw them 9:55 before it, so check their wave."
 }
 
 test "someone who was never read has an empty drawer that says so" {
   tab = open_race()
-  tab.click("Gus")
+  open_runner(tab, "Gus")
   expect tab.is_visible("No mat read their chip.")
 }
