@@ -16,6 +16,7 @@
 main.inner { padding-block: 1.5rem 4rem }
 
 .masthead { background: var(--ink); color: var(--foreground); padding-top: 1.5rem }
+.masthead-top { display: flex; flex-wrap: wrap; align-items: end; justify-content: space-between; gap: 0.75rem 2rem }
 .masthead h1 { margin: 0; font-size: clamp(1.6rem, 4vw, 2.4rem); font-weight: 800; letter-spacing: -0.02em; overflow-wrap: anywhere }
 .masthead .brand { display: block; min-height: 0; margin: 0; color: var(--high-vis); font-size: 0.8rem; font-weight: 700; letter-spacing: 0.12em; text-transform: uppercase }
 .masthead [role=tablist] { gap: 1.75rem; margin-top: 1rem; border: 0; box-shadow: none; overflow-x: auto }

@@ -10,6 +10,7 @@ import ./views/results { Results }
 import ./views/review { Review }
 import ./views/runner_sheet { RunnerSheet }
 import ./views/sheet_editor { SheetScreen }
+import ./views/steps { Funnel, Steps }
 
 view Page() {
   if desk.is_loading { return }
@@ -29,8 +30,13 @@ view Page() {
 view Masthead() {
   <header class="masthead dark">
     <div class="inner">
-      <p class="brand">"Mat to Medal"</p>
-      <h1>{desk.title}</h1>
+      <div class="masthead-top">
+        <div>
+          <p class="brand">"Mat to Medal"</p>
+          <h1>{desk.title}</h1>
+        </div>
+        if desk.tally is some(tally) { <Funnel tally={tally}/> }
+      </div>
       <tabs.Tabs
         id="screens"
         aria-label="Screens"
@@ -58,6 +64,7 @@ view CurrentScreen() {
       :review => <Review course={course}/>
       :age_groups => <AgeGroups/>
       :exceptions => <Exceptions course={course}/>
+      :steps => <Steps/>
       else => <Results course={course}/>
     }
   } else {

@@ -11,6 +11,7 @@ import ./rules/tracking { Tracking, track_race }
 import ./sample/sample
 import ./sheets/inputs { read_inputs }
 import ./sheets/sheet { Sheet, Sheets }
+import ./tally { Tally, tally_of }
 
 // Everything but the sheets. The decisions are by bib.
 pub data Rulings {
@@ -51,6 +52,8 @@ pub live tracking: Tracking = match @inputs.race {
   some(race) => track_race(race.value, @gap, @limits)
   none => Tracking { tracks: [], unclaimed: [] }
 }
+
+pub live tally: Tally? = @inputs.race.map(race => tally_of(race.value, @tracking))
 
 pub live outcomes: List<Outcome> = match @course {
   some(course) => judge(@tracking.tracks, course, @decisions, @settings)
@@ -102,3 +105,5 @@ pub fn disqualify(bib: Str) {
 pub fn reopen(bib: Str) {
   @saved_rulings.change(it => _ = it.decisions.swap_remove(bib))
 }
+
+pub fn set_settings(next: Settings) { @saved_rulings.change(it => it.settings = next) }

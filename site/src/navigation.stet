@@ -6,6 +6,7 @@ pub table Screen | title: Str {
   age_groups     | "Age groups"
   review         | "Review"
   exceptions     | "Exceptions"
+  steps          | "Steps"
   sheets         | "Data"
 }
 
