@@ -17,9 +17,10 @@ main.inner { padding-block: 1.5rem 4rem }
 
 .masthead { background: var(--ink); color: var(--foreground); padding-top: 1.5rem }
 .masthead-top { display: flex; flex-wrap: wrap; align-items: end; justify-content: space-between; gap: 0.75rem 2rem }
+.masthead-bottom { display: flex; align-items: center; justify-content: space-between; gap: 1rem; margin-top: 0.75rem }
 .masthead h1 { margin: 0; font-size: clamp(1.6rem, 4vw, 2.4rem); font-weight: 800; letter-spacing: -0.02em; overflow-wrap: anywhere }
 .masthead .brand { display: block; min-height: 0; margin: 0; color: var(--high-vis); font-size: 0.8rem; font-weight: 700; letter-spacing: 0.12em; text-transform: uppercase }
-.masthead [role=tablist] { gap: 1.75rem; margin-top: 1rem; border: 0; box-shadow: none; overflow-x: auto }
+.masthead [role=tablist] { gap: 1.75rem; min-width: 0; border: 0; box-shadow: none; overflow-x: auto }
 .masthead [role=tab] { padding-block: 0.75rem; font-size: 1rem; white-space: nowrap }
 .masthead [role=tab][aria-selected=true] { box-shadow: inset 0 -4px var(--high-vis) }
 
@@ -41,7 +42,9 @@ main.inner { padding-block: 1.5rem 4rem }
 
 .sheets { display: grid; grid-template-columns: 12rem minmax(0, 1fr); gap: 2rem; align-items: start; --code-min-height: 14rem; --code-max-height: 50vh }
 .sheet-label { display: grid; text-align: start; line-height: 1.3; padding-block: 0.25rem }
-.left-out { display: flex; flex-wrap: wrap; align-items: center; justify-content: space-between }
+.race-bar { display: flex; flex-wrap: wrap; align-items: end; justify-content: space-between; gap: 1rem; padding-bottom: 1.5rem; border-bottom: 1px solid var(--border) }
+.race-bar label { flex: 0 1 22rem }
+.left-out, .sample-notice { display: flex; flex-wrap: wrap; align-items: center; justify-content: space-between }
 
 .runner-link { color: inherit; font-weight: 600; text-align: start; text-decoration-color: var(--border) }
 .estimate { color: var(--muted-foreground); font-style: italic }

@@ -1,11 +1,13 @@
 // The page's frame.
 import widgets/dialog
 import widgets/tabs
+import widgets/toasts
 import ./desk
 import ./navigation { Screen }
 import ./views/exception_lists { Exceptions }
 import ./views/notices { LeftOutLines, NoResultsYet }
 import ./views/podiums { AgeGroups }
+import ./views/race_menus { ExportMenu, RaceBar, SampleNotice }
 import ./views/results { Results }
 import ./views/review { Review }
 import ./views/runner_sheet { RunnerSheet }
@@ -24,6 +26,7 @@ view Page() {
       <RunnerSheet bib={bib} course={course}/>
     }
     <dialog.ConfirmDialog/>
+    <toasts.ToastList/>
   </div>
 }
 
@@ -37,26 +40,34 @@ view Masthead() {
         </div>
         if desk.tally is some(tally) { <Funnel tally={tally}/> }
       </div>
-      <tabs.Tabs
-        id="screens"
-        aria-label="Screens"
-        items={Screen.all}
-        selected={navigation.screen}
-        on.select={navigation.show(value)}
-      >
-        view label(screen) {
-          <span>{screen.title}</span>
-          if screen is :review and not desk.held.is_empty() {
-            <b class="badge warning">{desk.held.size.with_commas()}</b>
-          }
-        }
-      </tabs.Tabs>
+      <div class="masthead-bottom">
+        <ScreenTabs/>
+        if desk.course is some(course) { <ExportMenu course={course}/> }
+      </div>
     </div>
   </header>
 }
 
+view ScreenTabs() {
+  <tabs.Tabs
+    id="screens"
+    aria-label="Screens"
+    items={Screen.all}
+    selected={navigation.screen}
+    on.select={navigation.show(value)}
+  >
+    view label(screen) {
+      <span>{screen.title}</span>
+      if screen is :review and not desk.held.is_empty() {
+        <b class="badge warning">{desk.held.size.with_commas()}</b>
+      }
+    }
+  </tabs.Tabs>
+}
+
 view CurrentScreen() {
   if navigation.screen is :sheets {
+    <RaceBar/>
     <SheetScreen/>
   } else if desk.course is some(course) {
     <LeftOutLines/>
@@ -65,7 +76,10 @@ view CurrentScreen() {
       :age_groups => <AgeGroups/>
       :exceptions => <Exceptions course={course}/>
       :steps => <Steps/>
-      else => <Results course={course}/>
+      else => {
+        if desk.is_sample { <SampleNotice/> }
+        <Results course={course}/>
+      }
     }
   } else {
     <NoResultsYet/>

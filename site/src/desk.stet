@@ -1,26 +1,17 @@
 // The page's state: what the crew has pasted and decided, and all that follows from it.
-import json { Json }
 import storage
 import ./listing { Entry, list_everyone }
+import ./race_file { RaceFile, Rulings }
 import ./rules/course { Course }
 import ./rules/settings { Settings }
 import ./rules/standings { Outcome, Standing, finishers, judge, rank }
-import ./rules/status { Decision, Evidence }
+import ./rules/status { Evidence }
 import ./rules/times { second }
 import ./rules/tracking { Tracking, track_race }
 import ./sample/sample
 import ./sheets/inputs { read_inputs }
 import ./sheets/sheet { Sheet, Sheets }
 import ./tally { Tally, tally_of }
-
-// Everything but the sheets. The decisions are by bib.
-pub data Rulings {
-  title: Text = "",
-  settings: Settings = Settings {},
-  decisions: Map<Text, Decision> = Map(),
-}
-
-pub Rulings is Json
 
 const sheets_key = "race"
 
@@ -32,14 +23,10 @@ pub live is_loading = @saved_sheets.is_loading
 pub live is_sample = not @saved_sheets.all.has(sheets_key)
 pub live sheets: Sheets = @saved_sheets.all.get(sheets_key) else sample.make_sample().sheets
 
-pub live title = if @saved_rulings.value.title.is_blank() {
-  "Untitled race"
-} else {
-  @saved_rulings.value.title
-}
-
-pub live settings = @saved_rulings.value.settings
-pub live decisions = @saved_rulings.value.decisions
+pub live rulings = @saved_rulings.value
+pub live title = if @rulings.title.is_blank() { "Untitled race" } else { @rulings.title }
+pub live settings = @rulings.settings
+pub live decisions = @rulings.decisions
 
 // The slow steps read only these two settings, so a change to any other doesn't run them again.
 live gap = @settings.gap_seconds * second
@@ -107,3 +94,17 @@ pub fn reopen(bib: Str) {
 }
 
 pub fn set_settings(next: Settings) { @saved_rulings.change(it => it.settings = next) }
+
+pub fn rename(name: Text) { @saved_rulings.change(it => it.title = name) }
+
+pub fn replace_race(race: RaceFile) {
+  @draft = none
+  @saved_sheets.set(sheets_key, race.sheets)
+  @saved_rulings.set(race.rulings)
+}
+
+pub fn restore_sample() {
+  @draft = none
+  @saved_sheets.remove(sheets_key)
+  @saved_rulings.set(Rulings { title: sample.title })
+}

@@ -48,13 +48,13 @@ pub fn clock_text(time: Millis, decimals: Int = 0) -> Text {
 pub fn span_text(span: Millis, decimals: Int = 0) -> Text {
   if span < 0 { return "−{span_text(-span, decimals)}" }
 
-  whole = if span < hour {
-    "{span / minute}:{(span % minute / second).zero_pad(2)}"
-  } else {
-    "{span / hour}:{minutes_and_seconds(span)}"
-  }
+  if span >= hour { return long_span_text(span, decimals) }
+  "{span / minute}:{(span % minute / second).zero_pad(2)}{decimals_text(span, decimals)}"
+}
 
-  whole + decimals_text(span, decimals)
+// Writes a span with its hours, even if that's 0:41:07.
+pub fn long_span_text(span: Millis, decimals: Int = 0) -> Text {
+  "{span / hour}:{minutes_and_seconds(span)}{decimals_text(span, decimals)}"
 }
 
 fn minutes_and_seconds(time: Millis) -> Text {

@@ -1,0 +1,78 @@
+import test_tabs { BrowserTab, css, open_tab, wait }
+import ../helpers { open_race, open_screen, places, small_race }
+import ../sheets/sheet { Sheets }
+
+with test_tabs
+
+fn exported(tab: BrowserTab, item: Str) -> List<Text> {
+  tab.click("Export")
+  tab.click(item)
+  file = tab.downloads().last() else panic("a file was downloaded")
+  file.text().lines().map(line => Text(line))
+}
+
+test "the results are exported with measured splits, and no time for a finish that isn't official" {
+  expect exported(open_race(), "Results and splits (CSV)") == [
+    "Place,Bib,Name,Chip time,Gender,Gender place,Age group,Age group place,Wave,Status,Out,Turn,Back",
+    "1,3,Cy,0:39:00,Men,1,M 40–49,1,Early,Official,0:08:00,0:20:00,0:31:00",
+    "2,1,Ada,0:40:01,Women,1,F 30–39,1,Early,Official,0:08:00,0:20:00,0:32:00",
+    "2,2,Bo,0:40:01,Men,2,M 40–49,2,Late,Official,0:08:00,0:20:00,0:32:00",
+    "4,8,Hana,0:50:00,Women,2,F 30–39,2,Late,Official,0:10:00,0:25:00,0:40:00",
+    ",4,Dee,,Women,,F 30–39,,Early,Held,0:08:00,,0:34:00",
+    ",5,Eli,,Men,,M 20–29,,Early,Held,0:08:00,0:11:00,0:26:00",
+    ",6,Fay,,Women,,F 50–59,,Early,No finish,0:10:00,0:25:00,0:40:00",
+    ",7,Gus,,Men,,M 30–39,,Late,Not seen,,,",
+  ]
+}
+
+test "the exceptions are exported separately, and a name can't run as a formula" {
+  tab = open_race(Sheets { ..small_race, runners: small_race.runners.replace("Eli", "=Eli") })
+  expect exported(tab, "Missed checkpoints (CSV)")[1..]
+    == ["Turn,4,Dee,0:21:00,Held", "Finish,6,Fay,0:50:00,No finish"]
+  expect exported(tab, "Impossible paces (CSV)")[1..]
+    == [`"Out to Turn","5","'=Eli","3","0:03:00","0:01:00","Too fast","Held"`]
+}
+
+test "a saved race opens on another computer, with its name and decisions" {
+  tab = open_race()
+  open_screen(tab, "Review")
+  tab.click("Accept Dee")
+  open_screen(tab, "Data")
+  tab.type("Race name", "Harbor 10K")
+  tab.click("Save the race to a file")
+  saved = tab.downloads()[0]
+  expect saved.name == "Harbor 10K race.json"
+
+  other = open_tab("/", browser: "laptop")
+  open_screen(other, "Data")
+  other.add_file("other.json", "application/json", "\{}".bytes)
+  other.type(css(".race-bar input[type=file]"), "other.json")
+  expect other.is_visible("That isn't a race that this page saved.")
+  other.add_file("race.json", "application/json", saved.body)
+  other.type(css(".race-bar input[type=file]"), "race.json")
+  expect places(other).has("4 Dee 44:00") and other.texts(css("h1")) == ["Harbor 10K"]
+}
+
+test "the sample gives way to a new race at once, but a real race only after a warning" {
+  tab = open_tab("/")
+  tab.click("Time your own race")
+  expect tab.texts(css("h1")) == ["Untitled race"] and tab.value("Course sheet") == ""
+  tab.type("Course sheet", "Start,0,A")
+  tab.click("Start a new race")
+  tab.click("Cancel")
+  expect tab.value("Course sheet") == "Start,0,A"
+  tab.click("Load the sample")
+  tab.click("Replace it")
+  wait(1s)
+  expect tab.value("Course sheet").contains("Finish, 42.195, FINISH")
+}
+
+test "a new race doesn't inherit decisions about the same bibs" {
+  tab = open_race()
+  open_screen(tab, "Review")
+  tab.click("Disqualify Eli")
+  open_screen(tab, "Data")
+  tab.click("Start a new race")
+  tab.click("Replace it")
+  expect (tab.stored(:local, "rulings") else "").contains(`"decisions":{}`)
+}
