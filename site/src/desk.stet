@@ -73,6 +73,13 @@ pub fn set_sheet(sheet: Sheet, text: Str) {
   @saved_sheets.set(sheets_key, @sheets.with_text(sheet, text))
 }
 
+// The sheet's own header goes first, so that the new lines aren't read by an earlier file's.
+pub fn add_to_sheet(sheet: Sheet, text: Str) {
+  save_draft()
+  before = @sheets.text(sheet).trim_end()
+  set_sheet(sheet, if before.is_empty() { text } else { "{before}\n{sheet.header}\n{text}" })
+}
+
 // Accepts these finishes as they were seen. Another tab may have disqualified one since, which
 // stands.
 pub fn accept(seen: [Outcome]) {

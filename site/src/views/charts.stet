@@ -49,6 +49,7 @@ view RunnerLine(outcome: Outcome, course: Course, scale: Scale) {
     points={scale.points(outcome.track.route, course)}
     class.held={outcome.status is :held(_)}
     class.unranked={outcome.status is :no_finish | :disqualified}
+    role="presentation"
     on.click={navigation.open_runner(runner.bib)}
   >
     <title>"{runner.bib} {runner.name}"</title>

@@ -1,6 +1,9 @@
 // The screen where the crew pastes the six sheets.
+import uploads
 import extra/code_view { CodeField, Mark }
+import widgets/dialog
 import widgets/tabs
+import widgets/toasts
 import ../desk
 import ../navigation
 import ../sheets/inputs { Report }
@@ -8,6 +11,10 @@ import ../sheets/sheet { Problem, Sheet }
 import ./sheet_help { example, explanation, row_noun }
 
 const most_problems_listed = 20
+
+// A browser takes seconds over each key in a field that has more than this.
+const most_bytes_edited = 1_000_000
+const preview_bytes = 3000
 
 pub view SheetScreen() {
   <div class="sheets">
@@ -56,26 +63,63 @@ view Editor(sheet: Sheet) {
     if desk.draft is none { @text = @saved }
   }
 
-  <div class="stack">
-    <hgroup>
-      <h2>{sheet.title}</h2>
-      <p>{explanation(sheet)}</p>
-    </hgroup>
+  <uploads.DropZone class="stack editor" on.files={for file in value { add_file(sheet, file) }}>
+    <Heading sheet={sheet}/>
+    if @text.size <= most_bytes_edited {
+      <CodeField
+        aria-label="{sheet.title} sheet"
+        placeholder={example(sheet)}
+        indent={"\t"}
+        marks={marks_for(@saved, @problems)}
+        value={edit @text}
+        on.input={desk.type_into(sheet, @text)}
+        on.blur={desk.save_draft()}
+      />
+    } else {
+      <p class="alert">
+        "This sheet is too long to edit here, so only its beginning is shown. You can still add files to it, or clear it."
+      </p>
+      <code_view.Lines text={@text.first_bytes(preview_bytes).cut_last('\n').0}/>
+    }
+    if not @problems.is_empty() { <Problems sheet={sheet} problems={@problems}/> }
     <p class="muted">
       "Columns: " <code>{sheet.header}</code>
-      ". Separate them by commas, tabs or semicolons. With a header line they can be in any order."
+      ". Separate them by commas, tabs or semicolons. Under a header line they can be in any order."
     </p>
-    <CodeField
-      aria-label="{sheet.title} sheet"
-      placeholder={example(sheet)}
-      indent={"\t"}
-      marks={marks_for(@saved, @problems)}
-      value={edit @text}
-      on.input={desk.type_into(sheet, @text)}
-      on.blur={desk.save_draft()}
-    />
-    if not @problems.is_empty() { <Problems sheet={sheet} problems={@problems}/> }
-  </div>
+  </uploads.DropZone>
+}
+
+view Heading(sheet: Sheet) {
+  <header class="section-heading">
+    <h2>{sheet.title}</h2>
+    <div class="row">
+      <uploads.FileButton on.files={for file in value { add_file(sheet, file) }}>
+        "Add a file"
+      </uploads.FileButton>
+      <button class="ghost" disabled={desk.sheets.text(sheet).is_empty()} on.click={clear(sheet)}>
+        "Clear"
+      </button>
+    </div>
+  </header>
+  <p>{explanation(sheet)}</p>
+}
+
+action add_file(sheet: Sheet, file: File) {
+  queue if running
+
+  match await Files.read_text(file) {
+    some(text) => desk.add_to_sheet(sheet, text)
+    none => toasts.show("That file isn't UTF-8 text. Save it as CSV, and try again.", kind: :error)
+  }
+}
+
+action clear(sheet: Sheet) {
+  skip if running
+
+  question = "Clear the {sheet.title} sheet?"
+  if await dialog.confirm(question, accept: "Clear it", is_destructive: true) {
+    desk.set_sheet(sheet, "")
+  }
 }
 
 fn marks_for(text: Str, problems: [Problem]) -> List<Mark> {

@@ -51,3 +51,36 @@ test "an open sheet follows a change in another tab" {
   wait(1s)
   expect tab.value("Waves sheet") == "Solo,9:00:00"
 }
+
+test "each mat's file adds to the reads, whatever its columns are" {
+  tab = open_race(Sheets { ..small_race, reads: "time;tag;reader\n9:00:05;3;S" })
+  open_sheet(tab, "Reads")
+  tab.add_file("b.csv", "text/csv", "B,3,9:09:05\r\nT,3,9:20:05\r\nB,3,9:32:05".bytes)
+  tab.add_file("f.csv", "text/csv", "\u{feff}Chip,Time,Mat\n3,9:39:05,F\n".bytes)
+  tab.add_file("f.xlsx", "application/zip", [0xff, 0xfe, 0xfd])
+  tab.drop_files(css(".editor"), ["b.csv", "f.xlsx", "f.csv"])
+  expect tab.is_visible("That file isn't UTF-8 text. Save it as CSV, and try again.")
+  expect places(tab) == ["1 Cy 39:00"] and tab.count(css(".left-out")) == 0
+}
+
+test "a sheet is cleared only after a warning" {
+  tab = open_race()
+  open_sheet(tab, "Chip swaps")
+  tab.click("Clear")
+  tab.click("Cancel")
+  expect tab.value("Chip swaps sheet") == small_race.swaps
+  tab.click("Clear")
+  tab.click("Clear it")
+  expect tab.value("Chip swaps sheet") == "" and tab.is_disabled("Clear")
+}
+
+test "a very long sheet is previewed, and all of it still counts" {
+  tab = open_race(Sheets {
+    ..small_race,
+    reads: "# {"x".repeat(98)}\n".repeat(10_000) + small_race.reads,
+  })
+
+  open_sheet(tab, "Reads")
+  expect tab.count(css(".editor textarea")) == 0
+  expect places(tab).size == 4
+}
