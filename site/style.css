@@ -48,6 +48,7 @@ main.inner { padding-block: 1.5rem 4rem }
 
 .runner-link { color: inherit; font-weight: 600; text-align: start; text-decoration-color: var(--border) }
 .estimate { color: var(--muted-foreground); font-style: italic }
+.struck { text-decoration: line-through }
 .impossible { color: var(--impossible); font-weight: 700 }
 
 .doubts { display: grid; gap: 0.35rem; margin: 0; padding: 0; list-style: none }

@@ -3,11 +3,13 @@ import storage
 import ./listing { Entry, list_everyone }
 import ./race_file { RaceFile, Rulings }
 import ./rules/course { Course }
+import ./rules/passages { Passage }
 import ./rules/settings { Settings }
 import ./rules/standings { Outcome, Standing, finishers, judge, rank }
 import ./rules/status { Evidence }
+import ./rules/strikes { Strike }
 import ./rules/times { second }
-import ./rules/tracking { Tracking, track_race }
+import ./rules/tracking { Policy, Tracking, track_race }
 import ./sample/sample
 import ./sheets/inputs { read_inputs }
 import ./sheets/sheet { Sheet, Sheets }
@@ -28,15 +30,18 @@ pub live title = if @rulings.title.is_blank() { "Untitled race" } else { @ruling
 pub live settings = @rulings.settings
 pub live decisions = @rulings.decisions
 
-// The slow steps read only these two settings, so a change to any other doesn't run them again.
-live gap = @settings.gap_seconds * second
-live limits = @settings.limits
+// The slow steps read only this, so a decision or a change of rounding doesn't run them again.
+live policy = Policy {
+  gap: @settings.gap_seconds * second,
+  limits: @settings.limits,
+  strikes: @rulings.strikes,
+}
 
 pub live inputs = read_inputs(@sheets)
 pub live course: Course? = @inputs.race?.course
 
 pub live tracking: Tracking = match @inputs.race {
-  some(race) => track_race(race.value, @gap, @limits)
+  some(race) => track_race(race.value, @policy)
   none => Tracking { tracks: [], unclaimed: [] }
 }
 
@@ -98,6 +103,14 @@ pub fn disqualify(bib: Str) {
 
 pub fn reopen(bib: Str) {
   @saved_rulings.change(it => _ = it.decisions.swap_remove(bib))
+}
+
+pub fn strike_out(passage: Passage) {
+  @saved_rulings.change(it => it.strikes.push(Strike.of(passage)))
+}
+
+pub fn restore(passage: Passage) {
+  @saved_rulings.change(it => it.strikes.retain(strike => not strike.hits(passage)))
 }
 
 pub fn set_settings(next: Settings) { @saved_rulings.change(it => it.settings = next) }

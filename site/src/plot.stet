@@ -15,7 +15,7 @@ pub fn scale_for(tracks: [Frozen<Track>], course: Course) -> Scale {
   var times = tracks.map(track => track.route.gun)
   for track in tracks {
     if split_at(course, track.route, course.finish()) is :estimated(time) { times.push(time) }
-    for passage in track.passages {
+    for passage in track.all_passages() {
       if course.has_mat(passage.mat) { times.extend([passage.first, passage.last]) }
     }
   }
@@ -64,7 +64,7 @@ pub fn Scale.points(self, route: Route, course: Course) -> Text {
 // The times and distances of the passages that weren't used. One on a mat that's crossed twice
 // could have been at either distance, so it's at both.
 pub fn unused_spots(track: Track, course: Course) -> List<(Millis, Int)> {
-  track.passages
+  track.all_passages()
     .filter(passage => track.route.use_of(passage) is none)
     .flat_map(
       passage => course.checkpoints

@@ -2,6 +2,7 @@
 import json { Json }
 import ./rules/settings { Settings }
 import ./rules/status { Decision }
+import ./rules/strikes { Strike }
 import ./sheets/sheet { Sheets }
 
 // Everything but the sheets. The decisions are by bib.
@@ -9,6 +10,7 @@ pub data Rulings {
   title: Text = "",
   settings: Settings = Settings {},
   decisions: Map<Text, Decision> = Map(),
+  strikes: List<Strike> = [],
 }
 
 pub Rulings is Json

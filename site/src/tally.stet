@@ -20,6 +20,7 @@ pub fn Tally.count(self, fate: Fate) -> Int { @fates.get(fate) else 0 }
 pub fn tally_of(race: Race, tracking: Tracking) -> Tally {
   var fates = Map<Fate, Int>(), chips = Map<Text, Int>(), mats = Map<Text, Int>()
   for track in tracking.tracks {
+    fates.get_or_insert(:struck, 0) += track.struck.size
     for passage in track.passages {
       fates.get_or_insert(fate_of(passage, race.course, track.route), 0) += 1
     }

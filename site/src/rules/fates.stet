@@ -10,6 +10,7 @@ pub table Fate     | label: Str {
   before_the_start | "Before their start"
   after_the_finish | "After their finish"
   out_of_sequence  | "Doesn't fit their route"
+  struck           | "Struck out"
 }
 
 pub fn fate_of(passage: Passage, course: Course, route: Route) -> Fate {

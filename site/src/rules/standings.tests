@@ -3,7 +3,7 @@ import ./choose { out_and_back }
 import ./reads { Read }
 import ./runners { Gender, runner }
 import ./times { minute }
-import ./tracking { Race, track_race }
+import ./tracking { Policy, Race, track_race }
 
 // Each runner starts at the gun, and finishes this many milliseconds after 100 minutes.
 fn race_of(field: [(Runner, Millis)]) -> Race {
@@ -34,7 +34,7 @@ fn places(settings: Settings) -> List<Text> {
     (runner("4", Gender.men, 30), 0),
     (runner("slow", Gender.men, 30), 60 * minute),
   ])
-  tracks = track_race(race, 20_000, settings.limits).tracks
+  tracks = track_race(race, Policy { gap: 20_000 }).tracks
   rank(finishers(judge(tracks, race.course, Map(), settings), settings.age_bands))
     .map(it => "#{it.finisher.runner.bib} {it.overall}/{it.in_gender}/{it.in_group}")
 }

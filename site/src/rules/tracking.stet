@@ -9,6 +9,7 @@ import ./passages { Passage, collapse }
 import ./reads { Read }
 import ./route { Route }
 import ./runners { Runner }
+import ./strikes { Strike, is_struck }
 import ./times { Millis }
 
 pub data Race {
@@ -21,13 +22,26 @@ pub data Race {
   reads: List<Read>,
 }
 
-pub data Track { runner: Runner, passages: List<Passage>, route: Route, doubts: List<Doubt> }
+// All that the crew has said about how to treat the reads.
+pub data Policy { gap: Millis, limits: Limits = Limits {}, strikes: List<Strike> = [] }
+
+// `passages` are those that the route was chosen from, which leaves out the `struck` ones.
+pub data Track {
+  runner: Runner,
+  passages: List<Passage>,
+  struck: List<Passage>,
+  route: Route,
+  doubts: List<Doubt>,
+}
+
+pub fn Track.all_passages(self) -> List<Passage> { @passages + @struck }
 
 // A track is shared by every list that mentions its runner, so it's frozen and not copied.
 pub data Tracking { tracks: List<Frozen<Track>>, unclaimed: List<Read> }
 
-pub fn track_race(race: Race, gap: Millis, limits: Limits) -> Tracking {
-  claim result.tracks.size == race.runners.size
+pub fn track_race(race: Race, policy: Policy) -> Tracking {
+  claim result.tracks.map(track => track.runner) == race.runners
+  claim every track in result.tracks { is_sound(track.value, race.course, policy) }
 
   // Runners are only ever timed by reads of a chip that they were wearing.
   claim every track in result.tracks {
@@ -40,30 +54,33 @@ pub fn track_race(race: Race, gap: Millis, limits: Limits) -> Tracking {
   var tracks = List<Frozen<Track>>()
   for runner in race.runners {
     reads = dealt.by_bib.get(runner.bib) else []
-    tracks.push(Frozen.of(track_runner(runner, reads, race.course, gap, limits)))
+    tracks.push(Frozen.of(track_runner(runner, reads, race.course, policy)))
   }
 
   Tracking { tracks, unclaimed: dealt.unclaimed }
 }
 
-fn track_runner(
-  runner: Runner,
-  reads: [Read],
-  course: Course,
-  gap: Millis,
-  limits: Limits,
-) -> Track {
-  claim result.runner == runner and result.route.gun == runner.wave.gun
+// The route begins at the runner's own gun, has the right mat at each checkpoint and nothing that
+// was struck out, and if it ends in a finish that isn't believable then there's a doubt about it.
+spec fn is_sound(track: Track, course: Course, policy: Policy) -> Bool {
+  route = track.route
+  is_unquestioned = track.doubts.is_empty() and route.time_at(course.finish()) is not none
+  route.gun == track.runner.wave.gun
+    and (every it in route.crossings { is_drawn_from(it, course, track.passages) })
+    and (every it in route.crossings { not is_struck(it.passage, policy.strikes) })
+    and (not is_unquestioned or is_believable(course, route, policy.limits))
+}
+
+fn track_runner(runner: Runner, reads: [Read], course: Course, policy: Policy) -> Track {
+  claim result.runner == runner and is_sound(result, course, policy)
   claim every crossing in result.route.crossings {
-    is_drawn_from(crossing, course, result.passages)
-      and every it in crossing.passage.reads { reads.has(it) }
+    every it in crossing.passage.reads { reads.has(it) }
   }
 
-  claim if result.doubts.is_empty() and result.route.time_at(course.finish()) is not none {
-    is_believable(course, result.route, limits)
-  }
-
-  passages = collapse(reads, gap)
-  route = choose_route(course, runner.wave.gun, passages, limits)
-  Track { runner, doubts: doubts_about(course, route, passages, limits), passages, route }
+  found = collapse(reads, policy.gap)
+  passages = found.filter(it => not is_struck(it, policy.strikes))
+  struck = found.filter(it => is_struck(it, policy.strikes))
+  route = choose_route(course, runner.wave.gun, passages, policy.limits)
+  doubts = doubts_about(course, route, passages, policy.limits)
+  Track { runner, passages, struck, route, doubts }
 }

@@ -8,7 +8,7 @@ fn outcomes_of(sample: Sample) -> List<Outcome> {
   inputs = read_inputs(sample.sheets)
   expect inputs.reports.all(it => it.problems.is_empty())
   race = inputs.race else panic("the sample has no problems")
-  tracks = tracking.track_race(race.value, 20 * second, Settings {}.limits).tracks
+  tracks = tracking.track_race(race.value, tracking.Policy { gap: 20 * second }).tracks
   judge(tracks, race.course, Map(), Settings {})
 }
 

@@ -32,6 +32,9 @@ pub view RunnerSheet(bib: Str, course: Course) {
       <h3>"Splits"</h3>
       <Splits track={outcome.track.value} course={course}/>
       <h3>"Passages"</h3>
+      <p class="muted">
+        "If you know that one is wrong, strike it out, and the route is chosen again without it."
+      </p>
       <Passages track={outcome.track.value} course={course}/>
     </div>
   </dialog.Sheet>

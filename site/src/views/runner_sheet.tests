@@ -1,5 +1,5 @@
 import test_tabs { css }
-import ../helpers { open_race, open_runner, small_race }
+import ../helpers { open_race, open_runner, places, small_race }
 import ../sheets/sheet { Sheets }
 
 with test_tabs
@@ -17,13 +17,13 @@ test "a runner's drawer has their places, their splits and why each passage was 
     "Finish 10 09:40:30.2 40:00.2 4:00/km",
   ]
   expect tab.texts(css(".passages tbody tr")) == [
-    "08:40:00.0 F 1 1 1 Before their gun",
-    "09:00:28.0 S 1 2 2 Start",
-    "09:08:30.0 B 1 1 4 Out",
-    "09:20:30.0 T 1 1 5 Turn",
-    "09:32:30.0 B 1 1 6 Back",
-    "09:40:30.2 F 1 2 7 Finish",
-    "09:50:00.0 F 1 1 9 After their finish",
+    "08:40:00.0 F 1 1 1 Before their gun Strike out",
+    "09:00:28.0 S 1 2 2 Start Strike out",
+    "09:08:30.0 B 1 1 4 Out Strike out",
+    "09:20:30.0 T 1 1 5 Turn Strike out",
+    "09:32:30.0 B 1 1 6 Back Strike out",
+    "09:40:30.2 F 1 2 7 Finish Strike out",
+    "09:50:00.0 F 1 1 9 After their finish Strike out",
   ]
   tab.click("Close")
   expect tab.count(css(".runner")) == 0
@@ -60,4 +60,20 @@ test "someone who was never read has an empty drawer that says so" {
   tab = open_race()
   open_runner(tab, "Gus")
   expect tab.is_visible("No mat read their chip.")
+}
+
+test "striking out a cool-down brings back the real finish, and restoring it holds that again" {
+  reads = small_race.reads.replace("B,3,9:32:05", "B,3,9:48:00\nF,3,10:00:00")
+  tab = open_race(Sheets { ..small_race, reads })
+  open_runner(tab, "Cy")
+  expect tab.texts(css(".doubts li")) == ["The finish mat also saw them earlier, at 09:39:05."]
+  tab.click("Strike out B at 09:47:00.0")
+  expect tab.texts(css(".doubts li")) == ["No read at Back."]
+  tab.click("Accept Cy")
+  tab.reload()
+  expect places(tab).first() == "1 Cy 39:00"
+
+  open_runner(tab, "Cy")
+  tab.click("Restore B at 09:47:00.0")
+  expect tab.texts(css(".runner .ruling .primary")) == ["Accept 59:55"]
 }

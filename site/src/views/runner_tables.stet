@@ -3,7 +3,7 @@ import fields
 import extra/data_table { Table, column }
 import ../desk
 import ../rules/course { Course }
-import ../rules/fates { fate_of }
+import ../rules/fates { Fate, fate_of }
 import ../rules/legs { legs_of }
 import ../rules/passages { Passage }
 import ../rules/splits { split_at }
@@ -72,50 +72,44 @@ pub view Splits(track: Track, course: Course) {
   </Table>
 }
 
-data PassageRow {
-  line: Int,
-  mat: Text,
-  clock: Text,
-  chip: Text,
-  reads: Int,
-  fate: Text,
-  is_accepted: Bool,
-}
-
+data PassageRow { line: Int, mat: Text, clock: Text, chip: Text, reads: Int, use: Text, fate: Fate }
 PassageRow is fields.Fields
 
 fn passage_row(passage: Passage, track: Track, course: Course) -> PassageRow {
   first = passage.reads[0]
-  used_for = track.route.use_of(passage)
+  fate = if track.struck.has(passage) { Fate.struck } else { fate_of(passage, course, track.route) }
   PassageRow {
     line: first.line,
     mat: passage.mat,
     clock: clock_text(passage.first, 1),
     chip: first.chip,
     reads: passage.reads.size,
-    fate: match used_for {
+    use: match track.route.use_of(passage) {
       some(at) => course.name(at)
-      none => fate_of(passage, course, track.route).label
+      none => fate.label
     },
-    is_accepted: used_for is not none,
+    fate,
   }
 }
 
 pub view Passages(track: Track, course: Course) {
-  live rows = track.passages.sorted_by(it => it.first).map(it => passage_row(it, track, course))
-  live table = data_table.table(
-    @rows,
-    row => "{row.line}",
-    columns: [
-      column("clock", "First read", sortable: false),
-      column("mat", "Mat", sortable: false),
-      column("chip", "Chip", sortable: false),
-      column("reads", "Reads", sortable: false, numeric: true),
-      column("line", "From line", sortable: false, numeric: true),
-      column("fate", "Used for", sortable: false),
-    ],
-    is_paged: false,
-  )
+  live passages = track.all_passages().sorted_by(it => it.first)
+  live columns = [
+    column("clock", "First read", sortable: false),
+    column("mat", "Mat", sortable: false),
+    column("chip", "Chip", sortable: false),
+    column("reads", "Reads", sortable: false, numeric: true),
+    column("line", "From line", sortable: false, numeric: true),
+    column("use", "Used for", sortable: false),
+    data_table.actions_column("Strike out or restore", 100),
+  ]
+  live rows = @passages.map(it => passage_row(it, track, course))
+  live table = data_table.table(@rows, row => "{row.line}", @columns, is_paged: false)
+
+  fn toggle(row: PassageRow) {
+    passage = @passages.first_where(it => it.reads[0].line == row.line) else return
+    if row.fate is :struck { desk.restore(passage) } else { desk.strike_out(passage) }
+  }
 
   <Table
     table={@table}
@@ -125,7 +119,23 @@ pub view Passages(track: Track, course: Course) {
     class="passages"
   >
     view cell(row, field) {
-      <span class.muted={not row.is_accepted}>"{@table.cell_text(row, field)}"</span>
+      if field == "actions" {
+        verb = if row.fate is :struck { "Restore" } else { "Strike out" }
+        <button
+          class="ghost small"
+          aria-label="{verb} {row.mat} at {row.clock}"
+          on.click={toggle(row)}
+        >
+          {verb}
+        </button>
+      } else {
+        <span
+          class.muted={row.fate is not :accepted}
+          class.struck={row.fate is :struck and field != "use"}
+        >
+          {@table.cell_text(row, field)}
+        </span>
+      }
     }
   </Table>
 }

@@ -1,0 +1,27 @@
+// A reviewer can strike out a passage, and the route is then chosen without it.
+import json { Json }
+import ./passages { Passage }
+import ./reads { Read }
+import ./times { Millis }
+
+// It names one of the passage's reads as the mat wrote it, which holds good when lines move or a
+// clock is corrected.
+pub data Strike { mat: Text, chip: Text, shown: Millis }
+pub Strike is Json
+
+pub fn Strike.of(passage: Passage) -> Strike {
+  claim result.hits(passage)
+
+  first = passage.reads[0]
+  Strike { mat: first.mat, chip: first.chip, shown: first.shown }
+}
+
+pub fn Strike.hits(self, passage: Passage) -> Bool { passage.reads.any(it => @names(it)) }
+
+fn Strike.names(self, it: Read) -> Bool {
+  it.shown == @shown and it.mat == @mat and it.chip == @chip
+}
+
+pub fn is_struck(passage: Passage, strikes: [Strike]) -> Bool {
+  strikes.any(it => it.hits(passage))
+}
