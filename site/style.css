@@ -44,7 +44,7 @@ main.inner { padding-block: 1.5rem 4rem }
 .sheet-label { display: grid; text-align: start; line-height: 1.3; padding-block: 0.25rem }
 .race-bar { display: flex; flex-wrap: wrap; align-items: end; justify-content: space-between; gap: 1rem; padding-bottom: 1.5rem; border-bottom: 1px solid var(--border) }
 .race-bar label { flex: 0 1 22rem }
-.left-out, .sample-notice { display: flex; flex-wrap: wrap; align-items: center; justify-content: space-between }
+.notice { display: flex; flex-wrap: wrap; align-items: center; justify-content: space-between }
 
 .runner-link { color: inherit; font-weight: 600; text-align: start; text-decoration-color: var(--border) }
 .estimate { color: var(--muted-foreground); font-style: italic }

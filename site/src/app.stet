@@ -31,7 +31,7 @@ view Page() {
 }
 
 view Masthead() {
-  <header class="masthead dark">
+  <header id="masthead" class="masthead dark">
     <div class="inner">
       <div class="masthead-top">
         <div>

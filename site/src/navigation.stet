@@ -16,9 +16,17 @@ pub var sheet = Sheet.course
 // The bib of the runner whose drawer is open.
 pub var runner: Text? = none
 
-pub fn show(next: Screen) { @screen = next }
+pub fn show(next: Screen) {
+  if next != @screen { scroll_to_top() }
+  @screen = next
+}
 
-pub fn show_sheet(next: Sheet) { (@screen, @sheet) = (:sheets, next) }
+pub fn show_sheet(next: Sheet) {
+  show(:sheets)
+  @sheet = next
+}
+
+pub fn scroll_to_top() { Window.scroll_to("masthead") }
 
 pub fn open_runner(bib: Str) { @runner = bib }
 

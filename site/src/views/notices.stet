@@ -17,7 +17,7 @@ pub view NoResultsYet() {
 
 pub view LeftOutLines() {
   for report in desk.inputs.reports if not report.problems.is_empty() {
-    <div class="alert warning left-out">
+    <div class="alert warning notice left-out">
       <p>
         "These results leave out {report.problems.size.with_noun("bad line")} of the {report.sheet.title} sheet."
       </p>

@@ -61,7 +61,7 @@ pub view RaceBar() {
 }
 
 pub view SampleNotice() {
-  <div class="alert sample-notice">
+  <div class="alert notice">
     <p>
       "This is a made-up race, with warm-ups, bad clocks and a shortcut or two. Look around, or paste your own reads."
     </p>

@@ -4,6 +4,7 @@ import extra/data_table/pagination { Pagination }
 import widgets/dialog
 import ../desk
 import ../listing { status_label }
+import ../navigation
 import ../rules/course { Course, start }
 import ../rules/standings { Outcome }
 import ../rules/status { Decision }
@@ -18,6 +19,12 @@ pub view Review(course: Course) {
   live page_count = @cases.size.ceil_div(cards_a_page)
   live page_number = max(min(@chosen_page, @page_count), 1)
 
+  fn turn_to(number: Int) {
+    @chosen_page = number
+    navigation.scroll_to_top()
+  }
+
+  <MissingFinishes course={course}/>
   if @cases.is_empty() {
     <div class="empty">
       <Icon name={icons.circle_check}/>
@@ -37,7 +44,7 @@ pub view Review(course: Course) {
       }
     </div>
     if @page_count > 1 {
-      <Pagination page={@page_number} page_count={@page_count} on.change={@chosen_page = value}/>
+      <Pagination page={@page_number} page_count={@page_count} on.change={turn_to(value)}/>
     }
   </section>
 }
@@ -55,6 +62,22 @@ fn cases_to_review(course: Course) -> List<Outcome> {
 
 fn is_doubtful_finish(outcome: Outcome, course: Course) -> Bool {
   not outcome.track.doubts.is_empty() and outcome.track.route.time_at(course.finish()) is not none
+}
+
+// These have no time to accept, so they aren't among the cases, but they mustn't be overlooked.
+view MissingFinishes(course: Course) {
+  live count = desk.outcomes.count(
+    it => it.status is :no_finish and it.track.doubts.has(:missed(course.finish()))
+  )
+
+  if @count == 0 { return }
+  <div class="alert notice missing-finishes">
+    <p>
+      "{@count.with_noun("runner")} reached {course.name(course.finish() - 1)} with no read at the finish. "
+      "If a backup timer has their time, add it to the reads."
+    </p>
+    <button on.click={navigation.show(:exceptions)}>"See who"</button>
+  </div>
 }
 
 view Summary(course: Course) {

@@ -100,3 +100,15 @@ test "a long review has pages, and a clean race has none" {
   clean = open_race(Sheets { ..small_race, runners: "1,Ada,F,34,Early", swaps: "" })
   expect cases(clean).is_empty() and clean.is_visible("Nothing to review")
 }
+
+test "the review mentions someone whose finish is missing, until a backup read supplies it" {
+  tab = open_race()
+  open_screen(tab, "Review")
+  expect tab.has_text(css(".missing-finishes"), "1 runner reached Back with no read at the finish.")
+  open_sheet(tab, "Reads")
+  tab.add_file("backup.csv", "text/csv", "F,6,9:52:00".bytes)
+  tab.drop_files(css(".editor"), ["backup.csv"])
+  expect places(tab).last() == "5 Fay 52:00"
+  open_screen(tab, "Review")
+  expect tab.count(css(".missing-finishes")) == 0
+}
