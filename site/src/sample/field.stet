@@ -40,10 +40,10 @@ table story_of(index: Int) -> Story {
   38        => :takes_the_tram
   45 or 118 => :runs_with_a_friend
   52        => :unread_at(:finish)
-  67        => :jumps_a_wave
+  68        => :jumps_a_wave
   74        => :read_only_on_wandering_back
   89        => :unread_at(:start)
-  96        => :unread_at(:km25)
+  98        => :unread_at(:km25)
   31 or 150 => :drops_out_after(:km25)
   103       => :drops_out_after(:km10)
   59 or 127 => :stays_home

@@ -22,7 +22,8 @@ circle.measured { fill: var(--runner); stroke: var(--background); stroke-width: 
 circle.estimated { fill: var(--background); stroke: var(--held); stroke-width: 2 }
 circle.unused { fill: var(--muted-foreground); fill-opacity: 0.65 }
 
-figcaption, .keys { display: flex; flex-wrap: wrap; gap: 0.25rem 1.1rem; margin: 0; padding-inline-start: 4rem; color: var(--muted-foreground); font-size: 0.8rem }
+figcaption, .keys { display: flex; flex-wrap: wrap; gap: 0.25rem 1.1rem; margin: 0; color: var(--muted-foreground); font-size: 0.8rem }
+figcaption { padding-inline-start: 4rem }
 .key { display: inline-flex; align-items: center; gap: 0.4rem }
 .key::before { content: ""; box-sizing: border-box; width: 9px; height: 9px; border-radius: 9px; background: var(--runner) }
 .key.line::before { width: 16px; height: 3px }

@@ -36,7 +36,7 @@ view Overall() {
 
   <section class="stack">
     <h2>"Overall results"</h2>
-    <DataTable table={@table} label="Overall results" class="results">
+    <DataTable table={@table} label="Overall results" cards={false} class="results">
       view cell(entry, field) { <Cell entry={entry} field={field}/> }
     </DataTable>
   </section>

@@ -74,7 +74,7 @@ view MissingFinishes(course: Course) {
   <div class="alert notice missing-finishes">
     <p>
       "{@count.with_noun("runner")} reached {course.name(course.finish() - 1)} with no read at the finish. "
-      "If a backup timer has their time, add it to the reads."
+      "If a backup timer has their time, add it to the reads, by the finish mat's clock."
     </p>
     <button on.click={navigation.show(:exceptions)}>"See who"</button>
   </div>

@@ -50,7 +50,7 @@ pub view Splits(track: Track, course: Course) {
       column("checkpoint", "Checkpoint", sortable: false),
       column("km", "km", sortable: false, numeric: true),
       column("clock", "Time of day", sortable: false, numeric: true),
-      column("elapsed", "Since their start", sortable: false, numeric: true),
+      column("elapsed", "Split", sortable: false, numeric: true),
       column("pace", "Pace", sortable: false, numeric: true),
     ],
     is_paged: false,
@@ -95,13 +95,13 @@ fn passage_row(passage: Passage, track: Track, course: Course) -> PassageRow {
 pub view Passages(track: Track, course: Course) {
   live passages = track.all_passages().sorted_by(it => it.first)
   live columns = [
-    column("clock", "First read", sortable: false),
-    column("mat", "Mat", sortable: false),
-    column("chip", "Chip", sortable: false),
-    column("reads", "Reads", sortable: false, numeric: true),
-    column("line", "From line", sortable: false, numeric: true),
-    column("use", "Used for", sortable: false),
-    data_table.actions_column("Strike out or restore", 100),
+    column("clock", "First read", sortable: false, width: 104),
+    column("mat", "Mat", sortable: false, width: 100),
+    column("chip", "Chip", sortable: false, width: 100),
+    column("reads", "Reads", sortable: false, width: 64, numeric: true),
+    column("line", "From line", sortable: false, width: 96, numeric: true),
+    column("use", "Used for", sortable: false, width: 196),
+    data_table.actions_column("Strike out or restore", 90),
   ]
   live rows = @passages.map(it => passage_row(it, track, course))
   live table = data_table.table(@rows, row => "{row.line}", @columns, is_paged: false)
@@ -121,11 +121,7 @@ pub view Passages(track: Track, course: Course) {
     view cell(row, field) {
       if field == "actions" {
         verb = if row.fate is :struck { "Restore" } else { "Strike out" }
-        <button
-          class="ghost small"
-          aria-label="{verb} {row.mat} at {row.clock}"
-          on.click={toggle(row)}
-        >
+        <button class="link" aria-label="{verb} {row.mat} at {row.clock}" on.click={toggle(row)}>
           {verb}
         </button>
       } else {

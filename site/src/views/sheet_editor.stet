@@ -68,7 +68,7 @@ view Editor(sheet: Sheet) {
     if @text.size <= most_bytes_edited {
       <CodeField
         aria-label="{sheet.title} sheet"
-        placeholder={example(sheet)}
+        placeholder="Paste lines like these:\n{example(sheet)}"
         indent={"\t"}
         marks={marks_for(@saved, @problems)}
         value={edit @text}

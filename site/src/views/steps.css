@@ -1,4 +1,4 @@
-.steps { margin: 0; padding: 0; list-style: none; counter-reset: step }
+.steps { margin: 0.5rem 0 0; padding: 0; list-style: none; counter-reset: step }
 .step { position: relative; display: grid; grid-template-columns: minmax(0, 1fr) 17rem; gap: 1rem 3rem; margin: 0; padding: 0 0 2.25rem 3.25rem }
 .step::before { counter-increment: step; content: counter(step); position: absolute; left: 0; top: -0.1rem; display: grid; place-items: center; width: 2rem; height: 2rem; border-radius: 50%; background: var(--ink); color: var(--high-vis); font-weight: 800 }
 .step:not(:last-child)::after { content: ""; position: absolute; left: calc(1rem - 1px); top: 2.2rem; bottom: 0.4rem; border-left: 2px solid var(--border) }
@@ -12,7 +12,7 @@
 .facts li { margin: 0 }
 .fates li { display: grid; grid-template-columns: 12rem 3rem 1fr; align-items: center; gap: 0.6rem; max-width: 34rem; margin: 0 }
 .fates b { color: var(--foreground); text-align: end }
-.fates div { height: 0.6rem; border-radius: 2px; background: var(--runner) }
+.fates div { height: 0.6rem; border-radius: 2px; background: var(--muted-foreground); opacity: 0.5 }
 
 .funnel { display: flex; margin: 0 }
 .funnel div { position: relative; display: flex; flex-direction: column-reverse }

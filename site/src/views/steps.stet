@@ -108,7 +108,8 @@ view Fates(tally: Tally) {
   live unused = Fate.all.filter(fate => fate != :accepted and tally.count(fate) > 0)
   live most = @unused.map(fate => tally.count(fate)).max() else 1
 
-  <ul class="fates" aria-label="Passages that weren't used">
+  if not @unused.is_empty() { <p>"These weren't used:"</p> }
+  <ul class="fates">
     for fate in @unused {
       <li>
         <span>{fate.label}</span>
