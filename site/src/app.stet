@@ -5,7 +5,7 @@ import widgets/toasts
 import ./desk
 import ./navigation { Screen }
 import ./views/exception_lists { Exceptions }
-import ./views/notices { LeftOutLines, NoResultsYet }
+import ./views/notices { LeftOutLines, NoResultsYet, UnmatchedReads }
 import ./views/podiums { AgeGroups }
 import ./views/race_menus { ExportMenu, RaceBar, SampleNotice }
 import ./views/results { Results }
@@ -71,6 +71,7 @@ view CurrentScreen() {
     <SheetScreen/>
   } else if desk.course is some(course) {
     <LeftOutLines/>
+    <UnmatchedReads/>
     match navigation.screen {
       :review => <Review course={course}/>
       :age_groups => <AgeGroups/>

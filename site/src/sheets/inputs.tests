@@ -1,3 +1,6 @@
+import ../rules/times { clock_text }
+import ../rules/tracking { Policy, track_race }
+
 const small = Sheets {
   course: "Start,0,A\n5K,5,B\nFinish,10,A",
   waves: "All,9:00:00",
@@ -22,4 +25,29 @@ test "a typo in the finish's line doesn't turn the checkpoint before it into the
 test "a bad clock check stops the results, but a bad read is only left out" {
   expect stoppers(Sheets { ..small, clocks: "A,9:00:00" }) == [:clocks]
   expect stoppers(Sheets { ..small, reads: "{small.reads}\nA,1,noon" }).is_empty()
+}
+
+type Mat = a | b
+type Time = Int where 0 <= it < 86_400_000
+
+test "the route's rules hold for any reads and clocks, however absurd" (
+  gun: Time,
+  reads: List<(Mat, Time)>,
+  checks: List<(Mat, Time, Time)>,
+) {
+  sheets = Sheets {
+    course: "Start,0,A\nStep,0.001,B\nBack,500,B\nFinish,999,A",
+    waves: "All,{clock_text(gun, 3)}",
+    runners: small.runners,
+    reads: reads.map(((mat, time)) => "{mat.name},1,{clock_text(time, 3)}").join("\n"),
+    clocks: checks.first_items(2)
+      .map(((mat, shown, actual)) => "{mat.name},{clock_text(shown, 3)},{clock_text(actual, 3)}")
+      .join("\n"),
+  }
+
+  race = read_inputs(sheets).race else return
+  crossings = track_race(race.value, Policy { gap: 20_000 }).tracks[0].route.crossings
+  lines = crossings.flat_map(it => it.passage.reads.map(one => one.line))
+  expect Set.of(lines).size == lines.size
+  for at in 1..crossings.size { expect crossings[at - 1].time() < crossings[at].time() }
 }

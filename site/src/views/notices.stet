@@ -26,6 +26,19 @@ pub view LeftOutLines() {
   }
 }
 
+// A few stray chips are normal. When most are, the runners' chips are probably in the wrong column.
+pub view UnmatchedReads() {
+  tally = desk.tally else return
+
+  if tally.matched * 2 >= tally.reads { return }
+  <div class="alert warning notice unmatched">
+    <p>
+      "{(tally.reads - tally.matched).with_commas()} of the {tally.reads.with_commas()} reads are of chips that no runner had."
+    </p>
+    <button on.click={navigation.show_sheet(:runners)}>"Check the runners"</button>
+  </div>
+}
+
 view MendButton(report: Report) {
   verb = if report.is_missing() { "Paste" } else { "Mend" }
 

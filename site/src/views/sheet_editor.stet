@@ -63,6 +63,13 @@ view Editor(sheet: Sheet) {
     if desk.draft is none { @text = @saved }
   }
 
+  // A browser takes many seconds to lay out a huge paste, so that goes straight to the sheet.
+  fn paste(event: TextEvent) {
+    if event.text.size <= most_bytes_edited or not @text.is_blank() { return }
+    event.prevent_default()
+    desk.set_sheet(sheet, event.text)
+  }
+
   <uploads.DropZone class="stack editor" on.files={for file in value { add_file(sheet, file) }}>
     <Heading sheet={sheet}/>
     if @text.size <= most_bytes_edited {
@@ -73,6 +80,7 @@ view Editor(sheet: Sheet) {
         marks={marks_for(@saved, @problems)}
         value={edit @text}
         on.input={desk.type_into(sheet, @text)}
+        on.paste={paste(event)}
         on.blur={desk.save_draft()}
       />
     } else {

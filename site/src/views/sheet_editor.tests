@@ -74,13 +74,29 @@ test "a sheet is cleared only after a warning" {
   expect tab.value("Chip swaps sheet") == "" and tab.is_disabled("Clear")
 }
 
-test "a very long sheet is previewed, and all of it still counts" {
-  tab = open_race(Sheets {
-    ..small_race,
-    reads: "# {"x".repeat(98)}\n".repeat(10_000) + small_race.reads,
-  })
-
+test "a very long paste is previewed, and all of it still counts" {
+  tab = open_race(Sheets { ..small_race, reads: "" })
   open_sheet(tab, "Reads")
+  tab.paste("Reads sheet", "# {"x".repeat(98)}\n".repeat(10_000) + small_race.reads)
   expect tab.count(css(".editor textarea")) == 0
   expect places(tab).size == 4
+}
+
+test "a file that's dropped in the middle of typing loses nothing" {
+  tab = open_race()
+  open_sheet(tab, "Chip swaps")
+  tab.add_file("more.csv", "text/csv", "3,N3".bytes)
+  tab.type("Chip swaps sheet", "1,N1")
+  tab.drop_files(css(".editor"), ["more.csv"])
+  wait(1s)
+  expect tab.value("Chip swaps sheet") == "1,N1\nbib, chip, time\n3,N3"
+}
+
+test "the results say so when the reads' chips aren't the runners'" {
+  tab = open_race()
+  expect tab.count(css(".unmatched")) == 0
+  open_sheet(tab, "Runners")
+  tab.type("Runners sheet", "1,Ada,F,34,Early\n2,Bo,M,41,Late")
+  expect places(tab).size == 2
+  expect tab.texts(css(".unmatched p")) == ["24 of the 38 reads are of chips that no runner had."]
 }
