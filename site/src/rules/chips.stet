@@ -45,7 +45,7 @@ pub data Dealt { by_bib: Map<Text, List<Read>>, unclaimed: List<Read> }
 // A read has one wearer, so no read goes to two runners.
 pub fn Chips.deal(self, reads: [Read]) -> Dealt {
   claim every bib, theirs in result.by_bib {
-    every it in theirs { @wearer(it) == bib }
+    every it in theirs { reads.has(it) and @wearer(it) == bib }
   }
 
   claim result.by_bib.values().sum(theirs => theirs.size) + result.unclaimed.size == reads.size

@@ -60,6 +60,9 @@ pub fn Clock.unwrap(self, shown: Millis, gun: Millis) -> Millis {
 
 // A mat that has no checks is trusted.
 pub fn correct_reads(reads: [Read], clocks: Map<Text, Clock>, gun: Millis) -> List<Read> {
+  claim result.size == reads.size
+  claim every at, it in result { it == Read { ..reads[at], time: it.time } }
+
   reads.map(it => {
     time = match clocks.get(it.mat) {
       some(clock) => clock.correct(clock.unwrap(it.shown, gun))

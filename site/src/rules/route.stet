@@ -49,6 +49,9 @@ pub fn Route.followed_by(self, next: Crossing) -> Route {
 }
 
 pub fn Route.time_at(self, checkpoint: Int) -> Millis? {
+  claim (result is none) == (every it in @crossings { it.checkpoint != checkpoint })
+  claim every it in @crossings { it.checkpoint != checkpoint or result == it.time() }
+
   @crossings.first_where(it => it.checkpoint == checkpoint)?.time()
 }
 

@@ -16,7 +16,7 @@ pub fn judge(
   decisions: Map<Text, Decision>,
   settings: Settings,
 ) -> List<Outcome> {
-  claim result.size == tracks.size
+  claim result.map(it => it.track) == tracks
   claim every it in result {
     if it.status is :official(time) {
       is_measured(time, course, it.track.route, settings)
@@ -42,6 +42,11 @@ pub fn finishers(outcomes: [Outcome], bands: AgeBands) -> List<Finisher> {
     any it in outcomes {
       it.track.runner == finisher.runner and it.status == :official(finisher.time)
     }
+  }
+
+  claim every it in result {
+    it.gender == (it.runner.gender?.label else "")
+      and it.group == (it.runner.age_group(bands) else "")
   }
 
   claim every i in 1..result.size { result[i - 1].time <= result[i].time }

@@ -43,10 +43,13 @@ pub fn track_race(race: Race, policy: Policy) -> Tracking {
   claim result.tracks.map(track => track.runner) == race.runners
   claim every track in result.tracks { is_sound(track.value, race.course, policy) }
 
-  // Runners are only ever timed by reads of a chip that they were wearing.
+  // Runners are only ever timed by reads that were pasted, of a chip that they were wearing.
   claim every track in result.tracks {
     every crossing in track.route.crossings {
-      every it in crossing.passage.reads { race.chips.wearer(it) == track.runner.bib }
+      every it in crossing.passage.reads {
+        race.chips.wearer(it) == track.runner.bib
+          and any pasted in race.reads { it == Read { ..pasted, time: it.time } }
+      }
     }
   }
 
