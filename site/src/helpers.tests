@@ -44,6 +44,21 @@ pub const small_race = Sheets {
   clocks: "B,8:01:00,8:00:00",
 }
 
+// Here a place among women isn't the place in an age group. Ann runs 40:00, Bea 41:00, Cat 42:00
+// and Di 43:00. Eve ties with Cat, but isn't read at halfway.
+pub const club_race = Sheets {
+  course: "Start,0,S\nHalf,5,H\nFinish,10,F",
+  waves: "All,9:00:00",
+  runners: "1,Ann,F,30\n2,Bea,F,45\n3,Cat,F,31\n4,Di,F,46\n5,Eve,F,47",
+  reads: """
+    S,1,9:00:00 H,1,9:20:00 F,1,9:40:00
+    S,2,9:00:00 H,2,9:20:28 F,2,9:41:00
+    S,3,9:00:00 H,3,9:21:00 F,3,9:42:00
+    S,4,9:00:00 H,4,9:21:30 F,4,9:43:00
+    S,5,9:00:00 F,5,9:42:00
+    """.replace(" ", "\n"),
+}
+
 pub fn open_race(sheets: Sheets = small_race) -> BrowserTab {
   tab = open_tab("/")
   tab.store_file("sheets/race", json.encode(sheets).bytes)

@@ -15,6 +15,7 @@ test "the race's chart has a line for everyone who was seen, and the noise aroun
   expect tab.attribute(css(".race-chart polyline.unranked"), "points")
     == "25.88,100 37.65,80 55.29,50 72.94,20"
   expect tab.count(css(".race-chart circle.unused")) == 2
+  expect spot(tab, ".race-chart circle.unused:first-of-type") == "2.35% 0%"
 }
 
 // Dee's chart runs from 8:58 to 9:47, and she should have reached the turn at 9:22.

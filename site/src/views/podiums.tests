@@ -1,5 +1,5 @@
 import test_tabs { css }
-import ../helpers { open_race, open_screen, small_race }
+import ../helpers { club_race, open_race, open_screen, small_race }
 import ../sheets/sheet { Sheets }
 
 with test_tabs
@@ -36,4 +36,12 @@ test "with no ages there are no groups" {
   expect tab.texts(css(".results tbody tr")) == ["1 1 Ada 40:01 Early Official"]
   open_screen(tab, "Age groups")
   expect tab.is_visible("No age groups yet")
+}
+
+test "a held finish that ties for third could change the podium, and each group has its own places" {
+  tab = open_race(club_race)
+  expect tab.texts(css(".podium"))
+    == ["Women 4 finishers 1 Ann 40:00 2 Bea 41:00 3 Cat 42:00 1 held finish could change this"]
+  open_screen(tab, "Age groups")
+  expect tab.texts(css(".podium ol")) == ["1 Ann 40:00 2 Cat 42:00", "1 Bea 41:00 2 Di 43:00"]
 }

@@ -1,5 +1,5 @@
 import test_tabs { BrowserTab, css, open_tab, wait }
-import ../helpers { open_race, open_screen, places, small_race }
+import ../helpers { club_race, open_race, open_screen, places, small_race }
 import ../sheets/sheet { Sheets }
 
 with test_tabs
@@ -75,4 +75,9 @@ test "a new race doesn't inherit decisions about the same bibs" {
   tab.click("Start a new race")
   tab.click("Replace it")
   expect (tab.stored(:local, "rulings") else "").contains(`"decisions":{}`)
+}
+
+test "the export tells a place among women from a place in an age group" {
+  expect exported(open_race(club_race), "Results and splits (CSV)")[2]
+    == "2,2,Bea,0:41:00,Women,2,F 40–49,1,All,Official,0:20:28"
 }

@@ -1,5 +1,5 @@
 import test_tabs { BrowserTab, css, open_tab, wait }
-import ../helpers { open_race, open_runner, open_screen, open_sheet, places, small_race }
+import ../helpers { club_race, open_race, open_runner, open_screen, open_sheet, places, small_race }
 import ../sheets/sheet { Sheets }
 
 with test_tabs
@@ -111,4 +111,12 @@ test "the review mentions someone whose finish is missing, until a backup read s
   expect places(tab).last() == "5 Fay 52:00"
   open_screen(tab, "Review")
   expect tab.count(css(".missing-finishes")) == 0
+}
+
+test "a held finish that ties would share its place, and does once it's accepted" {
+  tab = open_race(club_race)
+  open_screen(tab, "Review")
+  expect tab.texts(css(".ruling small")) == ["Would be #3 overall"]
+  tab.double_click("Accept Eve")
+  expect places(tab)[2..] == ["3 Cat 42:00", "3 Eve 42:00", "5 Di 43:00"]
 }

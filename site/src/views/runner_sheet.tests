@@ -1,5 +1,5 @@
 import test_tabs { css }
-import ../helpers { open_race, open_runner, places, small_race }
+import ../helpers { club_race, open_race, open_runner, places, small_race }
 import ../sheets/sheet { Sheets }
 
 with test_tabs
@@ -76,4 +76,11 @@ test "striking out a cool-down brings back the real finish, and restoring it hol
   open_runner(tab, "Cy")
   tab.click("Restore B at 09:47:00.0")
   expect tab.texts(css(".runner .ruling .primary")) == ["Accept 59:55"]
+}
+
+test "each place is the runner's own, and a pace is to the nearest second" {
+  tab = open_race(club_race)
+  open_runner(tab, "Bea")
+  expect tab.texts(css(".runner .stats div"))[2..] == ["Women #2", "F 40–49 #1"]
+  expect tab.texts(css(".splits tbody tr"))[1] == "Half 5 09:20:28.0 20:28.0 4:06/km"
 }
