@@ -57,7 +57,7 @@ These are only tested.
 
 - The runners come from a sheet of their own, since age groups need ages.
 - A start is timed by the last read of its burst, and any other checkpoint by the first.
-- The route that uses the most passages wins, so a passage is never dropped to hide an impossible
+- The route that uses the most passages wins, so a checkpoint is never given up to hide an impossible
   pace. Then come the fewest impossible legs, the fewest skipped checkpoints, and the latest start,
   earliest finish and evenest pace.
 - A finish is also held if the finish mat saw the runner earlier in their race.

@@ -10,7 +10,7 @@ import ./times { Millis }
 
 // Routes are compared by these fields in order, and less is better.
 data Cost {
-  // This comes first so that a passage is never dropped just to hide an impossible pace.
+  // This comes first so that a checkpoint is never given up just to hide an impossible pace.
   unused_passages: Int,
   impossible_legs: Int = 0,
   skipped_checkpoints: Int = 0,

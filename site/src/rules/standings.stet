@@ -18,6 +18,11 @@ pub fn judge(
 ) -> List<Outcome> {
   claim result.map(it => it.track) == tracks
   claim every it in result {
+    decision = decisions.get(it.track.runner.bib)
+    it.status == status_of(course, it.track.route, it.track.doubts, decision, settings)
+  }
+
+  claim every it in result {
     if it.status is :official(time) {
       is_measured(time, course, it.track.route, settings)
         and (it.track.doubts.is_empty() or decisions.get(it.track.runner.bib) is some(:accepted(_)))

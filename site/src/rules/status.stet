@@ -11,6 +11,10 @@ pub data Evidence { gun: Millis, times: List<(Int, Millis)>, doubts: List<Doubt>
 pub Evidence is Json
 
 pub fn Evidence.of(route: Route, doubts: [Doubt]) -> Evidence {
+  claim result.gun == route.gun and result.doubts == doubts
+  claim result.times.size == route.crossings.size
+  claim every at, it in route.crossings { result.times[at] == (it.checkpoint, it.time()) }
+
   times = route.crossings.map(it => (it.checkpoint, it.time()))
   Evidence { gun: route.gun, times, doubts: doubts.list() }
 }
