@@ -59,6 +59,24 @@ pub const club_race = Sheets {
     """.replace(" ", "\n"),
 }
 
+const marathon_course = "Start,0,S\nHalf,21.1,H\n35K,35,B\n42K,42,C\nFinish,42.195,F"
+
+// The 42K mat misses Ann, who finishes in 3:30:00 and then walks back over it. Bea runs 3:44:00.
+pub const ann_reads = "S 9:01:00, H 10:45:00, B 11:55:00, F 12:31:00, C 12:37:00"
+pub const bea_reads = "S 9:01:00, H 10:50:00, B 12:05:00, C 12:44:00, F 12:45:00"
+
+// Takes the reads of Ann, Bea, Cat and Di in turn, for as many as run. The gun is at 9:00:00.
+pub fn race_with(reads: [Str], course: Str = marathon_course) -> Sheets {
+  var sheets = Sheets { course, waves: "All,9:00:00" }
+  for at, theirs in reads {
+    bib = at + 1
+    sheets.runners += "{bib},{["Ann", "Bea", "Cat", "Di"][at]},F,{30 + at}\n"
+    for it in theirs.split_text(", ") { sheets.reads += "{it.replace(" ", ",{bib},")}\n" }
+  }
+
+  sheets
+}
+
 pub fn open_race(sheets: Sheets = small_race) -> BrowserTab {
   tab = open_tab("/")
   tab.store_file("sheets/race", json.encode(sheets).bytes)

@@ -1,5 +1,8 @@
 import test_tabs { BrowserTab, css, open_tab, wait }
-import ../helpers { club_race, open_race, open_runner, open_screen, open_sheet, places, small_race }
+import ../helpers {
+  ann_reads, bea_reads, club_race, open_race, open_runner, open_screen, open_sheet, places,
+  race_with, small_race,
+}
 import ../sheets/sheet { Sheets }
 
 with test_tabs
@@ -119,4 +122,71 @@ test "a held finish that ties would share its place, and does once it's accepted
   expect tab.texts(css(".ruling small")) == ["Would be #3 overall"]
   tab.double_click("Accept Eve")
   expect places(tab)[2..] == ["3 Cat 42:00", "3 Eve 42:00", "5 Di 43:00"]
+}
+
+test "a finisher who walks back down the course is held, and wins once she's accepted" {
+  tab = open_race(race_with([ann_reads, bea_reads]))
+  expect cases(tab) == ["1 Ann Held"]
+  expect tab.texts(css(".ruling .primary")) == ["Accept 3:30:00"]
+  expect tab.texts(css(".case .doubts li"))
+    == ["No read at 42K.", "The 42K mat saw them after this finish, at 12:37:00."]
+  expect tab.count(css(".missing-finishes")) == 0
+  open_screen(tab, "Exceptions")
+  expect tab.texts(css(".misses tbody tr")) == ["42K 42 1 Ann ≈ 3:29:01 Held"]
+  expect places(tab) == ["1 Bea 3:44:00"]
+  expect tab.texts(css(".podium"))
+    == ["Women 1 finisher 1 Bea 3:44:00 1 held finish could change this"]
+
+  open_screen(tab, "Review")
+  tab.click("Accept Ann")
+  tab.reload()
+  expect places(tab) == ["1 Ann 3:30:00", "2 Bea 3:44:00"]
+}
+
+test "someone who walked back isn't accepted along with those who missed one split" {
+  no_half = "S 9:01:00, B 12:05:00, C 12:44:00, F 12:45:00"
+  tab = open_race(race_with([ann_reads, bea_reads, no_half, no_half]))
+  expect cases(tab) == ["1 Ann Held", "3 Cat Held", "4 Di Held"]
+  tab.click("Accept the 2 that missed only one split")
+  tab.click("Accept them")
+  expect cases(tab) == ["1 Ann Held", "3 Cat Official", "4 Di Official"]
+}
+
+test "every checkpoint after a finish counts as missed, and the card names the first" {
+  tab = open_race(race_with(["S 9:01:00, H 10:45:00, F 12:31:00, B 13:00:00, C 13:40:00"]))
+  expect cases(tab) == ["1 Ann Held"]
+  expect tab.texts(css(".ruling .primary")) == ["Accept 3:30:00"]
+  expect tab.texts(css(".case .doubts li")) == [
+    "No read at 35K.",
+    "No read at 42K.",
+    "The 35K mat saw them after this finish, at 13:00:00.",
+  ]
+}
+
+test "on two laps, a walk back is held, and lingering at halfway isn't a finish" {
+  tab = open_race(
+    race_with(
+      [
+        "S 9:01:00, A 9:50:00, S 10:45:00, S 12:31:00, A 13:05:00",
+        "S 9:01:00, A 9:50:00, S 10:45:00, S 10:45:30, A 11:35:00",
+      ],
+      course: "Start,0,S\n10K,10,A\nHalf,21.1,S\n31K,31.1,A\nFinish,42.195,S",
+    )
+  )
+
+  expect tab.texts(css(".results tbody .badge")) == ["Held", "No finish"]
+  expect cases(tab) == ["1 Ann Held"]
+  expect tab.texts(css(".ruling .primary")) == ["Accept 3:30:00"]
+  expect tab.texts(css(".case .doubts li"))
+    == ["No read at 31K.", "The 31K mat saw them after this finish, at 13:05:00."]
+}
+
+test "someone who crosses the start only after finishing is timed from the gun" {
+  tab = open_race(race_with(["F 9:25:00, S 9:30:00"], course: "Start,0,S\nFinish,5,F"))
+  expect cases(tab) == ["1 Ann Held"]
+  expect tab.texts(css(".ruling .primary")) == ["Accept 25:00"]
+  expect tab.texts(css(".case .doubts li")) == [
+    "No start after their gun, so they're timed from the gun.",
+    "The Start mat saw them after this finish, at 09:30:00.",
+  ]
 }

@@ -1,5 +1,5 @@
-import test_tabs { css }
-import ../helpers { club_race, open_race, open_runner, places, small_race }
+import test_tabs { BrowserTab, css }
+import ../helpers { ann_reads, club_race, open_race, open_runner, places, race_with, small_race }
 import ../sheets/sheet { Sheets }
 
 with test_tabs
@@ -83,4 +83,50 @@ test "each place is the runner's own, and a pace is to the nearest second" {
   open_runner(tab, "Bea")
   expect tab.texts(css(".runner .stats div"))[2..] == ["Women #2", "F 40–49 #1"]
   expect tab.texts(css(".splits tbody tr"))[1] == "Half 5 09:20:28.0 20:28.0 4:06/km"
+}
+
+fn open_ann(reads: Str) -> BrowserTab {
+  tab = open_race(race_with([reads]))
+  open_runner(tab, "Ann")
+  tab
+}
+
+// The open drawer's status, and its button to accept a time if it has one.
+fn verdict(tab: BrowserTab) -> List<Text> {
+  tab.texts(css(".runner-heading .badge, .runner .ruling .primary"))
+}
+
+test "the drawer of someone who walked back says where, and leaves that passage unused" {
+  tab = open_ann(ann_reads)
+  expect tab.texts(css(".runner .doubts li"))
+    == ["No read at 42K.", "The 42K mat saw them after this finish, at 12:37:00."]
+  expect tab.texts(css(".splits tbody tr"))[3..]
+    == ["42K 42 estimated ≈ 3:29:01", "Finish 42.195 12:31:00.0 3:30:00.0 5:00/km"]
+  expect tab.texts(css(".passages tbody tr"))[3..]
+    == ["12:31:00.0 F 1 1 4 Finish Strike out", "12:37:00.0 C 1 1 5 After their finish Strike out"]
+}
+
+test "a finish read before the last checkpoint counts only at a possible pace" {
+  too_fast = open_ann(ann_reads.replace("12:31:00", "12:12:59"))
+  expect verdict(too_fast) == ["No finish"]
+  expect too_fast.texts(css(".splits tbody tr"))[3] == "42K 42 12:37:00.0 3:36:00.0 6:00/km"
+  expect verdict(open_ann(ann_reads.replace("12:31:00", "12:13:00"))) == ["Held", "Accept 3:12:00"]
+}
+
+test "before a walk back, the finish is the earliest that isn't struck out" {
+  tab = open_ann("{ann_reads}, F 12:34:00")
+  expect verdict(tab) == ["Held", "Accept 3:30:00"]
+  tab.click("Strike out F at 12:31:00.0")
+  expect verdict(tab) == ["Held", "Accept 3:33:00"]
+  tab.click("Strike out F at 12:34:00.0")
+  expect verdict(tab) == ["No finish"]
+  expect tab.texts(css(".splits tbody tr"))[3] == "42K 42 12:37:00.0 3:36:00.0 6:00/km"
+}
+
+test "someone who walks back and crosses the finish again keeps that finish until it's struck out" {
+  tab = open_ann("{ann_reads}, F 12:39:00")
+  expect verdict(tab) == ["Held", "Accept 3:38:00"]
+  expect tab.texts(css(".doubts li")) == ["The finish mat also saw them earlier, at 12:31:00."]
+  tab.click("Strike out F at 12:39:00.0")
+  expect verdict(tab) == ["Held", "Accept 3:30:00"]
 }
