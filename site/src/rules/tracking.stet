@@ -42,6 +42,7 @@ pub data Tracking { tracks: List<Frozen<Track>>, unclaimed: List<Read> }
 pub fn track_race(race: Race, policy: Policy) -> Tracking {
   claim result.tracks.map(track => track.runner) == race.runners
   claim every track in result.tracks { is_sound(track.value, race.course, policy) }
+  claim every track in result.tracks { loses_no_finish(track.value, race.course, policy.limits) }
 
   // Runners are only ever timed by reads that were pasted, of a chip that they were wearing.
   claim every track in result.tracks {
@@ -74,8 +75,29 @@ spec fn is_sound(track: Track, course: Course, policy: Policy) -> Bool {
     and (not is_unquestioned or is_believable(course, route, policy.limits))
 }
 
+// A runner is left with no finish only if none of their spare passages could be one.
+spec fn loses_no_finish(track: Track, course: Course, limits: Limits) -> Bool {
+  track.route.time_at(course.finish()) is not none
+    or every it in track.passages { not could_be_finish(it, course, track.route, limits) }
+}
+
+// The passage is over the finish mat and isn't used. It was reached at a possible pace from the
+// last checkpoint whose passage had ended by then, or else from the gun.
+spec fn could_be_finish(passage: Passage, course: Course, route: Route, limits: Limits) -> Bool {
+  finish = course.checkpoints[course.checkpoints.size - 1]
+  (meters, span) = match route.crossings.last_where(it => it.passage.last < passage.first) {
+    some(from) => (finish.meters - course.meters(from.checkpoint), passage.first - from.time())
+    none => (finish.meters, passage.first - route.gun)
+  }
+
+  passage.mat == finish.mat
+    and (every it in route.crossings { it.passage != passage })
+    and limits.fastest * meters <= span <= limits.slowest * meters
+}
+
 fn track_runner(runner: Runner, reads: [Read], course: Course, policy: Policy) -> Track {
   claim result.runner == runner and is_sound(result, course, policy)
+  claim loses_no_finish(result, course, policy.limits)
   claim every crossing in result.route.crossings {
     every it in crossing.passage.reads { reads.has(it) }
   }
