@@ -26,6 +26,23 @@ or disqualify. **Results** and **Age groups** have the places, and **Exceptions*
 checkpoints and impossible paces. Click any runner for their splits, or to strike out a passage.
 The lists export as CSV, and the whole race saves to a file.
 
+## A finisher who walks back
+
+Someone who finishes, and then walks back over a mat that had missed them, can be given a route with
+no finish. So there's one more rule for such a route, and for no other.
+
+- Their finish is their earliest unused passage over the finish mat that isn't struck out, and that
+  they reached at a possible pace. The pace is from the last accepted checkpoint whose passage had
+  ended before it, or from their gun if there's none. With no such passage, nothing changes.
+- The checkpoints whose passages had ended before that finish stay. The rest count as missed.
+- The finish is held, and its card and the runner's drawer give the first read after it among the
+  passages given up, or failing that, one at the same instant. It needs its own decision, so the
+  button for those who missed only one split leaves it out.
+
+The limit is that the reads can't always tell a finish from a stray read. A stray one at a possible
+pace is held as a finish, so strike it out. A real finish stays "No finish" if its pace is
+impossible, or if its passage was accepted for another checkpoint on the same mat.
+
 ## The rules, and what's proved
 
 These are proved for every input, on the code in site/src/rules.
@@ -41,6 +58,10 @@ These are proved for every input, on the code in site/src/rules.
 - **A doubtful finish is held.** One with a missed checkpoint or an impossible pace between two
   checkpoints is official only if someone accepted it, with the same times and doubts that it has
   now. A finish with no doubts is official unless it's disqualified.
+- **A finish at a possible pace isn't lost.** If one of a runner's passages fits the rule above, their
+  route has a finish. It's the earliest that fits, and is official only if someone accepted it. A
+  route that was chosen with a finish stays as it is. That all of their passages reach this rule is
+  only tested.
 
 The proofs say nothing of a call that panics, as on a number too large for 64 bits.
 
@@ -50,6 +71,7 @@ These are only tested.
   true times of the made-up marathon.
 - The arithmetic of clock drift, where bursts end, the estimates, and which doubts are raised beyond
   those above.
+- Where and when someone was seen after their finish, and whom the button for one split accepts.
 - Reading the sheets, saving, the exports, and all that the page draws. Page tests read back the
   lists, figures and charts of races that were worked out by hand.
 

@@ -23,6 +23,8 @@ pub fn explain(doubt: Doubt, track: Track, course: Course) -> Text {
     :too_fast(leg) => "Too fast from {describe(leg, course)}."
     :too_slow(leg) => "Too slow from {describe(leg, course)}."
     :earlier_finish(time) => "The finish mat also saw them earlier, at {clock_text(time)}."
+    :seen_after_finish(at, time) =>
+      "The {course.name(at)} mat saw them after this finish, at {clock_text(time)}."
   }
 }
 

@@ -13,6 +13,8 @@ pub type Doubt =
   // The finish mat saw the runner during their race, so the finish that was chosen may be a
   // cool-down.
   | earlier_finish(time: Millis)
+  // The finish was recovered by giving up later passages, so it may be a stray read.
+  | seen_after_finish(checkpoint: Int, time: Millis)
 
 pub Doubt is Json
 

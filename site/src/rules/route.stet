@@ -48,6 +48,11 @@ pub fn Route.followed_by(self, next: Crossing) -> Route {
   Route { gun: @gun, crossings: @crossings + [next] }
 }
 
+// The part of the route whose passages had ended before this time.
+pub fn Route.before(self, time: Millis) -> Route {
+  Route { gun: @gun, crossings: @crossings.filter(it => it.passage.last < time) }
+}
+
 pub fn Route.time_at(self, checkpoint: Int) -> Millis? {
   claim (result is none) == (every it in @crossings { it.checkpoint != checkpoint })
   claim every it in @crossings { it.checkpoint != checkpoint or result == it.time() }

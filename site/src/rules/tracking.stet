@@ -7,6 +7,7 @@ import ./doubts { Doubt, doubts_about, is_believable }
 import ./legs { Limits }
 import ./passages { Passage, collapse }
 import ./reads { Read }
+import ./recover { could_be_finish, ends_at_earliest, recover_finish }
 import ./route { Route }
 import ./runners { Runner }
 import ./strikes { Strike, is_struck }
@@ -43,6 +44,9 @@ pub fn track_race(race: Race, policy: Policy) -> Tracking {
   claim result.tracks.map(track => track.runner) == race.runners
   claim every track in result.tracks { is_sound(track.value, race.course, policy) }
   claim every track in result.tracks { loses_no_finish(track.value, race.course, policy.limits) }
+  claim every track in result.tracks {
+    is_chosen_or_recovered(track.value, race.course, policy.limits)
+  }
 
   // Runners are only ever timed by reads that were pasted, of a chip that they were wearing.
   claim every track in result.tracks {
@@ -81,31 +85,35 @@ spec fn loses_no_finish(track: Track, course: Course, limits: Limits) -> Bool {
     or every it in track.passages { not could_be_finish(it, course, track.route, limits) }
 }
 
-// The passage is over the finish mat and isn't used. It was reached at a possible pace from the
-// last checkpoint whose passage had ended by then, or else from the gun.
-spec fn could_be_finish(passage: Passage, course: Course, route: Route, limits: Limits) -> Bool {
-  finish = course.checkpoints[course.checkpoints.size - 1]
-  (meters, span) = match route.crossings.last_where(it => it.passage.last < passage.first) {
-    some(from) => (finish.meters - course.meters(from.checkpoint), passage.first - from.time())
-    none => (finish.meters, passage.first - route.gun)
-  }
-
-  passage.mat == finish.mat
-    and (every it in route.crossings { it.passage != passage })
-    and limits.fastest * meters <= span <= limits.slowest * meters
+// The route is the one that was chosen, unless that had no finish. One that's found has a doubt.
+spec fn is_chosen_or_recovered(track: Track, course: Course, limits: Limits) -> Bool {
+  chosen = choose_route(course, track.runner.wave.gun, track.passages, limits)
+  track.route == chosen
+    or (chosen.time_at(course.finish()) is none
+      and ends_at_earliest(track.route, course, chosen, track.passages, limits)
+      and any it in track.doubts { it is :seen_after_finish(_, _) })
 }
 
 fn track_runner(runner: Runner, reads: [Read], course: Course, policy: Policy) -> Track {
   claim result.runner == runner and is_sound(result, course, policy)
   claim loses_no_finish(result, course, policy.limits)
+  claim is_chosen_or_recovered(result, course, policy.limits)
   claim every crossing in result.route.crossings {
     every it in crossing.passage.reads { reads.has(it) }
   }
 
   found = collapse(reads, policy.gap)
+  prove every passage in found {
+    every it in passage.reads { reads.has(it) }
+  }
+
   passages = found.filter(it => not is_struck(it, policy.strikes))
   struck = found.filter(it => is_struck(it, policy.strikes))
-  route = choose_route(course, runner.wave.gun, passages, policy.limits)
-  doubts = doubts_about(course, route, passages, policy.limits)
+  chosen = choose_route(course, runner.wave.gun, passages, policy.limits)
+  recovery = recover_finish(course, chosen, passages, policy.limits)
+  route = recovery?.route else chosen
+  prove every it in route.crossings { is_drawn_from(it, course, passages) }
+  var doubts = doubts_about(course, route, passages, policy.limits)
+  if recovery is some(it) { doubts.push(it.doubt) }
   Track { runner, passages, struck, route, doubts }
 }

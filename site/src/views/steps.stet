@@ -40,7 +40,8 @@ pub view Steps() {
       figure="{tally.count(:accepted).with_noun("passage")} accepted"
     >
       <p>
-        "The route that fits the most passages in course order wins, and then the one with the most believable pace."
+        "The route that fits the most passages in course order wins, and then the one with the most believable pace. "
+        "If it has no finish, the earliest spare finish read at a possible pace is held for review."
       </p>
       <Fates tally={tally}/>
       view controls() {

@@ -1,0 +1,96 @@
+// Step 4, for a route with no finish: look for one that lost out to later passages.
+//
+// Someone who finishes and then walks back over a mat that had missed them fits as many passages
+// without their finish as with it.
+import ./course { Course }
+import ./doubts { Doubt }
+import ./legs { Limits, leg_to }
+import ./passages { Passage }
+import ./route { Crossing, Route }
+import ./times { Millis }
+
+// A stray read can look the same, so such a finish always comes with a doubt.
+pub data Recovery { route: Route, doubt: Doubt }
+
+pub fn recover_finish(
+  course: Course,
+  chosen: Route,
+  passages: [Passage],
+  limits: Limits,
+) -> Recovery? {
+  spec has_candidate = any it in passages { could_be_finish(it, course, chosen, limits) }
+  claim (result is not none) == (chosen.time_at(course.finish()) is none and has_candidate)
+  claim if result is some(found) {
+    ends_at_earliest(found.route, course, chosen, passages, limits)
+      and found.route.gun == chosen.gun
+      and found.doubt is :seen_after_finish(_, _)
+  }
+
+  if chosen.time_at(course.finish()) is not none { return none }
+  passage =
+    try passages.filter(it => is_possible_finish(it, course, chosen, limits)).min_by(it => it.first)
+  finish = Crossing { checkpoint: course.finish(), passage }
+  Recovery {
+    route: chosen.before(passage.first).followed_by(finish),
+    doubt: first_seen_after(passage.first, chosen),
+  }
+}
+
+// The finish is the earliest that it could be, and just the passages that had ended before it stay.
+pub spec fn ends_at_earliest(
+  route: Route,
+  course: Course,
+  chosen: Route,
+  passages: [Passage],
+  limits: Limits,
+) -> Bool {
+  finish = route.crossings.last() else return false
+  time = finish.passage.first
+  finish.checkpoint == course.checkpoints.size - 1
+    and passages.has(finish.passage)
+    and could_be_finish(finish.passage, course, chosen, limits)
+    and (every it in passages {
+      it.first >= time or not could_be_finish(it, course, chosen, limits)
+    })
+    and route.crossings == chosen.crossings.filter(it => it.passage.last < time) + [finish]
+}
+
+// The passage is over the finish mat and isn't used. It was reached at a possible pace from the
+// last checkpoint whose passage had ended by then, or else from the gun.
+pub spec fn could_be_finish(
+  passage: Passage,
+  course: Course,
+  route: Route,
+  limits: Limits,
+) -> Bool {
+  finish = course.checkpoints[course.checkpoints.size - 1]
+  (meters, span) = match route.crossings.last_where(it => it.passage.last < passage.first) {
+    some(from) => (finish.meters - course.meters(from.checkpoint), passage.first - from.time())
+    none => (finish.meters, passage.first - route.gun)
+  }
+
+  passage.mat == finish.mat
+    and (every it in route.crossings { it.passage != passage })
+    and limits.fastest * meters <= span <= limits.slowest * meters
+}
+
+fn is_possible_finish(passage: Passage, course: Course, route: Route, limits: Limits) -> Bool {
+  claim result == could_be_finish(passage, course, route, limits)
+
+  if passage.mat != course.checkpoints[course.finish()].mat { return false }
+  if route.use_of(passage) is not none { return false }
+  finish = Crossing { checkpoint: course.finish(), passage }
+  leg_to(course, route.gun, route.before(passage.first).crossings, finish).is_possible(limits)
+}
+
+// A burst may begin before the finish, so this goes by its reads. If none is later, one came at the
+// very instant of the finish.
+fn first_seen_after(finished: Millis, chosen: Route) -> Doubt {
+  seen = chosen.crossings.flat_map(
+    crossing => crossing.passage.reads.map(it => (crossing.checkpoint, it.time))
+  )
+  (checkpoint, time) = seen.first_where(it => it.1 > finished)
+    else seen.first_where(it => it.1 == finished)
+    else panic("a finish that gives up nothing would have been chosen")
+  :seen_after_finish(checkpoint, time)
+}
