@@ -81,3 +81,18 @@ test "the export tells a place among women from a place in an age group" {
   expect exported(open_race(club_race), "Results and splits (CSV)")[2]
     == "2,2,Bea,0:41:00,Women,2,F 40–49,1,All,Official,0:20:28"
 }
+
+// The page saved this before it could recover a finish. Bea's acceptance has every kind of doubt
+// that there was. Ann's was given while her walk back was struck out, which it no longer is.
+const earlier_race: [u8] = embed "earlier_race.json"
+
+test "a race that an earlier version saved opens with its decisions" {
+  tab = open_tab("/")
+  open_screen(tab, "Data")
+  tab.add_file("race.json", "application/json", earlier_race)
+  tab.type(css(".race-bar input[type=file]"), "race.json")
+  expect places(tab) == ["1 Di 3:38:00", "2 Bea 3:49:00"]
+  open_screen(tab, "Review")
+  expect tab.texts(css(".case header"))
+    == ["1 Ann Held", "4 Di Official", "3 Cat Disqualified", "2 Bea Official"]
+}
