@@ -71,7 +71,8 @@ These are only tested.
   true times of the made-up marathon.
 - The arithmetic of clock drift, where bursts end, the estimates, and which doubts are raised beyond
   those above.
-- Where and when someone was seen after their finish, and whom the button for one split accepts.
+- Where and when someone was seen after their finish, and whom the button for one split accepts. That
+  such a finish gave up some passage is checked on every call.
 - Reading the sheets, saving, the exports, and all that the page draws. Page tests read back the
   lists, figures and charts of races that were worked out by hand.
 
@@ -81,7 +82,7 @@ These are only tested.
 - A start is timed by the last read of its burst, and any other checkpoint by the first.
 - The route that uses the most passages wins, so a checkpoint is never given up to hide an impossible
   pace. Then come the fewest impossible legs, the fewest skipped checkpoints, and the latest start,
-  earliest finish and evenest pace.
+  earliest finish and evenest pace. Only a finisher who walks back, as above, gives any up after that.
 - A finish is also held if the finish mat saw the runner earlier in their race.
 - A runner with no start read is held, and timed from their wave's gun if accepted.
 - A runner with no finish read has nothing to accept. Add a backup timer's read instead.
