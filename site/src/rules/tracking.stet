@@ -1,7 +1,7 @@
 // Steps 1 to 5 together, from a race's raw reads to each runner's route and the doubts about it.
 import ./chips { Chips }
 import ./choose { choose_route, is_drawn_from }
-import ./clocks { Clock, correct_reads }
+import ./clocks { Clock, correct_reads, is_corrected }
 import ./course { Course }
 import ./doubts { Doubt, doubts_about, is_believable }
 import ./legs { Limits }
@@ -53,7 +53,7 @@ pub fn track_race(race: Race, policy: Policy) -> Tracking {
     every crossing in track.route.crossings {
       every it in crossing.passage.reads {
         race.chips.wearer(it) == track.runner.bib
-          and any pasted in race.reads { it == Read { ..pasted, time: it.time } }
+          and any pasted in race.reads { is_corrected(it, pasted, race.clocks, race.gun) }
       }
     }
   }
