@@ -48,6 +48,12 @@ pub fn Chips.deal(self, reads: [Read]) -> Dealt {
     every it in theirs { reads.has(it) and @wearer(it) == bib }
   }
 
+  // Each runner gets all of their reads, and only those that nobody wore are left over.
+  claim every bib: Text {
+    (result.by_bib.get(bib) else []) == reads.filter(it => @wearer(it) == bib)
+  }
+
+  claim result.unclaimed == reads.filter(it => @wearer(it) is none)
   claim result.by_bib.values().sum(theirs => theirs.size) + result.unclaimed.size == reads.size
 
   var by_bib = Map<Text, List<Read>>(), unclaimed = List<Read>()

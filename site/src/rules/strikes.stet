@@ -23,5 +23,11 @@ fn Strike.names(self, it: Read) -> Bool {
 }
 
 pub fn is_struck(passage: Passage, strikes: [Strike]) -> Bool {
+  claim result == any it in passage.reads {
+    any strike in strikes {
+      (strike.mat, strike.chip, strike.shown) == (it.mat, it.chip, it.shown)
+    }
+  }
+
   strikes.any(it => it.hits(passage))
 }

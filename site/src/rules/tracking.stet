@@ -58,6 +58,11 @@ pub fn track_race(race: Race, policy: Policy) -> Tracking {
     }
   }
 
+  // No read of a chip that they were wearing is lost on the way to their passages.
+  claim every track in result.tracks {
+    holds_all_of(reads_of(track.runner, race), track.value, policy)
+  }
+
   dealt = race.chips.deal(correct_reads(race.reads, race.clocks, race.gun))
   var tracks = List<Frozen<Track>>()
   for runner in race.runners {
@@ -66,6 +71,22 @@ pub fn track_race(race: Race, policy: Policy) -> Tracking {
   }
 
   Tracking { tracks, unclaimed: dealt.unclaimed }
+}
+
+// The reads of any chip while this runner was wearing it, with their times corrected.
+pub spec fn reads_of(runner: Runner, race: Race) -> [Read] {
+  correct_reads(race.reads, race.clocks, race.gun).filter(it => race.chips.wearer(it) == runner.bib)
+}
+
+// The passages are the bursts of these reads, and one is set aside only if it was struck out.
+spec fn holds_all_of(reads: [Read], track: Track, policy: Policy) -> Bool {
+  bursts = collapse(reads, policy.gap)
+  track.passages == bursts.filter(it => not is_struck(it, policy.strikes))
+    and track.struck == bursts.filter(it => is_struck(it, policy.strikes))
+    and every it in reads {
+      (any passage in track.passages { passage.reads.has(it) })
+        or any passage in track.struck { passage.reads.has(it) }
+    }
 }
 
 // The route begins at the runner's own gun, has the right mat at each checkpoint and nothing that
@@ -96,6 +117,7 @@ spec fn is_chosen_or_recovered(track: Track, course: Course, limits: Limits) -> 
 
 fn track_runner(runner: Runner, reads: [Read], course: Course, policy: Policy) -> Track {
   claim result.runner == runner and is_sound(result, course, policy)
+  claim holds_all_of(reads, result, policy)
   claim loses_no_finish(result, course, policy.limits)
   claim is_chosen_or_recovered(result, course, policy.limits)
   claim every crossing in result.route.crossings {
