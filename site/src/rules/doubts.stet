@@ -1,7 +1,7 @@
 // Step 5: find the reasons to doubt a route.
 import json { Json }
 import ./course { Course, start }
-import ./legs { Leg, Limits, legs_of, meters_between }
+import ./legs { Leg, Limits, is_leg_of, legs_of, meters_between }
 import ./passages { Passage }
 import ./route { Route }
 import ./times { Millis }
@@ -28,10 +28,91 @@ pub fn doubts_about(
     is_believable(course, route, limits)
   }
 
+  claim every it in result { is_true(it, course, route, passages, limits) }
+  claim are_complete(result, course, route, passages, limits)
+
   var doubts = missed_checkpoints(course, route).map(at => Doubt.missed(at))
   doubts += impossible_legs(course, route, limits)
   if earlier_finish(course, route, passages) is some(time) { doubts.push(:earlier_finish(time)) }
   doubts
+}
+
+// What a doubt tells the reviewer really is so.
+pub spec fn is_true(
+  doubt: Doubt,
+  course: Course,
+  route: Route,
+  passages: [Passage],
+  limits: Limits,
+) -> Bool {
+  match doubt {
+    :missed(at) => was_missed(at, course, route)
+    :too_fast(leg) => is_leg_of(leg, course, route) and leg.span < limits.fastest * leg.meters
+    :too_slow(leg) => is_leg_of(leg, course, route) and leg.span > limits.slowest * leg.meters
+    :earlier_finish(time) => any it in passages {
+      it.first == time and is_earlier_finish(it, course, route)
+    }
+    :seen_after_finish(at, time) => any it in passages {
+      is_sighting_after_finish(it, at, time, course, route)
+    }
+  }
+}
+
+// Nothing that's wrong with a finish goes unmentioned, whatever other doubts there are.
+pub spec fn are_complete(
+  doubts: [Doubt],
+  course: Course,
+  route: Route,
+  passages: [Passage],
+  limits: Limits,
+) -> Bool {
+  if route.time_at(course.finish()) is none { return true }
+  (every at in 0..course.checkpoints.size {
+    route.time_at(at) is not none or doubts.has(:missed(at))
+  })
+    and (every leg: Leg {
+      not is_leg_of(leg, course, route) or covers(doubts, leg, limits)
+    })
+    and ((every it in passages { not is_earlier_finish(it, course, route) })
+      or any it in doubts { it is :earlier_finish(_) })
+}
+
+spec fn covers(doubts: [Doubt], leg: Leg, limits: Limits) -> Bool {
+  (leg.span >= limits.fastest * leg.meters or doubts.has(:too_fast(leg)))
+    and (leg.span <= limits.slowest * leg.meters or doubts.has(:too_slow(leg)))
+}
+
+// The runner has no time there, though they got further, or reached the checkpoint before the
+// finish.
+spec fn was_missed(at: Int, course: Course, route: Route) -> Bool {
+  0 <= at < course.checkpoints.size and route.time_at(at) is none and any it in route.crossings {
+    it.checkpoint > at or (it.checkpoint != start and it.checkpoint == course.checkpoints.size - 2)
+  }
+}
+
+// It's an unused passage over the finish mat, in the middle of the runner's race.
+pub spec fn is_earlier_finish(passage: Passage, course: Course, route: Route) -> Bool {
+  finished = route.time_at(course.finish()) else return false
+  passage.mat == course.checkpoints[course.finish()].mat
+    and (route.time_at(start) else route.gun) < passage.first < finished
+    and every it in route.crossings { it.passage != passage }
+}
+
+// It's an unused passage over that checkpoint's mat, with a read at a time that isn't before the
+// finish.
+pub spec fn is_sighting_after_finish(
+  passage: Passage,
+  at: Int,
+  time: Millis,
+  course: Course,
+  route: Route,
+) -> Bool {
+  finished = route.time_at(course.finish()) else return false
+  checkpoint = course.checkpoints.get(at) else return false
+  passage.mat == checkpoint.mat
+    and time >= finished
+    and (any it in passage.reads { it.time == time })
+    and every it in route.crossings { it.passage != passage }
 }
 
 // The runner was seen at every checkpoint, and went from each to the next at a possible pace.
@@ -40,7 +121,7 @@ pub spec fn is_believable(course: Course, route: Route, limits: Limits) -> Bool 
     and keeps_pace(course, route, limits)
 }
 
-spec fn keeps_pace(course: Course, route: Route, limits: Limits) -> Bool {
+pub spec fn keeps_pace(course: Course, route: Route, limits: Limits) -> Bool {
   every i in 1..route.crossings.size {
     (from, to) = (route.crossings[i - 1], route.crossings[i])
     meters = meters_between(course, from, to)
@@ -50,6 +131,9 @@ spec fn keeps_pace(course: Course, route: Route, limits: Limits) -> Bool {
 
 fn impossible_legs(course: Course, route: Route, limits: Limits) -> List<Doubt> {
   claim if result.is_empty() { keeps_pace(course, route, limits) }
+  claim every leg: Leg {
+    not is_leg_of(leg, course, route) or covers(result, leg, limits)
+  }
 
   legs_of(course, route)
     .filter(leg => not leg.is_possible(limits))
@@ -59,9 +143,9 @@ fn impossible_legs(course: Course, route: Route, limits: Limits) -> List<Doubt> 
 // A runner who stops doesn't miss the rest of the course. But one who reached the last checkpoint
 // before the finish probably did finish, so the crew is told that it's missing.
 fn missed_checkpoints(course: Course, route: Route) -> List<Int> {
-  claim every at in result { route.time_at(at) is none }
-  claim if result.is_empty() and route.time_at(course.finish()) is not none {
-    every at in 0..course.checkpoints.size { route.time_at(at) is not none }
+  claim every at in result { was_missed(at, course, route) }
+  claim every at in 0..course.checkpoints.size {
+    result.has(at) or not was_missed(at, course, route)
   }
 
   reached = route.crossings.last()?.checkpoint else start

@@ -43,6 +43,9 @@ pub fn legs_of(course: Course, route: Route) -> List<Leg> {
     }
   }
 
+  claim every leg in result { is_leg_of(leg, course, route) and leg.meters > 0 }
+  claim every leg: Leg { result.has(leg) or not is_leg_of(leg, course, route) }
+
   var legs = List<Leg>()
   for at, crossing in route.crossings {
     if crossing.checkpoint == start { continue }
@@ -55,4 +58,21 @@ pub fn legs_of(course: Course, route: Route) -> List<Leg> {
 pub spec fn meters_between(course: Course, from: Crossing, to: Crossing) -> Int {
   (course.checkpoints.get(to.checkpoint)?.meters else 0)
     - (course.checkpoints.get(from.checkpoint)?.meters else 0)
+}
+
+pub spec fn is_leg_of(leg: Leg, course: Course, route: Route) -> Bool {
+  leg.to != start and any i in 0..route.crossings.size { is_leg_to(leg, i, course, route) }
+}
+
+// The leg ends at the route's crossing `i`, and begins at the one before or else at the gun.
+spec fn is_leg_to(leg: Leg, i: Int, course: Course, route: Route) -> Bool {
+  to = route.crossings.get(i) else return false
+  leg.to == to.checkpoint and match route.crossings.get(i - 1) {
+    some(from) => leg.from == from.checkpoint
+      and leg.meters == meters_between(course, from, to)
+      and leg.span == to.time() - from.time()
+    none => leg.from == start
+      and leg.meters == course.checkpoints.get(to.checkpoint)?.meters
+      and leg.span == to.time() - route.gun
+  }
 }

@@ -2,8 +2,9 @@
 //
 // Someone who finishes and then walks back over a mat that had missed them fits as many passages
 // without their finish as with it.
+import ./choose { is_drawn_from }
 import ./course { Course }
-import ./doubts { Doubt }
+import ./doubts { Doubt, is_true }
 import ./legs { Limits, leg_to }
 import ./passages { Passage }
 import ./route { Crossing, Route }
@@ -24,6 +25,11 @@ pub fn recover_finish(
     ends_at_earliest(found.route, course, chosen, passages, limits)
       and found.route.gun == chosen.gun
       and found.doubt is :seen_after_finish(_, _)
+  }
+
+  spec is_theirs = every it in chosen.crossings { is_drawn_from(it, course, passages) }
+  claim if is_theirs and result is some(found) {
+    is_true(found.doubt, course, found.route, passages, limits)
   }
 
   if chosen.time_at(course.finish()) is not none { return none }
@@ -86,6 +92,12 @@ fn is_possible_finish(passage: Passage, course: Course, route: Route, limits: Li
 // A burst may begin before the finish, so this goes by its reads. If none is later, one came at the
 // very instant of the finish.
 fn first_seen_after(finished: Millis, chosen: Route) -> Doubt {
+  claim result is :seen_after_finish(at, seen_at)
+    and seen_at >= finished
+    and any crossing in chosen.crossings {
+      crossing.checkpoint == at and any it in crossing.passage.reads { it.time == seen_at }
+    }
+
   seen = chosen.crossings.flat_map(
     crossing => crossing.passage.reads.map(it => (crossing.checkpoint, it.time))
   )

@@ -10,6 +10,9 @@ pub data Crossing { checkpoint: Int, passage: Passage }
 // A runner leaves the start at the last read of a burst, and reaches any other mat at the first.
 pub fn Crossing.time(self) -> Millis {
   claim any it in @passage.reads { it.time == result }
+  claim every it in @passage.reads {
+    if @checkpoint == start { it.time <= result } else { it.time >= result }
+  }
 
   if @checkpoint == start { @passage.last } else { @passage.first }
 }

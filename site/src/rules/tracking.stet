@@ -3,7 +3,7 @@ import ./chips { Chips }
 import ./choose { choose_route, is_drawn_from }
 import ./clocks { Clock, correct_reads, is_corrected }
 import ./course { Course }
-import ./doubts { Doubt, doubts_about, is_believable }
+import ./doubts { Doubt, are_complete, doubts_about, is_believable, is_true }
 import ./legs { Limits }
 import ./passages { Passage, collapse }
 import ./reads { Read }
@@ -43,6 +43,7 @@ pub data Tracking { tracks: List<Frozen<Track>>, unclaimed: List<Read> }
 pub fn track_race(race: Race, policy: Policy) -> Tracking {
   claim result.tracks.map(track => track.runner) == race.runners
   claim every track in result.tracks { is_sound(track.value, race.course, policy) }
+  claim every track in result.tracks { has_right_doubts(track.value, race.course, policy.limits) }
   claim every track in result.tracks { loses_no_finish(track.value, race.course, policy.limits) }
   claim every track in result.tracks {
     is_chosen_or_recovered(track.value, race.course, policy.limits)
@@ -100,6 +101,12 @@ spec fn is_sound(track: Track, course: Course, policy: Policy) -> Bool {
     and (not is_unquestioned or is_believable(course, route, policy.limits))
 }
 
+// Every doubt is true, and none about a finish is left out.
+pub spec fn has_right_doubts(track: Track, course: Course, limits: Limits) -> Bool {
+  (every it in track.doubts { is_true(it, course, track.route, track.passages, limits) })
+    and are_complete(track.doubts, course, track.route, track.passages, limits)
+}
+
 // A runner is left with no finish only if none of their spare passages could be one.
 spec fn loses_no_finish(track: Track, course: Course, limits: Limits) -> Bool {
   track.route.time_at(course.finish()) is not none
@@ -118,6 +125,7 @@ spec fn is_chosen_or_recovered(track: Track, course: Course, limits: Limits) -> 
 fn track_runner(runner: Runner, reads: [Read], course: Course, policy: Policy) -> Track {
   claim result.runner == runner and is_sound(result, course, policy)
   claim holds_all_of(reads, result, policy)
+  claim has_right_doubts(result, course, policy.limits)
   claim loses_no_finish(result, course, policy.limits)
   claim is_chosen_or_recovered(result, course, policy.limits)
   claim every crossing in result.route.crossings {
