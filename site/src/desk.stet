@@ -3,6 +3,7 @@ import storage
 import ./listing { Entry, list_everyone }
 import ./race_file { RaceFile, Rulings }
 import ./rules/course { Course }
+import ./rules/one_split { missed_one_split }
 import ./rules/passages { Passage }
 import ./rules/settings { Settings }
 import ./rules/standings { Outcome, Standing, finishers, judge, rank }
@@ -95,6 +96,12 @@ pub fn accept(seen: [Outcome]) {
       rulings.decisions[track.runner.bib] = :accepted(Evidence.of(track.route, track.doubts))
     }
   })
+}
+
+pub fn accept_together(seen: [Outcome]) {
+  proved require every it in seen { missed_one_split(it) }
+
+  accept(seen)
 }
 
 pub fn disqualify(bib: Str) {

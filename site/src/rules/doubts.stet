@@ -73,6 +73,8 @@ pub spec fn are_complete(
     and (every leg: Leg {
       not is_leg_of(leg, course, route) or covers(doubts, leg, limits)
     })
+    and (keeps_pace(course, route, limits)
+      or any it in doubts { it is :too_fast(_) | :too_slow(_) })
     and ((every it in passages { not is_earlier_finish(it, course, route) })
       or any it in doubts { it is :earlier_finish(_) })
 }

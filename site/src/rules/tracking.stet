@@ -114,7 +114,7 @@ spec fn loses_no_finish(track: Track, course: Course, limits: Limits) -> Bool {
 }
 
 // The route is the one that was chosen, unless that had no finish. One that's found has a doubt.
-spec fn is_chosen_or_recovered(track: Track, course: Course, limits: Limits) -> Bool {
+pub spec fn is_chosen_or_recovered(track: Track, course: Course, limits: Limits) -> Bool {
   chosen = choose_route(course, track.runner.wave.gun, track.passages, limits)
   track.route == chosen
     or (chosen.time_at(course.finish()) is none

@@ -5,7 +5,8 @@ import widgets/dialog
 import ../desk
 import ../listing { status_label }
 import ../navigation
-import ../rules/course { Course, start }
+import ../rules/course { Course }
+import ../rules/one_split { missed_one_split }
 import ../rules/standings { Outcome }
 import ../rules/status { Decision }
 import ./charts { RunnerChart, RunnerKey }
@@ -81,18 +82,19 @@ view MissingFinishes(course: Course) {
 }
 
 view Summary(course: Course) {
-  live simple = desk.held.filter(it => it.track.doubts[..] is [:missed(at)] and at != start)
+  live simple_count = desk.held.count(missed_one_split)
 
   action accept_simple() {
     skip if running
 
-    seen = @simple
+    // This is filtered here, where the proof of `accept_together` can see it.
+    seen = desk.held.filter(missed_one_split)
     is_sure = await dialog.confirm(
       "Accept {seen.size.with_noun("finish", "finishes")}?",
       detail: "Each has one split missing and no impossible pace. Someone who cut out a turnaround can look the same.",
       accept: "Accept them",
     )
-    if is_sure { desk.accept(seen) }
+    if is_sure { desk.accept_together(seen) }
   }
 
   <header class="section-heading">
@@ -106,9 +108,9 @@ view Summary(course: Course) {
       </h2>
       <p>"A held finish has no place until you accept it."</p>
     </hgroup>
-    if @simple.size > 1 {
+    if @simple_count > 1 {
       <button on.click={accept_simple()}>
-        "Accept the {@simple.size} that missed only one split"
+        "Accept the {@simple_count} that missed only one split"
       </button>
     }
   </header>

@@ -1,0 +1,57 @@
+// Which held finishes can be accepted together, without a look at each.
+import ./choose { choose_route }
+import ./course { Course, start }
+import ./doubts { is_earlier_finish, keeps_pace }
+import ./legs { Limits }
+import ./settings { Settings }
+import ./standings { Outcome, judge }
+import ./status { Decision }
+import ./tracking { Policy, Race, Track, has_right_doubts, is_chosen_or_recovered, track_race }
+
+pub fn missed_one_split(outcome: Outcome) -> Bool {
+  outcome.status is :held(_) and outcome.track.doubts[..] is [:missed(at)] and at != start
+}
+
+// In any race, nothing else is wrong with a finish that the button accepts.
+pub proof fn hides_nothing(
+  race: Race,
+  policy: Policy,
+  decisions: Map<Text, Decision>,
+  settings: Settings,
+  outcome: Outcome,
+) {
+  require judge(track_race(race, policy).tracks, race.course, decisions, settings).has(outcome)
+  require missed_one_split(outcome)
+  claim lacks_only_a_split(outcome.track.value, race.course, policy.limits)
+
+  prove track_race(race, policy).tracks.has(outcome.track)
+
+  follows_from_doubts(outcome, race.course, policy.limits)
+}
+
+proof fn follows_from_doubts(outcome: Outcome, course: Course, limits: Limits) {
+  require has_right_doubts(outcome.track.value, course, limits)
+  require is_chosen_or_recovered(outcome.track.value, course, limits)
+  require missed_one_split(outcome) and outcome.track.route.time_at(course.finish()) is not none
+  claim lacks_only_a_split(outcome.track.value, course, limits)
+
+  if outcome.track.doubts[0] is :missed(missed) {
+    prove every at in 0..course.checkpoints.size {
+      (outcome.track.route.time_at(at) is none) == (at == missed)
+    }
+
+    prove 1 <= missed < course.finish()
+  }
+}
+
+// One checkpoint has no time, and it's neither the start nor the finish. Every pace is possible,
+// the finish mat didn't see them earlier, and their finish wasn't recovered from a walk back.
+spec fn lacks_only_a_split(track: Track, course: Course, limits: Limits) -> Bool {
+  route = track.route
+  (any missed in 1..course.finish() {
+    every at in 0..course.checkpoints.size { (route.time_at(at) is none) == (at == missed) }
+  })
+    and keeps_pace(course, route, limits)
+    and (every it in track.passages { not is_earlier_finish(it, course, route) })
+    and route == choose_route(course, track.runner.wave.gun, track.passages, limits)
+}
