@@ -2,11 +2,14 @@
 //
 // For each way to take a passage as a checkpoint, this finds the best route that ends there, by
 // extending one of those that end at an earlier checkpoint.
+import ./best_route { Choice, Merit, merit_of_step }
 import ./course { Course, start }
 import ./legs { Limits, leg_to }
 import ./passages { Passage }
 import ./route { Crossing, Route }
 import ./times { Millis }
+
+part proofs/choose
 
 // Routes are compared by these fields in order, and less is better.
 data Cost {
@@ -27,17 +30,26 @@ data Candidate { route: Route, cost: Cost }
 pub fn choose_route(course: Course, gun: Millis, passages: [Passage], limits: Limits) -> Route {
   claim result.gun == gun
   claim every it in result.crossings { is_drawn_from(it, course, passages) }
+  spec choice = Choice { course, gun, passages, limits }
+  claim choice.is_best(result)
 
   var candidates =
     [Candidate { route: Route(gun), cost: Cost { unused_passages: passages.size } }].list()
   for at, checkpoint in course.checkpoints {
-    for passage in passages {
+    invariant has_reached(at, 0, candidates, choice)
+
+    for done, passage in passages {
+      invariant has_reached(at, done, candidates, choice)
+
       if passage.mat != checkpoint.mat { continue }
       next = Crossing { checkpoint: at, passage }
-      if best_ending_at(next, candidates, course, limits) is some(best) { candidates.push(best) }
+      best = best_ending_at(next, candidates, course, limits) else continue
+      proof best_advances(at, done, best, next, candidates, choice)
+      candidates.push(best)
     }
   }
 
+  proof cheapest_is_best(candidates, choice)
   candidates.min_by(it => it.cost)?.route else panic("the empty route is always a candidate")
 }
 
@@ -54,6 +66,10 @@ fn best_ending_at(
   course: Course,
   limits: Limits,
 ) -> Candidate? {
+  proved require every it in earlier { counts_its_skips(it) }
+  claim (result is none) == every it in earlier { not it.route.can_take(next) }
+  claim if result is some(found) { is_best_ending_at(found, next, earlier, course, limits) }
+
   var best: (Cost, Int)? = none
   for at, candidate in earlier {
     if not candidate.route.can_take(next) { continue }
@@ -66,6 +82,10 @@ fn best_ending_at(
 }
 
 fn Candidate.cost_with(self, next: Crossing, course: Course, limits: Limits) -> Cost {
+  claim if counts_its_skips(self) {
+    merit_in(result, 0) == merit_with(self, next, course, limits)
+  }
+
   var cost = Cost { ..@cost, unused_passages: @cost.unused_passages - 1 }
   cost.skipped_checkpoints = next.checkpoint - @route.crossings.size
   if next.checkpoint == start { return cost }
