@@ -100,9 +100,9 @@ pub spec fn is_earlier_finish(passage: Passage, course: Course, route: Route) ->
     and every it in route.crossings { it.passage != passage }
 }
 
-// It's an unused passage over that checkpoint's mat, with a read at a time that isn't before the
-// finish.
-pub spec fn is_sighting_after_finish(
+// It's an unused passage over the mat of a checkpoint that has no time, with a read that isn't
+// before the finish.
+spec fn is_sighting_after_finish(
   passage: Passage,
   at: Int,
   time: Millis,
@@ -112,6 +112,7 @@ pub spec fn is_sighting_after_finish(
   finished = route.time_at(course.finish()) else return false
   checkpoint = course.checkpoints.get(at) else return false
   passage.mat == checkpoint.mat
+    and route.time_at(at) is none
     and time >= finished
     and (any it in passage.reads { it.time == time })
     and every it in route.crossings { it.passage != passage }

@@ -36,10 +36,17 @@ pub fn recover_finish(
   passage =
     try passages.filter(it => is_possible_finish(it, course, chosen, limits)).min_by(it => it.first)
   finish = Crossing { checkpoint: course.finish(), passage }
-  Recovery {
-    route: chosen.before(passage.first).followed_by(finish),
-    doubt: first_seen_after(passage.first, chosen),
+  route = chosen.before(passage.first).followed_by(finish)
+  doubt = first_seen_after(passage.first, chosen)
+  prove route.time_at(course.finish()) == passage.first
+  prove every given_up in chosen.crossings {
+    if given_up.passage.last >= passage.first {
+      route.time_at(given_up.checkpoint) is none
+        and every it in route.crossings { it.passage != given_up.passage }
+    }
   }
+
+  Recovery { route, doubt }
 }
 
 // The finish is the earliest that it could be, and just the passages that had ended before it stay.

@@ -1,4 +1,5 @@
 // Steps 1 to 5 together, from a race's raw reads to each runner's route and the doubts about it.
+import ./best_route { Choice }
 import ./chips { Chips }
 import ./choose { choose_route, is_drawn_from }
 import ./clocks { Clock, correct_reads, is_corrected }
@@ -44,6 +45,7 @@ pub fn track_race(race: Race, policy: Policy) -> Tracking {
   claim result.tracks.map(track => track.runner) == race.runners
   claim every track in result.tracks { is_sound(track.value, race.course, policy) }
   claim every track in result.tracks { has_right_doubts(track.value, race.course, policy.limits) }
+  claim every track in result.tracks { has_best_route(track.value, race.course, policy.limits) }
   claim every track in result.tracks { loses_no_finish(track.value, race.course, policy.limits) }
   claim every track in result.tracks {
     is_chosen_or_recovered(track.value, race.course, policy.limits)
@@ -80,7 +82,7 @@ pub spec fn reads_of(runner: Runner, race: Race) -> [Read] {
 }
 
 // The passages are the bursts of these reads, and one is set aside only if it was struck out.
-spec fn holds_all_of(reads: [Read], track: Track, policy: Policy) -> Bool {
+pub spec fn holds_all_of(reads: [Read], track: Track, policy: Policy) -> Bool {
   bursts = collapse(reads, policy.gap)
   track.passages == bursts.filter(it => not is_struck(it, policy.strikes))
     and track.struck == bursts.filter(it => is_struck(it, policy.strikes))
@@ -107,6 +109,14 @@ pub spec fn has_right_doubts(track: Track, course: Course, limits: Limits) -> Bo
     and are_complete(track.doubts, course, track.route, track.passages, limits)
 }
 
+// No other route through the passages is better, unless the best had no finish.
+pub spec fn has_best_route(track: Track, course: Course, limits: Limits) -> Bool {
+  choice = Choice { course, gun: track.runner.wave.gun, passages: track.passages, limits }
+  any best: Route {
+    choice.is_best(best) and (track.route == best or best.time_at(course.finish()) is none)
+  }
+}
+
 // A runner is left with no finish only if none of their spare passages could be one.
 spec fn loses_no_finish(track: Track, course: Course, limits: Limits) -> Bool {
   track.route.time_at(course.finish()) is not none
@@ -126,6 +136,7 @@ fn track_runner(runner: Runner, reads: [Read], course: Course, policy: Policy) -
   claim result.runner == runner and is_sound(result, course, policy)
   claim holds_all_of(reads, result, policy)
   claim has_right_doubts(result, course, policy.limits)
+  claim has_best_route(result, course, policy.limits)
   claim loses_no_finish(result, course, policy.limits)
   claim is_chosen_or_recovered(result, course, policy.limits)
   claim every crossing in result.route.crossings {
