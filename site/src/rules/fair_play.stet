@@ -5,12 +5,16 @@ import ./choose { choose_route, is_drawn_from }
 import ./course { Course }
 import ./doubts { is_believable, is_earlier_finish, is_true, keeps_pace }
 import ./legs { is_leg_of, meters_between }
+import ./passages { Passage, are_bursts, is_unbroken }
+import ./reads { Read }
 import ./route { Crossing, Route }
 import ./settings { Settings }
 import ./standings { Outcome, judge }
 import ./status { Decision }
+import ./strikes { is_named }
+import ./times { Millis }
 import ./tracking {
-  Policy, Race, Track, has_right_doubts, holds_all_of, has_best_route, reads_of, track_race,
+  Policy, Race, Track, has_right_doubts, loses_no_read, has_best_route, reads_of, track_race,
 }
 
 part proofs/fair_play
@@ -31,4 +35,47 @@ pub proof fn a_believable_route_is_found(
   claim every it in track.doubts { it is :earlier_finish(_) }
 
   track_is_believable(track.value, way, choice_for(track.value, race.course, policy))
+}
+
+// A runner who was read once at each checkpoint, at a possible pace, has no doubts, is timed by
+// those reads, and is official unless they're disqualified. The reads may have been pasted in any
+// order.
+pub proof fn a_clean_run_is_official(
+  race: Race,
+  policy: Policy,
+  decisions: Map<Text, Decision>,
+  settings: Settings,
+  outcome: Outcome,
+  run: [Read],
+) {
+  spec track = outcome.track.value
+
+  require judge(track_race(race, policy).tracks, race.course, decisions, settings).has(outcome)
+  require is_permutation(run, reads_of(track.runner, race))
+  require is_clean(run, track.runner.wave.gun, race.course, policy)
+
+  claim track.doubts.is_empty() and every at, it in run { track.route.time_at(at) == it.time }
+  claim outcome.status is :official(_) or decisions.get(track.runner.bib) == some(:disqualified)
+
+  prove track_race(race, policy).tracks.has(outcome.track)
+  passages_are_the_reads(run, reads_of(track.runner, race), track, race.course, policy)
+  track_is_the_run(run, track, race.course, policy)
+}
+
+// There's one read for each checkpoint in turn, from the gun on, and none is struck out. Two on one
+// mat are too far apart to be a burst.
+spec fn is_clean(run: [Read], gun: Millis, course: Course, policy: Policy) -> Bool {
+  (stops, limits) = (course.checkpoints, policy.limits)
+  run.size == stops.size
+    and run[0].time >= gun
+    and (every at, it in run { it.mat == stops[at].mat and not is_named(it, policy.strikes) })
+    and (every at in 1..run.size {
+      meters = stops[at].meters - stops[at - 1].meters
+      limits.fastest * meters <= run[at].time - run[at - 1].time <= limits.slowest * meters
+    })
+    and every later in 0..run.size {
+      every earlier in 0..later {
+        run[earlier].mat != run[later].mat or run[later].time - run[earlier].time > policy.gap
+      }
+    }
 }

@@ -23,11 +23,13 @@ fn Strike.names(self, it: Read) -> Bool {
 }
 
 pub fn is_struck(passage: Passage, strikes: [Strike]) -> Bool {
-  claim result == any it in passage.reads {
-    any strike in strikes {
-      (strike.mat, strike.chip, strike.shown) == (it.mat, it.chip, it.shown)
-    }
-  }
+  claim result == any it in passage.reads { is_named(it, strikes) }
 
   strikes.any(it => it.hits(passage))
+}
+
+pub spec fn is_named(it: Read, strikes: [Strike]) -> Bool {
+  any strike in strikes {
+    (strike.mat, strike.chip, strike.shown) == (it.mat, it.chip, it.shown)
+  }
 }

@@ -6,12 +6,12 @@ import ./clocks { Clock, correct_reads, is_corrected }
 import ./course { Course }
 import ./doubts { Doubt, are_complete, doubts_about, is_believable, is_true }
 import ./legs { Limits }
-import ./passages { Passage, collapse }
+import ./passages { Passage, are_bursts, collapse }
 import ./reads { Read }
 import ./recover { could_be_finish, ends_at_earliest, recover_finish }
 import ./route { Route }
 import ./runners { Runner }
-import ./strikes { Strike, is_struck }
+import ./strikes { Strike, is_named, is_struck }
 import ./times { Millis }
 
 pub data Race {
@@ -26,6 +26,7 @@ pub data Race {
 
 // All that the crew has said about how to treat the reads.
 pub data Policy { gap: Millis, limits: Limits = Limits {}, strikes: List<Strike> = [] }
+  where gap >= 0
 
 // `passages` are those that the route was chosen from, which leaves out the `struck` ones.
 pub data Track {
@@ -66,6 +67,10 @@ pub fn track_race(race: Race, policy: Policy) -> Tracking {
     holds_all_of(reads_of(track.runner, race), track.value, policy)
   }
 
+  claim every track in result.tracks {
+    loses_no_read(reads_of(track.runner, race), track.value, policy)
+  }
+
   dealt = race.chips.deal(correct_reads(race.reads, race.clocks, race.gun))
   var tracks = List<Frozen<Track>>()
   for runner in race.runners {
@@ -82,13 +87,24 @@ pub spec fn reads_of(runner: Runner, race: Race) -> [Read] {
 }
 
 // The passages are the bursts of these reads, and one is set aside only if it was struck out.
-pub spec fn holds_all_of(reads: [Read], track: Track, policy: Policy) -> Bool {
+spec fn holds_all_of(reads: [Read], track: Track, policy: Policy) -> Bool {
   bursts = collapse(reads, policy.gap)
   track.passages == bursts.filter(it => not is_struck(it, policy.strikes))
     and track.struck == bursts.filter(it => is_struck(it, policy.strikes))
-    and every it in reads {
-      (any passage in track.passages { passage.reads.has(it) })
-        or any passage in track.struck { passage.reads.has(it) }
+}
+
+// Each read is in a passage, and the passages that count are bursts of those reads alone.
+pub spec fn loses_no_read(reads: [Read], track: Track, policy: Policy) -> Bool {
+  (every it in reads {
+    (any passage in track.passages { passage.reads.has(it) })
+      or any passage in track.struck { passage.reads.has(it) }
+  })
+    and are_bursts(track.passages, policy.gap)
+    and (every passage in track.passages {
+      every it in passage.reads { reads.has(it) }
+    })
+    and every passage in track.struck {
+      any it in passage.reads { reads.has(it) and is_named(it, policy.strikes) }
     }
 }
 
@@ -135,6 +151,7 @@ pub spec fn is_chosen_or_recovered(track: Track, course: Course, limits: Limits)
 fn track_runner(runner: Runner, reads: [Read], course: Course, policy: Policy) -> Track {
   claim result.runner == runner and is_sound(result, course, policy)
   claim holds_all_of(reads, result, policy)
+  claim loses_no_read(reads, result, policy)
   claim has_right_doubts(result, course, policy.limits)
   claim has_best_route(result, course, policy.limits)
   claim loses_no_finish(result, course, policy.limits)

@@ -1,3 +1,4 @@
+// Why the best route is believable if any is, and why a clean run is such a route.
 part of fair_play
 
 spec fn choice_for(track: Track, course: Course, policy: Policy) -> Choice {
@@ -86,4 +87,192 @@ proof fn track_is_believable(track: Track, way: Route, choice: Choice) {
   }
 
   prove choice.is_best(track.route)
+}
+
+spec fn is_in_order(run: [Read]) -> Bool {
+  every later in 0..run.size {
+    every earlier in 0..later { run[earlier].time < run[later].time }
+  }
+}
+
+proof fn steps_add_up(run: [Read], earlier: Int, later: Int) {
+  require every at in 1..run.size { run[at - 1].time < run[at].time }
+  require 0 <= earlier < later < run.size
+  claim run[earlier].time < run[later].time
+
+  if earlier + 1 < later { steps_add_up(run, earlier, later - 1) }
+}
+
+spec fn is_just(passage: Passage, it: Read) -> Bool {
+  passage.mat == it.mat and passage.first == it.time and passage.last == it.time
+}
+
+// Each read has a passage to itself, and there are no others.
+spec fn pair_up(passages: [Passage], run: [Read]) -> Bool {
+  (every passage in passages {
+    any it in run { is_just(passage, it) }
+  })
+    and (every it in run {
+      any passage in passages { is_just(passage, it) }
+    })
+    and every a in passages {
+      every b in passages { a.mat != b.mat or a.first != b.first or a == b }
+    }
+}
+
+proof fn is_one_instant(passage: Passage, i: Int, gap: Millis) {
+  require 0 <= i < passage.reads.size and is_unbroken(passage, gap)
+  require every a in passage.reads {
+    every b in passage.reads { a.time >= b.time or b.time - a.time > gap }
+  }
+
+  claim passage.reads[i].time == passage.first
+
+  if i > 0 { is_one_instant(passage, i - 1, gap) }
+}
+
+proof fn passages_are_the_reads(
+  run: [Read],
+  reads: [Read],
+  track: Track,
+  course: Course,
+  policy: Policy,
+) {
+  require is_permutation(run, reads) and loses_no_read(reads, track, policy)
+  require is_clean(run, track.runner.wave.gun, course, policy)
+  claim is_in_order(run) and pair_up(track.passages, run)
+
+  prove every at in 1..run.size { run[at - 1].time < run[at].time }
+  prove every later in 0..run.size {
+    every earlier in 0..later { run[earlier].time < run[later].time }
+  } by {
+    steps_add_up(run, earlier, later)
+  }
+
+  prove every it in reads { run.has(it) }
+  prove every it in run { reads.has(it) }
+  prove track.struck.first() is none
+  prove every a in run {
+    every b in run {
+      a.mat != b.mat or a.time >= b.time or b.time - a.time > policy.gap
+    }
+  }
+
+  prove every passage in track.passages { passage.first == passage.last } by {
+    is_one_instant(passage, passage.reads.size - 1, policy.gap)
+  }
+
+  prove every passage in track.passages {
+    every it in passage.reads { run.has(it) and is_just(passage, it) }
+  }
+}
+
+spec fn follows(route: Route, run: [Read]) -> Bool {
+  route.crossings.size <= run.size
+    and every i, it in route.crossings { it.checkpoint == i and is_just(it.passage, run[i]) }
+}
+
+proof fn run_is_a_route(run: [Read], size: Int, choice: Choice) {
+  require 0 <= size <= run.size and run.size == choice.course.checkpoints.size
+  require Int.min_value() <= choice.gun <= run[0].time
+  require is_in_order(run) and pair_up(choice.passages, run)
+  require every at, it in run { it.mat == choice.course.checkpoints[at].mat }
+  claim any way: Route {
+    way.crossings.size == size and choice.allows(way) and follows(way, run)
+  }
+
+  if size == 0 {
+    prove choice.allows(Route(choice.gun))
+  } else {
+    run_is_a_route(run, size - 1, choice)
+    if choice.passages.first_where(it => is_just(it, run[size - 1])) is some(passage) {
+      spec next = Crossing { checkpoint: size - 1, passage }
+      prove every before: Route {
+        if before.crossings.size == size - 1 and choice.allows(before) and follows(before, run) {
+          any way: Route {
+            way.crossings.size == size and choice.allows(way) and follows(way, run)
+          }
+        }
+      } by {
+        prove before.can_take(next)
+        prove choice.allows(before.followed_by(next)) and follows(before.followed_by(next), run)
+      }
+    }
+  }
+}
+
+// Times that increase, and are as many as the run's, can only be the run's own in order.
+proof fn is_no_earlier(route: Route, run: [Read], i: Int) {
+  require 0 <= i < run.size and route.crossings.size == run.size and is_in_order(run)
+  require every crossing in route.crossings {
+    any it in run { is_just(crossing.passage, it) }
+  }
+
+  claim route.crossings[i].passage.first >= run[i].time
+
+  if i > 0 { is_no_earlier(route, run, i - 1) }
+}
+
+proof fn is_no_later(route: Route, run: [Read], i: Int) {
+  require 0 <= i < run.size and route.crossings.size == run.size and is_in_order(run)
+  require every crossing in route.crossings {
+    any it in run { is_just(crossing.passage, it) }
+  }
+
+  decreases run.size - i
+  claim route.crossings[i].passage.first <= run[i].time
+
+  if i + 1 < run.size { is_no_later(route, run, i + 1) }
+}
+
+proof fn run_is_believable(way: Route, run: [Read], course: Course, policy: Policy) {
+  require is_clean(run, way.gun, course, policy)
+    and way.crossings.size == run.size
+    and follows(way, run)
+  claim is_believable(course, way, policy.limits)
+
+  prove every at, it in way.crossings { it.checkpoint == at and it.time() == run[at].time }
+  prove every at in 0..run.size { way.time_at(at) == way.crossings[at].time() }
+}
+
+proof fn track_is_the_run(run: [Read], track: Track, course: Course, policy: Policy) {
+  require is_clean(run, track.runner.wave.gun, course, policy)
+  require is_in_order(run) and pair_up(track.passages, run)
+  require has_best_route(track, course, policy.limits)
+  require has_right_doubts(track, course, policy.limits)
+  claim track.doubts.is_empty() and every at, it in run { track.route.time_at(at) == it.time }
+
+  spec choice = choice_for(track, course, policy)
+  spec route = track.route
+  spec is_found = choice.allows(route)
+    and is_whole(route, course)
+    and every it in track.doubts { it is :earlier_finish(_) }
+  run_is_a_route(run, run.size, choice)
+  prove every way: Route {
+    if way.crossings.size == run.size and choice.allows(way) and follows(way, run) { is_found }
+  } by {
+    run_is_believable(way, run, course, policy)
+    track_is_believable(track, way, choice)
+  }
+
+  prove is_found
+  uses_every_passage(route, run, choice)
+  prove every it in track.passages { not is_earlier_finish(it, course, route) }
+  prove track.doubts.first() is none
+}
+
+proof fn uses_every_passage(route: Route, run: [Read], choice: Choice) {
+  require choice.allows(route)
+    and is_whole(route, choice.course)
+    and run.size == route.crossings.size
+  require is_in_order(run) and pair_up(choice.passages, run)
+  claim every at, it in run { route.time_at(at) == it.time }
+  claim every passage in choice.passages {
+    any it in route.crossings { it.passage == passage }
+  }
+
+  prove every i, it in run { is_just(route.crossings[i].passage, it) } by {
+    is_no_earlier(route, run, i)
+    is_no_later(route, run, i)
+  }
 }
