@@ -49,6 +49,12 @@ pub fn finishers(outcomes: [Outcome], bands: AgeBands) -> List<Finisher> {
     }
   }
 
+  // Nobody is left out, or listed twice.
+  claim is_permutation(
+    result.map(it => (it.runner, Status.official(it.time))),
+    outcomes.filter(it => it.status is :official(_)).map(it => (it.track.runner, it.status)),
+  )
+
   claim every it in result {
     it.gender == (it.runner.gender?.label else "")
       and it.group == (it.runner.age_group(bands) else "")

@@ -14,14 +14,29 @@ import ./runners { Runner }
 import ./strikes { Strike, is_named, is_struck }
 import ./times { Millis }
 
-pub data Race {
-  course: Course,
+pub type Race {
+  pub readonly course: Course,
   // The gun of the first wave that's listed, which says where the race's day begins.
+  pub readonly gun: Millis,
+  pub readonly runners: List<Runner>,
+  pub readonly chips: Chips,
+  pub readonly clocks: Map<Text, Clock>,
+  pub readonly reads: List<Read>,
+}
+  // Reads and decisions go by bib, so two runners with one bib would share them.
+  claim @runners.all_distinct(it => it.bib)
+
+pub fn Race.new(
+  take course: Course,
   gun: Millis,
-  runners: List<Runner>,
-  chips: Chips,
-  clocks: Map<Text, Clock>,
-  reads: List<Read>,
+  take runners: List<Runner>,
+  take chips: Chips,
+  take clocks: Map<Text, Clock>,
+  take reads: List<Read>,
+) -> Race {
+  proved require runners.all_distinct(it => it.bib)
+
+  Race { course, gun, runners, chips, clocks, reads }
 }
 
 // All that the crew has said about how to treat the reads.
@@ -79,6 +94,21 @@ pub fn track_race(race: Race, policy: Policy) -> Tracking {
   }
 
   Tracking { tracks, unclaimed: dealt.unclaimed }
+}
+
+// No read is in the routes of two runners.
+pub proof fn no_read_serves_two_runners(race: Race, policy: Policy, a: Int, b: Int) {
+  spec tracks = track_race(race, policy).tracks
+
+  require 0 <= a < b < tracks.size
+
+  claim every mine in tracks[a].route.crossings {
+    every theirs in tracks[b].route.crossings {
+      every it in mine.passage.reads { not theirs.passage.reads.has(it) }
+    }
+  }
+
+  prove tracks[a].runner.bib != tracks[b].runner.bib
 }
 
 // The reads of any chip while this runner was wearing it, with their times corrected.

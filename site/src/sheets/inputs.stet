@@ -42,14 +42,14 @@ pub fn read_inputs(sheets: Sheets) -> Inputs {
   if reports.any(it => it.stops_results()) { return Inputs { reports, race: none } }
 
   issued = runners.value.map(it => Handover { bib: it.bib, chip: it.chip, time: before_the_race })
-  race = Race {
-    course: course.value else panic("a course that can't be read stops the results"),
+  race = Race(
+    course.value else panic("a course that can't be read stops the results"),
     gun,
-    runners: runners.value,
-    chips: Chips(issued + swaps.value),
-    clocks: clocks.value,
-    reads: reads.value,
-  }
+    runners.value,
+    Chips(issued + swaps.value),
+    clocks.value,
+    reads.value,
+  )
 
   Inputs { reports, race: Frozen.of(race) }
 }

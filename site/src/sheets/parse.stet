@@ -56,8 +56,13 @@ fn wave_named(name: Str, waves: [Wave]) -> read Wave? {
 }
 
 pub fn parse_runners(text: Str, waves: [Wave]) -> Parsed<List<Runner>> {
+  claim result.value.all_distinct(it => it.bib) and result.value.all_distinct(it => it.chip)
+
   var runners = List<Runner>(), bibs = Set<Text>(), bib_of_chip = Map<Text, Text>()
   problems = for_each_row(:runners, text, row => {
+    invariant runners.all_distinct(it => it.bib) and runners.all_distinct(it => it.chip)
+    invariant every it in runners { bibs.has(it.bib) and bib_of_chip.has(it.chip) }
+
     runner = runner_in(row, waves)
     if bibs.has(runner.bib) { refuse("There's already a bib {runner.bib}.") }
     if bib_of_chip.get(runner.chip) is some(other) {
