@@ -6,7 +6,7 @@ import ./rules/course { Course }
 import ./rules/one_split { missed_one_split }
 import ./rules/passages { Passage }
 import ./rules/settings { Settings }
-import ./rules/standings { Outcome, Standing, finishers, judge, rank }
+import ./rules/standings { Outcome, Standing, judge, standings_of }
 import ./rules/status { Evidence }
 import ./rules/strikes { Strike }
 import ./rules/times { second }
@@ -54,7 +54,7 @@ pub live outcomes: List<Outcome> = match @course {
 }
 
 pub live held: List<Outcome> = @outcomes.filter(it => it.status is :held(_))
-pub live standings: List<Standing> = rank(finishers(@outcomes, @settings.age_bands))
+pub live standings: List<Standing> = standings_of(@outcomes, @settings.age_bands)
 pub live entries: List<Entry> = list_everyone(@standings, @outcomes, @settings.age_bands)
 
 // What has been typed but not yet saved. It waits for a pause, since a large race takes a while to

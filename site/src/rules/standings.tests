@@ -35,7 +35,7 @@ fn places(settings: Settings) -> List<Text> {
     (runner("slow", Gender.men, 30), 60 * minute),
   ])
   tracks = track_race(race, Policy { gap: 20_000 }).tracks
-  rank(finishers(judge(tracks, race.course, Map(), settings), settings.age_bands))
+  standings_of(judge(tracks, race.course, Map(), settings), settings.age_bands)
     .map(it => "#{it.finisher.runner.bib} {it.overall}/{it.in_gender}/{it.in_group}")
 }
 
