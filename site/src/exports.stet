@@ -5,8 +5,9 @@ import ./listing { Entry }
 import ./rules/course { Course, start }
 import ./rules/settings { Settings }
 import ./rules/standings { Outcome }
-import ./rules/times { Millis, long_span_text }
+import ./rules/times { Millis, long_span_text, spells_span }
 import ./wording { km_text }
+import ./rules/route { Route }
 
 // Only measured splits are written, so that nobody downstream can mistake an estimate for a time.
 pub fn results_csv(
@@ -15,9 +16,11 @@ pub fn results_csv(
   course: Course,
   settings: Settings,
 ) -> Text {
-  tracks = Map.of(outcomes, it => (it.track.runner.bib, it.track))
-  stops = List.filled_by(course.finish() - 1, at => start + 1 + at)
-  header: List<Text> = [
+  write(results_header(course, settings), results_rows(entries, outcomes, course, settings))
+}
+
+fn results_header(course: Course, settings: Settings) -> List<Text> {
+  titles: List<Text> = [
     "Place",
     "Bib",
     "Name",
@@ -29,25 +32,81 @@ pub fn results_csv(
     "Wave",
     "Status",
   ]
-  rows = entries.map(entry => {
-    route = (tracks.get(entry.bib) else panic("every entry has an outcome")).route
-    time = span_cell(entry.time, settings.rounding.decimals)
-    cells: List<Text> = [
-      number_cell(entry.place),
-      entry.bib,
-      entry.name,
-      time,
-      entry.gender,
-      number_cell(entry.gender_place),
-      entry.group,
-      number_cell(entry.group_place),
-      entry.wave,
-      entry.status,
-    ]
-    cells + stops.map(at => span_cell(route.time_at(at).map(reached => reached - route.started())))
-  })
+  titles + stops_on(course).map(at => Text(course.name(at)))
+}
 
-  write(header + stops.map(at => Text(course.name(at))), rows)
+// The checkpoints between the start and the finish.
+fn stops_on(course: Course) -> List<Int> {
+  List.filled_by(course.finish() - 1, at => start + 1 + at)
+}
+
+fn results_rows(
+  entries: [Entry],
+  outcomes: [Outcome],
+  course: Course,
+  settings: Settings,
+) -> List<List<Text>> {
+  claim result.size == entries.size
+  claim every at, entry in entries { shows_entry(result[at], entry, settings) }
+  claim every at, entry in entries {
+    any it in outcomes {
+      it.track.runner.bib == entry.bib and shows_splits(result[at], it.track.route, course)
+    }
+  }
+
+  tracks = Map.of(outcomes, it => (it.track.runner.bib, it.track))
+  entries.map(entry => {
+    track = tracks.get(entry.bib) else panic("every entry has an outcome")
+    results_row(entry, track.route, course, settings)
+  })
+}
+
+fn results_row(entry: Entry, route: Route, course: Course, settings: Settings) -> List<Text> {
+  claim shows_entry(result, entry, settings) and shows_splits(result, route, course)
+
+  cells: List<Text> = [
+    number_cell(entry.place),
+    entry.bib,
+    entry.name,
+    span_cell(entry.time, settings.rounding.decimals),
+    entry.gender,
+    number_cell(entry.gender_place),
+    entry.group,
+    number_cell(entry.group_place),
+    entry.wave,
+    entry.status,
+  ]
+  cells + stops_on(course)
+    .map(at => span_cell(route.time_at(at).map(reached => reached - route.started())))
+}
+
+// The row has the entry's own places and time, and blanks for any that it lacks.
+spec fn shows_entry(row: [Text], entry: Entry, settings: Settings) -> Bool {
+  [place, bib, name, time, gender, gender_place, group, group_place, wave, status, ..] =
+    row else return false
+  [bib, name, gender, group, wave, status]
+      == [entry.bib, entry.name, entry.gender, entry.group, entry.wave, entry.status]
+    and shows_number(place, entry.place)
+    and shows_number(gender_place, entry.gender_place)
+    and shows_number(group_place, entry.group_place)
+    and match entry.time {
+      some(span) => spells_span(time, span, settings.rounding.decimals)
+      none => time.is_empty()
+    }
+}
+
+spec fn shows_number(cell: Str, number: Int?) -> Bool {
+  if number is none { cell.is_empty() } else { parsed_int(cell) == number }
+}
+
+// After those ten cells come the measured times since the start, with none for a missed checkpoint.
+spec fn shows_splits(row: [Text], route: Route, course: Course) -> Bool {
+  row.size == 10 + course.checkpoints.size - 2 and every at in 1..course.finish() {
+    match route.time_at(at) {
+      some(time) => spells_span(row[9 + at], time - (route.time_at(start) else route.gun), 0)
+      none => row[9 + at].is_empty()
+    }
+  }
 }
 
 pub fn misses_csv(misses: [Miss]) -> Text {

@@ -11,6 +11,9 @@ pub table Rounding | label: Str                 | unit: Millis | decimals: Int {
 
 pub Rounding is Json
 
+// A rounded time is written in full, so two that differ never look like a tie.
+claim every it: Rounding { (it.unit, it.decimals) is (1000, 0) | (100, 1) }
+
 pub fn Rounding.apply(self, time: Millis) -> Millis {
   claim result % @unit == 0
   claim match self {

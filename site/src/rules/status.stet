@@ -38,7 +38,9 @@ pub fn status_of(
   claim (result is :held(_)) == (has_finished and not is_cleared)
   claim (result is :disqualified) == (decision == some(:disqualified))
   claim (result is :not_seen) == (route.crossings.is_empty() and decision != some(:disqualified))
-  claim if result is :official(time) | :held(time) { is_measured(time, course, route, settings) }
+  claim if result is :official(time) | :held(time) {
+    time >= 0 and is_measured(time, course, route, settings)
+  }
 
   if decision is some(:disqualified) { return :disqualified }
   if route.crossings.is_empty() { return :not_seen }

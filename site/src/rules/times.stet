@@ -54,7 +54,18 @@ pub fn span_text(span: Millis, decimals: Int = 0) -> Text {
 
 // Writes a span with its hours, even if that's 0:41:07.
 pub fn long_span_text(span: Millis, decimals: Int = 0) -> Text {
+  claim if decimals is 0 | 1 { spells_span(result, span, decimals) }
+
   "{span / hour}:{minutes_and_seconds(span)}{decimals_text(span, decimals)}"
+}
+
+// The text has the span's whole hours, minutes and seconds, and its tenths if there's a decimal.
+// This says nothing of a negative span, which no route has.
+pub spec fn spells_span(text: Str, span: Millis, decimals: Int) -> Bool {
+  if span < 0 { return true }
+  (hours, minutes, seconds) = (span / 3_600_000, span / 60_000 % 60, span / 1000 % 60)
+  whole = "{hours}:{minutes / 10}{minutes % 10}:{seconds / 10}{seconds % 10}"
+  if decimals == 0 { text == whole } else { text == whole + ".{span / 100 % 10}" }
 }
 
 fn minutes_and_seconds(time: Millis) -> Text {
