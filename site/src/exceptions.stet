@@ -2,6 +2,7 @@
 import fields
 import ./listing { status_label }
 import ./rules/course { Course }
+import ./rules/doubts { Doubt }
 import ./rules/splits { split_at }
 import ./rules/standings { Outcome }
 import ./rules/times { Millis }
@@ -35,6 +36,19 @@ pub OddPace is fields.Fields
 
 // These are in the order of the course, so that a mat that failed stands out.
 pub fn misses(outcomes: [Outcome], course: Course) -> List<Miss> {
+  claim result.size == outcomes.sum(it => it.track.doubts.count(doubt => doubt is :missed(_)))
+  claim every outcome in outcomes {
+    every doubt in outcome.track.doubts {
+      doubt is not :missed(_) or any it in result { it.reports(doubt, outcome, course) }
+    }
+  }
+
+  claim every it in result {
+    any outcome in outcomes {
+      any doubt in outcome.track.doubts { it.reports(doubt, outcome, course) }
+    }
+  }
+
   var found = List<Miss>()
   for outcome in outcomes {
     (runner, route) = (outcome.track.runner, outcome.track.route)
@@ -58,8 +72,27 @@ pub fn misses(outcomes: [Outcome], course: Course) -> List<Miss> {
   found.sorted_by(it => it.meters)
 }
 
+spec fn Miss.reports(self, doubt: Doubt, outcome: Outcome, course: Course) -> Bool {
+  :missed(at) = doubt else return false
+  @bib == outcome.track.runner.bib and course.checkpoints.get(at)?.name == @checkpoint
+}
+
 // The fastest come first.
 pub fn odd_paces(outcomes: [Outcome], course: Course) -> List<OddPace> {
+  claim result.size
+    == outcomes.sum(it => it.track.doubts.count(doubt => doubt is :too_fast(_) | :too_slow(_)))
+  claim every outcome in outcomes {
+    every doubt in outcome.track.doubts {
+      doubt is not :too_fast(_) | :too_slow(_) or any it in result { it.reports(doubt, outcome) }
+    }
+  }
+
+  claim every it in result {
+    any outcome in outcomes {
+      any doubt in outcome.track.doubts { it.reports(doubt, outcome) }
+    }
+  }
+
   var found = List<OddPace>()
   for outcome in outcomes {
     for doubt in outcome.track.doubts {
@@ -84,4 +117,16 @@ pub fn odd_paces(outcomes: [Outcome], course: Course) -> List<OddPace> {
   }
 
   found.sorted_by(it => it.pace)
+}
+
+spec fn OddPace.reports(self, doubt: Doubt, outcome: Outcome) -> Bool {
+  (leg, fault) = match doubt {
+    :too_fast(fast) => (fast, "Too fast")
+    :too_slow(slow) => (slow, "Too slow")
+    else => return false
+  }
+
+  @bib == outcome.track.runner.bib
+    and @fault == fault
+    and (@to, @meters, @span) == (leg.to, leg.meters, leg.span)
 }
