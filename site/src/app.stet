@@ -14,6 +14,9 @@ import ./views/runner_sheet { RunnerSheet }
 import ./views/sheet_editor { SheetScreen }
 import ./views/steps { Funnel, Steps }
 
+// Finishes are only accepted together after a warning.
+claim before desk.accept_together(_) { dialog.confirm returned true }
+
 view Page() {
   if desk.is_loading { return }
 

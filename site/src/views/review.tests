@@ -76,6 +76,20 @@ test "those who missed one split can be accepted together, after a warning" {
   expect cases(tab) == ["5 Eli Held", "3 Cy Held", "4 Dee Official", "8 Hana Official"]
 }
 
+test "two missed splits, an impossible pace or an earlier finish each need their own decision" {
+  no_half = "S 9:01:00, B 12:05:00, C 12:44:00, F 12:45:00"
+  worse = each(
+    "S 9:01:00, C 12:44:00, F 12:45:00",
+    "S 9:01:00, B 12:40:00, C 12:44:00, F 12:45:00",
+    "S 9:01:00, F 11:00:00, B 12:05:00, C 12:44:00, F 12:45:00",
+  )
+  tab = open_race(race_with([worse, no_half, no_half]))
+  open_screen(tab, "Review")
+  tab.click("Accept the 2 that missed only one split")
+  tab.click("Accept them")
+  expect cases(tab) == ["1 Ann Held", "2 Bea Official", "3 Cat Official"]
+}
+
 test "accepting doesn't undo a disqualification that another tab made meanwhile" {
   (tab, other) = (open_race(race_with_more_gaps()), open_tab("/"))
   open_screen(tab, "Review")
