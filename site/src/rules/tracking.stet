@@ -68,14 +68,7 @@ pub fn track_race(race: Race, policy: Policy) -> Tracking {
   }
 
   // Runners are only ever timed by reads that were pasted, of a chip that they were wearing.
-  claim every track in result.tracks {
-    every crossing in track.route.crossings {
-      every it in crossing.passage.reads {
-        race.chips.wearer(it) == track.runner.bib
-          and any pasted in race.reads { is_corrected(it, pasted, race.clocks, race.gun) }
-      }
-    }
-  }
+  claim every track in result.tracks { uses_own_reads(track.value, race) }
 
   // No read of a chip that they were wearing is lost on the way to their passages.
   claim every track in result.tracks {
@@ -89,7 +82,12 @@ pub fn track_race(race: Race, policy: Policy) -> Tracking {
   dealt = race.chips.deal(correct_reads(race.reads, race.clocks, race.gun))
   var tracks = List<Frozen<Track>>()
   for runner in race.runners {
+    invariant every track in tracks { uses_own_reads(track.value, race) }
+
     reads = dealt.by_bib.get(runner.bib) else []
+
+    // Each was dealt to this bib from the corrected reads.
+    prove every it in reads { is_own_read(it, runner, race) }
     tracks.push(Frozen.of(track_runner(runner, reads, race.course, policy)))
   }
 
@@ -109,6 +107,17 @@ pub proof fn no_read_serves_two_runners(race: Race, policy: Policy, a: Int, b: I
   }
 
   prove tracks[a].runner.bib != tracks[b].runner.bib
+}
+
+spec fn uses_own_reads(track: Track, race: Race) -> Bool {
+  every crossing in track.route.crossings {
+    every it in crossing.passage.reads { is_own_read(it, track.runner, race) }
+  }
+}
+
+spec fn is_own_read(it: Read, runner: Runner, race: Race) -> Bool {
+  race.chips.wearer(it) == runner.bib
+    and any pasted in race.reads { is_corrected(it, pasted, race.clocks, race.gun) }
 }
 
 // The reads of any chip while this runner was wearing it, with their times corrected.
