@@ -55,11 +55,6 @@ pub fn list_everyone(standings: [Standing], outcomes: [Outcome], bands: AgeBands
   placed = standings.map(it => ranked_entry(it, bands))
   unplaced = unranked.map(it => entry_for(it.track.runner, it.status, bands))
   spec official = outcomes.filter(it => it.status is :official(_))
-  proof permutation_partition(
-    outcomes,
-    it => it.status is :official(_),
-    it => it.status is not :official(_),
-  )
   proof permutation_map(official + unranked, outcomes, it => it.track.runner.bib)
   prove placed.map(it => it.bib) == standings.map(it => it.finisher.runner.bib)
   prove unplaced.map(it => it.bib) == unranked.map(it => it.track.runner.bib)

@@ -36,8 +36,6 @@ pub fn choose_route(course: Course, gun: Millis, passages: [Passage], limits: Li
   var candidates =
     [Candidate { route: Route(gun), cost: Cost { unused_passages: passages.size } }].list()
   for at, checkpoint in course.checkpoints {
-    invariant has_reached(at, 0, candidates, choice)
-
     for done, passage in passages {
       invariant has_reached(at, done, candidates, choice)
 

@@ -24,8 +24,6 @@ pub proof fn hides_nothing(
   require missed_one_split(outcome)
   claim lacks_only_a_split(outcome.track.value, race.course, policy.limits)
 
-  prove track_race(race, policy).tracks.has(outcome.track)
-
   follows_from_doubts(outcome, race.course, policy.limits)
 }
 
@@ -39,8 +37,6 @@ proof fn follows_from_doubts(outcome: Outcome, course: Course, limits: Limits) {
     prove every at in 0..course.checkpoints.size {
       (outcome.track.route.time_at(at) is none) == (at == missed)
     }
-
-    prove 1 <= missed < course.finish()
   }
 }
 

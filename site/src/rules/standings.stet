@@ -51,11 +51,6 @@ pub fn standings_of(outcomes: [Outcome], bands: AgeBands) -> List<Standing> {
   prove standings.map(it => it.finisher.runner.bib) == listed.map(it => it.0.bib)
   prove official.map(it => it.track.runner.bib)
     == official.map(it => (it.track.runner, it.status)).map(it => it.0.bib)
-  prove every me in field {
-    every it in field {
-      (it.gender == me.gender) == (it.runner.gender == me.runner.gender)
-    }
-  }
 
   prove every me in field {
     field.count(it => it.gender == me.gender and it.time < me.time)

@@ -60,7 +60,6 @@ pub fn parse_runners(text: Str, waves: [Wave]) -> Parsed<List<Runner>> {
 
   var runners = List<Runner>(), bibs = Set<Text>(), bib_of_chip = Map<Text, Text>()
   problems = for_each_row(:runners, text, row => {
-    invariant runners.all_distinct(it => it.bib) and runners.all_distinct(it => it.chip)
     invariant every it in runners { bibs.has(it.bib) and bib_of_chip.has(it.chip) }
 
     runner = runner_in(row, waves)

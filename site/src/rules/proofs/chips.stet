@@ -44,6 +44,7 @@ proof fn spells_tell_the_wearer(spells: [Spell], in_order: [Handover]) {
     }
   }
 
+  // A spell covers just the times at which the handover that began it still stands.
   prove every it: Read {
     every at, spell in spells { spell.covers(it.time) == still_stands(at, it.time, in_order) }
   }

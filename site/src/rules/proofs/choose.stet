@@ -86,7 +86,6 @@ proof fn best_settles_its_crossing(
   require is_best_ending_at(best, next, earlier, choice.course, choice.limits)
   claim are_sound(earlier + [best], choice) and is_settled(next, earlier + [best], choice)
 
-  prove best.route.crossings.last() == next and not best.route.can_take(next)
   prove choice.allows(best.route)
   prove merit_in(best.cost, choice.passages.size) == choice.merit(best.route.crossings)
   prove every it in earlier {
@@ -110,14 +109,6 @@ proof fn best_advances(
   claim has_reached(at, done + 1, earlier + [best], choice)
 
   best_settles_its_crossing(best, next, earlier, choice)
-  prove best.route.crossings.last() == next
-  prove every it: Crossing {
-    if it.checkpoint <= at and is_settled(it, earlier, choice) {
-      is_settled(it, earlier + [best], choice)
-    }
-  } by {
-    prove not best.route.can_take(it)
-  }
 }
 
 // Once every crossing is settled, some candidate ends where the first `size` crossings of `other`

@@ -5,14 +5,7 @@ spec fn choice_for(track: Track, course: Course, policy: Policy) -> Choice {
   Choice { course, gun: track.runner.wave.gun, passages: track.passages, limits: policy.limits }
 }
 
-// A crossing leaves room on the course for those before it and those after it.
-proof fn leaves_room_before(route: Route, i: Int) {
-  require 0 <= i < route.crossings.size
-  claim route.crossings[i].checkpoint >= i
-
-  if i > 0 { leaves_room_before(route, i - 1) }
-}
-
+// A crossing leaves room on the course for those after it.
 proof fn leaves_room_after(route: Route, i: Int, count: Int) {
   require 0 <= i < route.crossings.size and every it in route.crossings { it.checkpoint < count }
   decreases route.crossings.size - i
@@ -25,10 +18,7 @@ proof fn fills_in_order(route: Route, count: Int) {
   require 0 <= count <= Int.max_value() and every at in 0..count { route.time_at(at) is not none }
   claim route.crossings.size >= count and every i in 0..count { route.crossings[i].checkpoint == i }
 
-  if count > 0 {
-    fills_in_order(route, count - 1)
-    prove route.time_at(count - 1) is not none
-  }
+  if count > 0 { fills_in_order(route, count - 1) }
 }
 
 spec fn is_whole(route: Route, course: Course) -> Bool {
@@ -47,6 +37,7 @@ proof fn counts_impossible_legs(route: Route, size: Int, choice: Choice) {
   if size > 0 { counts_impossible_legs(route, size - 1, choice) }
 }
 
+// The best route uses as many passages as `way`, so it's whole, and has no more impossible legs.
 proof fn best_is_believable(best: Route, way: Route, choice: Choice) {
   require choice.is_best(best) and choice.allows(way)
   require is_believable(choice.course, way, choice.limits)
@@ -54,19 +45,13 @@ proof fn best_is_believable(best: Route, way: Route, choice: Choice) {
 
   spec count = choice.course.checkpoints.size
   fills_in_order(way, count)
-  leaves_room_after(way, 0, count)
-  prove is_whole(way, choice.course)
   prove choice.merit(best.crossings).is_no_worse_than(choice.merit(way.crossings))
-  leaves_room_after(best, 0, count)
   prove every i, it in best.crossings { it.checkpoint == i } by {
-    leaves_room_before(best, i)
     leaves_room_after(best, i, count)
   }
 
   counts_impossible_legs(way, count, choice)
   counts_impossible_legs(best, count, choice)
-  prove keeps_pace(choice.course, best, choice.limits)
-  prove every at in 0..count { best.time_at(at) == best.crossings[at].time() }
 }
 
 proof fn track_is_believable(track: Track, way: Route, choice: Choice) {
@@ -85,22 +70,12 @@ proof fn track_is_believable(track: Track, way: Route, choice: Choice) {
   } by {
     best_is_believable(best, way, choice)
   }
-
-  prove choice.is_best(track.route)
 }
 
 spec fn is_in_order(run: [Read]) -> Bool {
   every later in 0..run.size {
     every earlier in 0..later { run[earlier].time < run[later].time }
   }
-}
-
-proof fn steps_add_up(run: [Read], earlier: Int, later: Int) {
-  require every at in 1..run.size { run[at - 1].time < run[at].time }
-  require 0 <= earlier < later < run.size
-  claim run[earlier].time < run[later].time
-
-  if earlier + 1 < later { steps_add_up(run, earlier, later - 1) }
 }
 
 spec fn is_just(passage: Passage, it: Read) -> Bool {
@@ -142,21 +117,11 @@ proof fn passages_are_the_reads(
   require is_clean(run, track.runner.wave.gun, course, policy)
   claim is_in_order(run) and pair_up(track.passages, run)
 
-  prove every at in 1..run.size { run[at - 1].time < run[at].time }
   prove every later in 0..run.size {
     every earlier in 0..later { run[earlier].time < run[later].time }
-  } by {
-    steps_add_up(run, earlier, later)
   }
 
-  prove every it in reads { run.has(it) }
-  prove every it in run { reads.has(it) }
   prove track.struck.first() is none
-  prove every a in run {
-    every b in run {
-      a.mat != b.mat or a.time >= b.time or b.time - a.time > policy.gap
-    }
-  }
 
   prove every passage in track.passages { passage.first == passage.last } by {
     is_one_instant(passage, passage.reads.size - 1, policy.gap)
@@ -194,7 +159,6 @@ proof fn run_is_a_route(run: [Read], size: Int, choice: Choice) {
           }
         }
       } by {
-        prove before.can_take(next)
         prove choice.allows(before.followed_by(next)) and follows(before.followed_by(next), run)
       }
     }
@@ -202,17 +166,6 @@ proof fn run_is_a_route(run: [Read], size: Int, choice: Choice) {
 }
 
 // Times that increase, and are as many as the run's, can only be the run's own in order.
-proof fn is_no_earlier(route: Route, run: [Read], i: Int) {
-  require 0 <= i < run.size and route.crossings.size == run.size and is_in_order(run)
-  require every crossing in route.crossings {
-    any it in run { is_just(crossing.passage, it) }
-  }
-
-  claim route.crossings[i].passage.first >= run[i].time
-
-  if i > 0 { is_no_earlier(route, run, i - 1) }
-}
-
 proof fn is_no_later(route: Route, run: [Read], i: Int) {
   require 0 <= i < run.size and route.crossings.size == run.size and is_in_order(run)
   require every crossing in route.crossings {
@@ -255,10 +208,7 @@ proof fn track_is_the_run(run: [Read], track: Track, course: Course, policy: Pol
     track_is_believable(track, way, choice)
   }
 
-  prove is_found
   uses_every_passage(route, run, choice)
-  prove every it in track.passages { not is_earlier_finish(it, course, route) }
-  prove track.doubts.first() is none
 }
 
 proof fn uses_every_passage(route: Route, run: [Read], choice: Choice) {
@@ -272,7 +222,6 @@ proof fn uses_every_passage(route: Route, run: [Read], choice: Choice) {
   }
 
   prove every i, it in run { is_just(route.crossings[i].passage, it) } by {
-    is_no_earlier(route, run, i)
     is_no_later(route, run, i)
   }
 }
