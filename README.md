@@ -45,35 +45,55 @@ impossible, or if its passage was accepted for another checkpoint on the same ma
 
 ## The rules, and what's proved
 
-These are proved for every input, on the code in site/src/rules.
+These are proved for every race, from the sheets as they were read to the rows of the lists.
 
 - **A runner's accepted times always increase along the course,** and none is before their wave's gun.
-- **No read serves two checkpoints.** An accepted read is one of the race's reads, from that
-  checkpoint's mat, in a passage that wasn't struck out. It has one wearer, so it can't serve two
-  bibs either. Working out who wore a chip is only tested.
-- **An estimate never supplies an official finish.** An official time runs from the start, or the gun,
-  to a real read at the finish, and is rounded as the settings say.
-- **Equal times after rounding share a rank.** Overall, by gender and by age group, a rank is one more
-  than the number of faster official finishers. Which age group an age falls in is only tested.
-- **A doubtful finish is held.** One with a missed checkpoint or an impossible pace between two
-  checkpoints is official only if someone accepted it, with the same times and doubts that it has
-  now. A finish with no doubts is official unless it's disqualified.
-- **A finish at a possible pace isn't lost.** If one of a runner's passages fits the rule above, their
-  route has a finish. It's the earliest that fits, and is official only if someone accepted it. A
-  route that was chosen with a finish stays as it is. That all of their passages reach this rule is
-  only tested.
+- **No read serves two checkpoints, or two runners.** An accepted read is from that checkpoint's mat,
+  in a passage that wasn't struck out. No two runners have the same bib.
+- **A runner gets all of their reads, and no others.** A read goes to whoever was last given its chip,
+  unless they've been given another since. Each is in just one of their passages, which ends only when
+  the mat is silent for longer than the gap, and is set aside only if it's struck out.
+- **A read's time is the pasted one, corrected by its own mat's clock.** The drift is even between two
+  checks, and beyond them the nearest one's error holds.
+- **An estimate never supplies an official finish.** An official time runs from the last read at the
+  start, or the gun, to the first read of the finish's passage, and is rounded as the settings say.
+- **The route chosen is the best there is,** by the order given below, whose last part is the least
+  sum of each leg's time squared over its length. If a runner's passages allow every checkpoint at a
+  possible pace, they get such a route, and only an earlier finish can hold them.
+- **A clean run is official.** A runner who was read just once at each checkpoint, from their gun on
+  and at a possible pace, is timed by those reads, and is official unless they're disqualified. That
+  supposes that none is struck out, and that two on one mat are more than the gap apart.
+- **Every doubt is true, and a finish has all of its doubts.** A missed checkpoint is one with no
+  accepted time, though its mat may have a read that didn't fit. The exceptions have a row for each
+  missed checkpoint and impossible pace among the doubts, and no others.
+- **A doubtful finish is held.** It's official only if someone accepted it, with the same times and
+  doubts that it has now. A finish with no doubts is official unless it's disqualified.
+- **Only those who missed one split are accepted together,** and only after a warning. Each has a
+  start, a finish that wasn't recovered, no impossible pace and no earlier finish. That the button
+  goes through this rule, and takes in all such runners, is only tested.
+- **A finish at a possible pace isn't lost.** If one of a runner's passages fits the rule above for a
+  finisher who walks back, their route has a finish. A recovered one is the earliest that fits, and is
+  official only if someone accepted it. A route that was chosen with a finish stays as it is.
+- **Equal times after rounding share a rank.** Overall, by gender and by age group, a place is one more
+  than the number of faster official finishers, each counted once.
+- **The lists have those places and times.** The results have every runner once, the official ones
+  first and fastest first, and nobody else has a place or a time. A gender or age group has just its
+  own finishers. An exported row has the same places and time, and only measured splits.
 
-The proofs say nothing of a call that panics, as on a number too large for 64 bits.
+The proofs say nothing of a call that panics, as on a number too large for 64 bits. The one about the
+warning relies on Stet's experimental model of a page.
 
 These are only tested.
 
-- That the route chosen is the best one. It's compared with a search of every route, and with the
-  true times of the made-up marathon.
-- The arithmetic of clock drift, where bursts end, the estimates, and which doubts are raised beyond
-  those above.
-- Where and when someone was seen after their finish, and whom the button for one split accepts. That
-  such a finish gave up some passage is checked on every call.
-- Reading the sheets, saving, the exports, and all that the page draws. Page tests read back the
+- Reading the sheets into a race, and an export's header and quoting. Generated races go from text to
+  the exported file, and are compared with what their runners really did.
+- That the page hands each step the last one's answer and the crew's settings, and records decisions.
+- The estimates, the counts on Steps, the exceptions' other columns and their exports, and what a held
+  finish would change if it were accepted.
+- That the read named after a recovered finish is the first. That such a finish gave up some passage
+  is checked on every call.
+- That a runner with no finish is given every doubt that applies.
+- Saving, and all that the page draws, including the wording of a doubt. Page tests read back the
   lists, figures and charts of races that were worked out by hand.
 
 ## Where the brief was silent
@@ -97,7 +117,8 @@ These are only tested.
 ## The code
 
 In site/src, rules/ is the pipeline, sheets/ reads the pasted text, sample/ makes up the marathon,
-desk.stet has the state and views/ draws it.
+desk.stet has the state and views/ draws it. A claim stands beside the code that it's about, except
+for those on a clean run, in rules/fair_play.stet. The longer proofs are in rules/proofs/.
 
 The tables, tabs, dialogs, menu, toasts, file buttons and sheet editor are Stet's own parts. These
 were left:

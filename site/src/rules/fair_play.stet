@@ -1,5 +1,5 @@
-// A runner who ran the whole course isn't held. Nothing here depends on how routes are ranked, so
-// these claims would catch a mistake in that too.
+// A runner who ran the whole course isn't held. These claims don't mention how routes are ranked,
+// so they'd catch a mistake in that order too.
 import ./best_route { Choice, merit_of_step }
 import ./choose { choose_route, is_drawn_from }
 import ./course { Course }
