@@ -1,11 +1,11 @@
 // A runner who ran the whole course isn't held. These claims don't mention how routes are ranked,
 // so they'd catch a mistake in that order too.
-import ./best_route { Choice, merit_of_step }
-import ./choose { choose_route, is_drawn_from }
+import ./best_route { Choice }
+import ./choose { is_drawn_from }
 import ./course { Course }
-import ./doubts { is_believable, is_earlier_finish, is_true, keeps_pace }
-import ./legs { is_leg_of, meters_between }
-import ./passages { Passage, are_bursts, is_unbroken }
+import ./doubts { is_believable }
+import ./legs { meters_between }
+import ./passages { Passage, is_unbroken }
 import ./reads { Read }
 import ./route { Crossing, Route }
 import ./settings { Settings }
@@ -14,7 +14,7 @@ import ./status { Decision }
 import ./strikes { is_named }
 import ./times { Millis }
 import ./tracking {
-  Policy, Race, Track, has_right_doubts, loses_no_read, has_best_route, reads_of, track_race,
+  Policy, Race, Track, has_best_route, has_right_doubts, loses_no_read, reads_of, track_race,
 }
 
 part proofs/fair_play

@@ -8,7 +8,6 @@ import ../navigation
 import ../rules/course { Course }
 import ../rules/one_split { missed_one_split }
 import ../rules/standings { Outcome }
-import ../rules/status { Decision }
 import ./charts { RunnerChart, RunnerKey }
 import ./parts { Bib, Doubts, RunnerLink, StatusBadge, official_text }
 
