@@ -204,3 +204,35 @@ test "someone who crosses the start only after finishing is timed from the gun" 
     "The Start mat saw them after this finish, at 09:30:00.",
   ]
 }
+
+test "a finish isn't taken for the start of a faster run, which ends with a wander back" {
+  (course, reads, earlier) = each(
+    ("Start,0,S\nFinish,5,S", "S 9:00:10, S 9:25:00, S 9:40:00", "09:25:00"),
+    ("Start,0,S\nFinish,5,F", "S 9:00:10, F 9:25:00, S 9:30:00, F 9:45:00", "09:25:00"),
+    ("Start,0,S\nFinish,5,F", "F 9:25:00, S 9:30:00, F 9:45:00", "09:25:00"),
+    (
+      "Start,0,S\nHalf,21.1,S\nFinish,42.195,S",
+      "S 9:01:00, S 10:45:00, S 12:31:00, S 13:30:00",
+      "10:45:00",
+    ),
+    (
+      "Start,0,S\nHalf,2.5,H\nFinish,5,F",
+      "S 9:00:10, F 9:16:00, S 9:20:00, H 9:35:00, F 9:50:00",
+      "09:16:00",
+    ),
+  )
+  tab = open_race(race_with([reads], course: course))
+  expect cases(tab) == ["1 Ann Held"]
+  expect tab.texts(css(".case .doubts li"))
+    == ["Their race may have begun before this start, since the finish mat saw them at {earlier}."]
+}
+
+test "striking out a wander back gives a runner on a loop their real time and place" {
+  reads = ["S 9:00:10, S 9:25:00, S 9:40:00", "S 9:00:10, S 9:20:00"]
+  tab = open_race(race_with(reads, course: "Start,0,S\nFinish,5,S"))
+  expect places(tab) == ["1 Bea 19:50"]
+  open_runner(tab, "Ann")
+  tab.click("Strike out S at 09:40:00.0")
+  tab.click("Close")
+  expect places(tab) == ["1 Bea 19:50", "2 Ann 24:50"]
+}
