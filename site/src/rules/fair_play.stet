@@ -1,5 +1,5 @@
-// A runner who ran the whole course isn't held. These claims don't mention how routes are ranked,
-// so they'd catch a mistake in that order too.
+// A runner who ran the whole course isn't held for nothing, or timed by what they did afterwards.
+// These claims don't mention how routes are ranked, so they'd catch a mistake in that order too.
 import ./best_route { Choice }
 import ./choose { is_drawn_from }
 import ./course { Course }
@@ -35,6 +35,29 @@ pub proof fn a_believable_route_is_found(
   claim every it in track.doubts { it is :earlier_finish(_) }
 
   track_is_believable(track.value, way, choice_for(track.value, race.course, policy))
+}
+
+// Once a runner has been read at every checkpoint at a possible pace, no later crossing of the
+// finish counts without a review, whichever mats the course shares and wherever they wander.
+pub proof fn a_later_finish_is_doubted(
+  race: Race,
+  policy: Policy,
+  track: Frozen<Track>,
+  way: Route,
+) {
+  require track_race(race, policy).tracks.has(track)
+  require way.gun == track.runner.wave.gun and is_believable(race.course, way, policy.limits)
+  require every it in way.crossings { is_drawn_from(it, race.course, track.passages) }
+  require ends_before(way, track.route, race.course)
+  claim any it in track.doubts { it is :earlier_finish(_) }
+
+  track_is_believable(track.value, way, choice_for(track.value, race.course, policy))
+}
+
+spec fn ends_before(a: Route, b: Route, course: Course) -> Bool {
+  a.time_at(course.finish()) is some(first)
+    and b.time_at(course.finish()) is some(second)
+    and first < second
 }
 
 // A runner who was read once at each checkpoint, at a possible pace, has no doubts, is timed by

@@ -79,3 +79,36 @@ test "a recovered finish names the first later read of any passage that it gave 
 
   expect recovered > 0
 }
+
+// The course's mats are drawn too, so it may be a loop or have laps. Only the finish mat never
+// misses.
+test "wherever a finisher wanders afterwards, they have their real times or a doubt" (seed: u32) {
+  var rng = random.new(seed), undoubted = 0
+  for _ in 0..200 {
+    mats = List.filled_by(2 + rng.below(3), _ => Text(["A", "B", "C"][rng.below(3)]))
+    course = Course.of(List.filled_by(mats.size, at => Checkpoint {
+      name: "",
+      meters: at * 5000,
+      mat: mats[at],
+    })) else panic("the distances increase")
+
+    var story = "", minutes = rng.below(20), real = List<Millis?>()
+    for mat in mats {
+      if mat == mats.last() or rng.below(5) > 0 { story.add(" {mat}{minutes}") }
+      real.push(minutes * minute)
+      minutes += 13 + rng.below(30)
+    }
+
+    for _ in 0..rng.below(5) {
+      story.add(" {mats[rng.below(mats.size)]}{minutes}")
+      minutes += 6 + rng.below(30)
+    }
+
+    track = track_of(story, course)
+    if not track.doubts.is_empty() or track.route.time_at(course.finish()) is none { continue }
+    undoubted += 1
+    expect List.filled_by(mats.size, at => track.route.time_at(at)) == real
+  }
+
+  expect undoubted > 0
+}
