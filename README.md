@@ -60,6 +60,8 @@ These are proved for every race, from the sheets as they were read to the rows o
 - **The route chosen is the best there is,** by the order given below, whose last part is the least
   sum of each leg's time squared over its length. If a runner's passages allow every checkpoint at a
   possible pace, they get such a route, and only an earlier finish can hold them.
+- **A wander back doesn't become the finish of a whole run.** If a runner's passages allow every
+  checkpoint at a possible pace, a route that finishes any later has a doubt, even on a loop or on laps.
 - **A clean run is official.** A runner who was read just once at each checkpoint, from their gun on
   and at a possible pace, is timed by those reads, and is official unless they're disqualified. That
   supposes that none is struck out, and that two on one mat are more than the gap apart.
@@ -103,7 +105,9 @@ These are only tested.
 - The route that uses the most passages wins, so a checkpoint is never given up to hide an impossible
   pace. Then come the fewest impossible legs, the fewest skipped checkpoints, and the latest start,
   earliest finish and evenest pace. Only a finisher who walks back, as above, gives any up after that.
-- A finish is also held if the finish mat saw the runner earlier in their race.
+- A finish is also held if the finish mat saw the runner earlier in their race, or by their start at a
+  time when they could already have run there. On a loop, that start may be their real finish. Strike
+  out what came afterwards, and they get their real time.
 - A runner with no start read is held, and timed from their wave's gun if accepted.
 - A runner with no finish read has nothing to accept. Add a backup timer's read instead.
 - A disqualification stands, whatever the reads do, until it's reopened.

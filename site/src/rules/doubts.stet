@@ -10,8 +10,8 @@ pub type Doubt =
   | missed(checkpoint: Int)
   | too_fast(leg: Leg)
   | too_slow(leg: Leg)
-  // The finish mat saw the runner during their race, so the finish that was chosen may be a
-  // cool-down.
+  // The finish mat saw the runner during their race, or in one that began before the chosen start.
+  // So the finish that was chosen may be a cool-down.
   | earlier_finish(time: Millis)
   // The finish was recovered by giving up later passages, so it may be a stray read.
   | seen_after_finish(checkpoint: Int, time: Millis)
@@ -33,7 +33,10 @@ pub fn doubts_about(
 
   var doubts = missed_checkpoints(course, route).map(at => Doubt.missed(at))
   doubts += impossible_legs(course, route, limits)
-  if earlier_finish(course, route, passages) is some(time) { doubts.push(:earlier_finish(time)) }
+  if earlier_finish(course, route, passages, limits) is some(time) {
+    doubts.push(:earlier_finish(time))
+  }
+
   doubts
 }
 
@@ -50,7 +53,7 @@ pub spec fn is_true(
     :too_fast(leg) => is_leg_of(leg, course, route) and leg.span < limits.fastest * leg.meters
     :too_slow(leg) => is_leg_of(leg, course, route) and leg.span > limits.slowest * leg.meters
     :earlier_finish(time) => any it in passages {
-      it.first == time and is_earlier_finish(it, course, route)
+      it.first == time and is_earlier_finish(it, course, route, passages, limits)
     }
     :seen_after_finish(at, time) => any it in passages {
       is_sighting_after_finish(it, at, time, course, route)
@@ -75,7 +78,7 @@ pub spec fn are_complete(
     })
     and (keeps_pace(course, route, limits)
       or any it in doubts { it is :too_fast(_) | :too_slow(_) })
-    and ((every it in passages { not is_earlier_finish(it, course, route) })
+    and ((every it in passages { not is_earlier_finish(it, course, route, passages, limits) })
       or any it in doubts { it is :earlier_finish(_) })
 }
 
@@ -92,12 +95,37 @@ spec fn was_missed(at: Int, course: Course, route: Route) -> Bool {
   }
 }
 
-// It's an unused passage over the finish mat, in the middle of the runner's race.
-pub spec fn is_earlier_finish(passage: Passage, course: Course, route: Route) -> Bool {
+// It's a passage over the finish mat, and is one of these.
+// - Unused, and in the middle of the runner's race.
+// - Unused, and before their start, but late enough that they could have run there from the gun.
+// - Taken for their start, though they could have run there from an earlier start.
+pub spec fn is_earlier_finish(
+  passage: Passage,
+  course: Course,
+  route: Route,
+  passages: [Passage],
+  limits: Limits,
+) -> Bool {
   finished = route.time_at(course.finish()) else return false
-  passage.mat == course.checkpoints[course.finish()].mat
-    and (route.time_at(start) else route.gun) < passage.first < finished
-    and every it in route.crossings { it.passage != passage }
+  is_unused = every it in route.crossings { it.passage != passage }
+  if passage.mat != course.checkpoints[course.finish()].mat { return false }
+  if passage.first > (route.time_at(start) else route.gun) {
+    return is_unused and passage.first < finished
+  }
+
+  if is_unused { return is_in_reach(passage, route.gun, course, limits) }
+  any it in passages {
+    it.mat == course.checkpoints[start].mat
+      and it.last >= route.gun
+      and is_in_reach(passage, it.last, course, limits)
+  }
+}
+
+// Someone who left the start at that time could have got to a later checkpoint on this mat.
+spec fn is_in_reach(passage: Passage, left: Millis, course: Course, limits: Limits) -> Bool {
+  any it in course.checkpoints {
+    it.mat == passage.mat and 0 < limits.fastest * it.meters <= passage.first - left
+  }
 }
 
 // It's an unused passage over the mat of a checkpoint that has no time, with a read that isn't
@@ -161,10 +189,23 @@ fn missed_checkpoints(course: Course, route: Route) -> List<Int> {
   missed
 }
 
-fn earlier_finish(course: Course, route: Route, passages: [Passage]) -> Millis? {
+fn earlier_finish(course: Course, route: Route, passages: [Passage], limits: Limits) -> Millis? {
+  claim (result is none)
+    == every it in passages { not is_earlier_finish(it, course, route, passages, limits) }
+  claim result is none or any it in passages {
+    it.first == result and is_earlier_finish(it, course, route, passages, limits)
+  }
+
   finished = try route.time_at(course.finish())
-  mat = course.checkpoints[course.finish()].mat
-  passages.first_where(
-    it => it.mat == mat and route.started() < it.first < finished and route.use_of(it) is none
-  )?.first
+  (start_mat, mat) = (course.checkpoints[start].mat, course.checkpoints[course.finish()].mat)
+  lap = course.checkpoints.first_where(it => it.mat == mat and it.meters > 0)
+    else panic("the finish is on its own mat")
+  fastest_lap = limits.fastest * lap.meters
+  passages.first_where(passage => {
+    if passage.mat != mat or passage.first >= finished { return false }
+    is_unused = route.use_of(passage) is none
+    if passage.first > route.started() { return is_unused }
+    if is_unused { return passage.first - route.gun >= fastest_lap }
+    passages.any(it => it.mat == start_mat and route.gun <= it.last <= passage.first - fastest_lap)
+  })?.first
 }

@@ -25,3 +25,10 @@ test "a pace that's exactly at a limit is possible" {
 test "a cool-down that happens to fill a gap in the race isn't believed" {
   expect doubts_in("A1 B26 C51 A101 B115 A140") == [:earlier_finish(101 * minute)]
 }
+
+test "the finish mat counts before the start only once they could have run there" {
+  expect doubts_in(each("A1 A50 B75 C100 B125 A150", "A-9 A60 B85 C110 B135 A160")).is_empty()
+  expect doubts_in("A1 A51 B76 C101 B126 A151") == [:earlier_finish(51 * minute)]
+  expect doubts_in("A49 A60 B85 C110 B135 A160").is_empty()
+  expect doubts_in("A50 A60 B85 C110 B135 A160") == [:earlier_finish(50 * minute)]
+}

@@ -3,7 +3,7 @@
 import ./best_route { Choice }
 import ./choose { is_drawn_from }
 import ./course { Course }
-import ./doubts { is_believable }
+import ./doubts { is_believable, is_earlier_finish }
 import ./legs { meters_between }
 import ./passages { Passage, is_unbroken }
 import ./reads { Read }
@@ -51,7 +51,10 @@ pub proof fn a_later_finish_is_doubted(
   require ends_before(way, track.route, race.course)
   claim any it in track.doubts { it is :earlier_finish(_) }
 
-  track_is_believable(track.value, way, choice_for(track.value, race.course, policy))
+  spec choice = choice_for(track.value, race.course, policy)
+  track_is_believable(track.value, way, choice)
+  believable_is_whole(way, choice)
+  leads_to_earlier_finish(way, track.route, race.course.finish(), choice)
 }
 
 spec fn ends_before(a: Route, b: Route, course: Course) -> Bool {

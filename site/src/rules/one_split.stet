@@ -48,6 +48,8 @@ spec fn lacks_only_a_split(track: Track, course: Course, limits: Limits) -> Bool
     every at in 0..course.checkpoints.size { (route.time_at(at) is none) == (at == missed) }
   })
     and keeps_pace(course, route, limits)
-    and (every it in track.passages { not is_earlier_finish(it, course, route) })
+    and (every it in track.passages {
+      not is_earlier_finish(it, course, route, track.passages, limits)
+    })
     and route == choose_route(course, track.runner.wave.gun, track.passages, limits)
 }

@@ -50,7 +50,7 @@ pub view Steps() {
     </Step>
     <Step title="Hold doubtful finishes" figure="{desk.held.size.with_commas()} held">
       <p>
-        "A finish waits for review if a checkpoint was missed, a pace is impossible, or the finish mat saw the runner mid-race."
+        "A finish waits for review if a checkpoint was missed, a pace is impossible, or the finish mat saw the runner earlier."
       </p>
       view controls() { <PaceFields/> }
     </Step>

@@ -72,6 +72,48 @@ proof fn track_is_believable(track: Track, way: Route, choice: Choice) {
   }
 }
 
+proof fn believable_is_whole(way: Route, choice: Choice) {
+  require choice.allows(way) and is_believable(choice.course, way, choice.limits)
+  claim is_whole(way, choice.course)
+
+  fills_in_order(way, choice.course.checkpoints.size)
+  leaves_room_after(way, 0, choice.course.checkpoints.size)
+}
+
+proof fn takes_its_time(way: Route, at: Int, choice: Choice) {
+  require is_whole(way, choice.course) and is_believable(choice.course, way, choice.limits)
+  require 0 <= at < way.crossings.size
+  claim way.crossings[at].time() - way.crossings[0].time()
+    >= choice.limits.fastest * choice.course.checkpoints[at].meters
+
+  if at > 0 { takes_its_time(way, at - 1, choice) }
+}
+
+// `way` is ahead of `route` at a checkpoint on the finish mat. If the route has that passage for an
+// earlier lap, then `way` is ahead there too. So this ends at one that's unused, or by the start.
+proof fn leads_to_earlier_finish(way: Route, route: Route, at: Int, choice: Choice) {
+  spec course = choice.course
+
+  require choice.allows(way) and is_whole(way, course) and is_believable(course, way, choice.limits)
+  require choice.allows(route) and is_whole(route, course)
+  require 0 < at < course.checkpoints.size
+  require course.checkpoints[at].mat == course.checkpoints[course.finish()].mat
+  require way.crossings[at].time() < route.crossings[at].time()
+  decreases at
+
+  claim any it in choice.passages {
+    is_earlier_finish(it, course, route, choice.passages, choice.limits)
+  }
+
+  spec passage = way.crossings[at].passage
+  if route.use_of(passage) is some(lap) and lap > 0 {
+    leads_to_earlier_finish(way, route, lap, choice)
+  } else {
+    takes_its_time(way, at, choice)
+    prove is_earlier_finish(passage, course, route, choice.passages, choice.limits)
+  }
+}
+
 spec fn is_in_order(run: [Read]) -> Bool {
   every later in 0..run.size {
     every earlier in 0..later { run[earlier].time < run[later].time }
