@@ -1,4 +1,4 @@
-import ../rules/times { clock_text }
+import ../rules/times { clock_text, parse_time }
 import ../rules/tracking { Policy, track_race }
 
 const small = Sheets {
@@ -50,4 +50,37 @@ test "the route's rules hold for any reads and clocks, however absurd" (
   lines = crossings.flat_map(it => it.passage.reads.map(one => one.line))
   expect Set.of(lines).size == lines.size
   for at in 1..crossings.size { expect crossings[at - 1].time() < crossings[at].time() }
+}
+
+fn rows_of(sheets: Sheets, sheet: Sheet) -> Int {
+  read_inputs(sheets).reports.first_where(it => it.sheet == sheet)?.rows
+    else panic("every sheet has a report")
+}
+
+test "a checkpoint, a bib or a mat can have a number sign" {
+  sheets = Sheets {
+    ..small,
+    course: "Start,0,A\n#1,5,#2\nFinish,10,A",
+    runners: "#7,Ada",
+    reads: "#2,#7,9:20:00",
+    clocks: "#2,8:01:00,8:00:00",
+  }
+
+  expect rows_of(sheets, :course) == 3
+  expect rows_of(sheets, each(Sheet.runners, Sheet.reads, Sheet.clocks)) == 1
+}
+
+test "a file whose lines end with a carriage return isn't taken for one long header" {
+  expect rows_of(Sheets { ..small, runners: "1,Ada\nbib,name,age\r2,Bo,41\r3,Cy,47" }, :runners)
+    == 3
+}
+
+test "a semicolon in a name doesn't become the separator" {
+  race = read_inputs(Sheets { ..small, runners: "1,Lee; Ann,F,30" }).race
+  expect race?.runners.map(it => "{it.bib}|{it.name}") == ["1|Lee; Ann"]
+}
+
+test "a column with the sheet's own name for it wins over one with another name" {
+  race = read_inputs(Sheets { ..small, waves: "wave,time,gun\nAll,8:50:00,9:00:00" }).race
+  expect race?.gun == parse_time("9:00:00")
 }
