@@ -1,3 +1,5 @@
+import random
+
 fn rows_in(text: Str, sheet: Sheet = :reads) -> List<Text> {
   var found = List<Text>()
   problems = for_each_row(sheet, text, row => found.push("{row.line}: {row.cells.join("|")}"))
@@ -31,3 +33,38 @@ test "a bad line spoils no other" {
 }
 
 test "no text is a crash" (text: Text, sheet: Sheet) { _ = rows_in(text, sheet) }
+
+table Piece   | text: Str {
+  word        | "Ann"
+  number_sign | "#"
+  comma       | ","
+  semicolon   | ";"
+  quote       | `"`
+  accent      | "é"
+}
+
+// A spreadsheet quotes a cell only if it has to.
+fn written(cell: Str, separator: Str) -> Text {
+  if cell.contains(separator) or cell.has('"') { "\"{cell.replace(`"`, `""`)}\"" } else { cell }
+}
+
+// The "tag" column is one that isn't wanted, since there's a "chip".
+test "each row that a spreadsheet saves is read as it was, whatever the order of its columns" (
+  seed: u32,
+  mats: List<(Piece, Piece)>,
+) {
+  (separator, ending) = (each(",", ";", "\t"), each("\n", "\r\n", "\r"))
+  var order = [0, 1, 2, 3], rng = random.new(seed)
+  rng.shuffle(edit order)
+  var lines: List<Text> = [
+    order.map(at => Text(["mat", "chip", "time", "tag"][at])).join(separator),
+  ]
+  var expected = List<Text>()
+  for (first, second) in mats {
+    cells: List<Text> = ["{first.text}{second.text}", "7", "9:00:00,5", "other"]
+    lines.push(order.map(at => written(cells[at], separator)).join(separator))
+    expected.push("{lines.size}: {cells[..3].join("|")}")
+  }
+
+  expect rows_in(lines.join(ending)) == expected
+}
