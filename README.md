@@ -10,7 +10,7 @@ written in Stet, whose pages are experimental, and has only been tried in Chromi
 ## Using it
 
 It opens on a made-up marathon. Choose **Time your own race**, and paste or drop these sheets under
-**Data**, separated by commas, tabs or semicolons.
+**Data**, separated by commas, tabs or semicolons. A line that begins with `#` and a space is a comment.
 
 | Sheet | Columns | |
 |-|-|-|

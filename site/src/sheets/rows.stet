@@ -22,10 +22,11 @@ pub fn for_each_row(sheet: Sheet, text: Str, use_row: fn(Row) fails BadRow) -> L
   }
 
   var problems = List<Problem>()
-  for index, line in text.lines() {
-    if line.trim().starts_with("#") { continue }
+  plain = with_line_feeds(text)
+  for index, line in plain.lines() {
+    if is_comment(line) { continue }
     {
-      cells = split_cells(line)
+      cells = split_cells(line, layout.width)
       if cells.is_empty() { continue }
       if header_layout(cells, columns, sheet.required) is some(found) {
         layout = found
@@ -40,29 +41,39 @@ pub fn for_each_row(sheet: Sheet, text: Str, use_row: fn(Row) fails BadRow) -> L
   problems
 }
 
+// A spreadsheet on a Mac may end its lines with a carriage return alone.
+pub fn with_line_feeds(text: Str) -> Text { text.replace("\r\n", "\n").replace("\r", "\n") }
+
+// A comment needs a space after its sign, since a mat or a bib may be called #1.
+fn is_comment(line: Str) -> Bool { line.trim() == "#" or line.trim().starts_with("# ") }
+
 // Blank cells at the end of the line are left out.
-fn split_cells(line: Str) -> List<Text> fails BadRow {
+fn split_cells(line: Str, width: Int) -> List<Text> fails BadRow {
   var cells = if line.has('"') {
-    quoted_cells(line)
+    quoted_cells(line, width)
   } else {
-    line.split(separator_in(line)).list().map(cell => Text(unicode.trim(cell)))
+    line.split(separator_in(line, width)).list().map(cell => Text(unicode.trim(cell)))
   }
 
   while cells.last() is some("") { _ = cells.pop() }
   cells
 }
 
-fn separator_in(text: Str) -> csv.Separator {
-  if text.has('\t') { '\t' } else if text.has(';') { ';' } else { ',' }
+// Semicolons are part of a cell if they're too few to fill the row, and there are more commas.
+fn separator_in(text: Str, width: Int) -> csv.Separator {
+  if text.has('\t') { return '\t' }
+  if not text.has(';') { return ',' }
+  (semicolons, commas) = (text.bytes.count(it => it == ';'), text.bytes.count(it => it == ','))
+  if semicolons < min(width - 1, commas) { ',' } else { ';' }
 }
 
-fn quoted_cells(line: Str) -> List<Text> fails BadRow {
+fn quoted_cells(line: Str, width: Int) -> List<Text> fails BadRow {
   var unquoted = ""
   for at, piece in line.split('"').list() {
     if at % 2 == 0 { unquoted.add(piece) }
   }
 
-  separator = separator_in(unquoted)
+  separator = separator_in(unquoted, width)
   strict =
     csv.repair(line, separator, csv.Leniency { quotes: :allow_bare, trim_around_quotes: true })
   rows = csv.rows(strict, separator) catch _ { fail BadRow { message: "Its quotes don't match." } }
@@ -70,13 +81,14 @@ fn quoted_cells(line: Str) -> List<Text> fails BadRow {
 }
 
 fn header_layout(cells: [Text], columns: [Text], required: Int) -> Layout? {
-  if not cells.any(cell => is_name_of(columns[0], cell)) { return none }
-  positions = columns.map(column => cells.find_where(cell => is_name_of(column, cell)))
+  if position_of(columns[0], cells) is none { return none }
+  positions = columns.map(column => position_of(column, cells))
   if positions[..required].has(none) { none } else { Layout { positions, width: cells.size } }
 }
 
-fn is_name_of(column: Str, cell: Str) -> Bool {
-  cell.equals_no_case_ascii(column) or cell.equals_no_case_ascii(other_name(column))
+fn position_of(column: Str, header: [Text]) -> Int? {
+  if header.find_where(cell => cell.equals_no_case_ascii(column)) is some(at) { return at }
+  header.find_where(cell => cell.equals_no_case_ascii(other_name(column)))
 }
 
 table other_name(column: Str) -> Str {

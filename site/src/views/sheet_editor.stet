@@ -7,6 +7,7 @@ import widgets/toasts
 import ../desk
 import ../navigation
 import ../sheets/inputs { Report }
+import ../sheets/rows { with_line_feeds }
 import ../sheets/sheet { Problem, Sheet }
 import ./sheet_help { example, explanation, row_noun }
 
@@ -87,7 +88,7 @@ view Editor(sheet: Sheet) {
       <p class="alert">
         "This sheet is too long to edit here, so only its beginning is shown. You can still add files to it, or clear it."
       </p>
-      <code_view.Lines text={@text.first_bytes(preview_bytes).cut_last('\n').0}/>
+      <code_view.Lines text={with_line_feeds(@text.first_bytes(preview_bytes)).cut_last('\n').0}/>
     }
     if not @problems.is_empty() { <Problems sheet={sheet} problems={@problems}/> }
     <p class="muted">
@@ -132,7 +133,8 @@ action clear(sheet: Sheet) {
 
 fn marks_for(text: Str, problems: [Problem]) -> List<Mark> {
   if problems.is_empty() { return [] }
-  lines = text.lines()
+  plain = with_line_feeds(text)
+  lines = plain.lines()
   problems.first_items(most_problems_listed).filter_map(problem => {
     line = try Size.of(try problem.line)
     Mark { line, start: 0, end: (try lines.get(line - 1)).size }
