@@ -84,3 +84,21 @@ test "a column with the sheet's own name for it wins over one with another name"
   race = read_inputs(Sheets { ..small, waves: "wave,time,gun\nAll,8:50:00,9:00:00" }).race
   expect race?.gun == parse_time("9:00:00")
 }
+
+// The clock times of the first runner's route.
+fn route_in(sheets: Sheets) -> List<Text> {
+  race = read_inputs(sheets).race else panic("the sheets have no problems")
+  track_race(race.value, Policy { gap: 20_000 }).tracks[0].route.crossings
+    .map(it => clock_text(it.time()))
+}
+
+test "an afternoon wave that's listed first doesn't cut the morning's race short" {
+  sheets = Sheets {
+    ..small,
+    waves: "Kids,16:00:00\nAll,9:00:00",
+    runners: "1,Ada,F,30,All",
+    reads: "A,1,9:01:00\nB,1,9:35:00\nA,1,10:10:00",
+  }
+
+  expect route_in(sheets) == ["09:01:00", "09:35:00", "10:10:00"]
+}
