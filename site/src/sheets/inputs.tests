@@ -1,4 +1,4 @@
-import ../rules/times { clock_text, parse_time }
+import ../rules/times { clock_text, hour, parse_time }
 import ../rules/tracking { Policy, track_race }
 
 const small = Sheets {
@@ -101,4 +101,21 @@ test "an afternoon wave that's listed first doesn't cut the morning's race short
   }
 
   expect route_in(sheets) == ["09:01:00", "09:35:00", "10:10:00"]
+}
+
+type Delay = Int where 0 <= it < 12 * hour
+
+test "a runner is timed in any of a day's waves, at any hour and in any order" (
+  opening: Time,
+  delays: List<Delay>,
+) {
+  guns = delays.first_items(4).map(it => opening + it)
+  waves = List.filled_by(guns.size, at => "W{at},{clock_text(guns[at], 3)}").join("\n")
+  for at, gun in guns {
+    times = [gun, gun + hour, gun + 6 * hour]
+    reads =
+      [0, 1, 2].map(stop => "{["A", "B", "A"][stop]},1,{clock_text(times[stop], 3)}").join("\n")
+    expect route_in(Sheets { ..small, waves, runners: "1,Ada,,,W{at}", reads })
+      == times.map(it => clock_text(it))
+  }
 }
