@@ -114,7 +114,8 @@ These are only tested.
 - Places go by chip time, rounded up to the second, unless you choose otherwise. After a tie the next
   place is skipped. Overall winners stay in their age groups.
 - A bad line in the course, waves or clocks stops the results. One elsewhere is left out, with a warning.
-- Times have no dates. A race's day runs from 6 hours before the first listed gun to 18 hours after.
+- Times have no dates. A race's day runs from 6 hours before the first gun to 18 hours after. The
+  waves can be in any order, and the first is the one that the others follow most closely.
 - A sheet over 1 MB is previewed, and can be added to or cleared but not edited. A race of 10,000
   runners and 300,000 reads took about a second to time.
 

@@ -16,7 +16,7 @@ import ./times { Millis }
 
 pub type Race {
   pub readonly course: Course,
-  // The gun of the first wave that's listed, which says where the race's day begins.
+  // The gun of the first wave to go, which says where the race's day begins.
   pub readonly gun: Millis,
   pub readonly runners: List<Runner>,
   pub readonly chips: Chips,

@@ -1,5 +1,6 @@
 // All six sheets, read together.
 import ../rules/chips { Chips, Handover, before_the_race }
+import ../rules/times { first_gun }
 import ../rules/tracking { Race }
 import ./parse { parse_clocks, parse_course, parse_reads, parse_runners, parse_swaps, parse_waves }
 import ./sheet { Problem, Sheet, Sheets }
@@ -21,7 +22,7 @@ pub data Inputs { reports: List<Report>, race: Frozen<Race>? }
 pub fn read_inputs(sheets: Sheets) -> Inputs {
   course = parse_course(sheets.course)
   waves = parse_waves(sheets.waves)
-  gun = waves.value.first()?.gun else 0
+  gun = first_gun(waves.value.map(it => it.gun))
   runners = parse_runners(sheets.runners, waves.value)
   reads = parse_reads(sheets.reads)
   swaps = parse_swaps(sheets.swaps, runners.value, gun)

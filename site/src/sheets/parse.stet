@@ -5,7 +5,7 @@ import ../rules/clocks { Check, Clock }
 import ../rules/course { Checkpoint, Course }
 import ../rules/reads { Read }
 import ../rules/runners { Age, Gender, Runner, Wave }
-import ../rules/times { Millis, on_race_day }
+import ../rules/times { Millis, first_gun, on_race_day }
 import ./rows { BadRow, Row, for_each_row }
 import ./sheet { Parsed, Problem }
 
@@ -45,8 +45,11 @@ pub fn parse_waves(text: Str) -> Parsed<List<Wave>> {
   problems = for_each_row(:waves, text, row => {
     (name, gun) = (row.text(0, "wave's name"), row.time(1))
     if wave_named(name, waves) is not none { refuse("There's already a wave {name}.") }
-    waves.push(Wave { name, gun: on_race_day(gun, waves.first()?.gun else gun) })
+    waves.push(Wave { name, gun })
   })
+
+  first = first_gun(waves.map(it => it.gun))
+  for edit wave in waves { wave.gun = on_race_day(wave.gun, first) }
 
   Parsed { value: waves, problems }
 }
