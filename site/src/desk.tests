@@ -1,5 +1,5 @@
 import test_tabs { css }
-import ./helpers { open_race, places }
+import ./helpers { open_race, open_screen, places }
 
 with test_tabs
 
@@ -19,4 +19,20 @@ test "decisions that can't be read don't put a disqualified runner back on the p
   expect tab.texts(css("h1")) == [unreadable_heading]
   tab.click("Go on without it")
   expect places(tab).first() == "1 Cy 39:00"
+}
+
+test "wherever either part of a saved race is cut short, the page says so and leaves it alone" {
+  tab = open_race()
+  open_screen(tab, "Review")
+  tab.click("Disqualify Eli")
+  var pasted = tab.stored_file("sheets/race")?.text() else panic("the sheets are saved")
+  var decided = tab.stored(:local, "rulings") else panic("the decision is saved")
+  edit damaged = if each(true, false) { pasted } else { decided }
+  damaged.truncate(damaged.size * each(1..5) / 5)
+  tab.store_file("sheets/race", pasted.bytes)
+  tab.store(:local, "rulings", decided)
+  tab.reload()
+  expect tab.texts(css("h1")) == [unreadable_heading]
+  expect tab.stored_file("sheets/race")?.text() == pasted
+    and tab.stored(:local, "rulings") == decided
 }
