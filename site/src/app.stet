@@ -5,7 +5,7 @@ import widgets/toasts
 import ./desk
 import ./navigation { Screen }
 import ./views/exception_lists { Exceptions }
-import ./views/notices { LeftOutLines, NoResultsYet, UnmatchedReads }
+import ./views/notices { LeftOutLines, NoResultsYet, UnmatchedReads, UnreadableRace }
 import ./views/podiums { AgeGroups }
 import ./views/race_menus { ExportMenu, RaceBar, SampleNotice }
 import ./views/results { Results }
@@ -18,7 +18,13 @@ import ./views/steps { Funnel, Steps }
 claim before desk.accept_together(_) { dialog.confirm returned true }
 
 view Page() {
+  var is_going_on = false
+
   if desk.is_loading { return }
+  if desk.is_unreadable and not @is_going_on {
+    <UnreadableRace on.go_on={@is_going_on = true}/>
+    return
+  }
 
   <div>
     <Masthead/>

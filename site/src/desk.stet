@@ -24,6 +24,11 @@ live saved_rulings = storage.slot("rulings", Rulings { title: sample.title })
 
 pub live is_loading = @saved_sheets.is_loading
 pub live is_sample = not @saved_sheets.all.has(sheets_key)
+
+// Storage stands in the sample or the default rulings for these, which mustn't pass for the race.
+pub live is_unreadable = @saved_rulings.is_unreadable
+  or (@is_sample and (@saved_sheets.is_unavailable or @saved_sheets.unreadable.has(sheets_key)))
+
 pub live sheets: Sheets = @saved_sheets.all.get(sheets_key) else sample.make_sample().sheets
 
 pub live rulings = @saved_rulings.value

@@ -1,4 +1,4 @@
-// What the other screens say when the sheets are missing or have mistakes.
+// What the page says when the sheets are missing, can't be read or have mistakes.
 import icons { Icon }
 import ../desk
 import ../navigation
@@ -13,6 +13,18 @@ pub view NoResultsYet() {
       for report in desk.inputs.reports if report.stops_results() { <MendButton report={report}/> }
     </div>
   </div>
+}
+
+pub view UnreadableRace(on.go_on) {
+  <main class="empty">
+    <Icon name={icons.triangle_alert}/>
+    <h1>"The saved race can't be read"</h1>
+    <p>
+      "This browser wouldn't give the page all of its sheets and decisions, or another version saved them. "
+      "Reloading may help. If you go on, they're left out, and your next change may replace them."
+    </p>
+    <button on.click={on.go_on()}>"Go on without it"</button>
+  </main>
 }
 
 pub view LeftOutLines() {
