@@ -1,5 +1,5 @@
 import test_tabs { css }
-import ./helpers { open_race, open_screen, places }
+import ./helpers { open_race, open_screen, open_sheet, places }
 
 with test_tabs
 
@@ -35,4 +35,25 @@ test "wherever either part of a saved race is cut short, the page says so and le
   expect tab.texts(css("h1")) == [unreadable_heading]
   expect tab.stored_file("sheets/race")?.text() == pasted
     and tab.stored(:local, "rulings") == decided
+}
+
+// No test can kill the browser. Of its areas, :unsent is the one that outlasts that.
+test "a decision is kept where a crash can't take it, with those that an earlier version saved" {
+  tab = open_race()
+  tab.store(:local, "rulings", `{"decisions":{"3":"disqualified"}}`)
+  tab.reload()
+  open_screen(tab, "Review")
+  tab.click("Accept Dee")
+  expect (tab.stored(:unsent, "rulings") else "").contains("accepted")
+  tab.reload()
+  expect places(tab) == ["1 Ada 40:01", "1 Bo 40:01", "3 Dee 44:00", "4 Hana 50:00"]
+}
+
+test "what was just typed outlasts a reload" {
+  tab = open_race()
+  open_sheet(tab, "Chip swaps")
+  tab.type("Chip swaps sheet", "1,N1")
+  tab.reload()
+  open_sheet(tab, "Chip swaps")
+  expect tab.value("Chip swaps sheet") == "1,N1"
 }
