@@ -1,4 +1,5 @@
 // The page's state: what the crew has pasted and decided, and all that follows from it.
+import router
 import storage
 import ./listing { Entry, list_everyone }
 import ./race_file { RaceFile, Rulings }
@@ -20,13 +21,17 @@ const sheets_key = "race"
 
 // The sheets can run to megabytes, which is more than a slot holds.
 live saved_sheets = storage.records<Sheets>("sheets")
-live saved_rulings = storage.slot("rulings", Rulings { title: sample.title })
+
+// Only :unsent outlasts a crash. Earlier versions used :local, which is read until the first save.
+live earlier_rulings = storage.slot("rulings", Rulings { title: sample.title })
+live saved_rulings = storage.slot("rulings", @earlier_rulings.value, area: :unsent)
 
 pub live is_loading = @saved_sheets.is_loading
 pub live is_sample = not @saved_sheets.all.has(sheets_key)
 
 // Storage stands in the sample or the default rulings for these, which mustn't pass for the race.
 pub live is_unreadable = @saved_rulings.is_unreadable
+  or (@saved_rulings.found is none and @earlier_rulings.is_unreadable)
   or (@is_sample and (@saved_sheets.is_unavailable or @saved_sheets.unreadable.has(sheets_key)))
 
 pub live sheets: Sheets = @saved_sheets.all.get(sheets_key) else sample.make_sample().sheets
@@ -72,6 +77,13 @@ pub action type_into(sheet: Sheet, text: Text) {
   @draft = (sheet, text)
   await sleep(300ms)
   save_draft()
+}
+
+// Saving on the way out wouldn't do, since a browser drops what a closing page has yet to write.
+task guard_draft {
+  run while @draft is not none
+
+  await router.ask_before_leaving("What you just typed isn't saved yet. Leave anyway?")
 }
 
 pub fn save_draft() {

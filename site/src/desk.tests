@@ -1,4 +1,4 @@
-import test_tabs { css }
+import test_tabs { css, wait }
 import ./helpers { open_race, open_screen, open_sheet, places }
 
 with test_tabs
@@ -26,15 +26,15 @@ test "wherever either part of a saved race is cut short, the page says so and le
   open_screen(tab, "Review")
   tab.click("Disqualify Eli")
   var pasted = tab.stored_file("sheets/race")?.text() else panic("the sheets are saved")
-  var decided = tab.stored(:local, "rulings") else panic("the decision is saved")
+  var decided = tab.stored(:unsent, "rulings") else panic("the decision is saved")
   edit damaged = if each(true, false) { pasted } else { decided }
   damaged.truncate(damaged.size * each(1..5) / 5)
   tab.store_file("sheets/race", pasted.bytes)
-  tab.store(:local, "rulings", decided)
+  tab.store(:unsent, "rulings", decided)
   tab.reload()
   expect tab.texts(css("h1")) == [unreadable_heading]
   expect tab.stored_file("sheets/race")?.text() == pasted
-    and tab.stored(:local, "rulings") == decided
+    and tab.stored(:unsent, "rulings") == decided
 }
 
 // No test can kill the browser. Of its areas, :unsent is the one that outlasts that.
@@ -49,11 +49,15 @@ test "a decision is kept where a crash can't take it, with those that an earlier
   expect places(tab) == ["1 Ada 40:01", "1 Bo 40:01", "3 Dee 44:00", "4 Hana 50:00"]
 }
 
-test "what was just typed outlasts a reload" {
+test "what was just typed outlasts a reload, or else the browser asks first" {
   tab = open_race()
   open_sheet(tab, "Chip swaps")
   tab.type("Chip swaps sheet", "1,N1")
+  wait(1s)
   tab.reload()
   open_sheet(tab, "Chip swaps")
-  expect tab.value("Chip swaps sheet") == "1,N1"
+  expect tab.value("Chip swaps sheet") == "1,N1" and tab.browser_messages().is_empty()
+  tab.type("Chip swaps sheet", "1,N2")
+  tab.reload()
+  expect tab.browser_messages() == ["Leave site?"]
 }

@@ -74,7 +74,7 @@ test "a new race doesn't inherit decisions about the same bibs" {
   open_screen(tab, "Data")
   tab.click("Start a new race")
   tab.click("Replace it")
-  expect (tab.stored(:local, "rulings") else "").contains(`"decisions":{}`)
+  expect (tab.stored(:unsent, "rulings") else "").contains(`"decisions":{}`)
 }
 
 test "the export tells a place among women from a place in an age group" {
