@@ -121,7 +121,7 @@ test "a long review has pages, and a clean race has none" {
 test "the review mentions someone whose finish is missing, until a backup read supplies it" {
   tab = open_race()
   open_screen(tab, "Review")
-  expect tab.has_text(css(".missing-finishes"), "1 runner reached Back with no read at the finish.")
+  expect tab.has_text(css(".missing-finishes"), "1 runner reached Back with no time at the finish.")
   open_sheet(tab, "Reads")
   tab.add_file("backup.csv", "text/csv", "F,6,9:52:00".bytes)
   tab.drop_files(css(".editor"), ["backup.csv"])
@@ -235,4 +235,19 @@ test "striking out a wander back gives a runner on a loop their real time and pl
   tab.click("Strike out S at 09:40:00.0")
   tab.click("Close")
   expect places(tab) == ["1 Bea 19:50", "2 Ann 24:50"]
+}
+
+test "a read that doesn't fit is mentioned, and isn't called missing" {
+  out_of_order = "S 9:01:00, B 11:55:00, H 12:10:00, C 12:30:00, F 12:31:00"
+  tab = open_race(race_with([ann_reads.replace("12:31:00", "12:12:59"), out_of_order]))
+  expect cases(tab) == ["2 Bea Held"]
+  expect tab.texts(css(".case .doubts li"))
+    == ["The Half mat saw them at 12:10:00, which doesn't fit their route."]
+  expect tab.has_text(css(".missing-finishes"), "1 runner reached 42K with no time at the finish.")
+  open_screen(tab, "Results")
+  open_runner(tab, "Ann")
+  expect tab.texts(css(".runner .doubts li, .runner .ruling small")) == [
+    "The Finish mat saw them at 12:12:59, which doesn't fit their route.",
+    "With no finish on their route, there's no time to accept.",
+  ]
 }
