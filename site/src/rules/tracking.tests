@@ -14,7 +14,7 @@ fn one_way() -> Course {
 
 // In a story such as "A1 B26", A reads the runner at minute 1 and B at minute 26. The gun is at
 // minute 0, and reads up to 5 minutes apart are one burst.
-fn track_of(story: Str, course: Course) -> Track {
+pub fn track_of(story: Str, course: Course) -> Track {
   reads = story.words().list().map(word => {
     minutes = word[1..].to_int() else panic("a story has whole minutes")
     read_at(word[..1], minutes * minute)
