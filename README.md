@@ -67,7 +67,8 @@ These are proved for every race, from the sheets as they were read to the rows o
   supposes that none is struck out, and that two on one mat are more than the gap apart.
 - **Every doubt is true, and a finish has all of its doubts.** A missed checkpoint is one with no
   accepted time, though its mat may have a read that didn't fit. The exceptions have a row for each
-  missed checkpoint and impossible pace among the doubts, and no others.
+  missed checkpoint and impossible pace among the doubts, and no others. That a card names such a read,
+  if it's from between their start and finish, is only tested.
 - **A doubtful finish is held.** It's official only if someone accepted it, with the same times and
   doubts that it has now. A finish with no doubts is official unless it's disqualified.
 - **Only those who missed one split are accepted together,** and only after a warning. Each has a

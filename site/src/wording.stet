@@ -1,6 +1,7 @@
 // Puts the pipeline's findings into words.
 import ./rules/course { Course, start }
 import ./rules/doubts { Doubt }
+import ./rules/fates { fate_of }
 import ./rules/legs { Leg }
 import ./rules/times { Millis, clock_text, span_text }
 import ./rules/tracking { Track }
@@ -17,9 +18,7 @@ pub fn leg_name(leg: Leg, course: Course) -> Text {
 pub fn explain(doubt: Doubt, track: Track, course: Course) -> Text {
   match doubt {
     :missed(at) if at == start => explain_missed_start(track, course)
-    :missed(at) if at == course.finish() =>
-      "No read at the finish. An estimate can't stand in for one."
-    :missed(at) => "No read at {course.name(at)}."
+    :missed(at) => explain_missed(at, track, course)
     :too_fast(leg) => "Too fast from {describe(leg, course)}."
     :too_slow(leg) => "Too slow from {describe(leg, course)}."
     :earlier_finish(time) if time <= track.route.started() => "Their race may have begun before this start, since the finish mat saw them at {clock_text(time)}."
@@ -31,6 +30,21 @@ pub fn explain(doubt: Doubt, track: Track, course: Course) -> Text {
 
 fn describe(leg: Leg, course: Course) -> Text {
   "{leg_name(leg, course)}: {km_text(leg.meters)} km in {span_text(leg.span)}, or {pace_text(leg.pace())}"
+}
+
+// A warm-up or a walk back isn't a read of their race, but anything in between may be.
+fn explain_missed(at: Int, track: Track, course: Course) -> Text {
+  misfit = track.passages.first_where(
+    it => it.mat == course.checkpoints[at].mat
+      and fate_of(it, course, track.route) is :out_of_sequence
+  )
+  if misfit is some(it) {
+    "The {course.name(at)} mat saw them at {clock_text(it.first)}, which doesn't fit their route."
+  } else if at == course.finish() {
+    "No read at the finish. An estimate can't stand in for one."
+  } else {
+    "No read at {course.name(at)}."
+  }
 }
 
 fn explain_missed_start(track: Track, course: Course) -> Text {

@@ -73,7 +73,7 @@ view MissingFinishes(course: Course) {
   if @count == 0 { return }
   <div class="alert notice missing-finishes">
     <p>
-      "{@count.with_noun("runner")} reached {course.name(course.finish() - 1)} with no read at the finish. "
+      "{@count.with_noun("runner")} reached {course.name(course.finish() - 1)} with no time at the finish. "
       "If a backup timer has their time, add it to the reads, by the finish mat's clock."
     </p>
     <button on.click={navigation.show(:exceptions)}>"See who"</button>
@@ -153,7 +153,7 @@ pub view Ruling(outcome: Outcome) {
       :official(_) => <Disqualify outcome={outcome}/>
       :disqualified => <Decided outcome={outcome} text="Disqualified."/>
       :no_finish | :not_seen => <small>
-        "Without a read at the finish, there's no time to accept."
+        "With no finish on their route, there's no time to accept."
       </small>
     }
   </div>
