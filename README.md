@@ -118,7 +118,8 @@ These are only tested.
 - Times have no dates. A race's day runs from 6 hours before the first gun to 18 hours after. The
   waves can be in any order, and the first is the one that the others follow most closely.
 - A sheet over 1 MB is previewed, and can be added to or cleared but not edited. A race of 10,000
-  runners and 300,000 reads took about a second to time.
+  runners and 300,000 reads took about a second to time. Laps cost far more: 500 runners on 26 laps
+  took 2 seconds, and 105 laps took over a second for each runner.
 
 ## The code
 

@@ -68,11 +68,17 @@ fn best_ending_at(
   claim (result is none) == every it in earlier { not it.route.can_take(next) }
   claim if result is some(found) { is_best_ending_at(found, next, earlier, course, limits) }
 
+  // The longest routes come last, and once one is found the shorter ones needn't be costed. On a
+  // course of many laps, that's nearly all of them.
   var best: (Cost, Int)? = none
-  for at, candidate in earlier {
+  for at, candidate in reverse earlier {
+    if best is some((least, _)) and candidate.cost.unused_passages - 1 > least.unused_passages {
+      continue
+    }
+
     if not candidate.route.can_take(next) { continue }
     cost = candidate.cost_with(next, course, limits)
-    if best is none or best is some((least, _)) and cost < least { best = (cost, at) }
+    if best is none or best is some((least, _)) and cost <= least { best = (cost, at) }
   }
 
   (least, chosen) = try best

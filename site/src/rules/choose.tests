@@ -96,3 +96,14 @@ test "no route is better than the one that's chosen" (steps: List<(Mat, u8)>) {
   expect badness(route_of(story))
     == every_route(out_and_back(), passages_of(story)).map(badness).min()
 }
+
+test "each of a track marathon's 105 laps has its own passage" {
+  track = Course.of(List.filled_by(106, lap => Checkpoint {
+    name: "",
+    meters: lap * 400,
+    mat: "A",
+  })) else panic("the distances increase")
+
+  passages = List.filled_by(106, lap => Passage(read_at("A", lap * 2 * minute)))
+  expect choose_route(track, 0, passages, Limits {}).crossings.map(it => it.passage) == passages
+}
