@@ -3,6 +3,7 @@ import ./rules/course { Course, start }
 import ./rules/doubts { Doubt }
 import ./rules/fates { fate_of }
 import ./rules/legs { Leg }
+import ./rules/passages { Passage }
 import ./rules/times { Millis, clock_text, span_text }
 import ./rules/tracking { Track }
 
@@ -34,7 +35,7 @@ fn describe(leg: Leg, course: Course) -> Text {
 
 // A warm-up or a walk back isn't a read of their race, but anything in between may be.
 fn explain_missed(at: Int, track: Track, course: Course) -> Text {
-  misfit = track.passages.first_where(
+  misfit: read Passage? = track.passages.first_where(
     it => it.mat == course.checkpoints[at].mat
       and fate_of(it, course, track.route) is :out_of_sequence
   )

@@ -30,7 +30,8 @@ fn parse_fraction(digits: Str) -> Millis? {
   digits.first_bytes(3).pad_end(3, '0').parse_digits(10)
 }
 
-// The gun that the others follow most closely, so 23:50 comes before 00:10. With none, it's midnight.
+// The gun that the others follow most closely, so 23:50 comes before 00:10. With none, it's
+// midnight.
 pub fn first_gun(guns: [Millis]) -> Millis {
   guns.min_by(gun => guns.map(other => (other - gun).floor_mod(day)).max() else 0) else 0
 }
