@@ -105,7 +105,7 @@ pub fn add_to_sheet(sheet: Sheet, text: Str) {
 
 // Accepts these finishes as they were seen. Another tab may have disqualified one since, which
 // stands.
-pub fn accept(seen: [Outcome]) {
+fn accept_all(seen: [Outcome]) {
   @saved_rulings.change(rulings => {
     for outcome in seen {
       track = outcome.track
@@ -115,10 +115,13 @@ pub fn accept(seen: [Outcome]) {
   })
 }
 
+pub fn accept(seen: Outcome) { accept_all([seen]) }
+
+// This is the only way to accept a list of finishes.
 pub fn accept_together(seen: [Outcome]) {
   proved require every it in seen { missed_one_split(it) }
 
-  accept(seen)
+  accept_all(seen)
 }
 
 pub fn disqualify(bib: Str) {

@@ -137,7 +137,7 @@ pub view Ruling(outcome: Outcome) {
   <div class="ruling" tabindex="-1">
     match outcome.status {
       :held(time) => {
-        <button class="primary" aria-label="Accept {runner.name}" on.click={desk.accept([outcome])}>
+        <button class="primary" aria-label="Accept {runner.name}" on.click={desk.accept(outcome)}>
           "Accept {official_text(time)}"
         </button>
         <Disqualify outcome={outcome}/>
