@@ -88,7 +88,8 @@ warning relies on Stet's experimental model of a page.
 
 These are only tested.
 
-- Reading the sheets into a race, and an export's header and quoting. Generated races go from text to
+- Reading the sheets into a race, where its day begins, and an export's header and quoting.
+  Generated races go from text to
   the exported file, and are compared with what their runners really did.
 - That the page hands each step the last one's answer and the crew's settings, and records decisions.
 - The estimates, the counts on Steps, the exceptions' other columns and their exports, and what a held
@@ -96,8 +97,8 @@ These are only tested.
 - That the read named after a recovered finish is the first. That such a finish gave up some passage
   is checked on every call.
 - That a runner with no finish is given every doubt that applies.
-- Saving, and all that the page draws, including the wording of a doubt. Page tests read back the
-  lists, figures and charts of races that were worked out by hand.
+- Saving, noticing a saved race that can't be read, and all that the page draws, including the wording
+  of a doubt. Page tests read back the lists, figures and charts of races that were worked out by hand.
 
 ## Where the brief was silent
 
@@ -120,6 +121,17 @@ These are only tested.
 - A sheet over 1 MB is previewed, and can be added to or cleared but not edited. A race of 10,000
   runners and 300,000 reads took about a second to time. Laps cost far more: 500 runners on 26 laps
   took 2 seconds, and 105 laps took over a second for each runner.
+
+## What the page can miss
+
+- If the only mat is both start and finish, and it misses someone's start, their finish and a wander
+  back look like a late start and a clean run. A wander back can also stand in for a finish or a lap
+  that the finish mat missed, if the pace is possible. Those are official.
+- Two crossings of one mat within the burst gap are one passage, so keep the gap under the quickest
+  turnaround.
+- Decisions go by bib. They stay when the sheets are replaced, even the sample's, until you start a new
+  race, and they don't follow a runner whose bib is changed.
+- Only the letters A to Z match in either case in a mat, a chip or a bib.
 
 ## The code
 
