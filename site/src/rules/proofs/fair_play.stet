@@ -77,7 +77,6 @@ proof fn believable_is_whole(way: Route, choice: Choice) {
   claim is_whole(way, choice.course)
 
   fills_in_order(way, choice.course.checkpoints.size)
-  leaves_room_after(way, 0, choice.course.checkpoints.size)
 }
 
 proof fn takes_its_time(way: Route, at: Int, choice: Choice) {
