@@ -88,9 +88,8 @@ warning relies on Stet's experimental model of a page.
 
 These are only tested.
 
-- Reading the sheets into a race, where its day begins, and an export's header and quoting.
-  Generated races go from text to
-  the exported file, and are compared with what their runners really did.
+- Reading the sheets into a race, where its day begins, and an export's header and quoting. Generated
+  races go from text to the exported file, and are compared with what their runners really did.
 - That the page hands each step the last one's answer and the crew's settings, and records decisions.
 - The estimates, the counts on Steps, the exceptions' other columns and their exports, and what a held
   finish would change if it were accepted.
@@ -137,7 +136,7 @@ These are only tested.
 
 In site/src, rules/ is the pipeline, sheets/ reads the pasted text, sample/ makes up the marathon,
 desk.stet has the state and views/ draws it. A claim stands beside the code that it's about, except
-for those on a clean run, in rules/fair_play.stet. The longer proofs are in rules/proofs/.
+for those on a whole run, in rules/fair_play.stet. The longer proofs are in rules/proofs/.
 
 The tables, tabs, dialogs, menu, toasts, file buttons and sheet editor are Stet's own parts. These
 were left:
