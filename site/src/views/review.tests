@@ -251,3 +251,76 @@ test "a read that doesn't fit is mentioned, and isn't called missing" {
     "With no finish on their route, there's no time to accept.",
   ]
 }
+
+const one_mat = "Start,0,SF\nFinish,5,SF"
+
+test "a finisher whom a shared mat missed at the start is held, and never wins by a wander back" {
+  tab = open_race(race_with(["SF 9:25:00, SF 9:40:00", "SF 9:00:05, SF 9:19:05"], course: one_mat))
+  expect places(tab) == ["1 Bea 19:00"]
+  expect cases(tab) == ["1 Ann Held"]
+  expect tab.texts(css(".case .doubts li")) == [begun_before("09:25:00")]
+
+  open_screen(tab, "Results")
+  open_runner(tab, "Ann")
+  tab.click("Strike out SF at 09:40:00.0")
+  tab.click("Close")
+  expect cases(tab) == ["1 Ann Held"]
+  expect tab.texts(css(".case .doubts li"))
+    == ["No start after their gun, so they're timed from the gun."]
+  expect tab.texts(css(".ruling .primary")) == ["Accept 25:00"]
+  tab.click("Accept Ann")
+  expect places(tab) == ["1 Bea 19:00", "2 Ann 25:00"]
+}
+
+fn begun_before(time: Str) -> Text {
+  "Their race may have begun before this start, since the finish mat saw them at {time}. "
+    + "If this finish was a wander back, striking it out gives the earlier one."
+}
+
+test "a start on the finish's mat is doubted once its first read could have been a finish" {
+  reads = ["SF 9:12:29, SF 9:40:00", "SF 9:12:30, SF 9:40:00", "SF 9:12:25, SF 9:12:35, SF 9:40:00"]
+  tab = open_race(race_with(reads, course: one_mat))
+  expect places(tab) == ["1 Cat 27:25", "2 Ann 27:31"]
+  expect cases(tab) == ["2 Bea Held"]
+}
+
+test "a late start on a mat of its own is official" {
+  tab = open_race(race_with(["S 9:25:00, F 9:40:00"], course: "Start,0,S\nFinish,5,F"))
+  expect places(tab) == ["1 Ann 15:00"]
+}
+
+test "a lone read on a shared mat is held as a finish, if its pace from the gun is possible" {
+  reads = ["SF 9:12:29", "SF 9:12:30", "SF 10:15:00", "SF 10:15:01"]
+  tab = open_race(race_with(reads, course: one_mat))
+  expect tab.texts(css(".results tbody .badge")) == ["Held", "Held", "No finish", "No finish"]
+  expect cases(tab) == ["2 Bea Held", "3 Cat Held"]
+  expect tab.texts(css(".ruling .primary")) == ["Accept 12:30", "Accept 1:15:00"]
+  open_screen(tab, "Exceptions")
+  expect tab.texts(css(".misses tbody tr")) == ["Start 0 2 Bea Held", "Start 0 3 Cat Held"]
+}
+
+test "a start that could have been the end of a lap is held" {
+  reads = ["SF 9:06:14, SF 9:25:00, SF 9:40:00", "SF 9:06:15, SF 9:25:00, SF 9:40:00"]
+  tab = open_race(race_with(reads, course: "Start,0,SF\nLap,2.5,SF\nFinish,5,SF"))
+  expect places(tab) == ["1 Ann 33:46"]
+  expect cases(tab) == ["2 Bea Held"]
+  tab.click("Accept Bea")
+  expect places(tab) == ["1 Bea 33:45", "2 Ann 33:46"]
+}
+
+test "a doubtful start is held whatever other mats saw, and hides no other doubt" {
+  reads = [
+    "SF 9:15:00, H 9:25:00, SF 9:35:00",
+    "SF 9:15:00, SF 9:36:00",
+    "SF 9:15:00, H 9:25:00, SF 9:27:00, SF 9:40:00",
+  ]
+  tab = open_race(race_with(reads, course: "Start,0,SF\nHalf,2.5,H\nFinish,5,SF"))
+  expect cases(tab) == ["1 Ann Held", "2 Bea Held", "3 Cat Held"]
+  expect tab.texts(css(".case .doubts li")) == [
+    begun_before("09:15:00"),
+    "No read at Half.",
+    begun_before("09:15:00"),
+    "The finish mat also saw them earlier, at 09:27:00.",
+    begun_before("09:15:00"),
+  ]
+}
