@@ -1,8 +1,8 @@
 // A runner who ran the whole course isn't held for nothing, or timed by what they did afterwards.
 // These claims don't mention how routes are ranked, so they'd catch a mistake in that order too.
 import ./best_route { Choice }
-import ./choose { is_drawn_from }
-import ./course { Course }
+import ./choose { choose_route, is_drawn_from }
+import ./course { Course, start }
 import ./doubts { is_believable, is_earlier_finish }
 import ./legs { meters_between }
 import ./passages { Passage, is_unbroken }
@@ -10,7 +10,7 @@ import ./reads { Read }
 import ./route { Crossing, Route }
 import ./settings { Settings }
 import ./standings { Outcome, judge }
-import ./status { Decision }
+import ./status { Decision, Evidence }
 import ./strikes { is_named }
 import ./times { Millis }
 import ./tracking {
@@ -61,6 +61,56 @@ spec fn ends_before(a: Route, b: Route, course: Course) -> Bool {
   a.time_at(course.finish()) is some(first)
     and b.time_at(course.finish()) is some(second)
     and first < second
+}
+
+// A start that could have been the runner's finish, or the end of a lap, gives an official time
+// only if someone accepted it.
+pub proof fn a_doubtful_start_needs_accepting(
+  race: Race,
+  policy: Policy,
+  decisions: Map<Text, Decision>,
+  settings: Settings,
+  outcome: Outcome,
+  began: Crossing,
+) {
+  spec track = outcome.track.value
+
+  require judge(track_race(race, policy).tracks, race.course, decisions, settings).has(outcome)
+  require track.route.crossings.has(began) and began.checkpoint == start
+  require could_be_back(began.passage.first - track.runner.wave.gun, race.course, policy)
+  require outcome.status is :official(_)
+  claim decisions.get(track.runner.bib) == some(:accepted(Evidence.of(track.route, track.doubts)))
+}
+
+// The start is on the finish's mat, and this is time enough to have run round to it again.
+spec fn could_be_back(span: Millis, course: Course, policy: Policy) -> Bool {
+  stops = course.checkpoints
+  stops[start].mat == stops[stops.size - 1].mat and any at in 1..stops.size {
+    stops[at].mat == stops[start].mat and span >= policy.limits.fastest * stops[at].meters
+  }
+}
+
+// Nobody is left with just a start that could be their finish. It becomes their finish, with every
+// other checkpoint missed.
+pub proof fn a_lone_start_can_be_a_finish(
+  race: Race,
+  policy: Policy,
+  track: Frozen<Track>,
+  only: Crossing,
+) {
+  spec course = race.course
+  spec gun = track.runner.wave.gun
+  spec finish = course.checkpoints[course.finish()]
+
+  require track_race(race, policy).tracks.has(track)
+  require choose_route(course, gun, track.passages, policy.limits).crossings == [only]
+  require only.checkpoint == start and only.passage.mat == finish.mat
+  require policy.limits.fastest * finish.meters
+    <= only.passage.first - gun
+    <= policy.limits.slowest * finish.meters
+
+  claim track.route.time_at(course.finish()) == only.passage.first
+  claim every at in 0..course.finish() { track.doubts.has(:missed(at)) }
 }
 
 // A runner who was read once at each checkpoint, at a possible pace, has no doubts, is timed by

@@ -80,8 +80,8 @@ test "a recovered finish names the first later read of any passage that it gave 
   expect recovered > 0
 }
 
-// The course's mats are drawn too, so it may be a loop or have laps. Only the finish mat never
-// misses.
+// The course's mats are drawn too, so it may be a loop or have laps. The finish mat may miss a
+// start, but nothing later.
 test "wherever a finisher wanders afterwards, they have their real times or a doubt" (seed: u32) {
   var rng = random.new(seed), undoubted = 0
   for _ in 0..200 {
@@ -93,8 +93,8 @@ test "wherever a finisher wanders afterwards, they have their real times or a do
     })) else panic("the distances increase")
 
     var story = "", minutes = rng.below(20), real = List<Millis?>()
-    for mat in mats {
-      if mat == mats.last() or rng.below(5) > 0 { story.add(" {mat}{minutes}") }
+    for at, mat in mats {
+      if (at > 0 and mat == mats.last()) or rng.below(5) > 0 { story.add(" {mat}{minutes}") }
       real.push(minutes * minute)
       minutes += 13 + rng.below(30)
     }
