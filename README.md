@@ -43,6 +43,17 @@ The limit is that the reads can't always tell a finish from a stray read. A stra
 pace is held as a finish, so strike it out. A real finish stays "No finish" if its pace is
 impossible, or if its passage was accepted for another checkpoint on the same mat.
 
+## A start on the finish's mat
+
+If that mat misses someone's start, their finish looks like a late start.
+
+- A start is doubtful if it's on the finish's mat, and its passage's first read is late enough after
+  the runner's gun that they could have run to that mat's next checkpoint at the fastest possible pace.
+  Their finish is held, whatever other mats saw. A late start on any other mat changes nothing.
+
+The limit is that the reads can't tell such a runner from a late starter. With the usual paces, anyone
+who really starts a one-mat 5K 12:30 or more after their gun is held, and needs their own decision.
+
 ## The rules, and what's proved
 
 These are proved for every race, from the sheets as they were read to the rows of the lists.
@@ -59,12 +70,14 @@ These are proved for every race, from the sheets as they were read to the rows o
   start, or the gun, to the first read of the finish's passage, and is rounded as the settings say.
 - **The route chosen is the best there is,** by the order given below, whose last part is the least
   sum of each leg's time squared over its length. If a runner's passages allow every checkpoint at a
-  possible pace, they get such a route, and only an earlier finish can hold them.
+  possible pace, they get such a route, and only an earlier finish or a doubtful start can hold them.
 - **A wander back doesn't become the finish of a whole run.** If a runner's passages allow every
   checkpoint at a possible pace, a route that finishes any later has a doubt, even on a loop or on laps.
 - **A clean run is official.** A runner who was read just once at each checkpoint, from their gun on
   and at a possible pace, is timed by those reads, and is official unless they're disqualified. That
-  supposes that none is struck out, and that two on one mat are more than the gap apart.
+  supposes that none is struck out, and that two on one mat are more than the gap apart. The one
+  exception is a doubtful start, which is then their only doubt.
+- **A doubtful start gives no official time unless someone accepted it.**
 - **Every doubt is true, and a finish has all of its doubts.** A missed checkpoint is one with no
   accepted time, though its mat may have a read that didn't fit. The exceptions have a row for each
   missed checkpoint and impossible pace among the doubts, and no others. That a card names such a read,
@@ -72,8 +85,8 @@ These are proved for every race, from the sheets as they were read to the rows o
 - **A doubtful finish is held.** It's official only if someone accepted it, with the same times and
   doubts that it has now. A finish with no doubts is official unless it's disqualified.
 - **Only those who missed one split are accepted together,** and only after a warning. Each has a
-  start, a finish that wasn't recovered, no impossible pace and no earlier finish. That the button
-  goes through this rule, and takes in all such runners, is only tested.
+  start, a finish that wasn't recovered, no impossible pace, no earlier finish and no doubtful start.
+  That the button goes through this rule, and takes in all such runners, is only tested.
 - **A finish at a possible pace isn't lost.** If one of a runner's passages fits the rule above for a
   finisher who walks back, their route has a finish. A recovered one is the earliest that fits, and is
   official only if someone accepted it. A route that was chosen with a finish stays as it is.
@@ -123,9 +136,8 @@ These are only tested.
 
 ## What the page can miss
 
-- If the only mat is both start and finish, and it misses someone's start, their finish and a wander
-  back look like a late start and a clean run. A wander back can also stand in for a finish or a lap
-  that the finish mat missed, if the pace is possible. Those are official.
+- A wander back can stand in for a finish or a lap that the finish mat missed, if the pace is
+  possible. That's official.
 - Two crossings of one mat within the burst gap are one passage, so keep the gap under the quickest
   turnaround.
 - Decisions go by bib. They stay when the sheets are replaced, even the sample's, until you start a new

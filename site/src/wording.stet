@@ -22,7 +22,7 @@ pub fn explain(doubt: Doubt, track: Track, course: Course) -> Text {
     :missed(at) => explain_missed(at, track, course)
     :too_fast(leg) => "Too fast from {describe(leg, course)}."
     :too_slow(leg) => "Too slow from {describe(leg, course)}."
-    :earlier_finish(time) if time <= track.route.started() => "Their race may have begun before this start, since the finish mat saw them at {clock_text(time)}."
+    :earlier_finish(time) if time <= track.route.started() => "Their race may have begun before this start, since the finish mat saw them at {clock_text(time)}. If this finish was a wander back, striking it out gives the earlier one."
     :earlier_finish(time) => "The finish mat also saw them earlier, at {clock_text(time)}."
     :seen_after_finish(at, time) =>
       "The {course.name(at)} mat saw them after this finish, at {clock_text(time)}."

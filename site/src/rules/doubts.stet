@@ -3,7 +3,7 @@ import json { Json }
 import ./course { Course, start }
 import ./legs { Leg, Limits, is_leg_of, legs_of, meters_between }
 import ./passages { Passage }
-import ./route { Route }
+import ./route { Crossing, Route }
 import ./times { Millis }
 
 pub type Doubt =
@@ -33,7 +33,12 @@ pub fn doubts_about(
 
   var doubts = missed_checkpoints(course, route).map(at => Doubt.missed(at))
   doubts += impossible_legs(course, route, limits)
-  if earlier_finish(course, route, passages, limits) is some(time) {
+  earlier = earlier_finish(course, route, passages, limits)
+  if earlier is some(time) { doubts.push(:earlier_finish(time)) }
+
+  // Saying twice that their race may have begun before this start would add nothing.
+  is_said = earlier is some(time) and time <= route.started()
+  if not is_said and doubtful_start(course, route, limits) is some(time) {
     doubts.push(:earlier_finish(time))
   }
 
@@ -52,9 +57,12 @@ pub spec fn is_true(
     :missed(at) => was_missed(at, course, route)
     :too_fast(leg) => is_leg_of(leg, course, route) and leg.span < limits.fastest * leg.meters
     :too_slow(leg) => is_leg_of(leg, course, route) and leg.span > limits.slowest * leg.meters
-    :earlier_finish(time) => any it in passages {
+    :earlier_finish(time) => (any it in passages {
       it.first == time and is_earlier_finish(it, course, route, passages, limits)
-    }
+    })
+      or any it in route.crossings {
+        it.passage.first == time and is_doubtful_start(it, course, route, limits)
+      }
     :seen_after_finish(at, time) => any it in passages {
       is_sighting_after_finish(it, at, time, course, route)
     }
@@ -80,6 +88,8 @@ pub spec fn are_complete(
       or any it in doubts { it is :too_fast(_) | :too_slow(_) })
     and ((every it in passages { not is_earlier_finish(it, course, route, passages, limits) })
       or any it in doubts { it is :earlier_finish(_) })
+    and ((every it in route.crossings { not is_doubtful_start(it, course, route, limits) })
+      or any it in doubts { it is :earlier_finish(time) and time <= route.started() })
 }
 
 spec fn covers(doubts: [Doubt], leg: Leg, limits: Limits) -> Bool {
@@ -119,6 +129,15 @@ pub spec fn is_earlier_finish(
       and it.last >= route.gun
       and is_in_reach(passage, it.last, course, limits)
   }
+}
+
+// It's a finisher's start, on the finish's mat, and so long after their gun that it may have been
+// their finish or the end of a lap.
+pub spec fn is_doubtful_start(it: Crossing, course: Course, route: Route, limits: Limits) -> Bool {
+  it.checkpoint == start
+    and route.time_at(course.finish()) is not none
+    and it.passage.mat == course.checkpoints[course.finish()].mat
+    and is_in_reach(it.passage, route.gun, course, limits)
 }
 
 // Someone who left the start at that time could have got to a later checkpoint on this mat.
@@ -198,9 +217,7 @@ fn earlier_finish(course: Course, route: Route, passages: [Passage], limits: Lim
 
   finished = try route.time_at(course.finish())
   (start_mat, mat) = (course.checkpoints[start].mat, course.checkpoints[course.finish()].mat)
-  lap = course.checkpoints.first_where(it => it.mat == mat and it.meters > 0)
-    else panic("the finish is on its own mat")
-  fastest_lap = limits.fastest * lap.meters
+  fastest_lap = fastest_lap_of(course, limits)
   passages.first_where(passage => {
     if passage.mat != mat or passage.first >= finished { return false }
     is_unused = route.use_of(passage) is none
@@ -208,4 +225,26 @@ fn earlier_finish(course: Course, route: Route, passages: [Passage], limits: Lim
     if is_unused { return passage.first - route.gun >= fastest_lap }
     passages.any(it => it.mat == start_mat and route.gun <= it.last <= passage.first - fastest_lap)
   })?.first
+}
+
+fn doubtful_start(course: Course, route: Route, limits: Limits) -> Millis? {
+  claim (result is none)
+    == every it in route.crossings { not is_doubtful_start(it, course, route, limits) }
+  claim result is none or any it in route.crossings {
+    it.passage.first == result and is_doubtful_start(it, course, route, limits)
+  }
+
+  began = try route.crossings.first()
+  if began.checkpoint != start or route.time_at(course.finish()) is none { return none }
+  if began.passage.mat != course.checkpoints[course.finish()].mat { return none }
+  if began.passage.first - route.gun < fastest_lap_of(course, limits) { return none }
+  began.passage.first
+}
+
+// The least time that it takes to run from the start to the finish mat's next checkpoint.
+fn fastest_lap_of(course: Course, limits: Limits) -> Millis {
+  mat = course.checkpoints[course.finish()].mat
+  lap = course.checkpoints.first_where(it => it.mat == mat and it.meters > 0)
+    else panic("the finish is on its own mat")
+  limits.fastest * lap.meters
 }

@@ -27,8 +27,20 @@ test "a cool-down that happens to fill a gap in the race isn't believed" {
 }
 
 test "the finish mat counts before the start only once they could have run there" {
-  expect doubts_in(each("A1 A50 B75 C100 B125 A150", "A-9 A60 B85 C110 B135 A160")).is_empty()
+  expect doubts_in(each("A1 A49 B75 C100 B125 A150", "A-9 A49 B85 C110 B135 A160")).is_empty()
+  expect doubts_in("A1 A50 B75 C100 B125 A150") == [:earlier_finish(50 * minute)]
   expect doubts_in("A1 A51 B76 C101 B126 A151") == [:earlier_finish(51 * minute)]
-  expect doubts_in("A49 A60 B85 C110 B135 A160").is_empty()
+  expect doubts_in(each("A-9 A60 B85 C110 B135 A160", "A49 A60 B85 C110 B135 A160"))
+    == [:earlier_finish(60 * minute)]
   expect doubts_in("A50 A60 B85 C110 B135 A160") == [:earlier_finish(50 * minute)]
+}
+
+// An acceptance lapses if the doubts change, so one that's been given for this mustn't gain
+// another.
+test "a start that an earlier one puts in doubt is doubted once" {
+  expect doubts_in("A1 A51 B76 A90 C101 B126 A151") == [:earlier_finish(51 * minute)]
+}
+
+test "a late start is no doubt about a runner who stops" {
+  expect doubts_in("A60 B85 C110").is_empty()
 }

@@ -3,7 +3,7 @@
 import ./best_route { Choice }
 import ./choose { choose_route, is_drawn_from }
 import ./course { Course, start }
-import ./doubts { is_believable, is_earlier_finish }
+import ./doubts { is_believable, is_doubtful_start, is_earlier_finish }
 import ./legs { meters_between }
 import ./passages { Passage, is_unbroken }
 import ./reads { Read }
@@ -79,7 +79,12 @@ pub proof fn a_doubtful_start_needs_accepting(
   require track.route.crossings.has(began) and began.checkpoint == start
   require could_be_back(began.passage.first - track.runner.wave.gun, race.course, policy)
   require outcome.status is :official(_)
+
   claim decisions.get(track.runner.bib) == some(:accepted(Evidence.of(track.route, track.doubts)))
+
+  prove track_race(race, policy).tracks.has(outcome.track)
+  prove is_doubtful_start(began, race.course, track.route, policy.limits)
+  prove not track.doubts.is_empty()
 }
 
 // The start is on the finish's mat, and this is time enough to have run round to it again.
@@ -115,7 +120,8 @@ pub proof fn a_lone_start_can_be_a_finish(
 
 // A runner who was read once at each checkpoint, at a possible pace, has no doubts, is timed by
 // those reads, and is official unless they're disqualified. The reads may have been pasted in any
-// order.
+// order. The one exception is a start that could have been a finish, which is timed the same way
+// but has that doubt.
 pub proof fn a_clean_run_is_official(
   race: Race,
   policy: Policy,
@@ -130,8 +136,12 @@ pub proof fn a_clean_run_is_official(
   require is_permutation(run, reads_of(track.runner, race))
   require is_clean(run, track.runner.wave.gun, race.course, policy)
 
-  claim track.doubts.is_empty() and every at, it in run { track.route.time_at(at) == it.time }
-  claim outcome.status is :official(_) or decisions.get(track.runner.bib) == some(:disqualified)
+  spec is_late = could_be_back(run[0].time - track.runner.wave.gun, race.course, policy)
+  claim every at, it in run { track.route.time_at(at) == it.time }
+  claim every it in track.doubts { is_late and it == :earlier_finish(run[0].time) }
+  claim is_late
+    or outcome.status is :official(_)
+    or decisions.get(track.runner.bib) == some(:disqualified)
 
   prove track_race(race, policy).tracks.has(outcome.track)
   passages_are_the_reads(run, reads_of(track.runner, race), track, race.course, policy)

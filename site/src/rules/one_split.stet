@@ -1,7 +1,7 @@
 // Which held finishes can be accepted together, without a look at each.
 import ./choose { choose_route }
 import ./course { Course, start }
-import ./doubts { is_earlier_finish, keeps_pace }
+import ./doubts { is_doubtful_start, is_earlier_finish, keeps_pace }
 import ./legs { Limits }
 import ./settings { Settings }
 import ./standings { Outcome, judge }
@@ -41,7 +41,8 @@ proof fn follows_from_doubts(outcome: Outcome, course: Course, limits: Limits) {
 }
 
 // One checkpoint has no time, and it's neither the start nor the finish. Every pace is possible,
-// the finish mat didn't see them earlier, and their finish wasn't recovered from a walk back.
+// the finish mat didn't see them earlier, their start isn't doubtful, and their finish wasn't
+// recovered.
 spec fn lacks_only_a_split(track: Track, course: Course, limits: Limits) -> Bool {
   route = track.route
   (any missed in 1..course.finish() {
@@ -51,5 +52,6 @@ spec fn lacks_only_a_split(track: Track, course: Course, limits: Limits) -> Bool
     and (every it in track.passages {
       not is_earlier_finish(it, course, route, track.passages, limits)
     })
+    and (every it in route.crossings { not is_doubtful_start(it, course, route, limits) })
     and route == choose_route(course, track.runner.wave.gun, track.passages, limits)
 }

@@ -223,8 +223,7 @@ test "a finish isn't taken for the start of a faster run, which ends with a wand
   )
   tab = open_race(race_with([reads], course: course))
   expect cases(tab) == ["1 Ann Held"]
-  expect tab.texts(css(".case .doubts li"))
-    == ["Their race may have begun before this start, since the finish mat saw them at {earlier}."]
+  expect tab.texts(css(".case .doubts li")) == [begun_before(earlier)]
 }
 
 test "striking out a wander back gives a runner on a loop their real time and place" {

@@ -50,7 +50,7 @@ pub view Steps() {
     </Step>
     <Step title="Hold doubtful finishes" figure="{desk.held.size.with_commas()} held">
       <p>
-        "A finish waits for review if a checkpoint was missed, a pace is impossible, or the finish mat saw the runner earlier."
+        "A finish waits for review if a checkpoint was missed, a pace is impossible, the finish mat saw the runner earlier, or their start could have been a finish or a lap."
       </p>
       view controls() { <PaceFields/> }
     </Step>

@@ -234,7 +234,11 @@ proof fn track_is_the_run(run: [Read], track: Track, course: Course, policy: Pol
   require is_in_order(run) and pair_up(track.passages, run)
   require has_best_route(track, course, policy.limits)
   require has_right_doubts(track, course, policy.limits)
-  claim track.doubts.is_empty() and every at, it in run { track.route.time_at(at) == it.time }
+  claim every at, it in run { track.route.time_at(at) == it.time }
+  claim every it in track.doubts {
+    could_be_back(run[0].time - track.runner.wave.gun, course, policy)
+      and it == :earlier_finish(run[0].time)
+  }
 
   spec choice = choice_for(track, course, policy)
   spec route = track.route
