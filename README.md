@@ -41,7 +41,8 @@ no finish. So there's one more rule for such a route, and for no other.
 
 The limit is that the reads can't always tell a finish from a stray read. A stray one at a possible
 pace is held as a finish, so strike it out. A real finish stays "No finish" if its pace is
-impossible, or if its passage was accepted for another checkpoint on the same mat.
+impossible, or if its passage was accepted for another checkpoint on the same mat, unless that's
+a lone start, as below.
 
 ## A start on the finish's mat
 
@@ -50,9 +51,13 @@ If that mat misses someone's start, their finish looks like a late start.
 - A start is doubtful if it's on the finish's mat, and its passage's first read is late enough after
   the runner's gun that they could have run to that mat's next checkpoint at the fastest possible pace.
   Their finish is held, whatever other mats saw. A late start on any other mat changes nothing.
+- If a runner's only accepted passage is a start on the finish's mat, and its first read is at a
+  possible pace from their gun to the finish, it's their finish instead. It's held, with the start and
+  any other checkpoints missed, and is timed from the gun if accepted.
 
 The limit is that the reads can't tell such a runner from a late starter. With the usual paces, anyone
 who really starts a one-mat 5K 12:30 or more after their gun is held, and needs their own decision.
+If they then drop out, their start is offered as a finish, so strike it out.
 
 ## The rules, and what's proved
 
@@ -89,7 +94,8 @@ These are proved for every race, from the sheets as they were read to the rows o
   That the button goes through this rule, and takes in all such runners, is only tested.
 - **A finish at a possible pace isn't lost.** If one of a runner's passages fits the rule above for a
   finisher who walks back, their route has a finish. A recovered one is the earliest that fits, and is
-  official only if someone accepted it. A route that was chosen with a finish stays as it is.
+  official only if someone accepted it. A route that was chosen with a finish stays as it is. A lone
+  start becomes a finish just when the rule above says, and then every other checkpoint is missed.
 - **Equal times after rounding share a rank.** Overall, by gender and by age group, a place is one more
   than the number of faster official finishers, each counted once.
 - **The lists have those places and times.** The results have every runner once, the official ones

@@ -1,16 +1,48 @@
-// Step 4, for a route with no finish: look for one that lost out to later passages.
-//
-// Someone who finishes and then walks back over a mat that had missed them fits as many passages
-// without their finish as with it.
+// Step 4, for a route with no finish: look for one that was taken for the start, or that lost out
+// to later passages.
 import ./choose { is_drawn_from }
-import ./course { Course }
+import ./course { Course, start }
 import ./doubts { Doubt, is_true }
 import ./legs { Limits, leg_to }
 import ./passages { Passage }
 import ./route { Crossing, Route }
 import ./times { Millis }
 
-// A stray read can look the same, so such a finish always comes with a doubt.
+// If a mat that's both start and finish misses someone's start, their finish is chosen as a start.
+// This returns the route with that passage as the finish, whose missed start then holds it.
+pub fn start_as_finish(course: Course, chosen: Route, limits: Limits) -> Route? {
+  claim (result is not none) == is_lone_start(chosen, course, limits)
+  claim if result is some(route) { route.gun == chosen.gun and is_moved(route, course, chosen) }
+
+  [only] = chosen.crossings[..] else return none
+  if only.checkpoint != start { return none }
+  if only.passage.mat != course.checkpoints[course.finish()].mat { return none }
+  finish = Crossing { checkpoint: course.finish(), passage: only.passage }
+  if not leg_to(course, chosen.gun, [], finish).is_possible(limits) { return none }
+  Route(chosen.gun).followed_by(finish)
+}
+
+// The route is just a start, on the finish's mat, whose first read is at a possible pace from the
+// gun to the finish.
+pub spec fn is_lone_start(route: Route, course: Course, limits: Limits) -> Bool {
+  finish = course.checkpoints[course.checkpoints.size - 1]
+  route.crossings.size == 1 and every it in route.crossings {
+    span = it.passage.first - route.gun
+    it.checkpoint == start
+      and it.passage.mat == finish.mat
+      and limits.fastest * finish.meters <= span <= limits.slowest * finish.meters
+  }
+}
+
+// The route is just a finish, by the passage that was chosen first.
+pub spec fn is_moved(route: Route, course: Course, chosen: Route) -> Bool {
+  first = chosen.crossings.first() else return false
+  route.crossings == [Crossing { checkpoint: course.checkpoints.size - 1, passage: first.passage }]
+}
+
+// Someone who finishes and then walks back over a mat that had missed them fits as many passages
+// without their finish as with it. A stray read can look the same, so such a finish always comes
+// with a doubt.
 pub data Recovery { route: Route, doubt: Doubt }
 
 pub fn recover_finish(

@@ -3,12 +3,14 @@ import ./best_route { Choice }
 import ./chips { Chips }
 import ./choose { choose_route, is_drawn_from }
 import ./clocks { Clock, correct_reads, is_corrected }
-import ./course { Course }
+import ./course { Course, start }
 import ./doubts { Doubt, are_complete, doubts_about, is_believable, is_true }
 import ./legs { Limits }
 import ./passages { Passage, are_bursts, collapse }
 import ./reads { Read }
-import ./recover { could_be_finish, ends_at_earliest, recover_finish }
+import ./recover {
+  could_be_finish, ends_at_earliest, is_lone_start, is_moved, recover_finish, start_as_finish,
+}
 import ./route { Route }
 import ./runners { Runner }
 import ./strikes { Strike, is_named, is_struck }
@@ -181,6 +183,10 @@ spec fn loses_no_finish(track: Track, course: Course, limits: Limits) -> Bool {
 // The route is the one that was chosen, unless that had no finish. One that's found has a doubt.
 pub spec fn is_chosen_or_recovered(track: Track, course: Course, limits: Limits) -> Bool {
   chosen = choose_route(course, track.runner.wave.gun, track.passages, limits)
+  if is_lone_start(chosen, course, limits) {
+    return is_moved(track.route, course, chosen) and track.doubts.has(:missed(start))
+  }
+
   track.route == chosen
     or (chosen.time_at(course.finish()) is none
       and ends_at_earliest(track.route, course, chosen, track.passages, limits)
@@ -207,8 +213,9 @@ fn track_runner(runner: Runner, reads: [Read], course: Course, policy: Policy) -
   passages = found.filter(it => not is_struck(it, policy.strikes))
   struck = found.filter(it => is_struck(it, policy.strikes))
   chosen = choose_route(course, runner.wave.gun, passages, policy.limits)
-  recovery = recover_finish(course, chosen, passages, policy.limits)
-  route = recovery?.route else chosen
+  so_far = start_as_finish(course, chosen, policy.limits) else chosen
+  recovery = recover_finish(course, so_far, passages, policy.limits)
+  route = recovery?.route else so_far
   prove every it in route.crossings { is_drawn_from(it, course, passages) }
   var doubts = doubts_about(course, route, passages, policy.limits)
   if recovery is some(it) { doubts.push(it.doubt) }

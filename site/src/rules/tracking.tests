@@ -54,6 +54,19 @@ test "a warm-up over the finish isn't recovered, and the pace is from the end of
   expect doubts_in("A1 A5 D55 B70").last() == seen_at(1, 70)
 }
 
+test "a lone start becomes a finish by its first read, and misses every other checkpoint" {
+  track = track_of(each("A50", "A-9 A50 A54", "A300 A304", "A50 Z70"), out_and_back())
+  expect track.doubts == [:missed(0), :missed(1), :missed(2), :missed(3)]
+  expect track.route.time_at(4) == track.passages.first_where(it => it.first > 0)?.first
+}
+
+test "a start stays one if it's too early, isn't alone or has a mat of its own" {
+  (story, course) =
+    each(("A49 A53", out_and_back()), ("A60 B85", out_and_back()), ("A60", one_way()))
+  track = track_of(story, course)
+  expect track.route.time_at(0) is not none and track.route.time_at(course.finish()) is none
+}
+
 test "a recovered finish names the first later read of any passage that it gave up" (seed: u32) {
   var rng = random.new(seed), recovered = 0
   for round in 0..200 {
@@ -62,6 +75,12 @@ test "a recovered finish names the first later read of any passage that it gave 
     track = track_of(story.join(" "), course)
     chosen = choose_route(course, 0, track.passages, Limits {})
     if track.route == chosen { continue }
+
+    // A lone start that becomes the finish gives up no passage.
+    if track.route.crossings.map(it => it.passage) == chosen.crossings.map(it => it.passage) {
+      expect chosen.crossings.map(it => it.checkpoint) == [start]
+      continue
+    }
 
     recovered += 1
     finished = track.route.time_at(course.finish()) else panic("the route changed to gain a finish")

@@ -41,7 +41,7 @@ pub view Steps() {
     >
       <p>
         "The route that fits the most passages in course order wins, and then the one with the most believable pace. "
-        "If it has no finish, the earliest spare finish read at a possible pace is held for review."
+        "If it has no finish, the earliest spare finish read at a possible pace is held for review, as is a lone start that could be one."
       </p>
       <Fates tally={tally}/>
       view controls() {
