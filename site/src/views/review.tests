@@ -323,3 +323,49 @@ test "a doubtful start is held whatever other mats saw, and hides no other doubt
     begun_before("09:15:00"),
   ]
 }
+
+const five_mats = "Start,0,S\n10K,10,T\nHalf,21.1,H\n35K,35,B\nFinish,42.195,F"
+
+// The Half mat reads Ann after 35K, misses Bea, and reads Cat only once she has finished.
+fn race_out_of_order() -> Sheets {
+  reads = [
+    "S 9:01:00, T 9:50:00, B 11:55:00, H 12:05:00, F 12:31:00",
+    "S 9:01:00, T 9:51:00, B 11:58:00, F 12:35:00",
+    "S 9:01:00, T 9:52:00, B 11:59:00, F 12:38:00, H 13:30:00",
+  ]
+  race_with(reads, course: five_mats)
+}
+
+test "someone who was read out of order isn't accepted with those whom a mat missed" {
+  tab = open_race(race_out_of_order())
+  open_screen(tab, "Review")
+  tab.click("Accept the 2 that missed only one split")
+  tab.click("Accept them")
+  expect cases(tab) == ["1 Ann Held", "2 Bea Official", "3 Cat Official"]
+  expect places(tab) == ["1 Bea 3:34:00", "2 Cat 3:37:00"]
+  open_screen(tab, "Review")
+  tab.click("Accept Ann")
+  expect places(tab) == ["1 Ann 3:30:00", "2 Bea 3:34:00", "3 Cat 3:37:00"]
+}
+
+test "a read that's out of order stops counting against someone once it's struck out" {
+  tab = open_race(race_out_of_order())
+  open_runner(tab, "Ann")
+  tab.click("Strike out H at 12:05:00.0")
+  tab.click("Close")
+  open_screen(tab, "Review")
+  expect tab.is_visible("Accept the 3 that missed only one split")
+}
+
+test "a read that's out of order counts even if another tab adds it during the warning" {
+  sheets = race_out_of_order()
+  tab = open_race(Sheets { ..sheets, reads: sheets.reads.replace("H,1,12:05:00\n", "") })
+  other = open_tab("/")
+  open_screen(tab, "Review")
+  tab.click("Accept the 3 that missed only one split")
+  open_sheet(other, "Reads")
+  other.type("Reads sheet", sheets.reads)
+  wait(1s)
+  tab.click("Accept them")
+  expect cases(tab) == ["1 Ann Held", "2 Bea Official", "3 Cat Official"]
+}
