@@ -1,5 +1,8 @@
 import random
 import ./rules/choose { out_and_back }
+import ./rules/one_split { missed_one_split }
+import ./rules/settings { Settings }
+import ./rules/standings { judge }
 import ./rules/times { minute }
 import ./rules/tracking { track_of }
 
@@ -32,4 +35,21 @@ test "a card says that there's no read only if the mat has none to spare from th
   }
 
   expect checked > 0
+}
+
+test "the one-split button takes in a runner just when their card names no read" (seed: u32) {
+  var rng = random.new(seed), taken = 0, left_out = 0
+  course = out_and_back()
+  for _ in 0..100 {
+    stray = "{["B", "C"][rng.below(2)]}{rng.below(125) - 12}"
+    gappy = ["A1 C51 B76 A101", "A1 B26 B76 A101", "A1 B26 C51 A101"][rng.below(3)]
+    track = track_of("{gappy} {stray}", course)
+    [:missed(at)] = track.doubts[..] else continue
+    outcome = judge([Frozen.of(track)], course, Map(), Settings {})[0]
+    is_unread = explain(:missed(at), track, course).starts_with("No read")
+    expect missed_one_split(outcome) == is_unread
+    if is_unread { taken += 1 } else { left_out += 1 }
+  }
+
+  expect taken > 0 and left_out > 0
 }

@@ -40,18 +40,33 @@ proof fn follows_from_doubts(outcome: Outcome, course: Course, limits: Limits) {
   }
 }
 
-// One checkpoint has no time, and it's neither the start nor the finish. Every pace is possible,
-// the finish mat didn't see them earlier, their start isn't doubtful, and their finish wasn't
-// recovered.
+// One checkpoint has no time, and it's neither the start nor the finish. Its mat really did miss
+// them. Every pace is possible, the finish mat didn't see them earlier, their start isn't doubtful,
+// and their finish wasn't recovered.
 spec fn lacks_only_a_split(track: Track, course: Course, limits: Limits) -> Bool {
   route = track.route
   (any missed in 1..course.finish() {
     every at in 0..course.checkpoints.size { (route.time_at(at) is none) == (at == missed) }
   })
+    and (every at in 0..course.checkpoints.size {
+      route.time_at(at) is not none or has_no_spare(course.checkpoints[at].mat, track, course)
+    })
     and keeps_pace(course, route, limits)
     and (every it in track.passages {
       not is_earlier_finish(it, course, route, track.passages, limits)
     })
     and (every it in route.crossings { not is_doubtful_start(it, course, route, limits) })
     and route == choose_route(course, track.runner.wave.gun, track.passages, limits)
+}
+
+// Each passage over this mat from their start to their finish was either used or struck out.
+spec fn has_no_spare(mat: Str, track: Track, course: Course) -> Bool {
+  began = track.route.time_at(start) else return false
+  finished = track.route.time_at(course.finish()) else return false
+  every passage in track.passages {
+    passage.mat != mat
+      or passage.first < began
+      or passage.first > finished
+      or any it in track.route.crossings { it.passage == passage }
+  }
 }
