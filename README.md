@@ -91,7 +91,9 @@ These are proved for every race, from the sheets as they were read to the rows o
   doubts that it has now. A finish with no doubts is official unless it's disqualified.
 - **Only those who missed one split are accepted together,** and only after a warning. Each has a
   start, a finish that wasn't recovered, no impossible pace, no earlier finish and no doubtful start.
-  That the button goes through this rule, and takes in all such runners, is only tested.
+  The missed checkpoint's mat has no unused passage of theirs that began between their start and
+  finish, unless it's struck out. That the button goes through this rule, and takes in all such
+  runners, is only tested.
 - **A finish at a possible pace isn't lost.** If one of a runner's passages fits the rule above for a
   finisher who walks back, their route has a finish. A recovered one is the earliest that fits, and is
   official only if someone accepted it. A route that was chosen with a finish stays as it is. A lone
@@ -144,6 +146,8 @@ These are only tested.
 
 - A wander back can stand in for a finish or a lap that the finish mat missed, if the pace is
   possible. That's official.
+- An acceptance goes by a runner's accepted times and doubts. So it stands if a read that doesn't fit
+  is added or restored afterwards, though their card then names that read.
 - Two crossings of one mat within the burst gap are one passage, so keep the gap under the quickest
   turnaround.
 - Decisions go by bib. They stay when the sheets are replaced, even the sample's, until you start a new

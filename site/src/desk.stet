@@ -117,11 +117,14 @@ fn accept_all(seen: [Outcome]) {
 
 pub fn accept(seen: Outcome) { accept_all([seen]) }
 
-// This is the only way to accept a list of finishes.
-pub fn accept_together(seen: [Outcome]) {
-  proved require every it in seen { missed_one_split(it) }
+// This is the only way to accept a list of finishes. A read that doesn't fit may have come since
+// they were seen, and wouldn't make an acceptance lapse, so it looks again.
+pub fn accept_together(seen: [Outcome], seen_on: Course) {
+  proved require every it in seen { missed_one_split(it, seen_on) }
 
-  accept_all(seen)
+  now_on = @course else return
+  bibs = Set.of(@held.filter(it => missed_one_split(it, now_on)).map(it => it.track.runner.bib))
+  accept_all(seen.filter(it => bibs.has(it.track.runner.bib)))
 }
 
 pub fn disqualify(bib: Str) {

@@ -154,6 +154,6 @@ test "the export has the true places and times, at any hour and however far out 
     row = rows.first_where(it => it[1] == "{me.bib}") else panic("everyone is exported")
     expect row[2] == "Runner, {me.bib}" and row[9] == me.story.status
     expect [0, 3, 5, 7].map(at => row[at]) == expected_cells(me, field, settings)
-    expect missed_one_split(outcomes[me.bib]) == (me.story == :no_turn)
+    expect missed_one_split(outcomes[me.bib], race.course) == (me.story == :no_turn)
   }
 }

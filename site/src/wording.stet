@@ -1,9 +1,8 @@
 // Puts the pipeline's findings into words.
 import ./rules/course { Course, start }
 import ./rules/doubts { Doubt }
-import ./rules/fates { fate_of }
+import ./rules/fates { misfit_at }
 import ./rules/legs { Leg }
-import ./rules/passages { Passage }
 import ./rules/times { Millis, clock_text, span_text }
 import ./rules/tracking { Track }
 
@@ -33,13 +32,8 @@ fn describe(leg: Leg, course: Course) -> Text {
   "{leg_name(leg, course)}: {km_text(leg.meters)} km in {span_text(leg.span)}, or {pace_text(leg.pace())}"
 }
 
-// A warm-up or a walk back isn't a read of their race, but anything in between may be.
 fn explain_missed(at: Int, track: Track, course: Course) -> Text {
-  misfit: read Passage? = track.passages.first_where(
-    it => it.mat == course.checkpoints[at].mat
-      and fate_of(it, course, track.route) is :out_of_sequence
-  )
-  if misfit is some(it) {
+  if misfit_at(at, track, course) is some(it) {
     "The {course.name(at)} mat saw them at {clock_text(it.first)}, which doesn't fit their route."
   } else if at == course.finish() {
     "No read at the finish. An estimate can't stand in for one."

@@ -47,7 +47,7 @@ test "the one-split button takes in a runner just when their card names no read"
     [:missed(at)] = track.doubts[..] else continue
     outcome = judge([Frozen.of(track)], course, Map(), Settings {})[0]
     is_unread = explain(:missed(at), track, course).starts_with("No read")
-    expect missed_one_split(outcome) == is_unread
+    expect missed_one_split(outcome, course) == is_unread
     if is_unread { taken += 1 } else { left_out += 1 }
   }
 

@@ -2,6 +2,7 @@
 import ./course { Course }
 import ./passages { Passage }
 import ./route { Route }
+import ./tracking { Track }
 
 pub table Fate     | label: Str {
   accepted         | "Accepted"
@@ -20,4 +21,13 @@ pub fn fate_of(passage: Passage, course: Course, route: Route) -> Fate {
   if passage.first < route.started() { return :before_the_start }
   has_finished = route.time_at(course.finish()) is some(finished) and passage.first > finished
   if has_finished { :after_the_finish } else { :out_of_sequence }
+}
+
+// The first passage over a checkpoint's mat that fits nowhere. A warm-up or a walk back isn't a
+// read of their race, but anything in between may be.
+pub fn misfit_at(at: Int, track: Track, course: Course) -> read Passage? {
+  track.passages.first_where(
+    it => it.mat == course.checkpoints[at].mat
+      and fate_of(it, course, track.route) is :out_of_sequence
+  )
 }

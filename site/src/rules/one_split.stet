@@ -2,14 +2,18 @@
 import ./choose { choose_route }
 import ./course { Course, start }
 import ./doubts { is_doubtful_start, is_earlier_finish, keeps_pace }
+import ./fates { misfit_at }
 import ./legs { Limits }
 import ./settings { Settings }
 import ./standings { Outcome, judge }
 import ./status { Decision }
 import ./tracking { Policy, Race, Track, has_right_doubts, is_chosen_or_recovered, track_race }
 
-pub fn missed_one_split(outcome: Outcome) -> Bool {
-  outcome.status is :held(_) and outcome.track.doubts[..] is [:missed(at)] and at != start
+pub fn missed_one_split(outcome: Outcome, course: Course) -> Bool {
+  outcome.status is :held(_)
+    and outcome.track.doubts[..] is [:missed(at)]
+    and at != start
+    and misfit_at(at, outcome.track.value, course) is none
 }
 
 // In any race, nothing else is wrong with a finish that the button accepts.
@@ -21,7 +25,7 @@ pub proof fn hides_nothing(
   outcome: Outcome,
 ) {
   require judge(track_race(race, policy).tracks, race.course, decisions, settings).has(outcome)
-  require missed_one_split(outcome)
+  require missed_one_split(outcome, race.course)
   claim lacks_only_a_split(outcome.track.value, race.course, policy.limits)
 
   follows_from_doubts(outcome, race.course, policy.limits)
@@ -30,7 +34,8 @@ pub proof fn hides_nothing(
 proof fn follows_from_doubts(outcome: Outcome, course: Course, limits: Limits) {
   require has_right_doubts(outcome.track.value, course, limits)
   require is_chosen_or_recovered(outcome.track.value, course, limits)
-  require missed_one_split(outcome) and outcome.track.route.time_at(course.finish()) is not none
+  require missed_one_split(outcome, course)
+    and outcome.track.route.time_at(course.finish()) is not none
   claim lacks_only_a_split(outcome.track.value, course, limits)
 
   if outcome.track.doubts[0] is :missed(missed) {

@@ -81,19 +81,20 @@ view MissingFinishes(course: Course) {
 }
 
 view Summary(course: Course) {
-  live simple_count = desk.held.count(missed_one_split)
+  live simple_count = desk.held.count(it => missed_one_split(it, course))
 
   action accept_simple() {
     skip if running
 
     // This is filtered here, where the proof of `accept_together` can see it.
-    seen = desk.held.filter(missed_one_split)
+    seen_on = copy course
+    seen = desk.held.filter(it => missed_one_split(it, seen_on))
     is_sure = await dialog.confirm(
       "Accept {seen.size.with_noun("finish", "finishes")}?",
       detail: "Each has one split missing and no impossible pace. Someone who cut out a turnaround can look the same.",
       accept: "Accept them",
     )
-    if is_sure { desk.accept_together(seen) }
+    if is_sure { desk.accept_together(seen, seen_on) }
   }
 
   <header class="section-heading">
