@@ -1,5 +1,5 @@
-import test_tabs { css, wait }
-import ./helpers { open_race, open_screen, open_sheet, places }
+import test_tabs { BrowserTab, css, open_tab, wait }
+import ./helpers { open_race, open_runner, open_screen, open_sheet, places }
 
 with test_tabs
 
@@ -60,4 +60,47 @@ test "what was just typed outlasts a reload, or else the browser asks first" {
   tab.type("Chip swaps sheet", "1,N2")
   tab.reload()
   expect tab.browser_messages() == ["Leave site?"]
+}
+
+const cleared_notice = "The sample's decisions and strikes were cleared."
+
+const own_race = Sheets {
+  course: "Start,0,S\nFinish,5,F",
+  waves: "All,9:00:00",
+  runners: "139,Ann\n140,Bea",
+  reads: "S,139,9:00:00\nF,139,9:20:00\nS,140,9:00:00\nF,140,9:25:00",
+}
+
+fn type_over(tab: BrowserTab, sheet: Sheet, text: Str) {
+  open_sheet(tab, sheet.title)
+  tab.type("{sheet.title} sheet", text)
+  wait(1s)
+}
+
+fn clear_sheet(tab: BrowserTab, sheet: Sheet) {
+  open_sheet(tab, sheet.title)
+  tab.click("Clear")
+  tab.click("Clear it")
+}
+
+test "a decision on the sample doesn't pass to a real runner, whose own outlasts the sheets" {
+  set_time_limit(120s)
+  tab = open_tab("/")
+  open_screen(tab, "Review")
+  expect tab.texts(css(".case header")).has("139 Tess Novak Held")
+  tab.click("Disqualify Tess Novak")
+  type_over(tab, :course, own_race.course)
+  is_said = tab.is_visible(cleared_notice)
+  for sheet in Sheet.all[1..] { type_over(tab, sheet, own_race.text(sheet)) }
+  expect places(tab) == ["1 Ann 20:00", "2 Bea 25:00"] and is_said
+  tab.reload()
+  expect places(tab) == ["1 Ann 20:00", "2 Bea 25:00"]
+
+  open_runner(tab, "Ann")
+  tab.click("Disqualify Ann")
+  tab.click("Close")
+  clear_sheet(tab, :reads)
+  type_over(tab, :reads, own_race.reads)
+  expect places(tab) == ["1 Bea 25:00"] and not tab.is_visible(cleared_notice)
+  expect tab.texts(css(".results tbody .badge")) == ["Official", "Disqualified"]
 }
