@@ -1,3 +1,4 @@
+import json
 import test_tabs { BrowserTab, css, open_tab, wait }
 import ./helpers { open_race, open_runner, open_screen, open_sheet, places }
 
@@ -103,4 +104,94 @@ test "a decision on the sample doesn't pass to a real runner, whose own outlasts
   type_over(tab, :reads, own_race.reads)
   expect places(tab) == ["1 Bea 25:00"] and not tab.is_visible(cleared_notice)
   expect tab.texts(css(".results tbody .badge")) == ["Official", "Disqualified"]
+}
+
+type Way = typing | typing_and_leaving | pasting | adding_a_file | dropping_a_file | clearing
+
+fn change_sheet(tab: BrowserTab, sheet: Sheet, way: Way) {
+  open_sheet(tab, sheet.title)
+  tab.add_file("more.csv", "text/csv", "# more".bytes)
+  match way {
+    :typing | :typing_and_leaving => tab.type("{sheet.title} sheet", "# mine")
+    :pasting => tab.paste("{sheet.title} sheet", "# mine\n")
+    :adding_a_file => tab.type(css(".editor input[type=file]"), "more.csv")
+    :dropping_a_file => tab.drop_files(css(".editor"), ["more.csv"])
+    :clearing => clear_sheet(tab, sheet)
+  }
+
+  if way is :typing_and_leaving { open_screen(tab, "Steps") } else { wait(1s) }
+}
+
+const undecided = Rulings { title: "Harbor 5K", settings: Settings { basis: :gun } }
+
+fn rulings_with(has_decision: Bool = true, has_strike: Bool = true) -> Rulings {
+  var made = undecided
+  if has_decision { made.decisions["139"] = :disqualified }
+  if has_strike {
+    made.strikes.push(Strike { mat: "F", chip: "139", shown: 0 })
+  }
+
+  made
+}
+
+fn stored_rulings(tab: BrowserTab) -> Rulings? {
+  json.try_decode<Rulings>(try tab.stored(:unsent, "rulings"))
+}
+
+fn open_sample(made: Rulings) -> BrowserTab {
+  tab = open_tab("/")
+  tab.store(:unsent, "rulings", json.encode(made))
+  tab
+}
+
+// Each way is tried on a different sheet.
+test "any first change to the sample's sheets clears just its decisions and strikes" {
+  set_time_limit(120s)
+  tab = open_sample(rulings_with())
+  at = each(0..6)
+  change_sheet(tab, Sheet.all[at], Way.all[at])
+  expect stored_rulings(tab) == undecided and tab.is_visible(cleared_notice)
+}
+
+test "the page says that it cleared them just when there were any" {
+  (has_decision, has_strike) = (each(true, false), each(true, false))
+  tab = open_sample(rulings_with(has_decision: has_decision, has_strike: has_strike))
+  change_sheet(tab, :swaps, :typing)
+  expect stored_rulings(tab) == undecided
+  expect tab.is_visible(cleared_notice) == (has_decision or has_strike)
+}
+
+test "typing that leaves the sample as it was isn't its first change" {
+  tab = open_sample(rulings_with())
+  open_sheet(tab, "Waves")
+  before = tab.value("Waves sheet")
+  tab.type("Waves sheet", "oops")
+  tab.type("Waves sheet", before)
+  wait(1s)
+  expect stored_rulings(tab) == rulings_with()
+  change_sheet(tab, :waves, :typing)
+  expect stored_rulings(tab) == undecided
+}
+
+test "no change to a sheet clears what the crew decided, even if the sample is standing in" {
+  set_time_limit(120s)
+  tab = open_race()
+  tab.store(:unsent, "rulings", json.encode(rulings_with()))
+  if each(false, true) {
+    tab.store_file("sheets/race", `{"course":5}`.bytes)
+    tab.reload()
+    tab.click("Go on without it")
+  }
+
+  change_sheet(tab, :swaps, Way.all[each(0..6)])
+  expect stored_rulings(tab) == rulings_with() and not tab.is_visible(cleared_notice)
+}
+
+test "a new race asks before it replaces the decisions of one whose sheets can't be read" {
+  tab = open_sample(rulings_with())
+  tab.store_file("sheets/race", `{"course":5}`.bytes)
+  tab.reload()
+  tab.click("Go on without it")
+  tab.click("Time your own race")
+  expect stored_rulings(tab) == rulings_with() and tab.is_visible("Replace Harbor 5K?")
 }
