@@ -26,6 +26,9 @@ or disqualify. **Results** and **Age groups** have the places, and **Exceptions*
 checkpoints and impossible paces. Click any runner for their splits, or to strike out a passage.
 The lists export as CSV, and the whole race saves to a file.
 
+You can also paste over the sample. The first change to any of its sheets clears the decisions and
+strikes that were made on it, and the page says so if there were any. The settings and the name stay.
+
 ## A finisher who walks back
 
 Someone who finishes, and then walks back over a mat that had missed them, can be given a route with
@@ -117,6 +120,7 @@ These are only tested.
 - That the read named after a recovered finish is the first. That such a finish gave up some passage
   is checked on every call.
 - That a runner with no finish is given every doubt that applies.
+- That the sample's decisions are cleared by a change to its sheets, and that yours never are.
 - Saving, noticing a saved race that can't be read, and all that the page draws, including the wording
   of a doubt. Page tests read back the lists, figures and charts of races that were worked out by hand.
 
@@ -150,8 +154,9 @@ These are only tested.
   is added or restored afterwards, though their card then names that read.
 - Two crossings of one mat within the burst gap are one passage, so keep the gap under the quickest
   turnaround.
-- Decisions go by bib. They stay when the sheets are replaced, even the sample's, until you start a new
-  race, and they don't follow a runner whose bib is changed.
+- Decisions go by bib. On your own race they stay when the sheets are replaced, until you start a new
+  race, and they don't follow a runner whose bib is changed. A race that's opened from a file counts as
+  your own, as does the sample while it stands in for saved sheets that can't be read.
 - Only the letters A to Z match in either case in a mat, a chip or a bib.
 
 ## The code

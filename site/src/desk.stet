@@ -1,6 +1,7 @@
 // The page's state: what the crew has pasted and decided, and all that follows from it.
 import router
 import storage
+import widgets/toasts
 import ./listing { Entry, list_everyone }
 import ./race_file { RaceFile, Rulings }
 import ./rules/course { Course }
@@ -29,10 +30,17 @@ live saved_rulings = storage.slot("rulings", @earlier_rulings.value, area: :unse
 pub live is_loading = @saved_sheets.is_loading
 pub live is_sample = not @saved_sheets.all.has(sheets_key)
 
+live are_sheets_unreadable =
+  @is_sample and (@saved_sheets.is_unavailable or @saved_sheets.unreadable.has(sheets_key))
+
+// The sample also shows in place of sheets that can't be read, but the rulings are still the
+// crew's.
+pub live is_own_race = not @is_sample or @are_sheets_unreadable
+
 // Storage stands in the sample or the default rulings for these, which mustn't pass for the race.
 pub live is_unreadable = @saved_rulings.is_unreadable
   or (@saved_rulings.found is none and @earlier_rulings.is_unreadable)
-  or (@is_sample and (@saved_sheets.is_unavailable or @saved_sheets.unreadable.has(sheets_key)))
+  or @are_sheets_unreadable
 
 pub live sheets: Sheets = @saved_sheets.all.get(sheets_key) else sample.make_sample().sheets
 
@@ -88,12 +96,33 @@ task guard_draft {
 
 pub fn save_draft() {
   (sheet, text) = @draft.take() else return
-  @saved_sheets.set(sheets_key, @sheets.with_text(sheet, text))
+  save_sheet(sheet, text)
 }
 
 pub fn set_sheet(sheet: Sheet, text: Str) {
   save_draft()
+  save_sheet(sheet, text)
+}
+
+// Every change to a sheet comes here. The first one turns the sample into the crew's own race.
+fn save_sheet(sheet: Sheet, text: Str) {
+  if not @is_own_race {
+    if text == @sheets.text(sheet) { return }
+    clear_sample_decisions()
+  }
+
   @saved_sheets.set(sheets_key, @sheets.with_text(sheet, text))
+}
+
+// They go by bib and chip, so they'd pass to real runners.
+fn clear_sample_decisions() {
+  if @decisions.is_empty() and @rulings.strikes.is_empty() { return }
+  @saved_rulings.change(it => {
+    it.decisions.clear()
+    it.strikes.clear()
+  })
+
+  toasts.show("The sample's decisions and strikes were cleared.", duration: 15s)
 }
 
 // The sheet's own header goes first, so that the new lines aren't read by an earlier file's.

@@ -74,7 +74,7 @@ fn save_race() {
 }
 
 fn may_replace_race() -> Bool {
-  if desk.is_sample { return true }
+  if not desk.is_own_race { return true }
   await dialog.confirm(
     "Replace {desk.title}?",
     detail: "Its sheets and decisions will be gone from this browser. To keep them, save the race to a file first.",
