@@ -1,5 +1,5 @@
 import test_tabs { BrowserTab, css, wait }
-import ../helpers { open_race, open_sheet, places, small_race }
+import ../helpers { open_race, open_sheet, places, race_with, small_race }
 import ../sheets/sheet { Sheets }
 
 with test_tabs
@@ -99,4 +99,19 @@ test "the results say so when the reads' chips aren't the runners'" {
   tab.type("Runners sheet", "1,Ada,F,34,Early\n2,Bo,M,41,Late")
   expect places(tab).size == 2
   expect tab.texts(css(".unmatched p")) == ["24 of the 38 reads are of chips that no runner had."]
+}
+
+test "a clock check that's listed twice counts once, and a contradiction stops the results" {
+  sheets = race_with(["S 9:00:10, F 9:25:30"], course: "Start,0,S\nFinish,5,F")
+  tab = open_race(Sheets { ..sheets, clocks: "F,9:00:30,9:00:00\nF,9:00:30,9:00:00" })
+  expect places(tab) == ["1 Ann 24:50"] and tab.count(css(".left-out")) == 0
+
+  open_sheet(tab, "Mat clocks")
+  tab.add_file("clocks.csv", "text/csv", "Mat,Shown,Actual\nF,9:00:30,9:00:00".bytes)
+  tab.drop_files(css(".editor"), ["clocks.csv", "clocks.csv"])
+  expect tab.texts(css(".sheet-label small")).last() == "1 check"
+  expect tab.count(css(".problems")) == 0
+
+  tab.type("Mat clocks sheet", "F,9:00:30,9:00:00\nF,9:00:30,9:00:05")
+  expect places(tab).is_empty() and tab.is_visible("No results yet")
 }
