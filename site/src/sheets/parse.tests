@@ -1,4 +1,5 @@
-import ../rules/times { hour, minute }
+import random
+import ../rules/times { clock_text, hour, minute }
 
 fn complaints(problems: [Problem]) -> List<Text> {
   problems.map(it => "{it.line else 0}: {it.message}")
@@ -70,4 +71,29 @@ test "a clock check needs a known mat, and has to agree with the others" {
   expect parsed.value.get("A")?.correct(10 * hour) == 10 * hour - 5000
   expect complaints(parsed.problems)
     == ["2: This contradicts another check of A's clock.", "3: There's no mat C on the course."]
+}
+
+// The clocks may be right or hours out, and the checks are drawn from all round the day.
+test "repeating any clock checks, anywhere below them, changes nothing" (seed: u32) {
+  var rng = random.new(seed), agreed = 0
+  for _ in 0..50 {
+    (gun, error) = (rng.below(24) * hour, rng.below(3) * rng.below(24) * hour)
+    var once = "", repeated = "", lines = List<Text>()
+    for _ in 0..1 + rng.below(4) {
+      actual = rng.below(24) * hour
+      shown = actual + error + (rng.below(3) - 1) * minute
+      lines.push("{["A", "B"][rng.below(2)]},{clock_text(shown)},{clock_text(actual)}\n")
+      again = lines[rng.below(lines.size)].lower_ascii()
+
+      // A blank line keeps the line numbers the same.
+      once += "{lines[lines.size - 1]}\n"
+      repeated += "{lines[lines.size - 1]}{again}"
+    }
+
+    expected = parse_clocks(once, none, gun)
+    expect parse_clocks(repeated, none, gun) == expected
+    if expected.problems.is_empty() { agreed += 1 }
+  }
+
+  expect agreed > 0
 }
