@@ -19,7 +19,7 @@ It opens on a made-up marathon. Choose **Time your own race**, and paste or drop
 | Runners | `bib, name, gender, age, wave, chip` | Gender and age may be blank, and a blank chip is the bib. |
 | Reads | `mat, chip, time` | In any order, by each mat's own clock. |
 | Chip swaps | `bib, chip, time` | Optional. A blank time means all day. |
-| Mat clocks | `mat, shown, actual` | Optional. One check shifts a clock, and two correct its drift. |
+| Mat clocks | `mat, shown, actual` | Optional. One check shifts a clock, and two correct its drift. A repeat counts once. |
 
 **Steps** shows what each step did, and has the settings. **Review** has the held finishes, to accept
 or disqualify. **Results** and **Age groups** have the places, and **Exceptions** lists missed

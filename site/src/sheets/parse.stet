@@ -144,10 +144,17 @@ pub fn parse_swaps(text: Str, runners: [Runner], gun: Millis) -> Parsed<List<Han
 
 // The mats can only be checked once there's a course.
 pub fn parse_clocks(text: Str, course: Course?, gun: Millis) -> Parsed<Map<Text, Clock>> {
-  var clocks = Map<Text, Clock>()
+  var clocks = Map<Text, Clock>(), listed = Set<(Text, Millis, Millis)>()
   problems = for_each_row(:clocks, text, row => {
     (mat, shown, actual) = (row.code(0, "mat"), row.time(1), row.time(2))
     if course?.has_mat(mat) == false { refuse("There's no mat {mat} on the course.") }
+
+    // A repeat is known by its line, since a clock that has gained checks may put it on another
+    // day.
+    line = (mat, on_race_day(shown, gun), on_race_day(actual, gun))
+    if listed.has(line) { return }
+    listed.add(line)
+
     edit clock = clocks.get_or_insert(mat, Clock())
     check = Check { shown: clock.unwrap(shown, gun), actual: on_race_day(actual, gun) }
     if not clock.add(check) { refuse("This contradicts another check of {mat}'s clock.") }
