@@ -37,6 +37,7 @@ pub fn choose_route(course: Course, gun: Millis, passages: [Passage], limits: Li
     [Candidate { route: Route(gun), cost: Cost { unused_passages: passages.size } }].list()
   for at, checkpoint in course.checkpoints {
     for done, passage in passages {
+      // The proof can find this by itself, but it's the idea of the search.
       invariant has_reached(at, done, candidates, choice)
 
       if passage.mat != checkpoint.mat { continue }

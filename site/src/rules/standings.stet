@@ -62,6 +62,7 @@ pub fn standings_of(outcomes: [Outcome], bands: AgeBands) -> List<Standing> {
       == field.count(it => are_peers(it.runner, me.runner, bands) and it.time < me.time)
   }
 
+  // Each place was counted among the finishers, who are just those that are official.
   prove every i, it in standings { is_earned(it, outcomes, bands) } by {
     prove it.finisher == field[i] and gives_same_places(field, outcomes, field[i], bands)
   }

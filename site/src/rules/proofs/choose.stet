@@ -86,7 +86,6 @@ proof fn best_settles_its_crossing(
   require is_best_ending_at(best, next, earlier, choice.course, choice.limits)
   claim are_sound(earlier + [best], choice) and is_settled(next, earlier + [best], choice)
 
-  prove choice.allows(best.route)
   prove merit_in(best.cost, choice.passages.size) == choice.merit(best.route.crossings)
   prove every it in earlier {
     if it.route.can_take(next) { beats(best.route, it.route, next, choice) }
