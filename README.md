@@ -20,11 +20,12 @@ It opens on a made-up marathon. Choose **Time your own race**, and paste or drop
 | Reads | `mat, chip, time` | In any order, by each mat's own clock. |
 | Chip swaps | `bib, chip, time` | Optional. A blank time means all day. |
 | Mat clocks | `mat, shown, actual` | Optional. One check shifts a clock, and two correct its drift. A repeat counts once. |
+| Backup times | `bib, time` | Optional. Finish times from a stopwatch or a video. A repeat counts once. |
 
 **Steps** shows what each step did, and has the settings. **Review** has the held finishes, to accept
 or disqualify. **Results** and **Age groups** have the places, and **Exceptions** lists missed
-checkpoints and impossible paces. Click any runner for their splits, or to strike out a passage.
-The lists export as CSV, and the whole race saves to a file.
+checkpoints and impossible paces. Click any runner for their splits, or to strike out a passage or a
+backup time. The lists export as CSV, and the whole race saves to a file.
 
 You can also paste over the sample. The first change to any of its sheets clears the decisions and
 strikes that were made on it, and the page says so if there were any. The settings and the name stay.
@@ -61,6 +62,32 @@ If that mat misses someone's start, their finish looks like a late start.
 The limit is that the reads can't tell such a runner from a late starter. With the usual paces, anyone
 who really starts a one-mat 5K 12:30 or more after their gun is held, and needs their own decision.
 If they then drop out, their start is offered as a finish, so strike it out.
+
+## Backup times
+
+A backup time goes by bib, so chips, swaps and the finish mat's clock don't affect it. Checks under
+the name Backup in Mat clocks correct it, as for a mat. The mats' route is found first, by all of the
+rules above.
+
+- If that route has no finish, the runner's earliest backup time after their gun is their finish, even
+  with no reads. The checkpoints whose passages had ended before it stay, and the rest count as missed.
+- Such a finish is held. It also has every doubt that a mat's finish at that time would have, and if it
+  gave up a passage, its card says so as for a finisher who walks back.
+- A backup time disagrees if it's further from the runner's finish than the tolerance, before rounding.
+  That's set on Steps, in whole seconds from 0 up, and is 5 at first. One that agrees changes nothing.
+- One that disagrees holds the finish, even of a clean run. Accepting keeps the finish as it is, so
+  to use the backup time, strike out that finish. One that isn't after their gun can never be used, and
+  its card says that instead.
+- A runner's drawer lists their backup times. One that's struck out counts for nothing.
+- An acceptance lapses when the disagreements change, or the finish passes between mat and backup.
+- A button accepts together, after a warning, the backup finishes that have no other doubt. The
+  one-split button takes nobody with a backup finish or a disagreement.
+- The table of results marks an official time that came from a backup. Its export ends with Finish
+  source, which is Mat or Backup for an official time, and otherwise blank.
+
+The limit is that a mistyped bib can't be told from a real finish. If that bib's runner has no finish
+from the mats, the time is offered as theirs, and the button takes it in if they were read everywhere
+else and its pace is possible. So check the bibs against the stopwatch's list or the video.
 
 ## The rules, and what's proved
 
@@ -135,7 +162,9 @@ These are only tested.
   time when they could already have run there. On a loop, that start may be their real finish. Strike
   out what came afterwards, and they get their real time.
 - A runner with no start read is held, and timed from their wave's gun if accepted.
-- A runner with no finish read has nothing to accept. Add a backup timer's read instead.
+- A runner with no finish read has nothing to accept, until they're given a backup time.
+- A race that has a backup time is timed even if its Reads sheet is empty.
+- If a real mat is named Backup, its checks correct both its reads and the backup times, so rename it.
 - A disqualification stands, whatever the reads do, until it's reopened.
 - Places go by chip time, rounded up to the second, unless you choose otherwise. After a tie the next
   place is skipped. Overall winners stay in their age groups.
