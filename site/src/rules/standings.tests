@@ -23,7 +23,7 @@ fn race_of(field: [(Runner, Millis)]) -> Race {
 
   runners = field.map(it => it.0)
   chips = Chips(runners.map(it => Handover { bib: it.bib, chip: it.chip, time: before_the_race }))
-  Race(out_and_back(), 0, runners, chips, Map(), reads)
+  Race(out_and_back(), 0, runners, chips, Map(), reads, [])
 }
 
 fn places(settings: Settings) -> List<Text> {

@@ -24,9 +24,15 @@ pub type Race {
   pub readonly chips: Chips,
   pub readonly clocks: Map<Text, Clock>,
   pub readonly reads: List<Read>,
+  pub readonly backups: List<Read>,
 }
   // Reads and decisions go by bib, so two runners with one bib would share them.
   claim @runners.all_distinct(it => it.bib)
+  claim are_apart(@reads, @backups)
+
+spec fn are_apart(reads: [Read], backups: [Read]) -> Bool {
+  (every it in reads { not it.is_backup }) and every it in backups { it.is_backup }
+}
 
 pub fn Race.new(
   take course: Course,
@@ -35,10 +41,11 @@ pub fn Race.new(
   take chips: Chips,
   take clocks: Map<Text, Clock>,
   take reads: List<Read>,
+  take backups: List<Read>,
 ) -> Race {
-  proved require runners.all_distinct(it => it.bib)
+  proved require runners.all_distinct(it => it.bib) and are_apart(reads, backups)
 
-  Race { course, gun, runners, chips, clocks, reads }
+  Race { course, gun, runners, chips, clocks, reads, backups }
 }
 
 // All that the crew has said about how to treat the reads.

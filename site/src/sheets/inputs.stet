@@ -1,16 +1,16 @@
-// All six sheets, read together.
+// All seven sheets, read together.
 import ../rules/chips { Chips, Handover, before_the_race }
 import ../rules/times { first_gun }
 import ../rules/tracking { Race }
-import ./parse { parse_clocks, parse_course, parse_reads, parse_runners, parse_swaps, parse_waves }
+import ./parse {
+  parse_backups, parse_clocks, parse_course, parse_reads, parse_runners, parse_swaps, parse_waves,
+}
 import ./sheet { Problem, Sheet, Sheets }
 
 // How one sheet fared. `rows` counts those that could be read.
-pub data Report { key sheet: Sheet, rows: Int, problems: List<Problem> }
+pub data Report { key sheet: Sheet, rows: Int, problems: List<Problem>, is_optional: Bool = false }
 
-pub fn Report.is_missing(self) -> Bool {
-  @rows == 0 and @problems.is_empty() and @sheet is not :swaps | :clocks
-}
+pub fn Report.is_missing(self) -> Bool { @rows == 0 and @problems.is_empty() and not @is_optional }
 
 pub fn Report.stops_results(self) -> Bool {
   if @problems.is_empty() { @is_missing() } else { @sheet.is_vital }
@@ -27,6 +27,7 @@ pub fn read_inputs(sheets: Sheets) -> Inputs {
   reads = parse_reads(sheets.reads)
   swaps = parse_swaps(sheets.swaps, runners.value, gun)
   clocks = parse_clocks(sheets.clocks, course.value, gun)
+  backups = parse_backups(sheets.backups, runners.value)
   checks = clocks.value.values().sum(clock => clock.checks.size)
   reports: List<Report> = [
     Report {
@@ -36,9 +37,21 @@ pub fn read_inputs(sheets: Sheets) -> Inputs {
     },
     Report { sheet: :waves, rows: waves.value.size, problems: waves.problems },
     Report { sheet: :runners, rows: runners.value.size, problems: runners.problems },
-    Report { sheet: :reads, rows: reads.value.size, problems: reads.problems },
-    Report { sheet: :swaps, rows: swaps.value.size, problems: swaps.problems },
-    Report { sheet: :clocks, rows: checks, problems: clocks.problems },
+    // A backup time can supply a finish with no reads at all.
+    Report {
+      sheet: :reads,
+      rows: reads.value.size,
+      problems: reads.problems,
+      is_optional: not backups.value.is_empty(),
+    },
+    Report { sheet: :swaps, rows: swaps.value.size, problems: swaps.problems, is_optional: true },
+    Report { sheet: :clocks, rows: checks, problems: clocks.problems, is_optional: true },
+    Report {
+      sheet: :backups,
+      rows: backups.value.size,
+      problems: backups.problems,
+      is_optional: true,
+    },
   ]
   if reports.any(it => it.stops_results()) { return Inputs { reports, race: none } }
 
@@ -50,6 +63,7 @@ pub fn read_inputs(sheets: Sheets) -> Inputs {
     Chips(issued + swaps.value),
     clocks.value,
     reads.value,
+    backups.value,
   )
 
   Inputs { reports, race: Frozen.of(race) }

@@ -119,3 +119,30 @@ test "a runner is timed in any of a day's waves, at any hour and in any order" (
       == times.map(it => clock_text(it))
   }
 }
+
+fn backups_in(text: Str) -> List<Text> {
+  race = read_inputs(Sheets { ..small, runners: "a1,Ada,,,,X7\n2,Bo", backups: text }).race
+    else panic("no backup line stops the results")
+  race.backups.map(it => "{it.line}: {it.chip} {clock_text(it.shown, 1)}")
+}
+
+test "a backup line is left out if it's bad, or names a chip or an unknown bib" {
+  expect backups_in("X7,9:40:00\n2,noon\n2\n3,9:40:00\n2,9:40:00,1\nA1,9:40:00.2")
+    == ["6: A1 09:40:00.2"]
+}
+
+test "a repeated backup line counts once, however it's written" {
+  expect backups_in("a1,0:40:00\n2,0:40:00\ntime;bib\n00:40:00,0;A1\n24:40:00;a1\n0:40:01;a1")
+    == ["1: A1 00:40:00.0", "2: 2 00:40:00.0", "6: A1 00:40:01.0"]
+}
+
+test "the backup timer's clock is checked like a mat's" {
+  expect stoppers(Sheets { ..small, clocks: "Backup,8:59:30,9:00:00" }).is_empty()
+  expect stoppers(Sheets { ..small, clocks: "Backup,9:00:00,9:00:00\nbackup,9:00:00,9:00:05" })
+    == [:clocks]
+}
+
+test "the reads may be empty only if there's a backup time" {
+  expect stoppers(Sheets { ..small, reads: "", backups: "1,9:40:00" }).is_empty()
+  expect stoppers(Sheets { ..small, reads: "", backups: each("", "2,9:40:00") }) == [:reads]
+}

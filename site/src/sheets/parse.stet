@@ -1,11 +1,11 @@
-// Reads each of the six sheets.
+// Reads each of the seven sheets.
 import unicode
 import ../rules/chips { Handover, before_the_race }
 import ../rules/clocks { Check, Clock }
 import ../rules/course { Checkpoint, Course }
-import ../rules/reads { Read }
+import ../rules/reads { Read, backup_timer }
 import ../rules/runners { Age, Gender, Runner, Wave }
-import ../rules/times { Millis, first_gun, on_race_day }
+import ../rules/times { Millis, day, first_gun, on_race_day }
 import ./rows { BadRow, Row, for_each_row }
 import ./sheet { Parsed, Problem }
 
@@ -116,6 +116,8 @@ fn wave_in(cell: Str, waves: [Wave]) -> Wave fails BadRow {
 }
 
 pub fn parse_reads(text: Str) -> Parsed<List<Read>> {
+  claim every it in result.value { not it.is_backup }
+
   var reads = List<Read>()
   problems = for_each_row(:reads, text, row => {
     (mat, chip, shown) = (row.code(0, "mat"), row.code(1, "chip"), row.time(2))
@@ -147,7 +149,9 @@ pub fn parse_clocks(text: Str, course: Course?, gun: Millis) -> Parsed<Map<Text,
   var clocks = Map<Text, Clock>(), listed = Set<(Text, Millis, Millis)>()
   problems = for_each_row(:clocks, text, row => {
     (mat, shown, actual) = (row.code(0, "mat"), row.time(1), row.time(2))
-    if course?.has_mat(mat) == false { refuse("There's no mat {mat} on the course.") }
+    if mat != backup_timer and course?.has_mat(mat) == false {
+      refuse("There's no mat {mat} on the course.")
+    }
 
     // A repeat is known by its line, since a clock that has gained checks may put it on another
     // day.
@@ -161,4 +165,28 @@ pub fn parse_clocks(text: Str, course: Course?, gun: Millis) -> Parsed<Map<Text,
   })
 
   Parsed { value: clocks, problems }
+}
+
+pub fn parse_backups(text: Str, runners: [Runner]) -> Parsed<List<Read>> {
+  claim every it in result.value { it.is_backup and it.mat == backup_timer }
+
+  bibs = Set.of(runners.map(it => it.bib))
+  var backups = List<Read>(), listed = Set<(Text, Millis)>()
+  problems = for_each_row(:backups, text, row => {
+    // 24:30:00 repeats 0:30:00, and a strike has to name it whichever comes first.
+    (bib, shown) = (row.code(0, "bib"), row.time(1) % day)
+    if not bibs.has(bib) { refuse("There's no bib {bib} among the runners.") }
+    if listed.has((bib, shown)) { return }
+    listed.add((bib, shown))
+    backups.push(Read {
+      line: row.line,
+      mat: backup_timer,
+      chip: bib,
+      shown,
+      time: shown,
+      is_backup: true,
+    })
+  })
+
+  Parsed { value: backups, problems }
 }

@@ -1,15 +1,16 @@
-// The six sheets of text that the crew pastes.
+// The seven sheets of text that the crew pastes.
 import json { Json }
 
 // A sheet's first `required` columns have to be in its header, if it has one. A mistake in a sheet
 // that `is_vital` would spoil everyone's time, so there are no results until it's mended.
-pub table Sheet | title: Str   | header: Str                          | required: Int | is_vital: Bool {
-  course        | "Course"     | "checkpoint, km, mat"                | 3             | true
-  waves         | "Waves"      | "wave, gun"                          | 2             | true
-  runners       | "Runners"    | "bib, name, gender, age, wave, chip" | 2             | false
-  reads         | "Reads"      | "mat, chip, time"                    | 3             | false
-  swaps         | "Chip swaps" | "bib, chip, time"                    | 3             | false
-  clocks        | "Mat clocks" | "mat, shown, actual"                 | 3             | true
+pub table Sheet | title: Str     | header: Str                          | required: Int | is_vital: Bool {
+  course        | "Course"       | "checkpoint, km, mat"                | 3             | true
+  waves         | "Waves"        | "wave, gun"                          | 2             | true
+  runners       | "Runners"      | "bib, name, gender, age, wave, chip" | 2             | false
+  reads         | "Reads"        | "mat, chip, time"                    | 3             | false
+  swaps         | "Chip swaps"   | "bib, chip, time"                    | 3             | false
+  clocks        | "Mat clocks"   | "mat, shown, actual"                 | 3             | true
+  backups       | "Backup times" | "bib, time"                          | 2             | false
 }
 
 pub fn Sheet.columns(self) -> List<Text> {
@@ -29,6 +30,7 @@ pub data Sheets {
   reads: Text = "",
   swaps: Text = "",
   clocks: Text = "",
+  backups: Text = "",
 }
 
 pub Sheets is Json
@@ -41,6 +43,7 @@ pub fn Sheets.text(self, sheet: Sheet) -> Str {
     :reads => @reads
     :swaps => @swaps
     :clocks => @clocks
+    :backups => @backups
   }
 }
 
@@ -56,5 +59,6 @@ pub fn Sheets.with_text(self, sheet: Sheet, text: Str) -> Sheets {
     :reads => Sheets { ..self, reads: text }
     :swaps => Sheets { ..self, swaps: text }
     :clocks => Sheets { ..self, clocks: text }
+    :backups => Sheets { ..self, backups: text }
   }
 }

@@ -1,5 +1,5 @@
 import test_tabs { BrowserTab, css, open_tab, wait }
-import ../helpers { club_race, open_race, open_screen, places, small_race }
+import ../helpers { club_race, open_race, open_screen, open_sheet, places, small_race }
 import ../sheets/sheet { Sheets }
 
 with test_tabs
@@ -95,4 +95,29 @@ test "a race that an earlier version saved opens with its decisions" {
   open_screen(tab, "Review")
   expect tab.texts(css(".case header"))
     == ["1 Ann Held", "4 Di Official", "3 Cat Disqualified", "2 Bea Official"]
+}
+
+// The page saved this before it took backup times. Dee is accepted, Eli is disqualified, and Ada's
+// first finish is struck out.
+const race_before_backups: [u8] = embed "race_before_backups.json"
+
+test "a race from before backup times opens as it was, from a file or from the browser" {
+  tab = open_tab("/")
+  if each(true, false) {
+    open_screen(tab, "Data")
+    tab.add_file("race.json", "application/json", race_before_backups)
+    tab.type(css(".race-bar input[type=file]"), "race.json")
+  } else {
+    parts = race_before_backups.trim().strip_prefix(`{"sheets":`)?.strip_suffix("}")
+      else panic("the sheets come first")
+    (sheets, some(rulings)) = parts.cut_bytes(`,"rulings":`) else panic("the rulings follow")
+    tab.store_file("sheets/race", sheets)
+    tab.store(:unsent, "rulings", rulings.utf8_lossy())
+    tab.reload()
+  }
+
+  expect places(tab) == ["1 Cy 39:00", "2 Bo 40:01", "3 Dee 44:00", "4 Ada 49:30", "5 Hana 50:00"]
+  expect tab.texts(css(".results tbody .badge"))[5..] == ["No finish", "Disqualified", "Not seen"]
+  open_sheet(tab, "Backup times")
+  expect tab.value("Backup times sheet") == ""
 }

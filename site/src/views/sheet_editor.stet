@@ -1,4 +1,4 @@
-// The screen where the crew pastes the six sheets.
+// The screen where the crew pastes the seven sheets.
 import uploads
 import extra/code_view { CodeField, Mark }
 import widgets/dialog

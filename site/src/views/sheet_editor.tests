@@ -15,7 +15,7 @@ test "a race that's pasted sheet by sheet gets its results, and outlasts a reloa
 
   wait(1s)
   expect tab.texts(css(".sheet-label small"))
-    == ["5 checkpoints", "2 waves", "8 runners", "38 reads", "1 swap", "1 check"]
+    == ["5 checkpoints", "2 waves", "8 runners", "38 reads", "1 swap", "1 check", "Optional"]
   tab.reload()
   expect places(tab) == ["1 Cy 39:00", "2 Ada 40:01", "2 Bo 40:01", "4 Hana 50:00"]
 }
@@ -109,9 +109,24 @@ test "a clock check that's listed twice counts once, and a contradiction stops t
   open_sheet(tab, "Mat clocks")
   tab.add_file("clocks.csv", "text/csv", "Mat,Shown,Actual\nF,9:00:30,9:00:00".bytes)
   tab.drop_files(css(".editor"), ["clocks.csv", "clocks.csv"])
-  expect tab.texts(css(".sheet-label small")).last() == "1 check"
+  expect tab.texts(css(".sheet-label small"))[Int(Sheet.clocks)] == "1 check"
   expect tab.count(css(".problems")) == 0
 
   tab.type("Mat clocks sheet", "F,9:00:30,9:00:00\nF,9:00:30,9:00:05")
   expect places(tab).is_empty() and tab.is_visible("No results yet")
+}
+
+test "backup times are optional, and are edited and saved like the other sheets" {
+  tab = test_tabs.open_tab("/")
+  open_sheet(tab, "Backup times")
+  expect tab.value("Backup times sheet") == ""
+  tab.type("Backup times sheet", "139,12:31:00\n139,12:31:00\n0,12:32:00")
+  wait(1s)
+  tab.reload()
+  expect tab.is_visible("These results leave out 1 bad line of the Backup times sheet.")
+  tab.click("Mend the backup times")
+  expect tab.texts(css(".problems li")) == ["Line 3: There's no bib 0 among the runners."]
+  tab.type("Backup times sheet", "139,12:31:00\n139,12:31:00")
+  wait(1s)
+  expect tab.texts(css(".sheet-label small")).last() == "1 time"
 }

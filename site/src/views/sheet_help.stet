@@ -8,6 +8,7 @@ pub table row_noun(sheet: Sheet) -> Str {
   :reads   => "read"
   :swaps   => "swap"
   :clocks  => "check"
+  :backups => "time"
 }
 
 pub fn explanation(sheet: Sheet) -> Str {
@@ -18,7 +19,8 @@ pub fn explanation(sheet: Sheet) -> Str {
     :reads =>
       "Everything that the mats heard, in any order, by each mat's own clock. Repeats do no harm."
     :swaps => "From this time on, the runner wore this chip in place of their old one. Leave the time blank if they wore it all day."
-    :clocks => "What a mat's clock showed at a known time. One check shifts the mat's reads, and a second corrects drift too."
+    :clocks => "What a mat's clock showed at a known time. One check shifts the mat's reads, and a second corrects drift too. For the backup timer, write Backup as the mat."
+    :backups => "Finish times from a stopwatch or a video, as times of day. One supplies a finish that the mats missed, and checks one that they didn't."
   }
 }
 
@@ -29,4 +31,5 @@ pub table example(sheet: Sheet) -> Str {
   :reads   => "LINE, C101, 9:00:12.40\nPIER, C101, 10:41:55.08"
   :swaps   => "101, SPARE-1, 10:15:00"
   :clocks  => "PIER, 8:00:42, 8:00:00"
+  :backups => "101, 12:31:00.2"
 }
