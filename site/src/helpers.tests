@@ -65,16 +65,27 @@ const marathon_course = "Start,0,S\nHalf,21.1,H\n35K,35,B\n42K,42,C\nFinish,42.1
 pub const ann_reads = "S 9:01:00, H 10:45:00, B 11:55:00, F 12:31:00, C 12:37:00"
 pub const bea_reads = "S 9:01:00, H 10:50:00, B 12:05:00, C 12:44:00, F 12:45:00"
 
-// Takes the reads of Ann, Bea, Cat and Di in turn, for as many as run. The gun is at 9:00:00.
+// Takes the reads of Ann, Bea, Cat, Di, Eve and Fay in turn, for as many as run. The gun is at
+// 9:00:00.
 pub fn race_with(reads: [Str], course: Str = marathon_course) -> Sheets {
   var sheets = Sheets { course, waves: "All,9:00:00" }
   for at, theirs in reads {
     bib = at + 1
-    sheets.runners += "{bib},{["Ann", "Bea", "Cat", "Di"][at]},F,{30 + at}\n"
+    sheets.runners += "{bib},{["Ann", "Bea", "Cat", "Di", "Eve", "Fay"][at]},F,{30 + at}\n"
+    if theirs.is_empty() { continue }
     for it in theirs.split_text(", ") { sheets.reads += "{it.replace(" ", ",{bib},")}\n" }
   }
 
   sheets
+}
+
+// The reads of someone whom only the finish mat missed, in a `race_with_backups`.
+pub const to_40k = "S 9:01:00, H 10:45:00, K 12:20:00"
+
+// The backup lines are separated by spaces.
+pub fn race_with_backups(reads: [Str], backups: Str) -> Sheets {
+  course = "Start,0,S\nHalf,21.1,H\n40K,40,K\nFinish,42.195,F"
+  Sheets { ..race_with(reads, course: course), backups: backups.replace(" ", "\n") }
 }
 
 pub fn open_race(sheets: Sheets = small_race) -> BrowserTab {

@@ -10,11 +10,15 @@ pub data Scale { from: Millis, to: Millis, meters: Int }
 
 const margin = 2 * minute
 
-// A scale that has room for these runners' guns, passages over the course and estimated finishes.
+// A scale that has room for these runners' guns, passages over the course and finishes, even
+// those that are estimated or from a backup time.
 pub fn scale_for(tracks: [Frozen<Track>], course: Course) -> Scale {
   var times = tracks.map(track => track.route.gun)
   for track in tracks {
-    if split_at(course, track.route, course.finish()) is :estimated(time) { times.push(time) }
+    if split_at(course, track.route, course.finish()) is :measured(time) | :estimated(time) {
+      times.push(time)
+    }
+
     for passage in track.all_passages() {
       if course.has_mat(passage.mat) { times.extend([passage.first, passage.last]) }
     }

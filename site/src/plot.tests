@@ -1,4 +1,5 @@
 import ./rules/choose { out_and_back, route_of }
+import ./rules/tracking { track_of }
 
 const scale = Scale { from: -25 * minute, to: 175 * minute, meters: 20_000 }
 
@@ -9,3 +10,8 @@ expect scale.labeled(out_and_back(), 25.0) == [0, 1, 2, 3, 4]
 expect scale.labeled(out_and_back(), 30.0) == [0, 2, 4]
 expect thinned([1, 2, 3, 4, 5, 6], 3) == [1, 3, 5]
 expect thinned([1, 2], 3) == [1, 2]
+
+test "the scale has room for a finish that no mat saw" {
+  track = Frozen.of(track_of("A1 B26", out_and_back(), backups: [101]))
+  expect scale_for([track], out_and_back()).to == 103 * minute
+}

@@ -25,6 +25,7 @@ pub fn explain(doubt: Doubt, track: Track, course: Course) -> Text {
     :earlier_finish(time) => "The finish mat also saw them earlier, at {clock_text(time)}."
     :seen_after_finish(at, time) =>
       "The {course.name(at)} mat saw them after this finish, at {clock_text(time)}."
+    :backup_finish => "The mats gave no finish, so this is a backup time."
   }
 }
 

@@ -1,4 +1,4 @@
-// Step 5: find the reasons to doubt a route.
+// Step 6: find the reasons to doubt a route.
 import json { Json }
 import ./course { Course, start }
 import ./legs { Leg, Limits, is_leg_of, legs_of, meters_between }
@@ -13,8 +13,10 @@ pub type Doubt =
   // The finish mat saw the runner during their race, or in one that began before the chosen start.
   // So the finish that was chosen may be a cool-down.
   | earlier_finish(time: Millis)
-  // The finish was recovered by giving up later passages, so it may be a stray read.
+  // The finish was recovered or supplied by giving up later passages, so it may be a stray read.
   | seen_after_finish(checkpoint: Int, time: Millis)
+  // The mats gave no finish, so it's a backup time, whose bib may have been mistyped.
+  | backup_finish
 
 pub Doubt is Json
 
@@ -45,7 +47,7 @@ pub fn doubts_about(
   doubts
 }
 
-// What a doubt tells the reviewer really is so.
+// What a doubt tells the reviewer really is so, and the route and the passages show it.
 pub spec fn is_true(
   doubt: Doubt,
   course: Course,
@@ -66,6 +68,7 @@ pub spec fn is_true(
     :seen_after_finish(at, time) => any it in passages {
       is_sighting_after_finish(it, at, time, course, route)
     }
+    :backup_finish => false
   }
 }
 

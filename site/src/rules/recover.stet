@@ -130,7 +130,7 @@ fn is_possible_finish(passage: Passage, course: Course, route: Route, limits: Li
 
 // A burst may begin before the finish, so this goes by its reads. If none is later, one came at the
 // very instant of the finish.
-fn first_seen_after(finished: Millis, chosen: Route) -> Doubt {
+pub fn first_seen_after(finished: Millis, chosen: Route) -> Doubt {
   claim result is :seen_after_finish(at, seen_at)
     and seen_at >= finished
     and any crossing in chosen.crossings {

@@ -1,4 +1,4 @@
-// Step 6: rank the official finishes overall, by gender and by age group.
+// Step 7: rank the official finishes overall, by gender and by age group.
 import ./course { Course }
 import ./ranks { Score, ranks }
 import ./runners { Runner, group_name }

@@ -1,4 +1,5 @@
-// Steps 1 to 5 together, from a race's raw reads to each runner's route and the doubts about it.
+// Steps 1 to 6 together, from a race's raw reads to each runner's route and the doubts about it.
+import ./backups { supply_finish }
 import ./best_route { Choice }
 import ./chips { Chips }
 import ./choose { choose_route, is_drawn_from }
@@ -53,10 +54,12 @@ pub data Policy { gap: Millis, limits: Limits = Limits {}, strikes: List<Strike>
   where gap >= 0
 
 // `passages` are those that the route was chosen from, which leaves out the `struck` ones.
+// `backups` are the runner's backup times, by the race clock.
 pub data Track {
   runner: Runner,
   passages: List<Passage>,
   struck: List<Passage>,
+  backups: List<Read>,
   route: Route,
   doubts: List<Doubt>,
 }
@@ -89,15 +92,17 @@ pub fn track_race(race: Race, policy: Policy) -> Tracking {
   }
 
   dealt = race.chips.deal(correct_reads(race.reads, race.clocks, race.gun))
+  backups_by_bib = correct_reads(race.backups, race.clocks, race.gun).group_by(it => it.chip)
   var tracks = List<Frozen<Track>>()
   for runner in race.runners {
     invariant every track in tracks { uses_own_reads(track.value, race) }
 
     reads = dealt.by_bib.get(runner.bib) else []
+    backups = backups_by_bib.get(runner.bib) else []
 
     // Each was dealt to this bib from the corrected reads.
     prove every it in reads { is_own_read(it, runner, race) }
-    tracks.push(Frozen.of(track_runner(runner, reads, race.course, policy)))
+    tracks.push(Frozen.of(track_runner(runner, reads, backups, race.course, policy)))
   }
 
   Tracking { tracks, unclaimed: dealt.unclaimed }
@@ -200,7 +205,13 @@ pub spec fn is_chosen_or_recovered(track: Track, course: Course, limits: Limits)
       and any it in track.doubts { it is :seen_after_finish(_, _) })
 }
 
-fn track_runner(runner: Runner, reads: [Read], course: Course, policy: Policy) -> Track {
+fn track_runner(
+  runner: Runner,
+  reads: [Read],
+  backups: [Read],
+  course: Course,
+  policy: Policy,
+) -> Track {
   claim result.runner == runner and is_sound(result, course, policy)
   claim holds_all_of(reads, result, policy)
   claim loses_no_read(reads, result, policy)
@@ -222,9 +233,13 @@ fn track_runner(runner: Runner, reads: [Read], course: Course, policy: Policy) -
   chosen = choose_route(course, runner.wave.gun, passages, policy.limits)
   so_far = start_as_finish(course, chosen, policy.limits) else chosen
   recovery = recover_finish(course, so_far, passages, policy.limits)
-  route = recovery?.route else so_far
-  prove every it in route.crossings { is_drawn_from(it, course, passages) }
-  var doubts = doubts_about(course, route, passages, policy.limits)
+  by_mats = recovery?.route else so_far
+  prove every it in by_mats.crossings { is_drawn_from(it, course, passages) }
+  supply = supply_finish(course, by_mats, backups)
+  route = supply?.route else by_mats
+  var doubts: List<Doubt> = if supply is none { [] } else { [:backup_finish] }
+  doubts += doubts_about(course, route, passages, policy.limits)
   if recovery is some(it) { doubts.push(it.doubt) }
-  Track { runner, passages, struck, route, doubts }
+  if supply?.doubt is some(it) { doubts.push(it) }
+  Track { runner, passages, struck, backups: backups.list(), route, doubts }
 }

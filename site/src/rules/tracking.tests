@@ -6,21 +6,22 @@ import ./runners { runner }
 import ./times { minute }
 
 // A 20 km race with a mat of its own at each checkpoint.
-fn one_way() -> Course {
+pub fn one_way() -> Course {
   stops = [("Start", 0, "A"), ("5K", 5, "B"), ("10K", 10, "C"), ("Finish", 20, "D")]
   Course.of(stops.map(((name, km, mat)) => Checkpoint { name, meters: km * 1000, mat }))
     else panic("the distances increase")
 }
 
 // In a story such as "A1 B26", A reads the runner at minute 1 and B at minute 26. The gun is at
-// minute 0, and reads up to 5 minutes apart are one burst.
-pub fn track_of(story: Str, course: Course) -> Track {
+// minute 0, and reads up to 5 minutes apart are one burst. The backup times are in minutes too.
+pub fn track_of(story: Str, course: Course, backups: [Int] = []) -> Track {
   reads = story.words().list().map(word => {
     minutes = word[1..].to_int() else panic("a story has whole minutes")
     read_at(word[..1], minutes * minute)
   })
 
-  track_runner(runner("1"), reads, course, Policy { gap: 5 * minute })
+  timed = backups.map(it => Read { ..read_at("BACKUP", it * minute), chip: "1", is_backup: true })
+  track_runner(runner("1"), reads, timed, course, Policy { gap: 5 * minute })
 }
 
 fn doubts_in(story: Str) -> List<Doubt> { track_of(story, one_way()).doubts }

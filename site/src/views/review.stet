@@ -74,9 +74,12 @@ view MissingFinishes(course: Course) {
   <div class="alert notice missing-finishes">
     <p>
       "{@count.with_noun("runner")} reached {course.name(course.finish() - 1)} with no time at the finish. "
-      "If a backup timer has their time, add it to the reads, by the finish mat's clock."
+      "If a backup timer has their time, add it to the Backup times sheet."
     </p>
-    <button on.click={navigation.show(:exceptions)}>"See who"</button>
+    <div class="row">
+      <button on.click={navigation.show(:exceptions)}>"See who"</button>
+      <button on.click={navigation.show_sheet(:backups)}>"Add backup times"</button>
+    </div>
   </div>
 }
 

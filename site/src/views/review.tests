@@ -1,7 +1,7 @@
 import test_tabs { BrowserTab, css, open_tab, wait }
 import ../helpers {
   ann_reads, bea_reads, club_race, open_race, open_runner, open_screen, open_sheet, places,
-  race_with, small_race,
+  race_with, race_with_backups, small_race, to_40k,
 }
 import ../sheets/sheet { Sheets }
 
@@ -368,4 +368,93 @@ test "a read that's out of order counts even if another tab adds it during the w
   wait(1s)
   tab.click("Accept them")
   expect cases(tab) == ["1 Ann Held", "2 Bea Official", "3 Cat Official"]
+}
+
+const backup_doubt = "The mats gave no finish, so this is a backup time."
+
+fn times_to_accept(tab: BrowserTab) -> List<Text> {
+  open_screen(tab, "Review")
+  tab.texts(css(".ruling .primary")).map(it => it.replace("Accept ", ""))
+}
+
+fn type_sheet(tab: BrowserTab, title: Str, text: Str) {
+  open_sheet(tab, title)
+  tab.type("{title} sheet", text)
+  wait(1s)
+}
+
+test "a backup time supplies a held finish, which is accepted anew when it changes" {
+  sheets = race_with_backups([to_40k, "{to_40k}, F 12:31:00.9"], "")
+  tab = open_race(sheets)
+  open_screen(tab, "Review")
+  expect tab.has_text(css(".missing-finishes"), "add it to the Backup times sheet.")
+  tab.click("Add backup times")
+  tab.type("Backup times sheet", "1,12:31:00.2")
+  expect places(tab) == ["1 Bea 3:30:01"]
+  expect cases(tab) == ["1 Ann Held"] and times_to_accept(tab) == ["3:30:01"]
+  expect tab.texts(css(".case .doubts li")) == [backup_doubt]
+  expect tab.count(css(".missing-finishes")) == 0
+  open_screen(tab, "Exceptions")
+  expect tab.is_visible("Nobody missed a checkpoint.") and tab.is_visible("Every pace is possible.")
+  open_screen(tab, "Review")
+  tab.click("Accept Ann")
+  expect places(tab) == ["1 Ann 3:30:01", "1 Bea 3:30:01"]
+
+  type_sheet(tab, "Backup times", "1,12:31:10")
+  expect times_to_accept(tab) == ["3:30:10"]
+  type_sheet(tab, "Reads", "{sheets.reads}F,1,12:31:07")
+  expect places(tab) == ["1 Bea 3:30:01", "2 Ann 3:30:07"]
+}
+
+test "an acceptance lapses when the finish passes between backup and mat, even at the same time" {
+  sheets = race_with_backups(["S 9:01:00, K 12:20:00"], "1,12:31:00")
+  both = ["{sheets.reads}F,1,12:31:00", sheets.reads]
+  tab = open_race(sheets)
+  for reads in both {
+    open_screen(tab, "Review")
+    tab.click("Accept Ann")
+    expect cases(tab) == ["1 Ann Official"]
+    type_sheet(tab, "Reads", reads)
+    expect times_to_accept(tab) == ["3:30:00"]
+  }
+}
+
+test "a backup finish gives up later passages, needs no reads, and is doubted for its pace" {
+  reads = ["S 9:01:00, H 10:45:00, K 12:55:00", "", "", to_40k]
+  tab = open_race(
+    race_with_backups(reads, "1,12:31:00 2,8:59:00 2,12:40:00 2,12:40:02 3,9:00:00 4,12:22:00")
+  )
+  expect tab.texts(css(".results tbody .badge")) == ["Held", "Held", "Held", "Not seen"]
+  expect cases(tab) == ["4 Di Held", "1 Ann Held", "2 Bea Held"]
+  expect times_to_accept(tab) == ["3:21:00", "3:30:00", "3:40:00"]
+  expect tab.texts(css(".case .doubts li")) == [
+    backup_doubt,
+    "Too fast from 40K to Finish: 2.195 km in 2:00, or 0:55/km.",
+    backup_doubt,
+    "No read at 40K.",
+    "The 40K mat saw them after this finish, at 12:55:00.",
+    backup_doubt,
+    "No start after their gun, so they're timed from the gun.",
+    "No read at Half.",
+    "No read at 40K.",
+  ]
+}
+
+test "a backup time goes by bib and by the backup timer's clock" {
+  var sheets =
+    race_with_backups(["{to_40k}, F 12:32:00", to_40k], "1,12:30:30 2,12:34:30 X7,12:34:30 1,noon")
+  sheets.runners = "1,Ann,F,30\n2,Bea,F,31,All,X7"
+  sheets.reads = sheets.reads.replace(",2,", ",X7,")
+  sheets.clocks = "F,9:01:00,9:00:00\nBackup,8:59:30,9:00:00"
+
+  // Nor does it matter that Ann is handed a chip with Bea's number.
+  sheets.swaps = each("", "1,2,12:33:00")
+  tab = open_race(sheets)
+  expect places(tab) == ["1 Ann 3:30:00"]
+  expect cases(tab) == ["2 Bea Held"] and times_to_accept(tab) == ["3:34:00"]
+  tab.click("Mend the backup times")
+  expect tab.texts(css(".problems li")) == [
+    "Line 3: There's no bib X7 among the runners.",
+    "Line 4: “noon” isn't a time like 9:05:00 or 13:05:00.25.",
+  ]
 }

@@ -1,0 +1,47 @@
+// Step 5: use the backup timer's times, to supply a finish that the mats missed.
+import ./course { Course }
+import ./doubts { Doubt }
+import ./passages { Passage }
+import ./reads { Read }
+import ./recover { first_seen_after }
+import ./route { Crossing, Route }
+
+// `doubt` names a passage that was given up, if any was, as for a finisher who walks back.
+pub data Supply { route: Route, doubt: Doubt? }
+
+// Returns the mats' route with a backup time as its finish, if it had none of its own.
+pub fn supply_finish(course: Course, by_mats: Route, backups: [Read]) -> Supply? {
+  proved require every it in by_mats.crossings { it.checkpoint <= course.finish() }
+
+  spec has_candidate = any it in backups { it.time > by_mats.gun }
+  claim (result is not none) == (by_mats.time_at(course.finish()) is none and has_candidate)
+  claim if result is some(found) { ends_at_backup(found.route, course, by_mats, backups) }
+
+  if by_mats.time_at(course.finish()) is not none { return none }
+  backup = try backups.filter(it => it.time > by_mats.gun).min_by(it => it.time)
+  finish = Crossing { checkpoint: course.finish(), passage: Passage(backup) }
+  gives_up_any = by_mats.crossings.any(it => it.passage.last >= backup.time)
+  Supply {
+    route: by_mats.before(backup.time).followed_by(finish),
+    doubt: if gives_up_any { first_seen_after(backup.time, by_mats) } else { none },
+  }
+}
+
+// The finish is the earliest backup time after the gun, and just the passages that had ended before
+// it stay.
+pub spec fn ends_at_backup(route: Route, course: Course, by_mats: Route, backups: [Read]) -> Bool {
+  finish = route.crossings.last() else return false
+  time = finish.passage.first
+  route.gun == by_mats.gun
+    and is_backup_finish(finish, course, backups)
+    and time > route.gun
+    and (every it in backups { it.time <= route.gun or it.time >= time })
+    and route.crossings == by_mats.crossings.filter(it => it.passage.last < time) + [finish]
+}
+
+// The crossing is the finish, and is just one of these backup times.
+pub spec fn is_backup_finish(crossing: Crossing, course: Course, backups: [Read]) -> Bool {
+  crossing.checkpoint == course.checkpoints.size - 1
+    and crossing.passage.reads.size == 1
+    and backups.has(crossing.passage.reads[0])
+}
