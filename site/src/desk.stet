@@ -54,6 +54,7 @@ live policy = Policy {
   gap: @settings.gap_seconds * second,
   limits: @settings.limits,
   strikes: @rulings.strikes,
+  tolerance_seconds: @settings.tolerance_seconds,
 }
 
 pub live inputs = read_inputs(@sheets)

@@ -13,6 +13,9 @@ pub data Tally {
   stray_mats: List<Text>,
   passages: Int,
   fates: Map<Fate, Int>,
+  // The finishes that are backup times, and those that any backup time disagrees with.
+  supplied: Int,
+  disputed: Int,
 }
 
 pub fn Tally.count(self, fate: Fate) -> Int { @fates.get(fate) else 0 }
@@ -36,5 +39,7 @@ pub fn tally_of(race: Race, tracking: Tracking) -> Tally {
     stray_mats: mats.keys().filter(mat => not race.course.has_mat(mat)),
     passages: fates.values().sum(),
     fates,
+    supplied: tracking.tracks.count(it => it.has_backup_finish()),
+    disputed: tracking.tracks.count(it => it.doubts.any(doubt => doubt is :backup_disagrees(_))),
   }
 }

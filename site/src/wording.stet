@@ -3,7 +3,7 @@ import ./rules/course { Course, start }
 import ./rules/doubts { Doubt }
 import ./rules/fates { misfit_at }
 import ./rules/legs { Leg }
-import ./rules/times { Millis, clock_text, span_text }
+import ./rules/times { Millis, clock_text, exact_clock_text, span_text }
 import ./rules/tracking { Track }
 
 // Writes 5000 meters as "5", and 42,195 as "42.195".
@@ -26,6 +26,7 @@ pub fn explain(doubt: Doubt, track: Track, course: Course) -> Text {
     :seen_after_finish(at, time) =>
       "The {course.name(at)} mat saw them after this finish, at {clock_text(time)}."
     :backup_finish => "The mats gave no finish, so this is a backup time."
+    :backup_disagrees(time) => explain_disagreement(time, track, course)
   }
 }
 
@@ -48,4 +49,14 @@ fn explain_missed_start(track: Track, course: Course) -> Text {
   opening = "No start after their gun, so they're timed from the gun."
   early = track.passages.last_where(it => it.mat == mat and it.last < gun) else return opening
   "{opening} The start mat saw them {span_text(gun - early.last)} before it, so check their wave."
+}
+
+fn explain_disagreement(time: Millis, track: Track, course: Course) -> Text {
+  finished = track.route.time_at(course.finish()) else panic("only a finish is disagreed with")
+  opening = "A backup time of {exact_clock_text(time)} disagrees with this finish, at {exact_clock_text(finished)}."
+  if time <= track.route.gun {
+    return "{opening} It isn't after their gun, so it can't be used."
+  }
+
+  "{opening} To use the backup time instead, strike out this finish."
 }

@@ -1,10 +1,13 @@
-// Step 5: use the backup timer's times, to supply a finish that the mats missed.
+// Step 5: use the backup timer's times, to supply a finish that the mats missed and to check any
+// other.
 import ./course { Course }
 import ./doubts { Doubt }
 import ./passages { Passage }
 import ./reads { Read }
 import ./recover { first_seen_after }
 import ./route { Crossing, Route }
+import ./settings { ToleranceSeconds }
+import ./times { Millis, second }
 
 // `doubt` names a passage that was given up, if any was, as for a finisher who walks back.
 pub data Supply { route: Route, doubt: Doubt? }
@@ -44,4 +47,36 @@ pub spec fn is_backup_finish(crossing: Crossing, course: Course, backups: [Read]
   crossing.checkpoint == course.checkpoints.size - 1
     and crossing.passage.reads.size == 1
     and backups.has(crossing.passage.reads[0])
+}
+
+// These are in order of time, so that moving a line of the sheet doesn't make an acceptance lapse.
+pub fn disagreements(
+  course: Course,
+  route: Route,
+  backups: [Read],
+  tolerance: ToleranceSeconds,
+) -> List<Doubt> {
+  claim every doubt in result {
+    any it in backups {
+      doubt == :backup_disagrees(it.time) and disagrees(it.time, course, route, tolerance)
+    }
+  }
+
+  claim every it in backups {
+    result.has(:backup_disagrees(it.time)) or not disagrees(it.time, course, route, tolerance)
+  }
+
+  finished = route.time_at(course.finish()) else return []
+
+  // This compares seconds, since a huge tolerance wouldn't fit in milliseconds.
+  backups
+    .filter(it => (it.time - finished).abs().ceil_div(second) > tolerance)
+    .sorted_by(it => it.time)
+    .map(it => Doubt.backup_disagrees(it.time))
+}
+
+// The route has a finish, and the time is more than the tolerance before or after it.
+pub spec fn disagrees(time: Millis, course: Course, route: Route, tolerance: Int) -> Bool {
+  finished = route.time_at(course.finish()) else return false
+  time < finished - tolerance * 1000 or time > finished + tolerance * 1000
 }

@@ -67,3 +67,11 @@ test "a backup finish has every doubt that a read of the finish mat would have" 
 
   expect compared > 0
 }
+
+test "only a finish can be disagreed with, whether a mat or a backup time gave it" {
+  expect track_of("A1 B26", one_way(), backups: [-3]).doubts.is_empty()
+  expect track_of("A1 B26 C51 D101", one_way(), backups: [102, 101, -3]).doubts
+    == [:backup_disagrees(-3 * minute), :backup_disagrees(102 * minute)]
+  expect track_of("A1 B26 C51", one_way(), backups: [102, 101]).doubts
+    == [:backup_finish, :backup_disagrees(102 * minute)]
+}

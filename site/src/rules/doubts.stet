@@ -17,6 +17,8 @@ pub type Doubt =
   | seen_after_finish(checkpoint: Int, time: Millis)
   // The mats gave no finish, so it's a backup time, whose bib may have been mistyped.
   | backup_finish
+  // This backup time is further from the finish than the tolerance.
+  | backup_disagrees(time: Millis)
 
 pub Doubt is Json
 
@@ -68,7 +70,7 @@ pub spec fn is_true(
     :seen_after_finish(at, time) => any it in passages {
       is_sighting_after_finish(it, at, time, course, route)
     }
-    :backup_finish => false
+    :backup_finish | :backup_disagrees(_) => false
   }
 }
 

@@ -4,6 +4,9 @@ import ./legs { Limits }
 import ./rounding { Rounding }
 
 pub type GapSeconds = Int where 1 <= it <= 600, "Give a gap from 1 to 600 seconds."
+pub type ToleranceSeconds = Int where it >= 0, "Give a whole number of seconds, from 0 up."
+
+pub const usual_tolerance = 5
 
 pub table Basis | label: Str {
   chip          | "Chip time"
@@ -25,6 +28,8 @@ pub data Settings {
   basis: Basis = :chip,
   rounding: Rounding = :up_to_second,
   age_bands: AgeBands = :ten_years,
+  // How far a backup time may be from a finish, and still agree with it.
+  tolerance_seconds: ToleranceSeconds = usual_tolerance,
 }
 
 pub Settings is Json

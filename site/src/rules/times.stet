@@ -50,6 +50,16 @@ pub fn clock_text(time: Millis, decimals: Int = 0) -> Text {
   "{(of_day / hour).zero_pad(2)}:{minutes_and_seconds(of_day)}{decimals_text(of_day, decimals)}"
 }
 
+// Writes a time of day with just the decimals that it has, so that two that differ never look
+// alike.
+pub fn exact_clock_text(time: Millis) -> Text {
+  part = time.floor_mod(second)
+  clock_text(
+    time,
+    if part == 0 { 0 } else if part % 100 == 0 { 1 } else if part % 10 == 0 { 2 } else { 3 },
+  )
+}
+
 // Writes a span as 3:41:07, or as 41:07 if it's under an hour.
 pub fn span_text(span: Millis, decimals: Int = 0) -> Text {
   if span < 0 { return "−{span_text(-span, decimals)}" }

@@ -36,3 +36,6 @@ expect on_race_day(30 * minute, 23 * hour) == day + 30 * minute
 expect on_race_day(22 * hour, 23 * hour) == 22 * hour
 expect on_race_day(23 * hour, 1 * hour) == -1 * hour
 expect on_race_day(6 * hour, 9 * hour) == 6 * hour
+
+expect [0, 100, 250, 1, -10].map(it => exact_clock_text(it))
+  == ["00:00:00", "00:00:00.1", "00:00:00.25", "00:00:00.001", "23:59:59.99"]

@@ -1,5 +1,5 @@
 // Steps 1 to 6 together, from a race's raw reads to each runner's route and the doubts about it.
-import ./backups { supply_finish }
+import ./backups { disagreements, supply_finish }
 import ./best_route { Choice }
 import ./chips { Chips }
 import ./choose { choose_route, is_drawn_from }
@@ -14,6 +14,7 @@ import ./recover {
 }
 import ./route { Route }
 import ./runners { Runner }
+import ./settings { ToleranceSeconds, usual_tolerance }
 import ./strikes { Strike, is_named, is_struck }
 import ./times { Millis }
 
@@ -50,8 +51,12 @@ pub fn Race.new(
 }
 
 // All that the crew has said about how to treat the reads.
-pub data Policy { gap: Millis, limits: Limits = Limits {}, strikes: List<Strike> = [] }
-  where gap >= 0
+pub data Policy {
+  gap: Millis,
+  limits: Limits = Limits {},
+  strikes: List<Strike> = [],
+  tolerance_seconds: ToleranceSeconds = usual_tolerance,
+} where gap >= 0
 
 // `passages` are those that the route was chosen from, which leaves out the `struck` ones.
 // `backups` are the runner's backup times, by the race clock.
@@ -65,6 +70,8 @@ pub data Track {
 }
 
 pub fn Track.all_passages(self) -> List<Passage> { @passages + @struck }
+
+pub fn Track.has_backup_finish(self) -> Bool { @doubts.has(:backup_finish) }
 
 // A track is shared by every list that mentions its runner, so it's frozen and not copied.
 pub data Tracking { tracks: List<Frozen<Track>>, unclaimed: List<Read> }
@@ -241,5 +248,6 @@ fn track_runner(
   doubts += doubts_about(course, route, passages, policy.limits)
   if recovery is some(it) { doubts.push(it.doubt) }
   if supply?.doubt is some(it) { doubts.push(it) }
+  doubts += disagreements(course, route, backups, policy.tolerance_seconds)
   Track { runner, passages, struck, backups: backups.list(), route, doubts }
 }

@@ -120,4 +120,6 @@ test "a race from before backup times opens as it was, from a file or from the b
   expect tab.texts(css(".results tbody .badge"))[5..] == ["No finish", "Disqualified", "Not seen"]
   open_sheet(tab, "Backup times")
   expect tab.value("Backup times sheet") == ""
+  open_screen(tab, "Steps")
+  expect tab.value("Tolerance, in seconds") == "5"
 }

@@ -437,6 +437,7 @@ test "a backup finish gives up later passages, needs no reads, and is doubted fo
     "No start after their gun, so they're timed from the gun.",
     "No read at Half.",
     "No read at 40K.",
+    "A backup time of 08:59:00 disagrees with this finish, at 12:40:00. It isn't after their gun, so it can't be used.",
   ]
 }
 
@@ -457,4 +458,37 @@ test "a backup time goes by bib and by the backup timer's clock" {
     "Line 3: There's no bib X7 among the runners.",
     "Line 4: “noon” isn't a time like 9:05:00 or 13:05:00.25.",
   ]
+}
+
+fn disagreement(backup: Str, finish: Str) -> Text {
+  "A backup time of {backup} disagrees with this finish, at {finish}. "
+    + "To use the backup time instead, strike out this finish."
+}
+
+test "a backup time that disagrees holds a clean run, and is used once that finish is struck out" {
+  tab = open_race(race_with_backups(["{to_40k}, F 12:50:00"], ""))
+  expect places(tab) == ["1 Ann 3:49:00"]
+  type_sheet(tab, "Backup times", "1,12:31:00")
+  expect times_to_accept(tab) == ["3:49:00"]
+  expect tab.texts(css(".case .doubts li")) == [disagreement("12:31:00", "12:50:00")]
+
+  open_screen(tab, "Results")
+  open_runner(tab, "Ann")
+  tab.click("Strike out F at 12:50:00.0")
+  tab.click("Close")
+  expect times_to_accept(tab) == ["3:30:00"]
+  tab.click("Accept Ann")
+  expect places(tab) == ["1 Ann 3:30:00"]
+}
+
+test "accepting a disagreement keeps the finish, whatever the lines' order, until there's another" {
+  tab = open_race(race_with_backups(["{to_40k}, F 12:50:00"], "1,12:31:00 1,12:50:05.001"))
+  open_screen(tab, "Review")
+  expect tab.texts(css(".case .doubts li"))
+    == [disagreement("12:31:00", "12:50:00"), disagreement("12:50:05.001", "12:50:00")]
+  tab.click("Accept Ann")
+  type_sheet(tab, "Backup times", "1,12:50:05.001\n1,12:50:01\n1,12:31:00\n1,12:31:00")
+  expect places(tab) == ["1 Ann 3:49:00"]
+  type_sheet(tab, "Backup times", "1,12:50:05.001\n1,12:32:00")
+  expect cases(tab) == ["1 Ann Held"]
 }

@@ -16,6 +16,17 @@ pub view GapField() {
   </label>
 }
 
+pub view ToleranceField() {
+  <label>
+    "Tolerance, in seconds"
+    <input
+      inputmode="numeric"
+      value={desk.settings.tolerance_seconds}
+      on.change={desk.set_settings(Settings { ..desk.settings, tolerance_seconds: value })}
+    />
+  </label>
+}
+
 pub view PaceFields() {
   var problem: Text? = none
 

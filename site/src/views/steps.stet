@@ -5,7 +5,7 @@ import ../rules/clocks { Check }
 import ../rules/fates { Fate }
 import ../rules/times { clock_text, span_text }
 import ../tally { Tally }
-import ./setting_fields { GapField, PaceFields, RankingFields }
+import ./setting_fields { GapField, PaceFields, RankingFields, ToleranceField }
 
 const most_chips_listed = 8
 
@@ -48,9 +48,23 @@ pub view Steps() {
         <button on.click={navigation.show_sheet(:course)}>"Edit the course"</button>
       }
     </Step>
+    <Step
+      title="Use the backup times"
+      figure="{tally.supplied.with_noun("finish", "finishes")} supplied, {tally.disputed.with_commas()} with a disagreement"
+    >
+      <p>
+        "If the mats give no finish, the runner's earliest backup time after their gun supplies one. "
+        "A backup time disagrees if it's further from their finish than the tolerance."
+      </p>
+      view controls() {
+        <ToleranceField/>
+        <button on.click={navigation.show_sheet(:backups)}>"Edit the backup times"</button>
+      }
+    </Step>
     <Step title="Hold doubtful finishes" figure="{desk.held.size.with_commas()} held">
       <p>
-        "A finish waits for review if a checkpoint was missed, a pace is impossible, the finish mat saw the runner earlier, or their start could have been a finish or a lap."
+        "A finish waits for review if a checkpoint was missed, a pace is impossible, the finish mat saw the runner earlier, or their start could have been a finish or a lap. "
+        "So does one that's a backup time, or that a backup time disagrees with."
       </p>
       view controls() { <PaceFields/> }
     </Step>

@@ -1,5 +1,5 @@
 import test_tabs { BrowserTab, css, role }
-import ../helpers { open_race, open_screen, places, small_race }
+import ../helpers { open_race, open_screen, places, race_with_backups, small_race, to_40k }
 import ../sheets/sheet { Sheets }
 
 with test_tabs
@@ -19,6 +19,7 @@ test "each step says what it did" {
     "38 reads matched",
     "36 passages",
     "33 passages accepted",
+    "0 finishes supplied, 0 with a disagreement",
     "2 held",
     "4 ranked",
   ]
@@ -70,4 +71,26 @@ test "a shorter gap splits a burst, and a gap of nothing is refused" {
   tab.reload()
   open_screen(tab, "Steps")
   expect tab.value("Longest gap in a burst, in seconds") == "1"
+}
+
+const tolerance_field = "Tolerance, in seconds"
+
+// Ann and Bea's finishes are supplied. Bea, Cat and Di have a disagreement, and Eve has none.
+test "the backup step counts finishes and not times, by a tolerance of any size from 0 up" {
+  finished = "{to_40k}, F 12:31:00"
+  backups =
+    "1,12:31:00 2,12:31:00 2,12:32:00 3,12:30:00 3,12:32:00 4,12:31:06 5,12:31:00.1 6,8:00:00"
+  tab = open_race(
+    race_with_backups([to_40k, to_40k, finished, finished, finished, to_40k], backups)
+  )
+  open_screen(tab, "Steps")
+  expect tab.texts(css(".figure"))[4] == "2 finishes supplied, 3 with a disagreement"
+  set(tab, tolerance_field, "9223372036854775807")
+  expect tab.texts(css(".figure"))[4] == "2 finishes supplied, 0 with a disagreement"
+  set(tab, tolerance_field, "0")
+  set(tab, tolerance_field, each("-1", "2.5"))
+  tab.reload()
+  open_screen(tab, "Steps")
+  expect tab.value(tolerance_field) == "0"
+  expect tab.texts(css(".figure"))[4] == "2 finishes supplied, 4 with a disagreement"
 }
