@@ -1,6 +1,7 @@
-// What became of each passage, so that the page can say why one wasn't used.
+// What became of each passage and backup time, so that the page can say why one wasn't used.
 import ./course { Course }
 import ./passages { Passage }
+import ./reads { Read }
 import ./route { Route }
 import ./tracking { Track }
 
@@ -30,4 +31,21 @@ pub fn misfit_at(at: Int, track: Track, course: Course) -> read Passage? {
     it => it.mat == course.checkpoints[at].mat
       and fate_of(it, course, track.route) is :out_of_sequence
   )
+}
+
+pub table BackupFate | label: Str {
+  used               | "Used as their finish"
+  agrees             | "Agrees"
+  disagrees          | "Disagrees"
+  too_early          | "Not after their gun"
+  struck             | "Struck out"
+}
+
+pub fn fate_of_backup(backup: Read, track: Track, course: Course) -> BackupFate {
+  if track.struck_backups.has(backup) { return :struck }
+
+  // Any that was after their gun would have supplied one.
+  if track.route.time_at(course.finish()) is none { return :too_early }
+  if track.route.use_of(Passage(backup)) is not none { return :used }
+  if track.doubts.has(:backup_disagrees(backup.time)) { :disagrees } else { :agrees }
 }

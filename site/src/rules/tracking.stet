@@ -59,12 +59,13 @@ pub data Policy {
 } where gap >= 0
 
 // `passages` are those that the route was chosen from, which leaves out the `struck` ones.
-// `backups` are the runner's backup times, by the race clock.
+// `backups` are the runner's backup times, by the race clock, apart from the `struck_backups`.
 pub data Track {
   runner: Runner,
   passages: List<Passage>,
   struck: List<Passage>,
   backups: List<Read>,
+  struck_backups: List<Read>,
   route: Route,
   doubts: List<Doubt>,
 }
@@ -105,11 +106,11 @@ pub fn track_race(race: Race, policy: Policy) -> Tracking {
     invariant every track in tracks { uses_own_reads(track.value, race) }
 
     reads = dealt.by_bib.get(runner.bib) else []
-    backups = backups_by_bib.get(runner.bib) else []
+    timed = backups_by_bib.get(runner.bib) else []
 
     // Each was dealt to this bib from the corrected reads.
     prove every it in reads { is_own_read(it, runner, race) }
-    tracks.push(Frozen.of(track_runner(runner, reads, backups, race.course, policy)))
+    tracks.push(Frozen.of(track_runner(runner, reads, timed, race.course, policy)))
   }
 
   Tracking { tracks, unclaimed: dealt.unclaimed }
@@ -215,7 +216,7 @@ pub spec fn is_chosen_or_recovered(track: Track, course: Course, limits: Limits)
 fn track_runner(
   runner: Runner,
   reads: [Read],
-  backups: [Read],
+  timed: [Read],
   course: Course,
   policy: Policy,
 ) -> Track {
@@ -237,6 +238,8 @@ fn track_runner(
 
   passages = found.filter(it => not is_struck(it, policy.strikes))
   struck = found.filter(it => is_struck(it, policy.strikes))
+  backups = timed.filter(it => not is_struck(Passage(it), policy.strikes))
+  struck_backups = timed.filter(it => is_struck(Passage(it), policy.strikes))
   chosen = choose_route(course, runner.wave.gun, passages, policy.limits)
   so_far = start_as_finish(course, chosen, policy.limits) else chosen
   recovery = recover_finish(course, so_far, passages, policy.limits)
@@ -249,5 +252,5 @@ fn track_runner(
   if recovery is some(it) { doubts.push(it.doubt) }
   if supply?.doubt is some(it) { doubts.push(it) }
   doubts += disagreements(course, route, backups, policy.tolerance_seconds)
-  Track { runner, passages, struck, backups: backups.list(), route, doubts }
+  Track { runner, passages, struck, backups, struck_backups, route, doubts }
 }

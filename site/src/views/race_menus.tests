@@ -1,5 +1,8 @@
 import test_tabs { BrowserTab, css, open_tab, wait }
-import ../helpers { club_race, open_race, open_screen, open_sheet, places, small_race }
+import ../helpers {
+  club_race, open_race, open_runner, open_screen, open_sheet, places, race_with_backups, small_race,
+  to_40k,
+}
 import ../sheets/sheet { Sheets }
 
 with test_tabs
@@ -122,4 +125,33 @@ test "a race from before backup times opens as it was, from a file or from the b
   expect tab.value("Backup times sheet") == ""
   open_screen(tab, "Steps")
   expect tab.value("Tolerance, in seconds") == "5"
+}
+
+test "a saved race keeps its backup times, their strikes and the tolerance" {
+  set_time_limit(120s)
+  finished = "{to_40k}, F 12:31:00"
+  backups = "1,12:30:55 2,12:31:05 3,12:31:05.1 4,12:31:02 4,13:10:00"
+  tab = open_race(race_with_backups([finished, finished, finished, finished], backups))
+  expect places(tab) == ["1 Ann 3:30:00", "1 Bea 3:30:00"]
+  expect tab.texts(css(".results tbody .badge"))[2..] == ["Held", "Held"]
+  open_runner(tab, "Di")
+  tab.click("Strike out the backup time 13:10:00")
+  tab.click("Close")
+  expect places(tab) == ["1 Ann 3:30:00", "1 Bea 3:30:00", "1 Di 3:30:00"]
+  open_screen(tab, "Steps")
+  tab.type("Tolerance, in seconds", "6")
+  tab.press("enter")
+  all_four: List<Text> = ["1 Ann 3:30:00", "1 Bea 3:30:00", "1 Cat 3:30:00", "1 Di 3:30:00"]
+  expect places(tab) == all_four
+  open_screen(tab, "Data")
+  tab.click("Save the race to a file")
+
+  other = open_tab("/", browser: "laptop")
+  open_screen(other, "Data")
+  other.add_file("race.json", "application/json", tab.downloads()[0].body)
+  other.type(css(".race-bar input[type=file]"), "race.json")
+  expect places(other) == all_four
+  open_runner(other, "Di")
+  expect other.texts(css(".backups tbody tr"))
+    == ["12:31:02 4 Agrees Strike out", "13:10:00 5 Struck out Restore"]
 }

@@ -10,7 +10,7 @@ import ../rules/times { clock_text }
 import ./charts { RunnerChart, RunnerKey }
 import ./parts { Bib, Doubts, StatusBadge, official_text }
 import ./review { Ruling }
-import ./runner_tables { Passages, Splits }
+import ./runner_tables { Backups, Passages, Splits }
 
 pub view RunnerSheet(bib: Str, course: Course) {
   outcome = desk.outcomes.first_where(it => it.track.runner.bib == bib) else return
@@ -36,6 +36,7 @@ pub view RunnerSheet(bib: Str, course: Course) {
         "If you know that one is wrong, strike it out, and the route is chosen again without it."
       </p>
       <Passages track={outcome.track.value} course={course}/>
+      <Backups track={outcome.track.value} course={course}/>
     </div>
   </dialog.Sheet>
 }

@@ -1,5 +1,8 @@
 import test_tabs { BrowserTab, css }
-import ../helpers { ann_reads, club_race, open_race, open_runner, places, race_with, small_race }
+import ../helpers {
+  ann_reads, club_race, open_race, open_runner, open_sheet, places, race_with, race_with_backups,
+  small_race, to_40k,
+}
 import ../sheets/sheet { Sheets }
 
 with test_tabs
@@ -129,4 +132,58 @@ test "someone who walks back and crosses the finish again keeps that finish unti
   expect tab.texts(css(".doubts li")) == ["The finish mat also saw them earlier, at 12:31:00."]
   tab.click("Strike out F at 12:39:00.0")
   expect verdict(tab) == ["Held", "Accept 3:30:00"]
+}
+
+fn backup_rows(tab: BrowserTab) -> List<Text> { tab.texts(css(".backups tbody tr")) }
+
+test "a drawer says what became of each backup time, and one that's struck out counts for nothing" {
+  tab = open_race(race_with_backups(["", ""], "1,12:40:02 1,8:59:00 1,12:40:00"))
+  open_runner(tab, "Ann")
+  expect backup_rows(tab) == [
+    "08:59:00 2 Disagrees Strike out",
+    "12:40:00 3 Used as their finish Strike out",
+    "12:40:02 1 Agrees Strike out",
+  ]
+  tab.click("Strike out the backup time 12:40:00")
+  expect verdict(tab) == ["Held", "Accept 3:40:02"]
+  tab.click("Strike out the backup time 12:40:02")
+  expect verdict(tab) == ["Not seen"]
+  expect backup_rows(tab) == [
+    "08:59:00 2 Not after their gun Strike out",
+    "12:40:00 3 Struck out Restore",
+    "12:40:02 1 Struck out Restore",
+  ]
+  tab.click("Restore the backup time 12:40:00")
+  expect verdict(tab) == ["Held", "Accept 3:40:00"]
+  tab.click("Close")
+  open_runner(tab, "Bea")
+  expect tab.count(css(".backups")) == 0
+}
+
+test "a backup time stays struck out when its line moves or its clock is corrected" {
+  tab = open_race(race_with_backups([to_40k, to_40k], "1,12:31:00"))
+  open_runner(tab, "Ann")
+  tab.click("Strike out the backup time 12:31:00")
+  tab.click("Close")
+  open_sheet(tab, "Backup times")
+  tab.type("Backup times sheet", "2,12:31:00\n1,12:31:00\n1,12:31:00")
+  open_sheet(tab, "Mat clocks")
+  tab.type("Mat clocks sheet", "Backup,8:59:30,9:00:00")
+  expect places(tab).is_empty()
+  expect tab.texts(css(".results tbody tr"))
+    == ["2 Bea Women F 30–39 All Held", "1 Ann Women F 30–39 All No finish"]
+  open_runner(tab, "Ann")
+  expect backup_rows(tab) == ["12:31:30 2 Struck out Restore"]
+}
+
+test "a mat that's named Backup isn't the backup timer, so each is struck out by itself" {
+  sheets = race_with(["S 9:00:00, Backup 9:25:00"], course: "Start,0,S\nFinish,5,Backup")
+  tab = open_race(Sheets { ..sheets, backups: "1,9:25:00" })
+  open_runner(tab, "Ann")
+  tab.click("Strike out the backup time 09:25:00")
+  expect verdict(tab) == ["Official"]
+  tab.click("Strike out BACKUP at 09:25:00.0")
+  expect verdict(tab) == ["No finish"]
+  tab.click("Restore the backup time 09:25:00")
+  expect verdict(tab) == ["Held", "Accept 25:00"]
 }

@@ -1,13 +1,13 @@
-// One runner's splits, and the passages that they were chosen from.
+// One runner's splits, and the passages and backup times that they were chosen from.
 import fields
 import extra/data_table { Table, column }
 import ../desk
 import ../rules/course { Course }
-import ../rules/fates { Fate, fate_of }
+import ../rules/fates { BackupFate, Fate, fate_of, fate_of_backup }
 import ../rules/legs { legs_of }
 import ../rules/passages { Passage }
 import ../rules/splits { split_at }
-import ../rules/times { clock_text, span_text }
+import ../rules/times { clock_text, exact_clock_text, span_text }
 import ../rules/tracking { Track }
 import ../wording { km_text, pace_text }
 
@@ -128,6 +128,51 @@ pub view Passages(track: Track, course: Course) {
         <span
           class.muted={row.fate is not :accepted}
           class.struck={row.fate is :struck and field != "use"}
+        >
+          {@table.cell_text(row, field)}
+        </span>
+      }
+    }
+  </Table>
+}
+
+data BackupRow { line: Int, clock: Text, verdict: Text, fate: BackupFate }
+BackupRow is fields.Fields
+
+pub view Backups(track: Track, course: Course) {
+  live backups = (track.backups + track.struck_backups).sorted_by(it => (it.time, it.line))
+  live columns = [
+    column("clock", "Time of day", sortable: false, width: 120),
+    column("line", "From line", sortable: false, width: 96, numeric: true),
+    column("verdict", "Verdict", sortable: false, width: 196),
+    data_table.actions_column("Strike out or restore", 90),
+  ]
+  live rows = @backups.map(it => {
+    fate = fate_of_backup(it, track, course)
+    BackupRow { line: it.line, clock: exact_clock_text(it.time), verdict: fate.label, fate }
+  })
+
+  live table = data_table.table(@rows, row => "{row.line}", @columns, is_paged: false)
+
+  fn toggle(row: BackupRow) {
+    passage = Passage(@backups.first_where(it => it.line == row.line) else return)
+    if row.fate is :struck { desk.restore(passage) } else { desk.strike_out(passage) }
+  }
+
+  if @rows.is_empty() { return }
+  <h3>"Backup times"</h3>
+  <Table table={@table} label="Backup times" cards={false} class="backups">
+    view cell(row, field) {
+      if field == "actions" {
+        verb = if row.fate is :struck { "Restore" } else { "Strike out" }
+        <button class="link" aria-label="{verb} the backup time {row.clock}" on.click={toggle(row)}>
+          {verb}
+        </button>
+      } else {
+        <span
+          class.muted={row.fate is :struck | :too_early}
+          class.struck={row.fate is :struck and field != "verdict"}
+          class.warning={row.fate is :disagrees and field == "verdict"}
         >
           {@table.cell_text(row, field)}
         </span>
