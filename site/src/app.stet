@@ -15,7 +15,7 @@ import ./views/sheet_editor { SheetScreen }
 import ./views/steps { Funnel, Steps }
 
 // Finishes are only accepted together after a warning.
-claim before desk.accept_together(_, _) { dialog.confirm returned true }
+claim before desk.accept_together(_, _, _) { dialog.confirm returned true }
 
 view Page() {
   var is_going_on = false

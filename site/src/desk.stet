@@ -5,7 +5,7 @@ import widgets/toasts
 import ./listing { Entry, list_everyone }
 import ./race_file { RaceFile, Rulings }
 import ./rules/course { Course }
-import ./rules/one_split { missed_one_split }
+import ./rules/batches { Batch }
 import ./rules/passages { Passage }
 import ./rules/settings { Settings }
 import ./rules/standings { Outcome, Standing, judge, standings_of }
@@ -149,11 +149,11 @@ pub fn accept(seen: Outcome) { accept_all([seen]) }
 
 // This is the only way to accept a list of finishes. A read that doesn't fit may have come since
 // they were seen, and wouldn't make an acceptance lapse, so it looks again.
-pub fn accept_together(seen: [Outcome], seen_on: Course) {
-  proved require every it in seen { missed_one_split(it, seen_on) }
+pub fn accept_together(batch: Batch, seen: [Outcome], seen_on: Course) {
+  proved require every it in seen { batch.takes(it, seen_on) }
 
   now_on = @course else return
-  bibs = Set.of(@held.filter(it => missed_one_split(it, now_on)).map(it => it.track.runner.bib))
+  bibs = Set.of(@held.filter(it => batch.takes(it, now_on)).map(it => it.track.runner.bib))
   accept_all(seen.filter(it => bibs.has(it.track.runner.bib)))
 }
 

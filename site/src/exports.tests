@@ -2,7 +2,7 @@
 // The expected rows come from what each runner really did, by none of the page's own code.
 import random
 import ./listing { list_everyone }
-import ./rules/one_split { missed_one_split }
+import ./rules/batches { missed_one_split }
 import ./rules/rounding { Rounding }
 import ./rules/settings { AgeBands, Basis }
 import ./rules/standings { judge, standings_of }

@@ -1,6 +1,6 @@
 import random
 import ./rules/choose { out_and_back }
-import ./rules/one_split { missed_one_split }
+import ./rules/batches { missed_one_split }
 import ./rules/settings { Settings }
 import ./rules/standings { judge }
 import ./rules/times { minute }

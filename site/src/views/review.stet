@@ -6,7 +6,7 @@ import ../desk
 import ../listing { status_label }
 import ../navigation
 import ../rules/course { Course }
-import ../rules/one_split { missed_one_split }
+import ../rules/batches { Batch }
 import ../rules/standings { Outcome }
 import ./charts { RunnerChart, RunnerKey }
 import ./parts { Bib, Doubts, RunnerLink, StatusBadge, official_text }
@@ -84,20 +84,21 @@ view MissingFinishes(course: Course) {
 }
 
 view Summary(course: Course) {
-  live simple_count = desk.held.count(it => missed_one_split(it, course))
+  live split_count = desk.held.count(it => Batch.one_split.takes(it, course))
+  live backup_count = desk.held.count(it => Batch.backups.takes(it, course))
 
-  action accept_simple() {
+  action accept_batch(batch: Batch) {
     skip if running
 
     // This is filtered here, where the proof of `accept_together` can see it.
     seen_on = copy course
-    seen = desk.held.filter(it => missed_one_split(it, seen_on))
+    seen = desk.held.filter(it => batch.takes(it, seen_on))
     is_sure = await dialog.confirm(
       "Accept {seen.size.with_noun("finish", "finishes")}?",
-      detail: "Each has one split missing and no impossible pace. Someone who cut out a turnaround can look the same.",
+      detail: warning_for(batch),
       accept: "Accept them",
     )
-    if is_sure { desk.accept_together(seen, seen_on) }
+    if is_sure { desk.accept_together(batch, seen, seen_on) }
   }
 
   <header class="section-heading">
@@ -111,12 +112,24 @@ view Summary(course: Course) {
       </h2>
       <p>"A held finish has no place until you accept it."</p>
     </hgroup>
-    if @simple_count > 1 {
-      <button on.click={accept_simple()}>
-        "Accept the {@simple_count} that missed only one split"
-      </button>
-    }
+    <div class="row">
+      if @backup_count > 0 {
+        <button on.click={accept_batch(:backups)}>
+          "Accept the {@backup_count.with_noun("backup finish", "backup finishes")} with no other doubt"
+        </button>
+      }
+      if @split_count > 1 {
+        <button on.click={accept_batch(:one_split)}>
+          "Accept the {@split_count} that missed only one split"
+        </button>
+      }
+    </div>
   </header>
+}
+
+table warning_for(batch: Batch) -> Str {
+  :one_split => "Each has one split missing and no impossible pace. Someone who cut out a turnaround can look the same."
+  :backups   => "Each has a backup time as its finish, and no other doubt. A mistyped bib can look the same."
 }
 
 view Case(outcome: Outcome, course: Course) {

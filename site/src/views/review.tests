@@ -492,3 +492,60 @@ test "accepting a disagreement keeps the finish, whatever the lines' order, unti
   type_sheet(tab, "Backup times", "1,12:50:05.001\n1,12:32:00")
   expect cases(tab) == ["1 Ann Held"]
 }
+
+const backups_button = "Accept the 2 backup finishes with no other doubt"
+
+test "each button takes in only its own, and a disagreement makes an acceptance lapse" {
+  set_time_limit(120s)
+  no_half = "S 9:01:00, K 12:20:00"
+  sheets = race_with_backups(
+    [
+      to_40k,
+      to_40k,
+      no_half,
+      "{no_half}, F 12:34:00",
+      "{no_half}, F 12:35:00",
+      "{no_half}, F 12:36:00",
+    ],
+    "1,12:31:00 2,12:32:00 2,12:32:00 3,12:33:00 4,12:34:01 6,12:37:00",
+  )
+  tab = open_race(sheets)
+  open_screen(tab, "Review")
+  tab.click(backups_button)
+  expect tab.has_text(css("dialog"), "A mistyped bib can look the same.")
+  tab.click("Cancel")
+  expect tab.count(css(".case.is-held")) == 6
+  tab.click(backups_button)
+  tab.click("Accept them")
+  expect places(tab) == ["1 Ann 3:30:00", "2 Bea 3:31:00"]
+  open_screen(tab, "Review")
+  tab.click("Accept the 2 that missed only one split")
+  tab.click("Accept them")
+  expect cases(tab).filter(it => it.ends_with("Held")) == ["3 Cat Held", "6 Fay Held"]
+  expect tab.count(css(".section-heading button")) == 0
+  expect places(tab)[2..] == ["3 Di 3:33:00", "4 Eve 3:34:00"]
+
+  type_sheet(tab, "Backup times", "{sheets.backups}\n5,12:35:03")
+  expect places(tab).last() == "4 Eve 3:34:00"
+  type_sheet(tab, "Backup times", "{sheets.backups}\n5,12:35:30")
+  expect cases(tab).has("5 Eve Held")
+}
+
+test "a backup finish with a disagreement or an impossible pace needs its own decision" {
+  backups = "1,12:31:00 1,12:31:05 2,12:32:00 2,12:32:06 3,13:30:00"
+  tab = open_race(race_with_backups([to_40k, to_40k, to_40k], backups))
+  open_screen(tab, "Review")
+  tab.click("Accept the 1 backup finish with no other doubt")
+  tab.click("Accept them")
+  expect cases(tab) == ["1 Ann Official", "2 Bea Held", "3 Cat Held"]
+}
+
+test "the backup button accepts no time that another tab changes or adds during the warning" {
+  tab = open_race(race_with_backups([to_40k, to_40k, to_40k], "1,12:31:00 2,12:32:00"))
+  other = open_tab("/")
+  open_screen(tab, "Review")
+  tab.click(backups_button)
+  type_sheet(other, "Backup times", "1,12:31:00\n2,12:32:30\n3,12:33:00")
+  tab.click("Accept them")
+  expect cases(tab) == ["1 Ann Official", "2 Bea Held", "3 Cat Held"]
+}

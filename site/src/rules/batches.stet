@@ -9,6 +9,15 @@ import ./standings { Outcome, judge }
 import ./status { Decision }
 import ./tracking { Policy, Race, Track, has_right_doubts, is_chosen_or_recovered, track_race }
 
+pub type Batch = one_split | backups
+
+pub fn Batch.takes(self, outcome: Outcome, course: Course) -> Bool {
+  match self {
+    :one_split => missed_one_split(outcome, course)
+    :backups => outcome.status is :held(_) and outcome.track.doubts[..] is [:backup_finish]
+  }
+}
+
 pub fn missed_one_split(outcome: Outcome, course: Course) -> Bool {
   outcome.status is :held(_)
     and outcome.track.doubts[..] is [:missed(at)]
