@@ -63,6 +63,8 @@ main h2 { margin: 0; font-size: 1.25rem }
 .overview { display: grid; grid-template-columns: minmax(0, 1fr) auto; gap: 1.5rem 2.5rem }
 .overview > .leaders { width: 17rem; align-content: center }
 .overview > .leaders:empty { display: none }
+/* The mark goes below a time, so that the digits still line up. */
+.official-time .source { display: block; margin: 0; color: var(--held); line-height: 1 }
 
 /* A runner's drawer */
 

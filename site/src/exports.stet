@@ -32,7 +32,7 @@ fn results_header(course: Course, settings: Settings) -> List<Text> {
     "Wave",
     "Status",
   ]
-  titles + stops_on(course).map(at => Text(course.name(at)))
+  titles + stops_on(course).map(at => Text(course.name(at))) + ["Finish source"]
 }
 
 // The checkpoints between the start and the finish.
@@ -76,16 +76,22 @@ fn results_row(entry: Entry, route: Route, course: Course, settings: Settings) -
     entry.wave,
     entry.status,
   ]
-  cells + stops_on(course)
+  splits = stops_on(course)
     .map(at => span_cell(route.time_at(at).map(reached => reached - route.started())))
+  cells + splits + [Text(entry.source?.label else "")]
 }
 
-// The row has the entry's own places and time, and blanks for any that it lacks.
+// The row has the entry's own places, time and source, and blanks for any that it lacks.
 spec fn shows_entry(row: [Text], entry: Entry, settings: Settings) -> Bool {
   [place, bib, name, time, gender, gender_place, group, group_place, wave, status, ..] =
     row else return false
   [bib, name, gender, group, wave, status]
       == [entry.bib, entry.name, entry.gender, entry.group, entry.wave, entry.status]
+    and row[row.size - 1] == (match entry.source {
+      some(:mat) => "Mat"
+      some(:backup) => "Backup"
+      none => ""
+    })
     and shows_number(place, entry.place)
     and shows_number(gender_place, entry.gender_place)
     and shows_number(group_place, entry.group_place)
@@ -100,8 +106,9 @@ spec fn shows_number(cell: Str, number: Int?) -> Bool {
 }
 
 // After those ten cells come the measured times since the start, with none for a missed checkpoint.
+// Only the source follows them.
 spec fn shows_splits(row: [Text], route: Route, course: Course) -> Bool {
-  row.size == 10 + course.checkpoints.size - 2 and every at in 1..course.finish() {
+  row.size == 10 + (course.checkpoints.size - 2) + 1 and every at in 1..course.finish() {
     match route.time_at(at) {
       some(time) => spells_span(row[9 + at], time - (route.time_at(start) else route.gun), 0)
       none => row[9 + at].is_empty()

@@ -2,16 +2,18 @@
 // The expected rows come from what each runner really did, by none of the page's own code.
 import random
 import ./listing { list_everyone }
-import ./rules/batches { missed_one_split }
+import ./rules/batches { Batch, missed_one_split }
 import ./rules/rounding { Rounding }
 import ./rules/settings { AgeBands, Basis }
 import ./rules/standings { judge, standings_of }
+import ./rules/status { Decision, Evidence }
 import ./rules/tracking { Policy, track_race }
 import ./sheets/inputs { read_inputs }
 import ./sheets/sheet { Sheets }
 
 const mats: List<Text> = ["S", "B", "T", "B", "F"]
 
+// The finish mat misses someone who's `backed_up`, and the crew accepts their backup time.
 table Story  | status: Str {
   ordinary   | "Official"
   warms_up   | "Official"
@@ -21,6 +23,9 @@ table Story  | status: Str {
   shortcut   | "Held"
   no_start   | "Held"
   no_finish  | "No finish"
+  backed_up  | "Official"
+  confirmed  | "Official"
+  disputed   | "Held"
 }
 
 // `delay` runs from their gun to their start, and `span` from there to their finish.
@@ -51,13 +56,16 @@ fn written(time: Int) -> Text {
   "{of_day / 3_600_000}:{minutes}:{seconds}.{(of_day % 1000).zero_pad(3)}"
 }
 
-// The finish mat's clock is fast by `error`, and the start mat's is slow by as much.
+// The finish mat's clock is fast by `error`, and the start mat's and the backup timer's are slow by
+// as much.
 fn sheets_for(field: [Entrant], gun: Int, error: Int, seed: u32) -> Sheets {
   var sheets = Sheets {
     course: "Start,0,S\nOut,2,B\nTurn,5,T\nBack,8,B\nFinish,10,F",
     waves: "W0,{written(gun)}\nW1,{written(gun + 600_000)}",
     clocks: "F,{written(gun + error)},{written(gun)}\nS,{written(gun - error)},{written(gun)}",
   }
+
+  sheets.clocks += "\nBackup,{written(gun - error)},{written(gun)}"
 
   var lines = List<Text>()
   for it in field {
@@ -69,6 +77,10 @@ fn sheets_for(field: [Entrant], gun: Int, error: Int, seed: u32) -> Sheets {
     }
 
     if it.story == :new_chip { sheets.swaps += "{it.bib},n{it.bib}\n" }
+    for offset in backup_offsets(it.story) {
+      sheets.backups += "{it.bib},{written(began + it.span + offset - error)}\n"
+    }
+
     for (at, time) in reads_for(it, began) {
       is_new = it.story == :new_chip or (it.story == :swaps_chip and at >= 2)
       shown = time + [-error, 0, 0, 0, error][at]
@@ -81,11 +93,24 @@ fn sheets_for(field: [Entrant], gun: Int, error: Int, seed: u32) -> Sheets {
   Sheets { ..sheets, reads: lines.join("\n") }
 }
 
+// How far each of their backup times is from their true finish.
+fn backup_offsets(story: Story) -> List<Int> {
+  match story {
+    :backed_up => [5000, 0, 0]
+    :confirmed => [-5000, 5000]
+    :disputed => [0, -5001]
+    else => []
+  }
+}
+
 // Each read's checkpoint and true time. A burst ends as they start, and begins as they reach a mat.
 fn reads_for(it: Entrant, began: Int) -> List<(Int, Int)> {
   var reads = List<(Int, Int)>()
   for at, km in [0, 2, 5, 8, 10] {
-    if (it.story, at) is (:no_start, 0) | (:no_turn, 2) | (:shortcut, 2) | (:no_finish, 4) {
+    if (it.story, at) is (:no_start, 0)
+        | (:no_turn, 2)
+        | (:shortcut, 2)
+        | (:no_finish | :backed_up, 4) {
       continue
     }
 
@@ -144,8 +169,14 @@ test "the export has the true places and times, at any hour and however far out 
   )
   expect inputs.reports.all(it => it.problems.is_empty())
   race = inputs.race else panic("the sheets have no problems")
-  outcomes =
-    judge(track_race(race.value, Policy { gap: 20_000 }).tracks, race.course, Map(), settings)
+  tracks = track_race(race.value, Policy { gap: 20_000 }).tracks
+  offered =
+    judge(tracks, race.course, Map(), settings).filter(it => Batch.backups.takes(it, race.course))
+  decisions = Map.of(
+    offered,
+    it => (it.track.runner.bib, Decision.accepted(Evidence.of(it.track.route, it.track.doubts))),
+  )
+  outcomes = judge(tracks, race.course, decisions, settings)
   entries = list_everyone(standings_of(outcomes, age_bands), outcomes, age_bands)
   rows = csv.rows(results_csv(entries, outcomes, race.course, settings), ',')
 
@@ -154,6 +185,8 @@ test "the export has the true places and times, at any hour and however far out 
     row = rows.first_where(it => it[1] == "{me.bib}") else panic("everyone is exported")
     expect row[2] == "Runner, {me.bib}" and row[9] == me.story.status
     expect [0, 3, 5, 7].map(at => row[at]) == expected_cells(me, field, settings)
+    source = if me.story == :backed_up { "Backup" } else { "Mat" }
+    expect row.last() == (if me.story.status == "Official" { source } else { "" })
     expect missed_one_split(outcomes[me.bib], race.course) == (me.story == :no_turn)
   }
 }

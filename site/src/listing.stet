@@ -7,6 +7,7 @@ import ./rules/standings {
 }
 import ./rules/status { Status }
 import ./rules/times { Millis }
+import ./rules/tracking { Source }
 
 pub data Entry {
   place: Int? = none,
@@ -18,8 +19,9 @@ pub data Entry {
   group_place: Int? = none,
   wave: Text,
   status: Text,
-  // Only an official finish has a time here.
+  // Only an official finish has a time and a source here.
   time: Millis? = none,
+  source: Source? = none,
 }
 
 pub Entry is fields.Fields
@@ -71,7 +73,7 @@ pub fn list_everyone(standings: [Standing], outcomes: [Outcome], bands: AgeBands
   placed + unplaced
 }
 
-// The entry is that runner's, and has a time and places only if they're official.
+// The entry is that runner's, and has a time, its source and places only if they're official.
 spec fn describes(entry: Entry, outcome: Outcome, outcomes: [Outcome], bands: AgeBands) -> Bool {
   runner = outcome.track.runner
   (entry.bib, entry.name, entry.wave) == (runner.bib, runner.name, runner.wave.name)
@@ -79,6 +81,8 @@ spec fn describes(entry: Entry, outcome: Outcome, outcomes: [Outcome], bands: Ag
     and entry.group == group_name(runner, bands)
     and entry.status == status_label(outcome.status).1
     and (entry.status == "Official") == (outcome.status is :official(_))
+    and entry.source
+      == (if outcome.status is :official(_) { some(outcome.track.source()) } else { none })
     and match outcome.status {
       :official(time) => entry.time == time and has_places(entry, runner, time, outcomes, bands)
       else => [entry.time, entry.place, entry.gender_place, entry.group_place].all(it => it is none)
@@ -111,6 +115,7 @@ fn ranked_entry(standing: Standing, bands: AgeBands) -> Entry {
     gender_place: if finisher.gender.is_empty() { none } else { standing.in_gender },
     group_place: if finisher.group.is_empty() { none } else { standing.in_group },
     time: finisher.time,
+    source: finisher.source,
   }
 }
 

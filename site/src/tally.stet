@@ -39,7 +39,7 @@ pub fn tally_of(race: Race, tracking: Tracking) -> Tally {
     stray_mats: mats.keys().filter(mat => not race.course.has_mat(mat)),
     passages: fates.values().sum(),
     fates,
-    supplied: tracking.tracks.count(it => it.has_backup_finish()),
+    supplied: tracking.tracks.count(it => it.source() is :backup),
     disputed: tracking.tracks.count(it => it.doubts.any(doubt => doubt is :backup_disagrees(_))),
   }
 }

@@ -5,7 +5,7 @@ import ./runners { Runner, group_name }
 import ./settings { AgeBands, Settings }
 import ./status { Decision, Status, is_measured, status_of }
 import ./times { Millis }
-import ./tracking { Track }
+import ./tracking { Source, Track }
 
 pub data Outcome { track: Frozen<Track>, status: Status }
 
@@ -36,7 +36,7 @@ pub fn judge(
 }
 
 // `gender` and `group` are empty if they aren't known, and then their ranks aren't shown.
-pub data Finisher { runner: Runner, time: Millis, gender: Text, group: Text }
+pub data Finisher { runner: Runner, time: Millis, source: Source, gender: Text, group: Text }
 
 pub data Standing { finisher: Finisher, overall: Int, in_gender: Int, in_group: Int }
 
@@ -84,7 +84,11 @@ pub spec fn are_ranked(standings: [Standing], outcomes: [Outcome], bands: AgeBan
 
 pub spec fn is_earned(standing: Standing, outcomes: [Outcome], bands: AgeBands) -> Bool {
   (runner, time) = (standing.finisher.runner, standing.finisher.time)
-  (any it in outcomes { it.track.runner == runner and it.status == :official(time) })
+  (any it in outcomes {
+    it.track.runner == runner
+      and it.status == :official(time)
+      and it.track.source() == standing.finisher.source
+  })
     and standing.finisher.gender == (runner.gender?.label else "")
     and standing.finisher.group == group_name(runner, bands)
     and standing.overall == place_overall(time, outcomes)
@@ -123,7 +127,9 @@ pub fn finishers(outcomes: [Outcome], bands: AgeBands) -> List<Finisher> {
   claim result.size == outcomes.count(it => it.status is :official(_))
   claim every finisher in result {
     any it in outcomes {
-      it.track.runner == finisher.runner and it.status == :official(finisher.time)
+      it.track.runner == finisher.runner
+        and it.status == :official(finisher.time)
+        and it.track.source() == finisher.source
     }
   }
 
@@ -147,7 +153,13 @@ pub fn finishers(outcomes: [Outcome], bands: AgeBands) -> List<Finisher> {
     :official(time) = outcome.status else continue
     runner = outcome.track.runner
     gender = runner.gender?.label else ""
-    found.push(Finisher { runner, time, gender, group: runner.age_group(bands) else "" })
+    found.push(Finisher {
+      runner,
+      time,
+      source: outcome.track.source(),
+      gender,
+      group: runner.age_group(bands) else "",
+    })
   }
 
   found.sort_by(it => it.time)

@@ -72,7 +72,15 @@ pub data Track {
 
 pub fn Track.all_passages(self) -> List<Passage> { @passages + @struck }
 
-pub fn Track.has_backup_finish(self) -> Bool { @doubts.has(:backup_finish) }
+pub table Source | label: Str {
+  mat            | "Mat"
+  backup         | "Backup"
+}
+
+// Where the finish came from, if there is one.
+pub fn Track.source(self) -> Source {
+  if @doubts.has(:backup_finish) { :backup } else { :mat }
+}
 
 // A track is shared by every list that mentions its runner, so it's frozen and not copied.
 pub data Tracking { tracks: List<Frozen<Track>>, unclaimed: List<Read> }

@@ -16,15 +16,15 @@ fn exported(tab: BrowserTab, item: Str) -> List<Text> {
 
 test "the results are exported with measured splits, and no time for a finish that isn't official" {
   expect exported(open_race(), "Results and splits (CSV)") == [
-    "Place,Bib,Name,Chip time,Gender,Gender place,Age group,Age group place,Wave,Status,Out,Turn,Back",
-    "1,3,Cy,0:39:00,Men,1,M 40–49,1,Early,Official,0:08:00,0:20:00,0:31:00",
-    "2,1,Ada,0:40:01,Women,1,F 30–39,1,Early,Official,0:08:00,0:20:00,0:32:00",
-    "2,2,Bo,0:40:01,Men,2,M 40–49,2,Late,Official,0:08:00,0:20:00,0:32:00",
-    "4,8,Hana,0:50:00,Women,2,F 30–39,2,Late,Official,0:10:00,0:25:00,0:40:00",
-    ",4,Dee,,Women,,F 30–39,,Early,Held,0:08:00,,0:34:00",
-    ",5,Eli,,Men,,M 20–29,,Early,Held,0:08:00,0:11:00,0:26:00",
-    ",6,Fay,,Women,,F 50–59,,Early,No finish,0:10:00,0:25:00,0:40:00",
-    ",7,Gus,,Men,,M 30–39,,Late,Not seen,,,",
+    "Place,Bib,Name,Chip time,Gender,Gender place,Age group,Age group place,Wave,Status,Out,Turn,Back,Finish source",
+    "1,3,Cy,0:39:00,Men,1,M 40–49,1,Early,Official,0:08:00,0:20:00,0:31:00,Mat",
+    "2,1,Ada,0:40:01,Women,1,F 30–39,1,Early,Official,0:08:00,0:20:00,0:32:00,Mat",
+    "2,2,Bo,0:40:01,Men,2,M 40–49,2,Late,Official,0:08:00,0:20:00,0:32:00,Mat",
+    "4,8,Hana,0:50:00,Women,2,F 30–39,2,Late,Official,0:10:00,0:25:00,0:40:00,Mat",
+    ",4,Dee,,Women,,F 30–39,,Early,Held,0:08:00,,0:34:00,",
+    ",5,Eli,,Men,,M 20–29,,Early,Held,0:08:00,0:11:00,0:26:00,",
+    ",6,Fay,,Women,,F 50–59,,Early,No finish,0:10:00,0:25:00,0:40:00,",
+    ",7,Gus,,Men,,M 30–39,,Late,Not seen,,,,",
   ]
 }
 
@@ -82,7 +82,7 @@ test "a new race doesn't inherit decisions about the same bibs" {
 
 test "the export tells a place among women from a place in an age group" {
   expect exported(open_race(club_race), "Results and splits (CSV)")[2]
-    == "2,2,Bea,0:41:00,Women,2,F 40–49,1,All,Official,0:20:28"
+    == "2,2,Bea,0:41:00,Women,2,F 40–49,1,All,Official,0:20:28,Mat"
 }
 
 // The page saved this before it could recover a finish. Bea's acceptance has every kind of doubt
@@ -154,4 +154,29 @@ test "a saved race keeps its backup times, their strikes and the tolerance" {
   open_runner(other, "Di")
   expect other.texts(css(".backups tbody tr"))
     == ["12:31:02 4 Agrees Strike out", "13:10:00 5 Struck out Restore"]
+}
+
+test "the export gives the source of an official time, and of no other" {
+  set_time_limit(120s)
+  reads = [to_40k, "{to_40k}, F 12:31:00.9", "S 9:01:00, H 10:45:00, K 12:55:00"]
+  sheets = race_with_backups(reads, "1,12:31:00.2 3,12:31:00")
+  tab = open_race(sheets)
+  open_screen(tab, "Review")
+  tab.click("Accept Ann")
+  expect exported(tab, "Results and splits (CSV)")[1..] == [
+    "1,1,Ann,3:30:01,Women,1,F 30–39,1,All,Official,1:44:00,3:19:00,Backup",
+    "1,2,Bea,3:30:01,Women,1,F 30–39,1,All,Official,1:44:00,3:19:00,Mat",
+    ",3,Cat,,Women,,F 30–39,,All,Held,1:44:00,,",
+  ]
+
+  open_sheet(tab, "Backup times")
+  tab.type("Backup times sheet", "1,12:31:10")
+  wait(1s)
+  expect exported(tab, "Results and splits (CSV)")[2]
+    == ",1,Ann,,Women,,F 30–39,,All,Held,1:44:00,3:19:00,"
+  open_sheet(tab, "Reads")
+  tab.type("Reads sheet", "{sheets.reads}F,1,12:31:07")
+  wait(1s)
+  expect exported(tab, "Results and splits (CSV)")[2]
+    == "2,1,Ann,3:30:07,Women,2,F 30–39,2,All,Official,1:44:00,3:19:00,Mat"
 }

@@ -47,7 +47,12 @@ view Cell(entry: Entry, field: Str) {
     "place" => if entry.place is some(place) { <b>"{place}"</b> }
     "bib" => <Bib bib={entry.bib}/>
     "name" => <RunnerLink bib={entry.bib} name={entry.name}/>
-    "time" => if entry.time is some(time) { <b>{official_text(time)}</b> }
+    "time" => if entry.time is some(time) {
+      <span class="official-time">
+        <b>{official_text(time)}</b>
+        if entry.source is some(:backup) { " " <small class="source">"Backup"</small> }
+      </span>
+    }
     "gender" => <PlaceIn group={entry.gender} place={entry.gender_place}/>
     "group" => <PlaceIn group={entry.group} place={entry.group_place}/>
     "wave" => "{entry.wave}"
