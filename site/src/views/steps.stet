@@ -50,7 +50,7 @@ pub view Steps() {
     </Step>
     <Step
       title="Use the backup times"
-      figure="{tally.supplied.with_noun("finish", "finishes")} supplied, {tally.disputed.with_commas()} with a disagreement"
+      figure="{tally.supplied.with_noun("finish", "finishes")} supplied, {tally.disputed.with_noun("finish", "finishes")} with a disagreement"
     >
       <p>
         "If the mats give no finish, the runner's earliest backup time after their gun supplies one. "

@@ -19,7 +19,7 @@ test "each step says what it did" {
     "38 reads matched",
     "36 passages",
     "33 passages accepted",
-    "0 finishes supplied, 0 with a disagreement",
+    "0 finishes supplied, 0 finishes with a disagreement",
     "2 held",
     "4 ranked",
   ]
@@ -84,13 +84,13 @@ test "the backup step counts finishes and not times, by a tolerance of any size 
     race_with_backups([to_40k, to_40k, finished, finished, finished, to_40k], backups)
   )
   open_screen(tab, "Steps")
-  expect tab.texts(css(".figure"))[4] == "2 finishes supplied, 3 with a disagreement"
+  expect tab.texts(css(".figure"))[4] == "2 finishes supplied, 3 finishes with a disagreement"
   set(tab, tolerance_field, "9223372036854775807")
-  expect tab.texts(css(".figure"))[4] == "2 finishes supplied, 0 with a disagreement"
+  expect tab.texts(css(".figure"))[4] == "2 finishes supplied, 0 finishes with a disagreement"
   set(tab, tolerance_field, "0")
   set(tab, tolerance_field, each("-1", "2.5"))
   tab.reload()
   open_screen(tab, "Steps")
   expect tab.value(tolerance_field) == "0"
-  expect tab.texts(css(".figure"))[4] == "2 finishes supplied, 4 with a disagreement"
+  expect tab.texts(css(".figure"))[4] == "2 finishes supplied, 4 finishes with a disagreement"
 }
