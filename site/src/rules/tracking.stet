@@ -228,6 +228,11 @@ fn track_runner(
   course: Course,
   policy: Policy,
 ) -> Track {
+  with_backups(track_by_mats(runner, reads, course, policy), timed, course, policy)
+}
+
+// All that the mats say of a runner, before any backup time is looked at.
+fn track_by_mats(runner: Runner, reads: [Read], course: Course, policy: Policy) -> Track {
   claim result.runner == runner and is_sound(result, course, policy)
   claim holds_all_of(reads, result, policy)
   claim loses_no_read(reads, result, policy)
@@ -246,19 +251,27 @@ fn track_runner(
 
   passages = found.filter(it => not is_struck(it, policy.strikes))
   struck = found.filter(it => is_struck(it, policy.strikes))
-  backups = timed.filter(it => not is_struck(Passage(it), policy.strikes))
-  struck_backups = timed.filter(it => is_struck(Passage(it), policy.strikes))
   chosen = choose_route(course, runner.wave.gun, passages, policy.limits)
   so_far = start_as_finish(course, chosen, policy.limits) else chosen
   recovery = recover_finish(course, so_far, passages, policy.limits)
-  by_mats = recovery?.route else so_far
-  prove every it in by_mats.crossings { is_drawn_from(it, course, passages) }
-  supply = supply_finish(course, by_mats, backups)
-  route = supply?.route else by_mats
-  var doubts: List<Doubt> = if supply is none { [] } else { [:backup_finish] }
-  doubts += doubts_about(course, route, passages, policy.limits)
+  route = recovery?.route else so_far
+  prove every it in route.crossings { is_drawn_from(it, course, passages) }
+  var doubts = doubts_about(course, route, passages, policy.limits)
   if recovery is some(it) { doubts.push(it.doubt) }
-  if supply?.doubt is some(it) { doubts.push(it) }
-  doubts += disagreements(course, route, backups, policy.tolerance_seconds)
-  Track { runner, passages, struck, backups, struck_backups, route, doubts }
+  Track { runner, passages, struck, backups: [], struck_backups: [], route, doubts }
+}
+
+// `timed` has all of the runner's backup times, even those that are struck out.
+fn with_backups(take track: Track, timed: [Read], course: Course, policy: Policy) -> Track {
+  track.backups = timed.filter(it => not is_struck(Passage(it), policy.strikes))
+  track.struck_backups = timed.filter(it => is_struck(Passage(it), policy.strikes))
+  if supply_finish(course, track.route, track.backups) is some(supply) {
+    track.route = supply.route
+    track.doubts = [Doubt.backup_finish].list()
+      + doubts_about(course, supply.route, track.passages, policy.limits)
+    if supply.doubt is some(it) { track.doubts.push(it) }
+  }
+
+  track.doubts += disagreements(course, track.route, track.backups, policy.tolerance_seconds)
+  track
 }
