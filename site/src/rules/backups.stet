@@ -1,7 +1,9 @@
 // Step 5: use the backup timer's times, to supply a finish that the mats missed and to check any
 // other.
+import ./choose { is_drawn_from }
 import ./course { Course }
-import ./doubts { Doubt }
+import ./doubts { Doubt, are_complete, doubts_about, is_true }
+import ./legs { Limits }
 import ./passages { Passage }
 import ./reads { Read }
 import ./recover { first_seen_after }
@@ -9,25 +11,58 @@ import ./route { Crossing, Route }
 import ./settings { ToleranceSeconds }
 import ./times { Millis, second }
 
-// `doubt` names a passage that was given up, if any was, as for a finisher who walks back.
-pub data Supply { route: Route, doubt: Doubt? }
+pub data Supply { route: Route, doubts: List<Doubt> }
 
 // Returns the mats' route with a backup time as its finish, if it had none of its own.
-pub fn supply_finish(course: Course, by_mats: Route, backups: [Read]) -> Supply? {
-  proved require every it in by_mats.crossings { it.checkpoint <= course.finish() }
+pub fn supply_finish(
+  course: Course,
+  by_mats: Route,
+  passages: [Passage],
+  backups: [Read],
+  limits: Limits,
+) -> Supply? {
+  proved require every it in by_mats.crossings { is_drawn_from(it, course, passages) }
+  proved require every passage in passages {
+    every it in backups { not passage.reads.has(it) }
+  }
 
   spec has_candidate = any it in backups { it.time > by_mats.gun }
   claim (result is not none) == (by_mats.time_at(course.finish()) is none and has_candidate)
   claim if result is some(found) { ends_at_backup(found.route, course, by_mats, backups) }
+  claim if result is some(found) {
+    found.doubts.has(:backup_finish)
+      and (every it in found.doubts {
+        it is :backup_finish or is_true(it, course, found.route, passages, limits)
+      })
+      and are_complete(found.doubts, course, found.route, passages, limits)
+  }
+
+  claim if result is some(found) {
+    (every it in by_mats.crossings { found.route.crossings.has(it) })
+      or any it in found.doubts { it is :seen_after_finish(_, _) }
+  }
 
   if by_mats.time_at(course.finish()) is not none { return none }
   backup = try backups.filter(it => it.time > by_mats.gun).min_by(it => it.time)
   finish = Crossing { checkpoint: course.finish(), passage: Passage(backup) }
-  gives_up_any = by_mats.crossings.any(it => it.passage.last >= backup.time)
-  Supply {
-    route: by_mats.before(backup.time).followed_by(finish),
-    doubt: if gives_up_any { first_seen_after(backup.time, by_mats) } else { none },
+  route = by_mats.before(backup.time).followed_by(finish)
+  var doubts: List<Doubt> = [:backup_finish]
+  doubts += doubts_about(course, route, passages, limits)
+
+  // A finish that a mat had read would have been recovered, with this doubt.
+  if by_mats.crossings.any(it => it.passage.last >= backup.time) {
+    prove route.time_at(course.finish()) == backup.time
+    prove every given_up in by_mats.crossings {
+      if given_up.passage.last >= backup.time {
+        route.time_at(given_up.checkpoint) is none
+          and every it in route.crossings { it.passage != given_up.passage }
+      }
+    }
+
+    doubts.push(first_seen_after(backup.time, by_mats))
   }
+
+  Supply { route, doubts }
 }
 
 // The finish is the earliest backup time after the gun, and just the passages that had ended before

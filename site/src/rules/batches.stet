@@ -1,13 +1,16 @@
 // Which held finishes can be accepted together, without a look at each.
+import ./backups { disagrees }
 import ./choose { choose_route }
 import ./course { Course, start }
-import ./doubts { is_doubtful_start, is_earlier_finish, keeps_pace }
+import ./doubts { is_believable, is_doubtful_start, is_earlier_finish, keeps_pace }
 import ./fates { misfit_at }
 import ./legs { Limits }
 import ./settings { Settings }
 import ./standings { Outcome, judge }
 import ./status { Decision }
-import ./tracking { Policy, Race, Track, has_right_doubts, is_chosen_or_recovered, track_race }
+import ./tracking {
+  Policy, Race, Track, has_right_doubts, mats_track, is_chosen_or_recovered, track_race,
+}
 
 pub type Batch = one_split | backups
 
@@ -25,7 +28,7 @@ pub fn missed_one_split(outcome: Outcome, course: Course) -> Bool {
     and misfit_at(at, outcome.track.value, course) is none
 }
 
-// In any race, nothing else is wrong with a finish that the button accepts.
+// In any race, nothing else is wrong with a finish that the one-split button accepts.
 pub proof fn hides_nothing(
   race: Race,
   policy: Policy,
@@ -36,6 +39,7 @@ pub proof fn hides_nothing(
   require judge(track_race(race, policy).tracks, race.course, decisions, settings).has(outcome)
   require missed_one_split(outcome, race.course)
   claim lacks_only_a_split(outcome.track.value, race.course, policy.limits)
+  claim outcome.track.source() is :mat and is_undisputed(outcome.track.value, race.course, policy)
 
   follows_from_doubts(outcome, race.course, policy.limits)
 }
@@ -82,5 +86,43 @@ spec fn has_no_spare(mat: Str, track: Track, course: Course) -> Bool {
       or passage.first < began
       or passage.first > finished
       or any it in track.route.crossings { it.passage == passage }
+  }
+}
+
+// In any race, nothing else is wrong with a finish that the button for backups accepts. They were
+// read at every other checkpoint, at a possible pace, and no passage was given up.
+pub proof fn backups_hide_nothing(
+  race: Race,
+  policy: Policy,
+  decisions: Map<Text, Decision>,
+  settings: Settings,
+  outcome: Outcome,
+) {
+  spec track = outcome.track.value
+  spec course = race.course
+
+  require judge(track_race(race, policy).tracks, course, decisions, settings).has(outcome)
+  require Batch.backups.takes(outcome, course)
+
+  claim track.source() is :backup and is_undisputed(track, course, policy)
+  claim is_believable(course, track.route, policy.limits)
+  claim every it in mats_track(track.runner, race, policy).route.crossings {
+    track.route.crossings.has(it)
+  }
+
+  claim every it in track.passages {
+    not is_earlier_finish(it, course, track.route, track.passages, policy.limits)
+  }
+
+  claim every it in track.route.crossings {
+    not is_doubtful_start(it, course, track.route, policy.limits)
+  }
+
+  prove track_race(race, policy).tracks.has(outcome.track)
+}
+
+spec fn is_undisputed(track: Track, course: Course, policy: Policy) -> Bool {
+  every it in track.backups {
+    not disagrees(it.time, course, track.route, policy.tolerance_seconds)
   }
 }

@@ -1,5 +1,6 @@
 // A runner who ran the whole course isn't held for nothing, or timed by what they did afterwards.
 // These claims don't mention how routes are ranked, so they'd catch a mistake in that order too.
+import ./backups { disagreements, disagrees }
 import ./best_route { Choice }
 import ./choose { choose_route, is_drawn_from }
 import ./course { Course, start }
@@ -14,14 +15,15 @@ import ./status { Decision, Evidence }
 import ./strikes { is_named }
 import ./times { Millis }
 import ./tracking {
-  Policy, Race, Track, has_best_route, has_right_doubts, loses_no_read, reads_of, track_race,
+  Policy, Race, Track, backups_of, mats_track, has_best_route, has_right_backup_doubts,
+  holds_backups, has_right_doubts, loses_no_read, reads_of, track_race,
 }
 
 part proofs/fair_play
 
 // If there's any way through a runner's passages that takes in every checkpoint at a possible pace,
-// they're given such a way, whatever else the mats heard. Only an earlier finish can then hold
-// them.
+// they're given such a way, whatever else the mats heard. Only an earlier finish, or a backup
+// time that disagrees, can then hold them.
 pub proof fn a_believable_route_is_found(
   race: Race,
   policy: Policy,
@@ -32,7 +34,7 @@ pub proof fn a_believable_route_is_found(
   require way.gun == track.runner.wave.gun and is_believable(race.course, way, policy.limits)
   require every it in way.crossings { is_drawn_from(it, race.course, track.passages) }
   claim is_believable(race.course, track.route, policy.limits)
-  claim every it in track.doubts { it is :earlier_finish(_) }
+  claim every it in track.doubts { it is :earlier_finish(_) | :backup_disagrees(_) }
 
   track_is_believable(track.value, way, choice_for(track.value, race.course, policy))
 }
@@ -120,8 +122,8 @@ pub proof fn a_lone_start_can_be_a_finish(
 
 // A runner who was read once at each checkpoint, at a possible pace, has no doubts, is timed by
 // those reads, and is official unless they're disqualified. The reads may have been pasted in any
-// order. The one exception is a start that could have been a finish, which is timed the same way
-// but has that doubt.
+// order. The two exceptions are a start that could have been a finish, and a backup time that's
+// beyond the tolerance. Such a run is timed the same way, but has that doubt.
 pub proof fn a_clean_run_is_official(
   race: Race,
   policy: Policy,
@@ -137,15 +139,38 @@ pub proof fn a_clean_run_is_official(
   require is_clean(run, track.runner.wave.gun, race.course, policy)
 
   spec is_late = could_be_back(run[0].time - track.runner.wave.gun, race.course, policy)
+  spec is_disputed = any it in backups_of(track.runner, race) {
+    disputes(it, run[run.size - 1].time, policy)
+  }
+
   claim every at, it in run { track.route.time_at(at) == it.time }
-  claim every it in track.doubts { is_late and it == :earlier_finish(run[0].time) }
+  claim every it in track.doubts {
+    (is_late and it == :earlier_finish(run[0].time)) or (is_disputed and it is :backup_disagrees(_))
+  }
+
   claim is_late
+    or is_disputed
     or outcome.status is :official(_)
     or decisions.get(track.runner.bib) == some(:disqualified)
 
   prove track_race(race, policy).tracks.has(outcome.track)
   passages_are_the_reads(run, reads_of(track.runner, race), track, race.course, policy)
   track_is_the_run(run, track, race.course, policy)
+  disputes_are_disagreements(
+    backups_of(track.runner, race),
+    track,
+    run[run.size - 1].time,
+    race.course,
+    policy,
+  )
+  prove has_right_backup_doubts(track, race.course, policy)
+  prove is_disputed or every it in track.backups {
+    not disagrees(it.time, race.course, track.route, policy.tolerance_seconds)
+  }
+
+  prove is_disputed or every it in track.doubts { it is not :backup_disagrees(_) }
+  prove is_late or is_disputed or track.doubts.first() is none
+  prove track.route.time_at(race.course.finish()) == run[run.size - 1].time
 }
 
 // There's one read for each checkpoint in turn, from the gun on, and none is struck out. Two on one
@@ -164,4 +189,99 @@ spec fn is_clean(run: [Read], gun: Millis, course: Course, policy: Policy) -> Bo
         run[earlier].mat != run[later].mat or run[later].time - run[earlier].time > policy.gap
       }
     }
+}
+
+// The backup time isn't struck out, and is further than the tolerance from this finish.
+spec fn disputes(backup: Read, finished: Millis, policy: Policy) -> Bool {
+  not is_named(backup, policy.strikes)
+    and max(backup.time - finished, finished - backup.time) > policy.tolerance_seconds * 1000
+}
+
+// Whatever the backup timer says, a runner whom the mats give a finish keeps their whole route. If
+// none of their backup times is beyond the tolerance, they have just the same doubts too.
+pub proof fn a_mats_finish_is_kept(
+  race: Race,
+  policy: Policy,
+  track: Frozen<Track>,
+  finished: Millis,
+) {
+  spec by_mats = mats_track(track.runner, race, policy)
+  spec is_disputed = any it in backups_of(track.runner, race) { disputes(it, finished, policy) }
+
+  require track_race(race, policy).tracks.has(track)
+  require by_mats.route.time_at(race.course.finish()) == finished
+
+  claim track.route == by_mats.route and track.source() is :mat
+  claim is_disputed or track.doubts == by_mats.doubts
+
+  disputes_are_disagreements(
+    backups_of(track.runner, race),
+    track.value,
+    finished,
+    race.course,
+    policy,
+  )
+  prove is_disputed
+    or disagreements(race.course, track.route, track.backups, policy.tolerance_seconds).first()
+      is none
+}
+
+// A runner has just what the mats give them if they have no backup times, or all are struck out.
+pub proof fn no_backup_changes_nothing(race: Race, policy: Policy, track: Frozen<Track>) {
+  spec by_mats = mats_track(track.runner, race, policy)
+
+  require track_race(race, policy).tracks.has(track)
+  require every it in backups_of(track.runner, race) { is_named(it, policy.strikes) }
+
+  claim track.route == by_mats.route and track.doubts == by_mats.doubts
+
+  prove track.backups.first() is none
+  prove disagreements(race.course, track.route, track.backups, policy.tolerance_seconds).first()
+    is none
+}
+
+// An official time that the mats alone wouldn't give was accepted, and as a backup time.
+pub proof fn a_backup_finish_needs_accepting(
+  race: Race,
+  policy: Policy,
+  decisions: Map<Text, Decision>,
+  settings: Settings,
+  outcome: Outcome,
+) {
+  spec track = outcome.track.value
+
+  require judge(track_race(race, policy).tracks, race.course, decisions, settings).has(outcome)
+  require outcome.status is :official(_)
+  require track.route != mats_track(track.runner, race, policy).route
+
+  claim decisions.get(track.runner.bib) == some(:accepted(Evidence.of(track.route, track.doubts)))
+  claim track.doubts.has(:backup_finish)
+
+  prove track_race(race, policy).tracks.has(outcome.track)
+}
+
+// An official finish that a backup time disagrees with was accepted with that very doubt.
+pub proof fn a_disagreement_needs_accepting(
+  race: Race,
+  policy: Policy,
+  decisions: Map<Text, Decision>,
+  settings: Settings,
+  outcome: Outcome,
+  backup: Read,
+  finished: Millis,
+) {
+  spec track = outcome.track.value
+
+  require judge(track_race(race, policy).tracks, race.course, decisions, settings).has(outcome)
+  require outcome.status is :official(_) and backups_of(track.runner, race).has(backup)
+  require track.route.time_at(race.course.finish()) == finished
+    and disputes(backup, finished, policy)
+
+  claim decisions.get(track.runner.bib) == some(:accepted(Evidence.of(track.route, track.doubts)))
+  claim track.doubts.has(:backup_disagrees(backup.time))
+
+  prove track_race(race, policy).tracks.has(outcome.track)
+  disputes_are_disagreements(backups_of(track.runner, race), track, finished, race.course, policy)
+  prove track.doubts.has(:backup_disagrees(backup.time))
+  prove not track.doubts.is_empty()
 }

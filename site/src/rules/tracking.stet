@@ -1,5 +1,5 @@
 // Steps 1 to 6 together, from a race's raw reads to each runner's route and the doubts about it.
-import ./backups { disagreements, supply_finish }
+import ./backups { disagreements, disagrees, ends_at_backup, is_backup_finish, supply_finish }
 import ./best_route { Choice }
 import ./chips { Chips }
 import ./choose { choose_route, is_drawn_from }
@@ -95,7 +95,17 @@ pub fn track_race(race: Race, policy: Policy) -> Tracking {
     is_chosen_or_recovered(track.value, race.course, policy.limits)
   }
 
-  // Runners are only ever timed by reads that were pasted, of a chip that they were wearing.
+  claim every track in result.tracks {
+    builds_on(mats_track(track.runner, race, policy), track.value, race.course, policy)
+  }
+
+  claim every track in result.tracks { has_right_backup_doubts(track.value, race.course, policy) }
+  claim every track in result.tracks {
+    holds_backups(backups_of(track.runner, race), track.value, policy)
+  }
+
+  // Runners are only ever timed by reads that were pasted, of a chip that they were wearing, or by
+  // backup times that were pasted for their bib.
   claim every track in result.tracks { uses_own_reads(track.value, race) }
 
   // No read of a chip that they were wearing is lost on the way to their passages.
@@ -118,6 +128,8 @@ pub fn track_race(race: Race, policy: Policy) -> Tracking {
 
     // Each was dealt to this bib from the corrected reads.
     prove every it in reads { is_own_read(it, runner, race) }
+    prove timed == backups_of(runner, race)
+    prove every it in timed { is_own_read(it, runner, race) and it.is_backup }
     tracks.push(Frozen.of(track_runner(runner, reads, timed, race.course, policy)))
   }
 
@@ -146,6 +158,11 @@ spec fn uses_own_reads(track: Track, race: Race) -> Bool {
 }
 
 spec fn is_own_read(it: Read, runner: Runner, race: Race) -> Bool {
+  if it.is_backup {
+    return it.chip == runner.bib
+      and any pasted in race.backups { is_corrected(it, pasted, race.clocks, race.gun) }
+  }
+
   race.chips.wearer(it) == runner.bib
     and any pasted in race.reads { is_corrected(it, pasted, race.clocks, race.gun) }
 }
@@ -153,6 +170,55 @@ spec fn is_own_read(it: Read, runner: Runner, race: Race) -> Bool {
 // The reads of any chip while this runner was wearing it, with their times corrected.
 pub spec fn reads_of(runner: Runner, race: Race) -> [Read] {
   correct_reads(race.reads, race.clocks, race.gun).filter(it => race.chips.wearer(it) == runner.bib)
+}
+
+// The backup times for this runner's bib, corrected.
+pub spec fn backups_of(runner: Runner, race: Race) -> [Read] {
+  correct_reads(race.backups, race.clocks, race.gun).filter(it => it.chip == runner.bib)
+}
+
+// Each backup time counts unless it was struck out.
+pub spec fn holds_backups(timed: [Read], track: Track, policy: Policy) -> Bool {
+  track.backups == timed.filter(it => not is_named(it, policy.strikes))
+    and track.struck_backups == timed.filter(it => is_named(it, policy.strikes))
+}
+
+// The runner's track as it would be if there were no such thing as a backup time.
+pub spec fn mats_track(runner: Runner, race: Race, policy: Policy) -> Track {
+  track_by_mats(runner, reads_of(runner, race), race.course, policy)
+}
+
+// A backup time supplies a finish just when the mats give none, and there's one after the gun.
+// Otherwise all that it can do is disagree.
+pub spec fn builds_on(by_mats: Track, track: Track, course: Course, policy: Policy) -> Bool {
+  is_supplied = by_mats.route.time_at(course.finish()) is none
+    and any it in track.backups { it.time > track.runner.wave.gun }
+  (track.source() is :backup) == is_supplied
+    and if is_supplied {
+      ends_at_backup(track.route, course, by_mats.route, track.backups)
+        and ((every it in by_mats.route.crossings { track.route.crossings.has(it) })
+          or any it in track.doubts { it is :seen_after_finish(_, _) })
+    } else {
+      track.route == by_mats.route
+        and track.doubts
+          == by_mats.doubts
+            + disagreements(course, track.route, track.backups, policy.tolerance_seconds)
+    }
+}
+
+// The doubts say so just when the route has a backup time, and name just those that disagree.
+pub spec fn has_right_backup_doubts(track: Track, course: Course, policy: Policy) -> Bool {
+  (route, tolerance) = (track.route, policy.tolerance_seconds)
+  track.doubts.has(:backup_finish) == (any it in route.crossings { it.passage.reads[0].is_backup })
+    and (every it in track.backups {
+      track.doubts.has(:backup_disagrees(it.time))
+        or not disagrees(it.time, course, route, tolerance)
+    })
+    and every doubt in track.doubts {
+      doubt is not :backup_disagrees(_) or any it in track.backups {
+        doubt == :backup_disagrees(it.time) and disagrees(it.time, course, route, tolerance)
+      }
+    }
 }
 
 // The passages are the bursts of these reads, and one is set aside only if it was struck out.
@@ -177,28 +243,37 @@ pub spec fn loses_no_read(reads: [Read], track: Track, policy: Policy) -> Bool {
     }
 }
 
-// The route begins at the runner's own gun, has the right mat at each checkpoint and nothing that
-// was struck out, and if it ends in a finish that isn't believable then there's a doubt about it.
+// The route begins at the runner's own gun. It has the right mat at each checkpoint, unless that's
+// a backup finish, and nothing that was struck out. If it ends in a finish that isn't believable,
+// there's a doubt about it.
 spec fn is_sound(track: Track, course: Course, policy: Policy) -> Bool {
   route = track.route
   is_unquestioned = track.doubts.is_empty() and route.time_at(course.finish()) is not none
   route.gun == track.runner.wave.gun
-    and (every it in route.crossings { is_drawn_from(it, course, track.passages) })
+    and (every it in route.crossings {
+      is_drawn_from(it, course, track.passages) or is_backup_finish(it, course, track.backups)
+    })
     and (every it in route.crossings { not is_struck(it.passage, policy.strikes) })
     and (not is_unquestioned or is_believable(course, route, policy.limits))
 }
 
-// Every doubt is true, and none about a finish is left out.
+// Every doubt is true, and none about a finish is left out. Those about backup times are left to
+// `has_right_backup_doubts`.
 pub spec fn has_right_doubts(track: Track, course: Course, limits: Limits) -> Bool {
-  (every it in track.doubts { is_true(it, course, track.route, track.passages, limits) })
-    and are_complete(track.doubts, course, track.route, track.passages, limits)
+  (every it in track.doubts {
+    it is :backup_finish | :backup_disagrees(_)
+      or is_true(it, course, track.route, track.passages, limits)
+  }) and are_complete(track.doubts, course, track.route, track.passages, limits)
 }
 
-// No other route through the passages is better, unless the best had no finish.
+// No other route through the passages is better, unless the best had no finish. Only then can a
+// backup time have supplied one.
 pub spec fn has_best_route(track: Track, course: Course, limits: Limits) -> Bool {
   choice = Choice { course, gun: track.runner.wave.gun, passages: track.passages, limits }
   any best: Route {
-    choice.is_best(best) and (track.route == best or best.time_at(course.finish()) is none)
+    choice.is_best(best)
+      and ((track.route == best and track.source() is :mat)
+        or best.time_at(course.finish()) is none)
   }
 }
 
@@ -209,12 +284,14 @@ spec fn loses_no_finish(track: Track, course: Course, limits: Limits) -> Bool {
 }
 
 // The route is the one that was chosen, unless that had no finish. One that's found has a doubt.
+// `builds_on` says more of one that a backup time supplies.
 pub spec fn is_chosen_or_recovered(track: Track, course: Course, limits: Limits) -> Bool {
   chosen = choose_route(course, track.runner.wave.gun, track.passages, limits)
   if is_lone_start(chosen, course, limits) {
     return is_moved(track.route, course, chosen) and track.doubts.has(:missed(start))
   }
 
+  if track.source() is :backup { return chosen.time_at(course.finish()) is none }
   track.route == chosen
     or (chosen.time_at(course.finish()) is none
       and ends_at_earliest(track.route, course, chosen, track.passages, limits)
@@ -228,6 +305,20 @@ fn track_runner(
   course: Course,
   policy: Policy,
 ) -> Track {
+  proved require are_apart(reads, timed)
+  claim result.runner == runner and is_sound(result, course, policy)
+  claim holds_all_of(reads, result, policy)
+  claim loses_no_read(reads, result, policy)
+  claim has_right_doubts(result, course, policy.limits)
+  claim has_best_route(result, course, policy.limits)
+  claim loses_no_finish(result, course, policy.limits)
+  claim is_chosen_or_recovered(result, course, policy.limits)
+  claim builds_on(track_by_mats(runner, reads, course, policy), result, course, policy)
+  claim has_right_backup_doubts(result, course, policy) and holds_backups(timed, result, policy)
+  claim every crossing in result.route.crossings {
+    every it in crossing.passage.reads { reads.has(it) or timed.has(it) }
+  }
+
   with_backups(track_by_mats(runner, reads, course, policy), timed, course, policy)
 }
 
@@ -240,6 +331,7 @@ fn track_by_mats(runner: Runner, reads: [Read], course: Course, policy: Policy) 
   claim has_best_route(result, course, policy.limits)
   claim loses_no_finish(result, course, policy.limits)
   claim is_chosen_or_recovered(result, course, policy.limits)
+  claim is_by_mats(result, course, policy.limits)
   claim every crossing in result.route.crossings {
     every it in crossing.passage.reads { reads.has(it) }
   }
@@ -261,17 +353,31 @@ fn track_by_mats(runner: Runner, reads: [Read], course: Course, policy: Policy) 
   Track { runner, passages, struck, backups: [], struck_backups: [], route, doubts }
 }
 
+spec fn is_by_mats(track: Track, course: Course, limits: Limits) -> Bool {
+  track.backups.is_empty()
+    and (every it in track.route.crossings { is_drawn_from(it, course, track.passages) })
+    and every it in track.doubts { is_true(it, course, track.route, track.passages, limits) }
+}
+
 // `timed` has all of the runner's backup times, even those that are struck out.
 fn with_backups(take track: Track, timed: [Read], course: Course, policy: Policy) -> Track {
+  proved require is_by_mats(track, course, policy.limits) and is_sound(track, course, policy)
+  proved require has_right_doubts(track, course, policy.limits)
+  proved require every passage in track.passages { are_apart(passage.reads, timed) }
+  proved require every it in timed { it.is_backup }
+  claim result.runner == old track.runner
+    and result.passages == old track.passages
+    and result.struck == old track.struck
+  claim holds_backups(timed, result, policy)
+  claim builds_on(old track, result, course, policy)
+  claim is_sound(result, course, policy)
+  claim has_right_doubts(result, course, policy.limits)
+  claim has_right_backup_doubts(result, course, policy)
+
   track.backups = timed.filter(it => not is_struck(Passage(it), policy.strikes))
   track.struck_backups = timed.filter(it => is_struck(Passage(it), policy.strikes))
-  if supply_finish(course, track.route, track.backups) is some(supply) {
-    track.route = supply.route
-    track.doubts = [Doubt.backup_finish].list()
-      + doubts_about(course, supply.route, track.passages, policy.limits)
-    if supply.doubt is some(it) { track.doubts.push(it) }
-  }
-
+  supply = supply_finish(course, track.route, track.passages, track.backups, policy.limits)
+  if supply is some(it) { (track.route, track.doubts) = (it.route, it.doubts) }
   track.doubts += disagreements(course, track.route, track.backups, policy.tolerance_seconds)
   track
 }

@@ -61,7 +61,7 @@ proof fn track_is_believable(track: Track, way: Route, choice: Choice) {
   require choice.allows(way) and is_believable(choice.course, way, choice.limits)
   claim choice.allows(track.route) and is_whole(track.route, choice.course)
   claim is_believable(choice.course, track.route, choice.limits)
-  claim every it in track.doubts { it is :earlier_finish(_) }
+  claim every it in track.doubts { it is :earlier_finish(_) | :backup_disagrees(_) }
 
   prove every best: Route {
     if choice.is_best(best) {
@@ -236,15 +236,16 @@ proof fn track_is_the_run(run: [Read], track: Track, course: Course, policy: Pol
   require has_right_doubts(track, course, policy.limits)
   claim every at, it in run { track.route.time_at(at) == it.time }
   claim every it in track.doubts {
-    could_be_back(run[0].time - track.runner.wave.gun, course, policy)
-      and it == :earlier_finish(run[0].time)
+    it is :backup_disagrees(_)
+      or (could_be_back(run[0].time - track.runner.wave.gun, course, policy)
+        and it == :earlier_finish(run[0].time))
   }
 
   spec choice = choice_for(track, course, policy)
   spec route = track.route
   spec is_found = choice.allows(route)
     and is_whole(route, course)
-    and every it in track.doubts { it is :earlier_finish(_) }
+    and every it in track.doubts { it is :earlier_finish(_) | :backup_disagrees(_) }
   run_is_a_route(run, run.size, choice)
   prove every way: Route {
     if way.crossings.size == run.size and choice.allows(way) and follows(way, run) { is_found }
@@ -268,5 +269,25 @@ proof fn uses_every_passage(route: Route, run: [Read], choice: Choice) {
 
   prove every i, it in run { is_just(route.crossings[i].passage, it) } by {
     is_no_later(route, run, i)
+  }
+}
+
+proof fn disputes_are_disagreements(
+  timed: [Read],
+  track: Track,
+  finished: Millis,
+  course: Course,
+  policy: Policy,
+) {
+  require holds_backups(timed, track, policy) and track.route.time_at(course.finish()) == finished
+  claim every it in timed {
+    not disputes(it, finished, policy)
+      or (track.backups.has(it)
+        and disagrees(it.time, course, track.route, policy.tolerance_seconds))
+  }
+
+  claim every it in track.backups {
+    not disagrees(it.time, course, track.route, policy.tolerance_seconds)
+      or (timed.has(it) and disputes(it, finished, policy))
   }
 }
