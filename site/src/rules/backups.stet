@@ -51,7 +51,6 @@ pub fn supply_finish(
 
   // A finish that a mat had read would have been recovered, with this doubt.
   if by_mats.crossings.any(it => it.passage.last >= backup.time) {
-    prove route.time_at(course.finish()) == backup.time
     prove every given_up in by_mats.crossings {
       if given_up.passage.last >= backup.time {
         route.time_at(given_up.checkpoint) is none

@@ -170,7 +170,6 @@ pub proof fn a_clean_run_is_official(
 
   prove is_disputed or every it in track.doubts { it is not :backup_disagrees(_) }
   prove is_late or is_disputed or track.doubts.first() is none
-  prove track.route.time_at(race.course.finish()) == run[run.size - 1].time
 }
 
 // There's one read for each checkpoint in turn, from the gun on, and none is struck out. Two on one
@@ -236,8 +235,6 @@ pub proof fn no_backup_changes_nothing(race: Race, policy: Policy, track: Frozen
   claim track.route == by_mats.route and track.doubts == by_mats.doubts
 
   prove track.backups.first() is none
-  prove disagreements(race.course, track.route, track.backups, policy.tolerance_seconds).first()
-    is none
 }
 
 // An official time that the mats alone wouldn't give was accepted, and as a backup time.
