@@ -185,7 +185,7 @@ pub spec fn keeps_pace(course: Course, route: Route, limits: Limits) -> Bool {
 }
 
 fn impossible_legs(course: Course, route: Route, limits: Limits) -> List<Doubt> {
-  claim if result.is_empty() { keeps_pace(course, route, limits) }
+  claim keeps_pace(course, route, limits) or result.first() is some(:too_fast(_) | :too_slow(_))
   claim every leg: Leg {
     not is_leg_of(leg, course, route) or covers(result, leg, limits)
   }
