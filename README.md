@@ -95,23 +95,26 @@ These are proved for every race, from the sheets as they were read to the rows o
 
 - **A runner's accepted times always increase along the course,** and none is before their wave's gun.
 - **No read serves two checkpoints, or two runners.** An accepted read is from that checkpoint's mat,
-  in a passage that wasn't struck out. No two runners have the same bib.
+  in a passage that wasn't struck out. Only a finish can be a backup time instead. No two runners have
+  the same bib.
 - **A runner gets all of their reads, and no others.** A read goes to whoever was last given its chip,
   unless they've been given another since. Each is in just one of their passages, which ends only when
   the mat is silent for longer than the gap, and is set aside only if it's struck out.
 - **A read's time is the pasted one, corrected by its own mat's clock.** The drift is even between two
   checks, and beyond them the nearest one's error holds.
 - **An estimate never supplies an official finish.** An official time runs from the last read at the
-  start, or the gun, to the first read of the finish's passage, and is rounded as the settings say.
+  start, or the gun, to the first read of the finish's passage or to the backup time that supplied it,
+  and is rounded as the settings say.
 - **The route chosen is the best there is,** by the order given below, whose last part is the least
   sum of each leg's time squared over its length. If a runner's passages allow every checkpoint at a
-  possible pace, they get such a route, and only an earlier finish or a doubtful start can hold them.
+  possible pace, they get such a route, and only an earlier finish, a doubtful start or a backup time
+  that disagrees can hold them.
 - **A wander back doesn't become the finish of a whole run.** If a runner's passages allow every
   checkpoint at a possible pace, a route that finishes any later has a doubt, even on a loop or on laps.
 - **A clean run is official.** A runner who was read just once at each checkpoint, from their gun on
   and at a possible pace, is timed by those reads, and is official unless they're disqualified. That
-  supposes that none is struck out, and that two on one mat are more than the gap apart. The one
-  exception is a doubtful start, which is then their only doubt.
+  supposes that none is struck out, and that two on one mat are more than the gap apart. The two
+  exceptions are a doubtful start and a backup time that disagrees, and they can have no other doubt.
 - **A doubtful start gives no official time unless someone accepted it.**
 - **Every doubt is true, and a finish has all of its doubts.** A missed checkpoint is one with no
   accepted time, though its mat may have a read that didn't fit. The exceptions have a row for each
@@ -119,20 +122,33 @@ These are proved for every race, from the sheets as they were read to the rows o
   if it's from between their start and finish, is only tested.
 - **A doubtful finish is held.** It's official only if someone accepted it, with the same times and
   doubts that it has now. A finish with no doubts is official unless it's disqualified.
-- **Only those who missed one split are accepted together,** and only after a warning. Each has a
-  start, a finish that wasn't recovered, no impossible pace, no earlier finish and no doubtful start.
-  The missed checkpoint's mat has no unused passage of theirs that began between their start and
-  finish, unless it's struck out. That the button goes through this rule, and takes in all such
-  runners, is only tested.
+- **Only two kinds of finish are accepted together,** and only after a warning. Neither has an
+  impossible pace, an earlier finish, a doubtful start or a backup time that disagrees. That each button
+  goes through its own rule, and takes in all such runners, is only tested.
+  - Someone who missed one split has a start, and a mat's finish that wasn't recovered. The missed
+    checkpoint's mat has no unused passage of theirs that began between their start and finish, unless
+    it's struck out.
+  - Someone with a backup finish was read at every other checkpoint, and gave up no passage.
 - **A finish at a possible pace isn't lost.** If one of a runner's passages fits the rule above for a
   finisher who walks back, their route has a finish. A recovered one is the earliest that fits, and is
   official only if someone accepted it. A route that was chosen with a finish stays as it is. A lone
   start becomes a finish just when the rule above says, and then every other checkpoint is missed.
+- **A runner gets the backup times for their bib, and no others,** corrected by the checks under the
+  name Backup, in the same way as a read.
+- **A backup time never replaces a finish that the mats give,** and changes nothing on that route. If
+  none is beyond the tolerance, the doubts are the same too. A runner whose backup times are all struck
+  out, or who has none, has just the route and doubts that the mats give.
+- **A backup time supplies a finish just when the rule above says,** and it's the earliest after their
+  gun that isn't struck out. It's official only if someone accepted it as a backup finish, with the
+  doubts that it has now. If it gave up a passage, that's one of them.
+- **A finish that a backup time disagrees with is official only if someone accepted it with that
+  doubt.** The doubts name each backup time that's beyond the tolerance and isn't struck out, and no other.
 - **Equal times after rounding share a rank.** Overall, by gender and by age group, a place is one more
   than the number of faster official finishers, each counted once.
 - **The lists have those places and times.** The results have every runner once, the official ones
   first and fastest first, and nobody else has a place or a time. A gender or age group has just its
-  own finishers. An exported row has the same places and time, and only measured splits.
+  own finishers. An exported row has the same places and time, and only measured splits. Its source is
+  Backup just when an official finish is a backup time, Mat for any other, and blank if there's none.
 
 The proofs say nothing of a call that panics, as on a number too large for 64 bits. The one about the
 warning relies on Stet's experimental model of a page.
@@ -144,8 +160,10 @@ These are only tested.
 - That the page hands each step the last one's answer and the crew's settings, and records decisions.
 - The estimates, the counts on Steps, the exceptions' other columns and their exports, and what a held
   finish would change if it were accepted.
-- That the read named after a recovered finish is the first. That such a finish gave up some passage
-  is checked on every call.
+- That the read named after a recovered or supplied finish is the first. That a recovered finish gave
+  up some passage is checked on every call.
+- That a repeated backup line counts once, that the lines' order doesn't affect an acceptance, and what
+  a drawer says of each backup time.
 - That a runner with no finish is given every doubt that applies.
 - That the sample's decisions are cleared by a change to its sheets, and that yours never are.
 - Saving, noticing a saved race that can't be read, and all that the page draws, including the wording
