@@ -103,8 +103,8 @@ These are proved for every race, from the sheets as they were read to the rows o
 - **A read's time is the pasted one, corrected by its own mat's clock.** The drift is even between two
   checks, and beyond them the nearest one's error holds.
 - **An estimate never supplies an official finish.** An official time runs from the last read at the
-  start, or the gun, to the first read of the finish's passage or to the backup time that supplied it,
-  and is rounded as the settings say.
+  start, or the gun, to the first read of the finish's passage or to the backup time that supplied
+  it, and is rounded as the settings say.
 - **The route chosen is the best there is,** by the order given below, whose last part is the least
   sum of each leg's time squared over its length. If a runner's passages allow every checkpoint at a
   possible pace, they get such a route, and only an earlier finish, a doubtful start or a backup time
@@ -204,6 +204,8 @@ These are only tested.
 - Decisions go by bib. On your own race they stay when the sheets are replaced, until you start a new
   race, and they don't follow a runner whose bib is changed. A race that's opened from a file counts as
   your own, as does the sample while it stands in for saved sheets that can't be read.
+- A browser keeps about 5 MB of decisions, which is some 25,000 acceptances on a course of ten
+  checkpoints. Beyond that the page says that it couldn't save, so save the race to a file.
 - Only the letters A to Z match in either case in a mat, a chip or a bib.
 
 ## The code
