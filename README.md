@@ -89,6 +89,25 @@ The limit is that a mistyped bib can't be told from a real finish. If that bib's
 from the mats, the time is offered as theirs, and the button takes it in if they were read everywhere
 else and its pace is possible. So check the bibs against the stopwatch's list or the video.
 
+## Adding a backup time from a drawer
+
+The drawer of a runner who is "No finish" or "Not seen" has a Backup time box, and nobody else's has.
+
+- If their splits have an estimate for the finish, the drawer says when they were due, as a time of day
+  cut to the second, and the box starts from that. It starts empty if there's none, or if Mat clocks has
+  checks under the name Backup, since a time is typed by that timer's clock.
+- Add, or Enter, puts the time at the end of Backup times with their bib, in the columns of the sheet's
+  last header and with its last row's separator. No line that was there changes. It then counts as if
+  it had been typed there, so on the sample it's a change to the sheets like any other.
+- A time that's blank, can't be read, or isn't after their gun once it's corrected is refused, with a
+  message.
+- So is the due time in a box that nobody has typed in, since an estimate never supplies an official
+  finish. If the video shows that very second, type it again.
+- A time that they've had struck out is added, but stays struck out, and the box says to restore it.
+- Closing the drawer drops whatever wasn't added.
+
+The limit is that the page can't tell a due time that someone retypes from one that they really saw.
+
 ## The rules, and what's proved
 
 These are proved for every race, from the sheets as they were read to the rows of the lists.
