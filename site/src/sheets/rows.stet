@@ -13,14 +13,15 @@ pub data BadRow { message: Text }
 // Where each of the sheet's columns is in a line, and how many cells a line may have.
 data Layout { positions: List<Int?>, width: Int }
 
+// Until there's a header, the columns are in the sheet's own order.
+fn usual_layout(columns: [Text]) -> Layout {
+  Layout { positions: List.filled_by(columns.size, at => some(at)), width: columns.size }
+}
+
 // Calls `use_row` for each row, and returns a problem for each that it or the splitting refuses.
 pub fn for_each_row(sheet: Sheet, text: Str, use_row: fn(Row) fails BadRow) -> List<Problem> {
   columns = sheet.columns()
-  var layout = Layout {
-    positions: List.filled_by(columns.size, at => some(at)),
-    width: columns.size,
-  }
-
+  var layout = usual_layout(columns)
   var problems = List<Problem>()
   plain = with_line_feeds(text)
   for index, line in plain.lines() {
@@ -39,6 +40,50 @@ pub fn for_each_row(sheet: Sheet, text: Str, use_row: fn(Row) fails BadRow) -> L
   }
 
   problems
+}
+
+// Returns the text with one more row at its end, whose cells are in the order of the sheet's
+// columns.
+pub fn with_row(sheet: Sheet, text: Str, cells: [Text]) -> Text {
+  claim only_adds_lines(text, result)
+
+  is_line_ended = text.is_empty() or text.ends_with("\n") or text.ends_with("\r")
+  "{text}{if is_line_ended { "" } else { "\n" }}{next_line(sheet, text, cells)}"
+}
+
+// All of the old text is still there, and its last line is no longer than it was.
+pub spec fn only_adds_lines(before: [u8], after: [u8]) -> Bool {
+  before.size <= after.size
+    and after[..before.size] == before
+    and (before.last() is none | some('\n' | '\r') or after.get(before.size) is some('\n'))
+}
+
+// It follows the last header, since a header of its own would change how the crew's next line is
+// read.
+fn next_line(sheet: Sheet, text: Str, cells: [Text]) -> Text {
+  columns = sheet.columns()
+  var layout = usual_layout(columns), separator: csv.Separator = ','
+  plain = with_line_feeds(text)
+  for line in plain.lines() {
+    if is_comment(line) { continue }
+    found = split_cells(line, layout.width) catch _ { continue }
+    if found.is_empty() { continue }
+    separator = separator_in(line, layout.width)
+    if header_layout(found, columns, sheet.required) is some(next) { layout = next }
+  }
+
+  var placed = List.filled(layout.width, Text(""))
+  for column, position in layout.positions {
+    if position is some(at) { placed[at] = written_cell(cells[column]) }
+  }
+
+  placed.join("{Char(separator)}")
+}
+
+// Any separator is quoted, since a line's own is guessed from what's outside its quotes.
+fn written_cell(cell: Str) -> Text {
+  is_plain = not is_comment(cell) and not cell.bytes.any(it => it is ',' | ';' | '\t' | '"')
+  if is_plain { cell } else { "\"{cell.replace(`"`, `""`)}\"" }
 }
 
 // A spreadsheet on a Mac may end its lines with a carriage return alone.

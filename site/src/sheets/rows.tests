@@ -68,3 +68,56 @@ test "each row that a spreadsheet saves is read as it was, whatever the order of
 
   expect rows_in(lines.join(ending)) == expected
 }
+
+fn with_ann(text: Str) -> Text { with_row(:backups, text, ["1", "12:31:00"]) }
+
+test "a row is added on a line of its own, and even the blanks before it stay" {
+  expect with_ann("") == "1,12:31:00"
+  expect with_ann("2,12:32:00 ") == "2,12:32:00 \n1,12:31:00"
+  expect with_ann("2,12:32:00\r\n\r\n") == "2,12:32:00\r\n\r\n1,12:31:00"
+  expect with_ann("# time;bib") == "# time;bib\n1,12:31:00"
+}
+
+test "an added row has the last header's columns, and the last row's separator" {
+  expect with_ann("time;bib\n12:32:00;2\n") == "time;bib\n12:32:00;2\n12:31:00;1"
+  expect with_ann("time;bib\nplace\tBib\tnote\tTime").ends_with("\n\t1\t\t12:31:00")
+}
+
+table AddedPiece | text: Str {
+  word           | "Ann"
+  comment        | "# 1"
+  number_sign    | "#"
+  comma          | ","
+  semicolon      | ";"
+  tab            | "a\tb"
+  quote          | `"`
+  column_name    | "bib"
+}
+
+table OldLine | text: Str {
+  header      | "bib, time"
+  reversed    | "time;bib"
+  wide        | "\u{feff}Place\tTime\tNote\tBib\tBy"
+  quoted      | `"note","a;b","bib","time"`
+  row         | "2,12:32:00"
+  other_row   | "12:32:00,5;2 "
+  tabbed      | "\t2\t"
+  comment     | "# time, bib"
+  open_quote  | `time,"bib`
+  blank       | " "
+  empty       | ""
+}
+
+test "an added row is read back as it was given, and every other line as before" (
+  old_lines: List<OldLine>,
+  first: AddedPiece,
+  second: AddedPiece?,
+) {
+  text = old_lines.map(it => Text(it.text)).join(each("\n", "\r\n", "\r"))
+  cells: List<Text> = ["{first.text}{second?.text else ""}", each("12:31:00", "12:31:00,5")]
+  added = with_row(:backups, text, cells)
+  lines = with_line_feeds(added).lines().map(it => Text(it))
+  expect lines[..lines.size - 1] == with_line_feeds(text).lines().map(it => Text(it))
+  expect rows_in(added, :backups).sorted()
+    == (rows_in(text, :backups) + ["{lines.size}: {cells.join("|")}"]).sorted()
+}
