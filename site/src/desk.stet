@@ -7,6 +7,7 @@ import ./race_file { RaceFile, Rulings }
 import ./rules/course { Course }
 import ./rules/batches { Batch }
 import ./rules/passages { Passage }
+import ./rules/runners { Runner }
 import ./rules/settings { Settings }
 import ./rules/standings { Outcome, Standing, judge, standings_of }
 import ./rules/status { Evidence }
@@ -16,6 +17,7 @@ import ./rules/tracking { Policy, Tracking, track_race }
 import ./sample/sample
 import ./sheets/inputs { read_inputs }
 import ./sheets/sheet { Sheet, Sheets }
+import ./sheets/typed_backup { with_typed_backup }
 import ./tally { Tally, tally_of }
 
 const sheets_key = "race"
@@ -131,6 +133,13 @@ pub fn add_to_sheet(sheet: Sheet, text: Str) {
   save_draft()
   before = @sheets.text(sheet).trim_end()
   set_sheet(sheet, if before.is_empty() { text } else { "{before}\n{sheet.header}\n{text}" })
+}
+
+// Fails, and adds nothing, if the time is refused.
+pub fn add_backup(runner: Runner, typed: Str) {
+  save_draft()
+  race = @inputs.race else panic("a drawer is only open while there's a race")
+  set_sheet(:backups, with_typed_backup(@sheets.backups, typed, runner, race.value))
 }
 
 // Accepts these finishes as they were seen. Another tab may have disqualified one since, which

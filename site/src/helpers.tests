@@ -116,3 +116,10 @@ pub fn places(tab: BrowserTab) -> List<Text> {
 pub fn open_runner(tab: BrowserTab, name: Str) {
   tab.click(css(".results .runner-link", text: name))
 }
+
+// The open drawer's status, and its button to accept a time if it has one.
+pub fn verdict(tab: BrowserTab) -> List<Text> {
+  tab.texts(css(".runner-heading .badge, .runner .ruling .primary"))
+}
+
+pub fn backup_rows(tab: BrowserTab) -> List<Text> { tab.texts(css(".backups tbody tr")) }

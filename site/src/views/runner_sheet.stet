@@ -7,6 +7,7 @@ import ../navigation
 import ../rules/course { Course }
 import ../rules/standings { Outcome }
 import ../rules/times { clock_text }
+import ./backup_box { BackupBox }
 import ./charts { RunnerChart, RunnerKey }
 import ./parts { Bib, Doubts, StatusBadge, official_text }
 import ./review { Ruling }
@@ -27,6 +28,9 @@ pub view RunnerSheet(bib: Str, course: Course) {
       <Places entry={entry}/>
       <Doubts track={outcome.track.value} course={course}/>
       <Ruling outcome={outcome}/>
+      if outcome.status is :no_finish | :not_seen {
+        <BackupBox key={bib} track={outcome.track.value}/>
+      }
       <RunnerChart track={outcome.track} course={course}/>
       <RunnerKey/>
       <h3>"Splits"</h3>

@@ -1,7 +1,7 @@
 import test_tabs { BrowserTab, css }
 import ../helpers {
-  ann_reads, club_race, open_race, open_runner, open_sheet, places, race_with, race_with_backups,
-  small_race, to_40k,
+  ann_reads, backup_rows, club_race, open_race, open_runner, open_sheet, places, race_with,
+  race_with_backups, small_race, to_40k, verdict,
 }
 import ../sheets/sheet { Sheets }
 
@@ -94,11 +94,6 @@ fn open_ann(reads: Str) -> BrowserTab {
   tab
 }
 
-// The open drawer's status, and its button to accept a time if it has one.
-fn verdict(tab: BrowserTab) -> List<Text> {
-  tab.texts(css(".runner-heading .badge, .runner .ruling .primary"))
-}
-
 test "the drawer of someone who walked back says where, and leaves that passage unused" {
   tab = open_ann(ann_reads)
   expect tab.texts(css(".runner .doubts li"))
@@ -133,8 +128,6 @@ test "someone who walks back and crosses the finish again keeps that finish unti
   tab.click("Strike out F at 12:39:00.0")
   expect verdict(tab) == ["Held", "Accept 3:30:00"]
 }
-
-fn backup_rows(tab: BrowserTab) -> List<Text> { tab.texts(css(".backups tbody tr")) }
 
 test "a drawer says what became of each backup time, and one that's struck out counts for nothing" {
   tab = open_race(race_with_backups(["", ""], "1,12:40:02 1,8:59:00 1,12:40:00"))

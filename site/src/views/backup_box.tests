@@ -1,0 +1,153 @@
+import test_tabs { BrowserTab, css, open_tab, wait }
+import ../helpers {
+  backup_rows, open_race, open_runner, open_sheet, places, race_with_backups, to_40k, verdict,
+}
+import ../sheets/sheet { Sheets }
+
+with test_tabs
+
+const box = "Backup time"
+
+// Ann and Bea are read everywhere but the finish.
+fn open_ann(backups: Str = "", clocks: Str = "") -> BrowserTab {
+  tab = open_race(Sheets { ..race_with_backups([to_40k, to_40k], backups), clocks })
+  open_runner(tab, "Ann")
+  tab
+}
+
+fn switch_to(tab: BrowserTab, name: Str) {
+  tab.click("Close")
+  open_runner(tab, name)
+}
+
+fn add(tab: BrowserTab, time: Str) {
+  tab.type(box, time)
+  tab.click("Add")
+}
+
+fn has_box(tab: BrowserTab) -> Bool { tab.count(css(".backup-box input")) == 1 }
+
+fn messages(tab: BrowserTab) -> List<Text> { tab.texts(css(".backup-box [role=alert]")) }
+
+// Leaves the drawer, and returns the text of Backup times.
+fn go_to_sheet(tab: BrowserTab) -> Text {
+  tab.click("Close")
+  open_sheet(tab, "Backup times")
+  tab.value("Backup times sheet")
+}
+
+test "a time from the drawer is a held finish, which is official once it's accepted" {
+  tab = open_ann()
+  add(tab, "12:31:00.2")
+  expect verdict(tab) == ["Held", "Accept 3:30:01"] and not has_box(tab)
+  expect backup_rows(tab) == ["12:31:00.2 1 Used as their finish Strike out"]
+  tab.click("Accept Ann")
+  expect go_to_sheet(tab) == "1,12:31:00.2"
+  tab.reload()
+  expect places(tab) == ["1 Ann 3:30:01"]
+  expect tab.texts(css(".official-time .source")) == ["Backup"]
+}
+
+test "Enter adds a time too, and someone with no start is timed from the gun" {
+  tab = open_race(race_with_backups([to_40k, "H 10:45:00, K 12:20:00"], ""))
+  open_runner(tab, "Bea")
+  tab.type(box, "12:31:30")
+  tab.press_in(box, "enter")
+  expect verdict(tab) == ["Held", "Accept 3:31:30"]
+  expect tab.texts(css(".runner .doubts li"))
+    .has("No start after their gun, so they're timed from the gun.")
+}
+
+test "someone who stopped early or was never seen can be given a time" {
+  tab = open_race(race_with_backups([to_40k, to_40k, "S 9:01:00, H 10:45:00", ""], ""))
+  open_runner(tab, "Cat")
+  add(tab, "12:40:00")
+  expect verdict(tab) == ["Held", "Accept 3:39:00"]
+  expect tab.texts(css(".runner .doubts li")).has("No read at 40K.")
+  switch_to(tab, "Di")
+  add(tab, "12:45:00")
+  expect verdict(tab) == ["Held", "Accept 3:45:00"]
+}
+
+test "there's no box for someone who is official, held or disqualified, even with no finish" {
+  tab = open_race(race_with_backups([to_40k, "{to_40k}, F 12:31:00"], "1,12:31:00"))
+  open_runner(tab, "Bea")
+  expect verdict(tab) == ["Official"] and not has_box(tab)
+  switch_to(tab, "Ann")
+  expect verdict(tab)[0] == "Held" and not has_box(tab)
+  tab.click("Disqualify Ann")
+  tab.click("Strike out the backup time 12:31:00")
+  expect verdict(tab) == ["Disqualified"] and not has_box(tab)
+  tab.click("Reopen Ann")
+  expect has_box(tab)
+}
+
+test "a time that can't be used is refused, with a message that goes when they type again" {
+  tab = open_ann()
+  for typed in ["noon", "12:31"] {
+    add(tab, typed)
+    expect messages(tab) == ["That isn't a time of day like 9:05:00 or 13:05:00.25."]
+  }
+
+  add(tab, "9:00:00")
+  expect messages(tab)
+    == ["That's 09:00:00 by the race clock, which isn't after their gun at 09:00:00."]
+  tab.type(box, "")
+  expect messages(tab).is_empty()
+  tab.click("Add")
+  expect messages(tab) == ["Type their finish time, from the video or the stopwatch."]
+  expect verdict(tab) == ["No finish"] and go_to_sheet(tab) == ""
+}
+
+test "a time follows the sheet's own columns, and changes nobody else's" {
+  tab = open_ann(backups: "time;bib 12:32:00;2")
+  add(tab, "12:31:00")
+  expect verdict(tab) == ["Held", "Accept 3:30:00"]
+  switch_to(tab, "Bea")
+  expect verdict(tab) == ["Held", "Accept 3:31:00"]
+  expect go_to_sheet(tab) == "time;bib\n12:32:00;2\n12:31:00;1"
+  expect tab.texts(css(".sheet-label")).last() == "Backup times 2 times"
+}
+
+test "a time is typed by the backup timer's clock" {
+  tab = open_ann(clocks: "Backup,8:59:30,9:00:00")
+  add(tab, "12:30:40")
+  expect verdict(tab) == ["Held", "Accept 3:30:10"]
+}
+
+test "striking out a time brings the box back, and adding one never undoes a strike" {
+  tab = open_ann()
+  add(tab, "12:31:00")
+  tab.click("Strike out the backup time 12:31:00")
+  expect verdict(tab) == ["No finish"] and messages(tab).is_empty()
+  add(tab, "12:31:00.0")
+  expect verdict(tab) == ["No finish"]
+  expect messages(tab) == ["That time is struck out. To use it, restore it below."]
+  add(tab, "12:31:20")
+  expect verdict(tab) == ["Held", "Accept 3:30:20"]
+  expect backup_rows(tab)
+    == ["12:31:00 1 Struck out Restore", "12:31:20 3 Used as their finish Strike out"]
+}
+
+test "closing the drawer drops what wasn't added" {
+  tab = open_ann()
+  before = tab.value(box)
+  tab.type(box, "12:33:00")
+  if each(true, false) { tab.click("Close") } else { tab.press("escape") }
+  open_runner(tab, "Bea")
+  expect tab.value(box) == before
+  switch_to(tab, "Ann")
+  expect tab.value(box) == before and go_to_sheet(tab) == ""
+}
+
+test "two tabs that are typing at once each add their own time" {
+  tab = open_ann()
+  other = open_tab("/")
+  open_runner(other, "Bea")
+  tab.type(box, "12:31:00")
+  add(other, "12:32:00")
+  wait(1s)
+  tab.click("Add")
+  wait(1s)
+  expect go_to_sheet(other) == "2,12:32:00\n1,12:31:00"
+}
