@@ -79,6 +79,7 @@ dialog.runner { width: min(50rem, 100vw); max-width: 100vw }
 .runner-heading .bib { font-size: 1.3rem }
 .backup-box { display: flex; flex-flow: row wrap; align-items: end; gap: 0.5rem }
 .backup-box label { flex: 0 1 11rem }
+.backup-box .due { padding-block: 0.4rem; color: var(--muted-foreground) }
 .backup-box p { flex-basis: 100%; margin: 0 }
 
 /* The sheets */

@@ -1,15 +1,29 @@
 // The box in a drawer that gives a backup time to a runner who has no finish.
 import ../desk
-import ../rules/times { exact_clock_text }
+import ../rules/course { Course }
+import ../rules/reads { backup_timer }
+import ../rules/splits { split_at }
+import ../rules/times { clock_text, exact_clock_text }
 import ../rules/tracking { Track }
 import ../sheets/typed_backup { Refusal }
 
-pub view BackupBox(track: Track) {
-  var typed = ""
+pub view BackupBox(track: Track, course: Course) {
+  // Only what the crew has typed is ever added, since an estimate mustn't supply a finish.
+  var typed: Text? = none
   var problem: Text? = none
+  live due = due_text(track, course)
+
+  // The due time is by the race clock, and a backup time is typed by its timer's.
+  live has_own_clock = desk.inputs.race?.clocks.has(backup_timer) == true
+  live suggestion: Text? = if @has_own_clock { none } else { @due }
 
   fn add() {
-    desk.add_backup(track.runner, @typed) catch refusal {
+    if @typed is none and @suggestion is not none {
+      @problem = "That's only an estimate. Type the time from the video or the stopwatch, even if it's the same."
+      return
+    }
+
+    desk.add_backup(track.runner, @typed else "") catch refusal {
       @problem = explain(refusal, track)
       return
     }
@@ -25,15 +39,21 @@ pub view BackupBox(track: Track) {
         autocomplete="off"
         aria-describedby="backup-problem"
         aria-invalid={@problem is not none}
-        value={edit @typed}
-        on.input={@problem = none}
+        value={@typed else @suggestion else ""}
+        on.input={(@typed, @problem) = (value, none)}
       />
     </label>
     <button>"Add"</button>
+    if @due is some(time) { <span class="due">"Due at about {time}"</span> }
     if @problem is some(message) {
       <p id="backup-problem" class="danger" role="alert">{message}</p>
     }
   </form>
+}
+
+fn due_text(track: Track, course: Course) -> Text? {
+  :estimated(time) = split_at(course, track.route, course.finish()) else return none
+  clock_text(time)
 }
 
 fn explain(refusal: Refusal, track: Track) -> Text {

@@ -27,6 +27,9 @@ fn add(tab: BrowserTab, time: Str) {
 
 fn has_box(tab: BrowserTab) -> Bool { tab.count(css(".backup-box input")) == 1 }
 
+// The drawer's due time if it has one, and then what's in the box.
+fn due_and_box(tab: BrowserTab) -> List<Text> { tab.texts(css(".runner .due")) + [tab.value(box)] }
+
 fn messages(tab: BrowserTab) -> List<Text> { tab.texts(css(".backup-box [role=alert]")) }
 
 // Leaves the drawer, and returns the text of Backup times.
@@ -38,6 +41,7 @@ fn go_to_sheet(tab: BrowserTab) -> Text {
 
 test "a time from the drawer is a held finish, which is official once it's accepted" {
   tab = open_ann()
+  expect due_and_box(tab) == ["Due at about 12:30:55", "12:30:55"]
   add(tab, "12:31:00.2")
   expect verdict(tab) == ["Held", "Accept 3:30:01"] and not has_box(tab)
   expect backup_rows(tab) == ["12:31:00.2 1 Used as their finish Strike out"]
@@ -51,6 +55,7 @@ test "a time from the drawer is a held finish, which is official once it's accep
 test "Enter adds a time too, and someone with no start is timed from the gun" {
   tab = open_race(race_with_backups([to_40k, "H 10:45:00, K 12:20:00"], ""))
   open_runner(tab, "Bea")
+  expect due_and_box(tab) == ["Due at about 12:30:58", "12:30:58"]
   tab.type(box, "12:31:30")
   tab.press_in(box, "enter")
   expect verdict(tab) == ["Held", "Accept 3:31:30"]
@@ -61,10 +66,12 @@ test "Enter adds a time too, and someone with no start is timed from the gun" {
 test "someone who stopped early or was never seen can be given a time" {
   tab = open_race(race_with_backups([to_40k, to_40k, "S 9:01:00, H 10:45:00", ""], ""))
   open_runner(tab, "Cat")
+  expect due_and_box(tab) == [""]
   add(tab, "12:40:00")
   expect verdict(tab) == ["Held", "Accept 3:39:00"]
   expect tab.texts(css(".runner .doubts li")).has("No read at 40K.")
   switch_to(tab, "Di")
+  expect due_and_box(tab) == [""]
   add(tab, "12:45:00")
   expect verdict(tab) == ["Held", "Accept 3:45:00"]
 }
@@ -99,6 +106,29 @@ test "a time that can't be used is refused, with a message that goes when they t
   expect verdict(tab) == ["No finish"] and go_to_sheet(tab) == ""
 }
 
+test "the due time isn't added as it stands, but the same time is if the crew types it" {
+  tab = open_ann()
+  if each(true, false) { tab.click("Add") } else { tab.press_in(box, "enter") }
+  expect messages(tab) == [
+    "That's only an estimate. Type the time from the video or the stopwatch, even if it's the same.",
+  ]
+  expect verdict(tab) == ["No finish"] and backup_rows(tab).is_empty()
+  add(tab, "12:30:55")
+  expect verdict(tab) == ["Held", "Accept 3:29:55"]
+}
+
+// From the gun, she's due at 12:30:58.5.
+test "the box follows the due time as passages are struck out, until the crew types in it" {
+  tab = open_ann(clocks: "F,8:59:30,9:00:00")
+  tab.click("Strike out S at 09:01:00.0")
+  expect due_and_box(tab) == ["Due at about 12:30:58", "12:30:58"]
+  tab.click("Strike out K at 12:20:00.0")
+  expect due_and_box(tab) == [""]
+  tab.type(box, "12:33:00")
+  tab.click("Restore K at 12:20:00.0")
+  expect due_and_box(tab) == ["Due at about 12:30:58", "12:33:00"]
+}
+
 test "a time follows the sheet's own columns, and changes nobody else's" {
   tab = open_ann(backups: "time;bib 12:32:00;2")
   add(tab, "12:31:00")
@@ -111,6 +141,9 @@ test "a time follows the sheet's own columns, and changes nobody else's" {
 
 test "a time is typed by the backup timer's clock" {
   tab = open_ann(clocks: "Backup,8:59:30,9:00:00")
+  expect due_and_box(tab) == ["Due at about 12:30:55", ""]
+  tab.click("Add")
+  expect messages(tab) == ["Type their finish time, from the video or the stopwatch."]
   add(tab, "12:30:40")
   expect verdict(tab) == ["Held", "Accept 3:30:10"]
 }
@@ -120,6 +153,7 @@ test "striking out a time brings the box back, and adding one never undoes a str
   add(tab, "12:31:00")
   tab.click("Strike out the backup time 12:31:00")
   expect verdict(tab) == ["No finish"] and messages(tab).is_empty()
+  expect tab.value(box) == "12:30:55"
   add(tab, "12:31:00.0")
   expect verdict(tab) == ["No finish"]
   expect messages(tab) == ["That time is struck out. To use it, restore it below."]
@@ -131,13 +165,12 @@ test "striking out a time brings the box back, and adding one never undoes a str
 
 test "closing the drawer drops what wasn't added" {
   tab = open_ann()
-  before = tab.value(box)
   tab.type(box, "12:33:00")
   if each(true, false) { tab.click("Close") } else { tab.press("escape") }
   open_runner(tab, "Bea")
-  expect tab.value(box) == before
+  expect tab.value(box) == "12:30:55"
   switch_to(tab, "Ann")
-  expect tab.value(box) == before and go_to_sheet(tab) == ""
+  expect tab.value(box) == "12:30:55" and go_to_sheet(tab) == ""
 }
 
 test "two tabs that are typing at once each add their own time" {

@@ -29,7 +29,7 @@ pub view RunnerSheet(bib: Str, course: Course) {
       <Doubts track={outcome.track.value} course={course}/>
       <Ruling outcome={outcome}/>
       if outcome.status is :no_finish | :not_seen {
-        <BackupBox key={bib} track={outcome.track.value}/>
+        <BackupBox key={bib} track={outcome.track.value} course={course}/>
       }
       <RunnerChart track={outcome.track} course={course}/>
       <RunnerKey/>
