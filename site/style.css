@@ -77,8 +77,10 @@ dialog.runner { width: min(50rem, 100vw); max-width: 100vw }
 .runner-heading { display: flex; align-items: center; gap: 0.75rem }
 .runner-heading hgroup { flex: 1; min-width: 0 }
 .runner-heading .bib { font-size: 1.3rem }
+.deciding { outline: none }
 .backup-box { display: flex; flex-flow: row wrap; align-items: end; gap: 0.5rem }
 .backup-box label { flex: 0 1 11rem }
+.backup-box button { align-self: end }
 .backup-box .due { padding-block: 0.4rem; color: var(--muted-foreground) }
 .backup-box p { flex-basis: 100%; margin: 0 }
 

@@ -1,6 +1,7 @@
 import test_tabs { BrowserTab, css, open_tab, wait }
 import ../helpers {
-  backup_rows, open_race, open_runner, open_sheet, places, race_with_backups, to_40k, verdict,
+  backup_rows, open_race, open_runner, open_screen, open_sheet, places, race_with_backups, to_40k,
+  verdict,
 }
 import ../sheets/sheet { Sheets }
 
@@ -61,6 +62,8 @@ test "Enter adds a time too, and someone with no start is timed from the gun" {
   expect verdict(tab) == ["Held", "Accept 3:31:30"]
   expect tab.texts(css(".runner .doubts li"))
     .has("No start after their gun, so they're timed from the gun.")
+  tab.press("tab")
+  expect tab.is_focused("Accept Bea")
 }
 
 test "someone who stopped early or was never seen can be given a time" {
@@ -183,4 +186,18 @@ test "two tabs that are typing at once each add their own time" {
   tab.click("Add")
   wait(1s)
   expect go_to_sheet(other) == "2,12:32:00\n1,12:31:00"
+}
+
+test "on the sample, an added time clears the decisions as any change does, and a refusal doesn't" {
+  set_time_limit(120s)
+  cleared = "The sample's decisions and strikes were cleared."
+  tab = open_tab("/")
+  open_screen(tab, "Review")
+  tab.click("Disqualify Tess Novak")
+  tab.click("See who")
+  tab.click("Leila Jansen")
+  add(tab, "noon")
+  expect not tab.is_visible(cleared)
+  add(tab, "11:45:00")
+  expect verdict(tab) == ["Held", "Accept 2:44:24"] and tab.is_visible(cleared)
 }

@@ -27,10 +27,13 @@ pub view RunnerSheet(bib: Str, course: Course) {
       <Heading outcome={outcome} entry={entry}/>
       <Places entry={entry}/>
       <Doubts track={outcome.track.value} course={course}/>
-      <Ruling outcome={outcome}/>
-      if outcome.status is :no_finish | :not_seen {
-        <BackupBox key={bib} track={outcome.track.value} course={course}/>
-      }
+      // This takes the focus when the box goes, so that Accept is the next stop.
+      <div class="stack deciding" tabindex="-1">
+        <Ruling outcome={outcome}/>
+        if outcome.status is :no_finish | :not_seen {
+          <BackupBox key={bib} track={outcome.track.value} course={course}/>
+        }
+      </div>
       <RunnerChart track={outcome.track} course={course}/>
       <RunnerKey/>
       <h3>"Splits"</h3>
