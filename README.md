@@ -24,8 +24,9 @@ It opens on a made-up marathon. Choose **Time your own race**, and paste or drop
 
 **Steps** shows what each step did, and has the settings. **Review** has the held finishes, to accept
 or disqualify. **Results** and **Age groups** have the places, and **Exceptions** lists missed
-checkpoints and impossible paces. Click any runner for their splits, or to strike out a passage or a
-backup time. The lists export as CSV, and the whole race saves to a file.
+checkpoints and impossible paces. Click any runner for their splits, to strike out a passage or a
+backup time, or to add a backup time if they have no finish. The lists export as CSV, and the whole
+race saves to a file.
 
 You can also paste over the sample. The first change to any of its sheets clears the decisions and
 strikes that were made on it, and the page says so if there were any. The settings and the name stay.
@@ -162,6 +163,9 @@ These are proved for every race, from the sheets as they were read to the rows o
   doubts that it has now. If it gave up a passage, that's one of them.
 - **A finish that a backup time disagrees with is official only if someone accepted it with that
   doubt.** The doubts name each backup time that's beyond the tolerance and isn't struck out, and no other.
+- **A time that's typed in a drawer is taken just when it can be read and is after that runner's gun,**
+  once it's corrected as a line of the sheet would be. All of the sheet's old text then stays at its
+  start, with nothing joined to its last line.
 - **Equal times after rounding share a rank.** Overall, by gender and by age group, a place is one more
   than the number of faster official finishers, each counted once.
 - **The lists have those places and times.** The results have every runner once, the official ones
@@ -183,6 +187,11 @@ These are only tested.
   up some passage is checked on every call.
 - That a repeated backup line counts once, that the lines' order doesn't affect an acceptance, and what
   a drawer says of each backup time.
+- That a time from a drawer reads back as that runner's alone, counts as the same line typed into the
+  sheet would, and leaves the other lines meaning what they did. Generated sheets mix headers,
+  separators and line endings, and have bibs that need quotes.
+- Who has the box, the due time, and that it isn't added unless the crew types it. The proof about
+  estimates begins at the sheets, so it can't see where a backup time came from.
 - That a runner with no finish is given every doubt that applies.
 - That the sample's decisions are cleared by a change to its sheets, and that yours never are.
 - Saving, noticing a saved race that can't be read, and all that the page draws, including the wording
