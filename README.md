@@ -111,7 +111,13 @@ The limit is that the page can't tell a due time that someone retypes from one t
 
 ## The rules, and what's proved
 
-These are proved for every race, from the sheets as they were read to the rows of the lists.
+These are proved for every race, from the sheets as they were read to the rows of the lists. Reading
+the sheets and saving them are only tested, so no proof would notice a column that was misread or a
+line that was lost.
+
+A *passage* is one burst of a runner's reads on one mat, and their *route* is the passages that were
+accepted for checkpoints. A *doubt* is a reason to hold a finish. A pace is *possible* if it's within
+the limits on Steps, which are 2:30 and 15:00 a kilometer at first.
 
 - **A runner's accepted times always increase along the course,** and none is before their wave's gun.
 - **No read serves two checkpoints, or two runners.** An accepted read is from that checkpoint's mat,
@@ -119,27 +125,28 @@ These are proved for every race, from the sheets as they were read to the rows o
   the same bib.
 - **A runner gets all of their reads, and no others.** A read goes to whoever was last given its chip,
   unless they've been given another since. Each is in just one of their passages, which ends only when
-  the mat is silent for longer than the gap, and is set aside only if it's struck out.
+  the mat is silent for longer than the burst gap, and is set aside only if it's struck out.
 - **A read's time is the pasted one, corrected by its own mat's clock.** The drift is even between two
   checks, and beyond them the nearest one's error holds.
 - **An estimate never supplies an official finish.** An official time runs from the last read at the
   start, or the gun, to the first read of the finish's passage or to the backup time that supplied
-  it, and is rounded as the settings say.
-- **The route chosen is the best there is,** by the order given below, whose last part is the least
-  sum of each leg's time squared over its length. If a runner's passages allow every checkpoint at a
-  possible pace, they get such a route, and only an earlier finish, a doubtful start or a backup time
-  that disagrees can hold them.
-- **A wander back doesn't become the finish of a whole run.** If a runner's passages allow every
-  checkpoint at a possible pace, a route that finishes any later has a doubt, even on a loop or on laps.
+  it, and is rounded as the settings say. The proof can't tell where a backup time came from, so an
+  estimate that's entered as one counts like any other.
+- **The route chosen is the best there is,** by the order under "Where the brief was silent". If that
+  route has no finish, the rules above for finding one may then change it. If a runner's passages allow
+  every checkpoint at a possible pace, they get such a route, and only an earlier finish, a doubtful
+  start or a backup time that disagrees can hold them.
+- **A wander back after a whole run isn't official without a review.** If a runner's passages allow
+  every checkpoint at a possible pace, any later finish has a doubt. On a loop or on laps, the wander
+  back may still be the time that's offered to accept. This says nothing of someone whom a mat missed.
 - **A clean run is official.** A runner who was read just once at each checkpoint, from their gun on
   and at a possible pace, is timed by those reads, and is official unless they're disqualified. That
   supposes that none is struck out, and that two on one mat are more than the gap apart. The two
   exceptions are a doubtful start and a backup time that disagrees, and they can have no other doubt.
 - **A doubtful start gives no official time unless someone accepted it.**
-- **Every doubt is true, and a finish has all of its doubts.** A missed checkpoint is one with no
-  accepted time, though its mat may have a read that didn't fit. The exceptions have a row for each
-  missed checkpoint and impossible pace among the doubts, and no others. That a card names such a read,
-  if it's from between their start and finish, is only tested.
+- **Every doubt is true, and a finish has all of its doubts.** "Missed" means only that a checkpoint has
+  no accepted time. Its mat may have a read that didn't fit, or that was taken for another lap. The
+  exceptions have a row for each missed checkpoint and impossible pace among the doubts, and no others.
 - **A doubtful finish is held.** It's official only if someone accepted it, with the same times and
   doubts that it has now. A finish with no doubts is official unless it's disqualified.
 - **Only two kinds of finish are accepted together,** and only after a warning. Neither has an
@@ -149,10 +156,11 @@ These are proved for every race, from the sheets as they were read to the rows o
     checkpoint's mat has no unused passage of theirs that began between their start and finish, unless
     it's struck out.
   - Someone with a backup finish was read at every other checkpoint, and gave up no passage.
-- **A finish at a possible pace isn't lost.** If one of a runner's passages fits the rule above for a
-  finisher who walks back, their route has a finish. A recovered one is the earliest that fits, and is
-  official only if someone accepted it. A route that was chosen with a finish stays as it is. A lone
-  start becomes a finish just when the rule above says, and then every other checkpoint is missed.
+- **An unused passage over the finish mat, at a possible pace, gives a finish to a runner who has none.**
+  It's the earliest that fits the rule for a finisher who walks back, and is official only if someone
+  accepted it. A route that was chosen with a finish stays as it is. A lone start becomes a finish just
+  when the rule above says, and then every other checkpoint is missed. A real finish can still be lost
+  on laps: if the mat misses one lap, the finish may be taken for the lap before.
 - **A runner gets the backup times for their bib, and no others,** corrected by the checks under the
   name Backup, in the same way as a read.
 - **A backup time never replaces a finish that the mats give,** and changes nothing on that route. If
@@ -163,9 +171,9 @@ These are proved for every race, from the sheets as they were read to the rows o
   doubts that it has now. If it gave up a passage, that's one of them.
 - **A finish that a backup time disagrees with is official only if someone accepted it with that
   doubt.** The doubts name each backup time that's beyond the tolerance and isn't struck out, and no other.
-- **A time that's typed in a drawer is taken just when it can be read and is after that runner's gun,**
-  once it's corrected as a line of the sheet would be. All of the sheet's old text then stays at its
-  start, with nothing joined to its last line.
+- **A time that's typed in a drawer is refused just when it can't be read or isn't after that runner's
+  gun,** once it's corrected as a line of the sheet would be. Adding it changes no line of the sheet as
+  that tab has it, but can lose a line that another tab is still saving.
 - **Equal times after rounding share a rank.** Overall, by gender and by age group, a place is one more
   than the number of faster official finishers, each counted once.
 - **The lists have those places and times.** The results have every runner once, the official ones
@@ -173,8 +181,8 @@ These are proved for every race, from the sheets as they were read to the rows o
   own finishers. An exported row has the same places and time, and only measured splits. Its source is
   Backup just when an official finish is a backup time, Mat for any other, and blank if there's none.
 
-The proofs say nothing of a call that panics, as on a number too large for 64 bits. The one about the
-warning relies on Stet's experimental model of a page.
+The proofs say nothing of a step that stops with an error, as on a number too large for 64 bits. The
+one about the warning before finishes are accepted together relies on Stet's experimental model of a page.
 
 These are only tested.
 
@@ -183,15 +191,15 @@ These are only tested.
 - That the page hands each step the last one's answer and the crew's settings, and records decisions.
 - The estimates, the counts on Steps, the exceptions' other columns and their exports, and what a held
   finish would change if it were accepted.
-- That the read named after a recovered or supplied finish is the first. That a recovered finish gave
-  up some passage is checked on every call.
+- That a card names a read from mid-race that didn't fit, and that the read it names after a recovered
+  or supplied finish is the first. That a recovered finish gave up some passage is checked on every call.
 - That a repeated backup line counts once, that the lines' order doesn't affect an acceptance, and what
   a drawer says of each backup time.
-- That a time from a drawer reads back as that runner's alone, counts as the same line typed into the
-  sheet would, and leaves the other lines meaning what they did. Generated sheets mix headers,
-  separators and line endings, and have bibs that need quotes.
-- Who has the box, the due time, and that it isn't added unless the crew types it. The proof about
-  estimates begins at the sheets, so it can't see where a backup time came from.
+- That a time from a drawer is really added, reads back as that runner's alone, counts as the same line
+  typed into the sheet would, and leaves the other lines meaning what they did. Generated sheets mix
+  headers, separators and line endings, and have bibs that need quotes.
+- Who has the Backup time box, the due time, and that it's refused until someone types in the box. Any
+  typing will do, even a space.
 - That a runner with no finish is given every doubt that applies.
 - That the sample's decisions are cleared by a change to its sheets, and that yours never are.
 - Saving, noticing a saved race that can't be read, and all that the page draws, including the wording
@@ -203,7 +211,8 @@ These are only tested.
 - A start is timed by the last read of its burst, and any other checkpoint by the first.
 - The route that uses the most passages wins, so a checkpoint is never given up to hide an impossible
   pace. Then come the fewest impossible legs, the fewest skipped checkpoints, and the latest start,
-  earliest finish and evenest pace. Only a finisher who walks back, as above, gives any up after that.
+  earliest finish and evenest pace, which together are the least sum of each leg's time squared over
+  its length. Only a finisher who walks back, or a backup finish, gives any up after that.
 - A finish is also held if the finish mat saw the runner earlier in their race, or by their start at a
   time when they could already have run there. On a loop, that start may be their real finish. Strike
   out what came afterwards, and they get their real time.
