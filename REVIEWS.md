@@ -94,3 +94,70 @@ and she's read at S 9:01:00, H 10:45:00 and K 12:20:00, unless it says otherwise
 
 These gaps behaved as README.md says, and each was held for review: a stray read as a finish, a late
 start on a one-mat 5K, and two crossings within the burst gap.
+
+## 2027-01-09, a second review, at 911330f
+
+The code is as it was, so the bugs above still stand. I drove the built page in Chromium. That review
+compared the page with README.md's rules, so I compared it with what runners really did: 21,000 of them
+on 14 courses, with missed mats, warm-ups, wanders, dropouts and wrong waves. That found bug 1. Its only
+other wrong official times were wanders back after a missed finish, which is a gap above.
+
+Nothing went wrong with byte order marks, names that look like formulas or HTML, a paste that has a
+picture with it as a spreadsheet's does, sorting and filtering, a cut-off race file, saving and opening
+a 21 MB race, a frozen tab, the Back button, or reloading just after a change. The slowest of 30,000
+swaps, 2,000 waves, a 4 MB paste and 60 chips left by a mat all day took 13 seconds.
+
+Unless a case says otherwise, the settings are the defaults and the gun is at 9:00:00.
+
+### Bugs, worst first
+
+**1. Where the start mat is also a lap mat, a missed start halves a runner's time, and the one-split
+button makes it official.** The course is `Start,0,S`, `Half,21.1,S` and `Finish,42.195,F`. S misses
+Ann's start, and she's read at S 11:15:00 and F 13:30:00. Bea is read at S 9:00:10 and F 12:30:00. On
+Review, press "Accept the 2 that missed only one split".
+
+- Right: Ann is held in 4:30:00 with her start missed, or her card says that her start is in doubt and
+  the button leaves her out. The read came 2:15:00 after her gun, just when she was due at Half.
+- Seen: her card says only "No read at Half" and offers 2:15:00, and the button makes her the winner.
+  The same happens with no read missed, if she's entered in a 9:20:00 wave and starts at 9:00:10. Other
+  generated runners gained 7 minutes from an opening loop, and 43 on four laps. README.md says that a
+  late start on such a mat changes nothing, but not that it comes to this.
+
+**2. Someone who goes with an earlier wave can win by their wander back, with no review.** The course is
+`Start,0,L` and `Finish,5,L`, and the waves are A at 9:00:00 and B at 9:10:00. Ann is entered in B but
+goes with A. L reads her start at 9:00:10, her finish at 9:22:00 and a wander back at 9:37:00. Bea, in A,
+is read at 9:00:05 and 9:18:00.
+
+- Right: Ann is held, as she is with the same reads if she's entered in A. She ran 21:50, no mat missed
+  her, and README.md says that a wander back after a whole run isn't official without a review.
+- Seen: Ann is first and official in 15:00, from her finish to her wander back, ahead of Bea's 17:55.
+  Review says "Nothing to review". Without the wander back she's "No finish", and neither Review nor
+  her drawer says to check her wave.
+
+**3. Changing the burst gap undoes part of a strike, or spreads it to a real finish.** The course is
+`Start,0,S` and `Finish,5,F`. Ann is read at S 9:00:10, and by mistake at F 9:15:00 and 9:15:15, which
+are one passage. Strike it out, so that she's "No finish". Then set the gap on Steps to 10 seconds.
+
+- Right: she's still "No finish", or is held. The crew struck out both of those reads.
+- Seen: she's first and official in 15:05, by the second of them, with nothing to review.
+- The other way round, she's read at F 9:20:00 and 9:20:40. Strike out the second, and she's official in
+  19:50. Set the gap to 60, and she's "No finish", and on neither Review nor Exceptions.
+
+### Gaps and choices, for the owner to decide
+
+I tried each of these. README.md gives the rule behind all but the last.
+
+- **A second read at the start mat shortens a race, with no doubt.** Ann is read at S 9:01:00, at S
+  again at 9:30:00 as the course passes near it, at H (21.1 km) 10:45:00 and at F 12:31:00. The latest
+  start wins, so she's official in 3:01:00, and not 3:30:00.
+- **A Date column is ignored with no warning.** Under `Mat,Chip,Date,Time`, a test read at S at 9:06:00
+  the day before turns a 5K from 9:00:10 to 9:25:00 into an official 19:00.
+- **A swap can take a chip from another runner with no warning.** With the mistyped swap `1,2,`, bib 1
+  is official in bib 2's time. Bib 2 is "Not seen", and isn't on Review. The Runners sheet refuses the
+  same clash.
+- **One wrong file can lock a sheet.** Add a 1.3 MB file of reads to Backup times by mistake. The sheet
+  can no longer be edited, and the only way to take the file out is Clear, which takes the typed times too.
+- **Decisions that are made at once in two tabs can erase each other.** With 40,000 runners, I struck
+  out a passage in one tab and disqualified someone in another, up to 0.6 seconds later. One of the two
+  was shown and then lost, with no message, in 7 of 8 tries. A second apart, both were always kept, so
+  one person is unlikely to meet this.
