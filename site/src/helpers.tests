@@ -113,6 +113,12 @@ pub fn places(tab: BrowserTab) -> List<Text> {
   })
 }
 
+// The warnings above the results.
+pub fn warnings(tab: BrowserTab) -> List<Text> {
+  open_screen(tab, "Results")
+  tab.texts(css(".notice.warning p"))
+}
+
 pub fn open_runner(tab: BrowserTab, name: Str) {
   tab.click(css(".results .runner-link", text: name))
 }

@@ -1,5 +1,5 @@
 import test_tabs { BrowserTab, css, wait }
-import ../helpers { open_race, open_sheet, places, race_with, small_race }
+import ../helpers { open_race, open_sheet, places, race_with, small_race, warnings }
 import ../sheets/sheet { Sheets }
 
 with test_tabs
@@ -129,4 +129,68 @@ test "backup times are optional, and are edited and saved like the other sheets"
   tab.type("Backup times sheet", "139,12:31:00\n139,12:31:00")
   wait(1s)
   expect tab.texts(css(".sheet-label small")).last() == "1 time"
+}
+
+// Chip 101 runs 25:00, and chip 102 runs 20:00.
+fn open_runners(runners: Str) -> BrowserTab {
+  open_race(Sheets {
+    course: "Start,0,S\nFinish,5,F",
+    waves: "All,9:00:00",
+    runners,
+    reads: "S,101,9:00:00\nS,102,9:00:00\nF,101,9:25:00\nF,102,9:20:00",
+  })
+}
+
+fn unused_in(tab: BrowserTab, title: Str) -> List<Text> {
+  open_sheet(tab, title)
+  tab.texts(css(".unused-titles"))
+}
+
+const crossed_chips = "101,Ann,F,30,All,102\n102,Bea,F,31,All,101"
+
+test "a chip column under another title is named, and the results say that they go by bibs" {
+  tab = open_runners("Bib,Name,Gender,Age,Wave,Chip ID\n{crossed_chips}")
+  expect places(tab) == ["1 Bea 20:00", "2 Ann 25:00"]
+  expect warnings(tab) == [
+    "A header of the Runners sheet has no chip column, so these results are going by bibs. "
+      + "Its title “Chip ID” isn't used.",
+  ]
+  tab.click("Check the header")
+  expect tab.texts(css(".unused-titles")) == ["The title “Chip ID” isn't used."]
+
+  tab.type("Runners sheet", "Bib,Name,Gender,Age,Wave,Chip\n{crossed_chips}")
+  expect places(tab) == ["1 Ann 20:00", "2 Bea 25:00"]
+  expect warnings(tab).is_empty() and unused_in(tab, "Runners").is_empty()
+}
+
+test "the results name every unused title, and each column that's missing" {
+  tab = open_runners("Bib,Name,M/F,Age on day,Wave,Chip\n{crossed_chips}")
+  expect places(tab) == ["1 Ann 20:00", "2 Bea 25:00"]
+  expect warnings(tab) == [
+    "A header of the Runners sheet has no gender or age column. "
+      + "Its titles “M/F” and “Age on day” aren't used.",
+  ]
+}
+
+test "the results warn only of a header that has both an unused title and a missing column" {
+  clubs = "101,Ann,F,30,Harriers\n102,Bea,F,31,Striders"
+  var tab = open_runners("Bib,Name,Gender,Age,Club\n{clubs}")
+  expect places(tab) == ["1 Bea 20:00", "2 Ann 25:00"]
+  expect warnings(tab).map(it => it.contains("going by bibs")) == [true]
+
+  tab = open_runners("Bib,Name,Gender,Age,Club,Chip\n{clubs}")
+  expect places(tab) == ["1 Bea 20:00", "2 Ann 25:00"] and warnings(tab).is_empty()
+  expect unused_in(tab, "Runners") == ["The title “Club” isn't used."]
+
+  tab = open_runners("Bib,Name\n101,Ann\n102,Bea")
+  expect places(tab) == ["1 Bea 20:00", "2 Ann 25:00"] and warnings(tab).is_empty()
+  expect unused_in(tab, "Runners").is_empty()
+}
+
+test "any sheet names a title that it doesn't use, and its lines still count" {
+  dated = "S,1,2027-01-09,9:00:00\nF,1,2027-01-09,9:25:00"
+  sheets = race_with([""], course: "Start,0,S\nFinish,5,F")
+  tab = open_race(Sheets { ..sheets, reads: "Mat,Chip,Date,Time\n{dated}" })
+  expect places(tab) == ["1 Ann 25:00"] and warnings(tab).is_empty()
+  expect unused_in(tab, "Reads") == ["The title “Date” isn't used."]
 }
