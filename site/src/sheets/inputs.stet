@@ -5,10 +5,16 @@ import ../rules/tracking { Race }
 import ./parse {
   parse_backups, parse_clocks, parse_course, parse_reads, parse_runners, parse_swaps, parse_waves,
 }
-import ./sheet { Problem, Sheet, Sheets }
+import ./sheet { Header, Problem, Sheet, Sheets }
 
 // How one sheet fared. `rows` counts those that could be read.
-pub data Report { key sheet: Sheet, rows: Int, problems: List<Problem>, is_optional: Bool = false }
+pub data Report {
+  key sheet: Sheet,
+  rows: Int,
+  problems: List<Problem>,
+  headers: List<Header> = [],
+  is_optional: Bool = false,
+}
 
 pub fn Report.is_missing(self) -> Bool { @rows == 0 and @problems.is_empty() and not @is_optional }
 

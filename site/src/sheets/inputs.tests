@@ -1,3 +1,4 @@
+import random
 import ../rules/times { clock_text, hour, parse_time }
 import ../rules/tracking { Policy, track_race }
 
@@ -145,4 +146,48 @@ test "the backup timer's clock is checked like a mat's" {
 test "the reads may be empty only if there's a backup time" {
   expect stoppers(Sheets { ..small, reads: "", backups: "1,9:40:00" }).is_empty()
   expect stoppers(Sheets { ..small, reads: "", backups: each("", "2,9:40:00") }) == [:reads]
+}
+
+// Each sheet's titles, with a cell that suits each. Some are a second name for the same column.
+table titled_cells(sheet: Sheet) -> Str {
+  :course  => "checkpoint=Start km=0 mat=A distance=0 reader=A"
+  :waves   => "wave=All gun=9:00:00 time=9:00:00"
+  :runners => "bib=1 name=Ada gender=F age=30 wave=All chip=C1 sex=F tag=C1"
+  :reads   => "mat=A chip=1 time=9:00:00 reader=A tag=1"
+  :swaps   => "bib=1 chip=C2 time=9:10:00 tag=C2"
+  :clocks  => "mat=A shown=9:00:00 actual=9:00:05 reader=A"
+  :backups => "bib=1 time=9:40:00"
+}
+
+fn read_with(sheet: Sheet, titles: [Text], cells: [Text]) -> Inputs {
+  rest = if sheet == :course { "\n{sheet.header}\nFinish,10,A" } else { "" }
+  read_inputs(small.with_text(sheet, "{titles.join(",")}\n{cells.join(",")}{rest}"))
+}
+
+// This knows nothing of how titles are matched. A column is used if spoiling its cell matters.
+test "every column of any sheet either counts, or has its title named as unused" (
+  sheet: Sheet,
+  seed: u32,
+) {
+  var rng = random.new(seed), columns = List<(Text, Text)>()
+  for at, pair in "{titled_cells(sheet)} Club=x M/F=F Chip_ID=C3".words().list() {
+    (title, some(cell)) = pair.cut('=') else panic("each title has a cell")
+    for _ in 0..(if at < sheet.required { 1 + rng.below(2) } else { rng.below(3) }) {
+      columns.push((if rng.chance(0.5) { title.upper_ascii() } else { title }, cell))
+    }
+  }
+
+  rng.shuffle(edit columns)
+  (titles, cells) = (columns.map(it => it.0), columns.map(it => it.1))
+  inputs = read_with(sheet, titles, cells)
+  expect inputs.race is not none and inputs.reports.all(it => it.problems.is_empty())
+
+  var ignored = List<Text>()
+  for at, title in titles {
+    var spoiled = copy cells
+    spoiled[at] = "?"
+    if read_with(sheet, titles, spoiled) == inputs { ignored.push(title) }
+  }
+
+  expect inputs.reports[Int(sheet)].headers.flat_map(it => it.unused) == ignored
 }

@@ -20,6 +20,9 @@ pub fn Sheet.columns(self) -> List<Text> {
 // Something that's wrong with a line, or with the whole sheet if there's no line.
 pub data Problem { line: Int?, message: Text }
 
+// A header line's titles that aren't used, and the sheet's columns that it has no title for.
+pub data Header { unused: List<Text>, missing: List<Text> }
+
 // All that could be read from a sheet, and what was wrong with the rest.
 pub data Parsed<T> { value: T, problems: List<Problem> }
 
