@@ -22,6 +22,11 @@ It opens on a made-up marathon. Choose **Time your own race**, and paste or drop
 | Mat clocks | `mat, shown, actual` | Optional. One check shifts a clock, and two correct its drift. A repeat counts once. |
 | Backup times | `bib, time` | Optional. Finish times from a stopwatch or a video. A repeat counts once. |
 
+Under a header line, the columns can be in any order. Each sheet names the titles in its headers that
+it doesn't use. If a Runners header has such a title, and also lacks gender, age or chip, the results
+warn too. They name those titles and columns, and say that they're going by bibs if it lacks the chip.
+No title is guessed at, and no line is left out for this. A column with a blank title isn't mentioned.
+
 **Steps** shows what each step did, and has the settings. **Review** has the held finishes, to accept
 or disqualify. **Results** and **Age groups** have the places, and **Exceptions** lists missed
 checkpoints and impossible paces. Click any runner for their splits, to strike out a passage or a
@@ -188,6 +193,8 @@ These are only tested.
 
 - Reading the sheets into a race, where its day begins, and an export's header and quoting. Generated
   races go from text to the exported file, and are compared with what their runners really did.
+- That a column either counts or has its title named as unused, on generated headers for every sheet,
+  and when the results warn of one.
 - That the page hands each step the last one's answer and the crew's settings, and records decisions.
 - The estimates, the counts on Steps, the exceptions' other columns and their exports, and what a held
   finish would change if it were accepted.

@@ -22,6 +22,7 @@ main h2 { margin: 0; font-size: 1.25rem }
 .section-heading { display: flex; flex-wrap: wrap; align-items: center; justify-content: space-between; gap: 0.75rem }
 .notice { display: flex; flex-wrap: wrap; align-items: center; justify-content: space-between }
 .notice p { flex: 1 1 18rem }
+.notice p, .unused-titles { overflow-wrap: anywhere }
 
 .masthead { padding-top: 1.5rem; background: var(--ink); color: var(--foreground) }
 .masthead-top { display: flex; flex-wrap: wrap; align-items: end; justify-content: space-between; gap: 0.75rem 2rem }

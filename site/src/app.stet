@@ -5,7 +5,7 @@ import widgets/toasts
 import ./desk
 import ./navigation { Screen }
 import ./views/exception_lists { Exceptions }
-import ./views/notices { LeftOutLines, NoResultsYet, UnmatchedReads, UnreadableRace }
+import ./views/notices { DoubtfulHeaders, LeftOutLines, NoResultsYet, UnmatchedReads, UnreadableRace }
 import ./views/podiums { AgeGroups }
 import ./views/race_menus { ExportMenu, RaceBar, SampleNotice }
 import ./views/results { Results }
@@ -80,6 +80,7 @@ view CurrentScreen() {
     <SheetScreen/>
   } else if desk.course is some(course) {
     <LeftOutLines/>
+    <DoubtfulHeaders/>
     <UnmatchedReads/>
     match navigation.screen {
       :review => <Review course={course}/>

@@ -15,6 +15,18 @@ pub fn leg_name(leg: Leg, course: Course) -> Text {
   "{course.name(leg.from)} to {course.name(leg.to)}"
 }
 
+// Writes "a", "a or b", or "a, b or c".
+pub fn list_text(items: [Text], joiner: Str) -> Text {
+  if items.size < 2 { return items.join("") }
+  "{items[..items.size - 1].join(", ")} {joiner} {items[items.size - 1]}"
+}
+
+// Ends a sentence such as "The title “Club” isn't used."
+pub fn unused_text(titles: [Text]) -> Text {
+  named = list_text(titles.map(it => "“{it}”"), "and")
+  if titles.size == 1 { "title {named} isn't used." } else { "titles {named} aren't used." }
+}
+
 pub fn explain(doubt: Doubt, track: Track, course: Course) -> Text {
   match doubt {
     :missed(at) if at == start => explain_missed_start(track, course)

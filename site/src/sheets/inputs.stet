@@ -5,21 +5,38 @@ import ../rules/tracking { Race }
 import ./parse {
   parse_backups, parse_clocks, parse_course, parse_reads, parse_runners, parse_swaps, parse_waves,
 }
-import ./sheet { Header, Problem, Sheet, Sheets }
+import ./sheet { Header, Parsed, Problem, Sheet, Sheets }
 
 // How one sheet fared. `rows` counts those that could be read.
 pub data Report {
   key sheet: Sheet,
   rows: Int,
   problems: List<Problem>,
-  headers: List<Header> = [],
-  is_optional: Bool = false,
+  headers: List<Header>,
+  is_optional: Bool,
+}
+
+fn Report.of<T>(sheet: Sheet, parsed: Parsed<T>, rows: Int, is_optional: Bool = false) -> Report {
+  Report { sheet, rows, problems: parsed.problems, headers: parsed.headers, is_optional }
 }
 
 pub fn Report.is_missing(self) -> Bool { @rows == 0 and @problems.is_empty() and not @is_optional }
 
 pub fn Report.stops_results(self) -> Bool {
   if @problems.is_empty() { @is_missing() } else { @sheet.is_vital }
+}
+
+pub fn Report.unused_titles(self) -> List<Text> {
+  Set.of(@headers.flat_map(it => it.unused)).into_list()
+}
+
+// The headers of Runners whose unused titles may have been meant for a gender, an age or a chip,
+// with just those among their missing columns. A runner with no wave is refused, if it matters.
+pub fn Report.doubtful_headers(self) -> List<Header> {
+  if @sheet is not :runners { return [] }
+  @headers
+    .map(it => Header { ..it, missing: it.missing.filter(column => column != "wave") })
+    .filter(it => not it.unused.is_empty() and not it.missing.is_empty())
 }
 
 // There's a race to time unless one of the reports stops it.
@@ -36,28 +53,14 @@ pub fn read_inputs(sheets: Sheets) -> Inputs {
   backups = parse_backups(sheets.backups, runners.value)
   checks = clocks.value.values().sum(clock => clock.checks.size)
   reports: List<Report> = [
-    Report {
-      sheet: :course,
-      rows: course.value?.checkpoints.size else 0,
-      problems: course.problems,
-    },
-    Report { sheet: :waves, rows: waves.value.size, problems: waves.problems },
-    Report { sheet: :runners, rows: runners.value.size, problems: runners.problems },
+    Report.of(:course, course, course.value?.checkpoints.size else 0),
+    Report.of(:waves, waves, waves.value.size),
+    Report.of(:runners, runners, runners.value.size),
     // A backup time can supply a finish with no reads at all.
-    Report {
-      sheet: :reads,
-      rows: reads.value.size,
-      problems: reads.problems,
-      is_optional: not backups.value.is_empty(),
-    },
-    Report { sheet: :swaps, rows: swaps.value.size, problems: swaps.problems, is_optional: true },
-    Report { sheet: :clocks, rows: checks, problems: clocks.problems, is_optional: true },
-    Report {
-      sheet: :backups,
-      rows: backups.value.size,
-      problems: backups.problems,
-      is_optional: true,
-    },
+    Report.of(:reads, reads, reads.value.size, is_optional: not backups.value.is_empty()),
+    Report.of(:swaps, swaps, swaps.value.size, is_optional: true),
+    Report.of(:clocks, clocks, checks, is_optional: true),
+    Report.of(:backups, backups, backups.value.size, is_optional: true),
   ]
   if reports.any(it => it.stops_results()) { return Inputs { reports, race: none } }
 

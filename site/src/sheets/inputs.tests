@@ -191,3 +191,16 @@ test "every column of any sheet either counts, or has its title named as unused"
 
   expect inputs.reports[Int(sheet)].headers.flat_map(it => it.unused) == ignored
 }
+
+fn runners_report(text: Str) -> Report {
+  read_inputs(Sheets { ..small, runners: text }).reports[Int(Sheet.runners)]
+}
+
+test "each header is judged by its own titles, and a repeated or blank one adds nothing" {
+  whole = "bib,name,,sex,age,tag,Club"
+  expect runners_report("bib,name\n1,Ada\n{whole}\n2,Bo").doubtful_headers().is_empty()
+  report = runners_report("bib,name,Club,ID\n1,Ada\n{whole}\n2,Bo\nbib;name;Club;ID\n3;Cy")
+  expect report.unused_titles() == ["Club", "ID"] and report.rows == 3
+  expect report.doubtful_headers()
+    == [Header { unused: ["Club", "ID"], missing: ["gender", "age", "chip"] }]
+}

@@ -13,7 +13,7 @@ fn refuse(message: Str) -> never fails BadRow { fail BadRow { message } }
 
 pub fn parse_course(text: Str) -> Parsed<Course?> {
   var checkpoints = List<Checkpoint>()
-  var problems = for_each_row(:course, text, row => {
+  var (problems, headers) = for_each_row(:course, text, row => {
     next = Checkpoint { name: row.text(0, "name"), meters: meters_in(row), mat: row.code(2, "mat") }
     if checkpoints.last() is some(last) {
       if next.meters <= last.meters { refuse("It has to be further along than {last.name}.") }
@@ -28,7 +28,7 @@ pub fn parse_course(text: Str) -> Parsed<Course?> {
     problems.push(Problem { line: none, message: "The course needs a finish as well as a start." })
   }
 
-  Parsed { value: Course.of(checkpoints), problems }
+  Parsed { value: Course.of(checkpoints), problems, headers }
 }
 
 fn meters_in(row: Row) -> Int fails BadRow {
@@ -42,7 +42,7 @@ fn meters_in(row: Row) -> Int fails BadRow {
 
 pub fn parse_waves(text: Str) -> Parsed<List<Wave>> {
   var waves = List<Wave>()
-  problems = for_each_row(:waves, text, row => {
+  (problems, headers) = for_each_row(:waves, text, row => {
     (name, gun) = (row.text(0, "wave's name"), row.time(1))
     if wave_named(name, waves) is not none { refuse("There's already a wave {name}.") }
     waves.push(Wave { name, gun })
@@ -51,7 +51,7 @@ pub fn parse_waves(text: Str) -> Parsed<List<Wave>> {
   first = first_gun(waves.map(it => it.gun))
   for edit wave in waves { wave.gun = on_race_day(wave.gun, first) }
 
-  Parsed { value: waves, problems }
+  Parsed { value: waves, problems, headers }
 }
 
 fn wave_named(name: Str, waves: [Wave]) -> read Wave? {
@@ -62,7 +62,7 @@ pub fn parse_runners(text: Str, waves: [Wave]) -> Parsed<List<Runner>> {
   claim result.value.all_distinct(it => it.bib) and result.value.all_distinct(it => it.chip)
 
   var runners = List<Runner>(), bibs = Set<Text>(), bib_of_chip = Map<Text, Text>()
-  problems = for_each_row(:runners, text, row => {
+  (problems, headers) = for_each_row(:runners, text, row => {
     invariant every it in runners { bibs.has(it.bib) and bib_of_chip.has(it.chip) }
 
     runner = runner_in(row, waves)
@@ -76,7 +76,7 @@ pub fn parse_runners(text: Str, waves: [Wave]) -> Parsed<List<Runner>> {
     runners.push(runner)
   })
 
-  Parsed { value: runners, problems }
+  Parsed { value: runners, problems, headers }
 }
 
 fn runner_in(row: Row, waves: [Wave]) -> Runner fails BadRow {
@@ -119,18 +119,18 @@ pub fn parse_reads(text: Str) -> Parsed<List<Read>> {
   claim every it in result.value { not it.is_backup }
 
   var reads = List<Read>()
-  problems = for_each_row(:reads, text, row => {
+  (problems, headers) = for_each_row(:reads, text, row => {
     (mat, chip, shown) = (row.code(0, "mat"), row.code(1, "chip"), row.time(2))
     reads.push(Read { line: row.line, mat, chip, shown, time: shown })
   })
 
-  Parsed { value: reads, problems }
+  Parsed { value: reads, problems, headers }
 }
 
 pub fn parse_swaps(text: Str, runners: [Runner], gun: Millis) -> Parsed<List<Handover>> {
   bibs = Set.of(runners.map(it => it.bib))
   var swaps = List<Handover>()
-  problems = for_each_row(:swaps, text, row => {
+  (problems, headers) = for_each_row(:swaps, text, row => {
     (bib, chip) = (row.code(0, "bib"), row.code(1, "chip"))
     time = if row.cells[2].is_empty() { before_the_race } else { on_race_day(row.time(2), gun) }
     if not bibs.has(bib) { refuse("There's no bib {bib} among the runners.") }
@@ -141,13 +141,13 @@ pub fn parse_swaps(text: Str, runners: [Runner], gun: Millis) -> Parsed<List<Han
     swaps.push(Handover { bib, chip, time })
   })
 
-  Parsed { value: swaps, problems }
+  Parsed { value: swaps, problems, headers }
 }
 
 // The mats can only be checked once there's a course.
 pub fn parse_clocks(text: Str, course: Course?, gun: Millis) -> Parsed<Map<Text, Clock>> {
   var clocks = Map<Text, Clock>(), listed = Set<(Text, Millis, Millis)>()
-  problems = for_each_row(:clocks, text, row => {
+  (problems, headers) = for_each_row(:clocks, text, row => {
     (mat, shown, actual) = (row.code(0, "mat"), row.time(1), row.time(2))
     if mat != backup_timer and course?.has_mat(mat) == false {
       refuse("There's no mat {mat} on the course.")
@@ -164,7 +164,7 @@ pub fn parse_clocks(text: Str, course: Course?, gun: Millis) -> Parsed<Map<Text,
     if not clock.add(check) { refuse("This contradicts another check of {mat}'s clock.") }
   })
 
-  Parsed { value: clocks, problems }
+  Parsed { value: clocks, problems, headers }
 }
 
 pub fn parse_backups(text: Str, runners: [Runner]) -> Parsed<List<Read>> {
@@ -172,7 +172,7 @@ pub fn parse_backups(text: Str, runners: [Runner]) -> Parsed<List<Read>> {
 
   bibs = Set.of(runners.map(it => it.bib))
   var backups = List<Read>(), listed = Set<(Text, Millis)>()
-  problems = for_each_row(:backups, text, row => {
+  (problems, headers) = for_each_row(:backups, text, row => {
     // 24:30:00 repeats 0:30:00, and a strike has to name it whichever comes first.
     (bib, shown) = (row.code(0, "bib"), row.time(1) % day)
     if not bibs.has(bib) { refuse("There's no bib {bib} among the runners.") }
@@ -188,5 +188,5 @@ pub fn parse_backups(text: Str, runners: [Runner]) -> Parsed<List<Read>> {
     })
   })
 
-  Parsed { value: backups, problems }
+  Parsed { value: backups, problems, headers }
 }

@@ -3,7 +3,7 @@
 import csv
 import unicode
 import ../rules/times { Millis, parse_time }
-import ./sheet { Problem, Sheet }
+import ./sheet { Header, Problem, Sheet }
 
 // The cells are trimmed, and in the order of the sheet's columns.
 pub data Row { line: Int, cells: List<Text> }
@@ -18,11 +18,16 @@ fn usual_layout(columns: [Text]) -> Layout {
   Layout { positions: List.filled_by(columns.size, at => some(at)), width: columns.size }
 }
 
-// Calls `use_row` for each row, and returns a problem for each that it or the splitting refuses.
-pub fn for_each_row(sheet: Sheet, text: Str, use_row: fn(Row) fails BadRow) -> List<Problem> {
+// Calls `use_row` for each row. Returns a problem for each that it or the splitting refuses, and
+// the headers, with any that are alike given once.
+pub fn for_each_row(
+  sheet: Sheet,
+  text: Str,
+  use_row: fn(Row) fails BadRow,
+) -> (List<Problem>, List<Header>) {
   columns = sheet.columns()
   var layout = usual_layout(columns)
-  var problems = List<Problem>()
+  var problems = List<Problem>(), headers = Set<Header>()
   plain = with_line_feeds(text)
   for index, line in plain.lines() {
     if is_comment(line) { continue }
@@ -31,6 +36,7 @@ pub fn for_each_row(sheet: Sheet, text: Str, use_row: fn(Row) fails BadRow) -> L
       if cells.is_empty() { continue }
       if header_layout(cells, columns, sheet.required) is some(found) {
         layout = found
+        headers.add(layout.header(cells, columns))
       } else {
         use_row(Row { line: index + 1, cells: layout.arrange(cells) })
       }
@@ -39,7 +45,7 @@ pub fn for_each_row(sheet: Sheet, text: Str, use_row: fn(Row) fails BadRow) -> L
     }
   }
 
-  problems
+  (problems, headers.into_list())
 }
 
 // Returns the text with one more row at its end, whose cells are in the order of the sheet's
@@ -143,6 +149,19 @@ table other_name(column: Str) -> Str {
   "km"     => "distance"
   "gun"    => "time"
   else     => column
+}
+
+fn Layout.header(self, titles: [Text], columns: [Text]) -> Header {
+  var header = Header { unused: [], missing: [] }
+  for at, title in titles {
+    if not title.is_empty() and not @positions.has(at) { header.unused.push(title) }
+  }
+
+  for at, column in columns {
+    if @positions[at] is none { header.missing.push(column) }
+  }
+
+  header
 }
 
 fn Layout.arrange(self, cells: [Text]) -> List<Text> fails BadRow {

@@ -2,7 +2,7 @@ import random
 
 fn rows_in(text: Str, sheet: Sheet = :reads) -> List<Text> {
   var found = List<Text>()
-  problems = for_each_row(sheet, text, row => found.push("{row.line}: {row.cells.join("|")}"))
+  (problems, _) = for_each_row(sheet, text, row => found.push("{row.line}: {row.cells.join("|")}"))
   found + problems.map(it => "{it.line else 0}! {it.message}")
 }
 

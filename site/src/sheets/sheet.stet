@@ -24,7 +24,7 @@ pub data Problem { line: Int?, message: Text }
 pub data Header { unused: List<Text>, missing: List<Text> }
 
 // All that could be read from a sheet, and what was wrong with the rest.
-pub data Parsed<T> { value: T, problems: List<Problem> }
+pub data Parsed<T> { value: T, problems: List<Problem>, headers: List<Header> }
 
 pub data Sheets {
   course: Text = "",

@@ -3,6 +3,7 @@ import icons { Icon }
 import ../desk
 import ../navigation
 import ../sheets/inputs { Report }
+import ../wording { list_text, unused_text }
 
 pub view NoResultsYet() {
   <div class="empty">
@@ -34,6 +35,19 @@ pub view LeftOutLines() {
         "These results leave out {report.problems.size.with_noun("bad line")} of the {report.sheet.title} sheet."
       </p>
       <MendButton report={report}/>
+    </div>
+  }
+}
+
+pub view DoubtfulHeaders() {
+  for at, header in desk.inputs.reports.flat_map(it => it.doubtful_headers()) key at {
+    outcome = if header.missing.has("chip") { ", so these results are going by bibs" } else { "" }
+    <div class="alert warning notice">
+      <p>
+        "A header of the Runners sheet has no {list_text(header.missing, "or")} column{outcome}. "
+        "Its {unused_text(header.unused)}"
+      </p>
+      <button on.click={navigation.show_sheet(:runners)}>"Check the header"</button>
     </div>
   }
 }

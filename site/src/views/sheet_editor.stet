@@ -9,6 +9,7 @@ import ../navigation
 import ../sheets/inputs { Report }
 import ../sheets/rows { with_line_feeds }
 import ../sheets/sheet { Problem, Sheet }
+import ../wording { unused_text }
 import ./sheet_help { example, explanation, row_noun }
 
 const most_problems_listed = 20
@@ -56,6 +57,7 @@ view Editor(sheet: Sheet) {
   var text = Text(desk.sheets.text(sheet))
   live saved = Text(desk.sheets.text(sheet))
   live problems = report_on(sheet).problems
+  live unused = report_on(sheet).unused_titles()
 
   // A file, a new race or another tab can change the sheet too.
   task follow_saved {
@@ -91,6 +93,9 @@ view Editor(sheet: Sheet) {
       <code_view.Lines text={with_line_feeds(@text.first_bytes(preview_bytes)).cut_last('\n').0}/>
     }
     if not @problems.is_empty() { <Problems sheet={sheet} problems={@problems}/> }
+    if not @unused.is_empty() {
+      <p class="alert warning unused-titles" role="status">"The {unused_text(@unused)}"</p>
+    }
     <p class="muted">
       "Columns: " <code>{sheet.header}</code>
       ". Separate them by commas, tabs or semicolons. Under a header line they can be in any order."
