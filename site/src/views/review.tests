@@ -1,7 +1,7 @@
 import test_tabs { BrowserTab, css, open_tab, wait }
 import ../helpers {
   ann_reads, bea_reads, club_race, open_race, open_runner, open_screen, open_sheet, places,
-  race_with, race_with_backups, small_race, to_40k,
+  race_with, race_with_backups, small_race, to_40k, verdict,
 }
 import ../sheets/sheet { Sheets }
 
@@ -548,4 +548,37 @@ test "the backup button accepts no time that another tab changes or adds during 
   type_sheet(other, "Backup times", "1,12:31:00\n2,12:32:30\n3,12:33:00")
   tab.click("Accept them")
   expect cases(tab) == ["1 Ann Official", "2 Bea Held", "3 Cat Held"]
+}
+
+fn may_have_been(checkpoint: Str, time: Str) -> Text {
+  "Their start, at {time}, may have been {checkpoint}, which is on the same mat. "
+    + "Striking it out times them from the gun"
+}
+
+// The fastest run to Half takes 52:45.
+test "a start that may have been a missed checkpoint is doubted, and no button takes it" {
+  set_time_limit(120s)
+  reads = [
+    "S 11:15:00, F 13:30:00",
+    "S 9:00:10, F 12:30:00",
+    "S 9:52:44, F 13:30:00",
+    "S 9:52:45, F 13:30:00",
+    "S 10:00:00, S 11:45:00, F 13:30:00",
+  ]
+  tab = open_race(race_with(reads, course: "Start,0,S\nHalf,21.1,S\nFinish,42.195,F"))
+  expect places(tab) == ["1 Eve 3:30:00"]
+  expect cases(tab) == ["1 Ann Held", "2 Bea Held", "4 Di Held", "3 Cat Held"]
+  expect tab.texts(css(".case .doubts")) == [
+    "No read at Half. {may_have_been("Half", "11:15:00")}.",
+    "No read at Half.",
+    "No read at Half. {may_have_been("Half", "09:52:45")}.",
+    "No read at Half.",
+  ]
+  tab.click("Accept the 2 that missed only one split")
+  tab.click("Accept them")
+  expect places(tab) == ["1 Bea 3:29:50", "2 Eve 3:30:00", "3 Cat 3:37:16"]
+
+  open_runner(tab, "Ann")
+  tab.click("Strike out S at 11:15:00.0")
+  expect verdict(tab) == ["Held", "Accept 4:30:00"]
 }
