@@ -54,20 +54,26 @@ pace is held as a finish, so strike it out. A real finish stays "No finish" if i
 impossible, or if its passage was accepted for another checkpoint on the same mat, unless that's
 a lone start, as below.
 
-## A start on the finish's mat
+## A doubtful start
 
-If that mat misses someone's start, their finish looks like a late start.
+If the start's mat is crossed again, a lap or a finish can be taken for a start. A finish with a doubtful
+start is held, whatever other mats saw. It needs its own decision, and no button takes it. Here a *lap*
+is the time that it takes to run to that mat's next checkpoint, at the fastest possible pace.
 
-- A start is doubtful if it's on the finish's mat, and its passage's first read is late enough after
-  the runner's gun that they could have run to that mat's next checkpoint at the fastest possible pace.
-  Their finish is held, whatever other mats saw. A late start on any other mat changes nothing.
+- A start is doubtful if it's on the finish's mat, and its first read is a lap or more after their gun.
+- On any mat, it's doubtful if it's that late and a later checkpoint on its mat is missed. The card says
+  that it may have been the mat's next checkpoint, and that striking it out times them from the gun. If
+  they have another passage there since their gun, it adds that this may be taken for the start instead.
+- The card gives each of these reasons that applies, but they count as one doubt. So a start that was
+  accepted as doubtful stays accepted when another reason is found.
 - If a runner's only accepted passage is a start on the finish's mat, and its first read is at a
   possible pace from their gun to the finish, it's their finish instead. It's held, with the start and
   any other checkpoints missed, and is timed from the gun if accepted.
 
-The limit is that the reads can't tell such a runner from a late starter. With the usual paces, anyone
-who really starts a one-mat 5K 12:30 or more after their gun is held, and needs their own decision.
-If they then drop out, their start is offered as a finish, so strike it out.
+The limit is that the reads can't tell a doubtful start from a late one. With the usual paces, anyone
+who really starts a one-mat 5K 12:30 or more after their gun is held. If they then drop out, their start
+is offered as a finish, so strike it out. Where the start's mat is also Half, anyone who really starts
+52:45 or more after their gun is held with this doubt if Half misses them.
 
 ## Backup times
 
@@ -198,6 +204,8 @@ These are only tested.
 - That the page hands each step the last one's answer and the crew's settings, and records decisions.
 - The estimates, the counts on Steps, the exceptions' other columns and their exports, and what a held
   finish would change if it were accepted.
+- That whatever the mats miss of a run, a time that's official with no decision, or that a button takes,
+  is from the runner's real start. Generated races have loops and laps.
 - That a card names a read from mid-race that didn't fit, and that the read it names after a recovered
   or supplied finish is the first. That a recovered finish gave up some passage is checked on every call.
 - That a repeated backup line counts once, that the lines' order doesn't affect an acceptance, and what

@@ -1,8 +1,8 @@
 // Puts the pipeline's findings into words.
 import ./rules/course { Course, start }
-import ./rules/doubts { Doubt }
+import ./rules/doubts { Doubt, lap_taken_for_start }
 import ./rules/fates { misfit_at }
-import ./rules/legs { Leg }
+import ./rules/legs { Leg, Limits }
 import ./rules/times { Millis, clock_text, exact_clock_text, span_text }
 import ./rules/tracking { Track }
 
@@ -27,13 +27,17 @@ pub fn unused_text(titles: [Text]) -> Text {
   if titles.size == 1 { "title {named} isn't used." } else { "titles {named} aren't used." }
 }
 
-pub fn explain(doubt: Doubt, track: Track, course: Course) -> Text {
+pub fn explain(doubt: Doubt, track: Track, course: Course, limits: Limits) -> Text {
   match doubt {
     :missed(at) if at == start => explain_missed_start(track, course)
     :missed(at) => explain_missed(at, track, course)
     :too_fast(leg) => "Too fast from {describe(leg, course)}."
     :too_slow(leg) => "Too slow from {describe(leg, course)}."
-    :earlier_finish(time) if time <= track.route.started() => "Their race may have begun before this start, since the finish mat saw them at {clock_text(time)}. If this finish was a wander back, striking it out gives the earlier one."
+    :doubtful_start => reasons_to_doubt_start(track, course, limits).join(" ")
+    :earlier_finish(time) if time <= track.route.started() => {
+      opening: Text = "Their race may have begun before this start, since the finish mat saw them at {clock_text(time)}. If this finish was a wander back, striking it out gives the earlier one."
+      ([opening] + reasons_to_doubt_start(track, course, limits)).join(" ")
+    }
     :earlier_finish(time) => "The finish mat also saw them earlier, at {clock_text(time)}."
     :seen_after_finish(at, time) =>
       "The {course.name(at)} mat saw them after this finish, at {clock_text(time)}."
@@ -61,6 +65,27 @@ fn explain_missed_start(track: Track, course: Course) -> Text {
   opening = "No start after their gun, so they're timed from the gun."
   early = track.passages.last_where(it => it.mat == mat and it.last < gun) else return opening
   "{opening} The start mat saw them {span_text(gun - early.last)} before it, so check their wave."
+}
+
+fn reasons_to_doubt_start(track: Track, course: Course, limits: Limits) -> List<Text> {
+  var reasons = List<Text>()
+  if lap_taken_for_start(course, track.route, limits) is some(lap) {
+    began = track.route.crossings[0].passage
+    has_another =
+      track.passages.any(it => it.mat == began.mat and it.last >= track.route.gun and it != began)
+    exception = if has_another {
+      ", unless another passage is then taken for the start"
+    } else {
+      ""
+    }
+
+    reasons.push(
+      "Their start, at {clock_text(began.first)}, may have been {course.name(lap)}, which is on the same mat."
+    )
+    reasons.push("Striking it out times them from the gun{exception}.")
+  }
+
+  reasons
 }
 
 fn explain_disagreement(time: Millis, track: Track, course: Course) -> Text {

@@ -1,8 +1,7 @@
 import random
 import ./choose { out_and_back }
-import ./course { Checkpoint }
 import ./times { minute }
-import ./tracking { Track, one_way, track_of }
+import ./tracking { Track, laps, one_way, track_of }
 
 fn minutes_of(track: Track) -> List<(Int, Int)> {
   track.route.crossings.map(it => (it.checkpoint, it.time() / minute))
@@ -41,12 +40,7 @@ test "a backup finish has every doubt that a read of the finish mat would have" 
   var rng = random.new(seed), compared = 0
   for _ in 0..200 {
     mats = List.filled_by(2 + rng.below(3), _ => Text(["A", "B", "C"][rng.below(3)]))
-    course = Course.of(List.filled_by(mats.size, at => Checkpoint {
-      name: "",
-      meters: at * 5000,
-      mat: mats[at],
-    })) else panic("the distances increase")
-
+    course = laps(mats.join(" "))
     story = List
       .filled_by(rng.below(6), _ => "{mats[rng.below(mats.size)]}{rng.below(14) * 12 - 12}")
       .join(" ")

@@ -1,7 +1,6 @@
 import random
-import ./course { Checkpoint }
 import ./times { minute }
-import ./tracking { track_of }
+import ./tracking { laps, track_of }
 
 // Nobody looks at such a finish by itself before it's official.
 fn needs_no_decision(track: Track, course: Course) -> Bool {
@@ -14,12 +13,7 @@ test "whatever the mats miss, a time that needs no decision is from the real sta
   var rng = random.new(seed), checked = 0
   for _ in 0..200 {
     mats = List.filled_by(2 + rng.below(4), _ => Text(["A", "B", "C"][rng.below(3)]))
-    course = Course.of(List.filled_by(mats.size, at => Checkpoint {
-      name: "",
-      meters: at * 5000,
-      mat: mats[at],
-    })) else panic("the distances increase")
-
+    course = laps(mats.join(" "))
     var story = "", times: List<Int> = [rng.below(20)]
     for at, mat in mats {
       if at > 0 { times.push(times[at - 1] + 13 + rng.below(30)) }

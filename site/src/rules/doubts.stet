@@ -19,6 +19,8 @@ pub type Doubt =
   | backup_finish
   // This backup time is further from the finish than the tolerance.
   | backup_disagrees(time: Millis)
+  // Their race may have begun before this start, and no `earlier_finish` says so already.
+  | doubtful_start
 
 pub Doubt is Json
 
@@ -40,10 +42,13 @@ pub fn doubts_about(
   earlier = earlier_finish(course, route, passages, limits)
   if earlier is some(time) { doubts.push(:earlier_finish(time)) }
 
-  // Saying twice that their race may have begun before this start would add nothing.
-  is_said = earlier is some(time) and time <= route.started()
-  if not is_said and doubtful_start(course, route, limits) is some(time) {
+  // A start gets one doubt, however many reasons there are, so that another reason doesn't make its
+  // acceptance lapse. The card gives them all.
+  if earlier is some(time) and time <= route.started() { return doubts }
+  if late_start(course, route, limits) is some(time) {
     doubts.push(:earlier_finish(time))
+  } else if lap_taken_for_start(course, route, limits) is not none {
+    doubts.push(:doubtful_start)
   }
 
   doubts
@@ -65,8 +70,9 @@ pub spec fn is_true(
       it.first == time and is_earlier_finish(it, course, route, passages, limits)
     })
       or any it in route.crossings {
-        it.passage.first == time and is_doubtful_start(it, course, route, limits)
+        it.passage.first == time and is_late_start(it, course, route, limits)
       }
+    :doubtful_start => any it in route.crossings { may_be_missed_lap(it, course, route, limits) }
     :seen_after_finish(at, time) => any it in passages {
       is_sighting_after_finish(it, at, time, course, route)
     }
@@ -93,8 +99,12 @@ pub spec fn are_complete(
       or any it in doubts { it is :too_fast(_) | :too_slow(_) })
     and ((every it in passages { not is_earlier_finish(it, course, route, passages, limits) })
       or any it in doubts { it is :earlier_finish(_) })
-    and ((every it in route.crossings { not is_doubtful_start(it, course, route, limits) })
+    and ((every it in route.crossings { not is_late_start(it, course, route, limits) })
       or any it in doubts { it is :earlier_finish(time) and time <= route.started() })
+    and ((every it in route.crossings { not is_doubtful_start(it, course, route, limits) })
+      or any it in doubts {
+        it is :doubtful_start or (it is :earlier_finish(time) and time <= route.started())
+      })
 }
 
 spec fn covers(doubts: [Doubt], leg: Leg, limits: Limits) -> Bool {
@@ -136,12 +146,27 @@ pub spec fn is_earlier_finish(
   }
 }
 
+pub spec fn is_doubtful_start(it: Crossing, course: Course, route: Route, limits: Limits) -> Bool {
+  is_late_start(it, course, route, limits) or may_be_missed_lap(it, course, route, limits)
+}
+
 // It's a finisher's start, on the finish's mat, and so long after their gun that it may have been
 // their finish or the end of a lap.
-pub spec fn is_doubtful_start(it: Crossing, course: Course, route: Route, limits: Limits) -> Bool {
+spec fn is_late_start(it: Crossing, course: Course, route: Route, limits: Limits) -> Bool {
   it.checkpoint == start
     and route.time_at(course.finish()) is not none
     and it.passage.mat == course.checkpoints[course.finish()].mat
+    and is_in_reach(it.passage, route.gun, course, limits)
+}
+
+// It's a finisher's start, on the mat of a checkpoint that they missed, and so long after their gun
+// that it may have been that mat's next checkpoint.
+spec fn may_be_missed_lap(it: Crossing, course: Course, route: Route, limits: Limits) -> Bool {
+  it.checkpoint == start
+    and route.time_at(course.finish()) is not none
+    and (any at, missed in course.checkpoints {
+      missed.mat == it.passage.mat and route.time_at(at) is none
+    })
     and is_in_reach(it.passage, route.gun, course, limits)
 }
 
@@ -232,18 +257,38 @@ fn earlier_finish(course: Course, route: Route, passages: [Passage], limits: Lim
   })?.first
 }
 
-fn doubtful_start(course: Course, route: Route, limits: Limits) -> Millis? {
+fn late_start(course: Course, route: Route, limits: Limits) -> Millis? {
   claim (result is none)
-    == every it in route.crossings { not is_doubtful_start(it, course, route, limits) }
+    == every it in route.crossings { not is_late_start(it, course, route, limits) }
   claim result is none or any it in route.crossings {
-    it.passage.first == result and is_doubtful_start(it, course, route, limits)
+    it.passage.first == result and is_late_start(it, course, route, limits)
   }
 
+  began = try finishers_start(course, route)
+  if began.mat != course.checkpoints[course.finish()].mat { return none }
+  if began.first - route.gun < fastest_lap_of(course, limits) { return none }
+  began.first
+}
+
+// The checkpoint that a finisher's start may really have been, if that mat missed them once.
+pub fn lap_taken_for_start(course: Course, route: Route, limits: Limits) -> Int? {
+  claim (result is none)
+    == every it in route.crossings { not may_be_missed_lap(it, course, route, limits) }
+
+  began = try finishers_start(course, route)
+  lap = try course.checkpoints.find_where(it => it.mat == began.mat and it.meters > 0)
+  if began.first - route.gun < limits.fastest * course.meters(lap) { return none }
+  for at, checkpoint in course.checkpoints {
+    if checkpoint.mat == began.mat and route.time_at(at) is none { return lap }
+  }
+
+  none
+}
+
+fn finishers_start(course: Course, route: Route) -> read Passage? {
   began = try route.crossings.first()
   if began.checkpoint != start or route.time_at(course.finish()) is none { return none }
-  if began.passage.mat != course.checkpoints[course.finish()].mat { return none }
-  if began.passage.first - route.gun < fastest_lap_of(course, limits) { return none }
-  began.passage.first
+  began.passage
 }
 
 // The least time that it takes to run from the start to the finish mat's next checkpoint.

@@ -1,5 +1,6 @@
 import ./choose { out_and_back, passages_of, route_of }
 import ./times { minute }
+import ./tracking { laps, track_of }
 
 pub fn doubts_in(story: Str) -> List<Doubt> {
   doubts_about(out_and_back(), route_of(story), passages_of(story), Limits {})
@@ -43,4 +44,23 @@ test "a start that an earlier one puts in doubt is doubted once" {
 
 test "a late start is no doubt about a runner who stops" {
   expect doubts_in("A60 B85 C110").is_empty()
+}
+
+test "a start on the finish's mat gains no doubt from a lap that was missed" {
+  expect track_of("A25 B50 A75", laps("A A B A")).doubts
+    == [:missed(1), :earlier_finish(25 * minute)]
+}
+
+test "a start that may have been a missed lap is doubted for any finisher, and for nobody else" {
+  course = laps("A A B C")
+  expect track_of("A25 B50 C75", course).doubts == [:missed(1), :doubtful_start]
+  expect track_of("A25 B50", course, backups: [75]).doubts
+    == [:backup_finish, :missed(1), :doubtful_start]
+  expect track_of("A25 B50", course).doubts == [:missed(1), :missed(3)]
+}
+
+test "a start is judged by its first read, and only by a checkpoint that's missed on its own mat" {
+  course = laps("A B A C")
+  expect track_of("A24 A27 B50 C100", course).doubts == [:missed(2)]
+  expect track_of("A25 A75 C100", course).doubts == [:missed(1)]
 }

@@ -65,8 +65,8 @@ spec fn ends_before(a: Route, b: Route, course: Course) -> Bool {
     and first < second
 }
 
-// A start that could have been the runner's finish, or the end of a lap, gives an official time
-// only if someone accepted it.
+// A start that could have been the runner's finish, the end of a lap or a checkpoint that they
+// missed gives an official time only if someone accepted it.
 pub proof fn a_doubtful_start_needs_accepting(
   race: Race,
   policy: Policy,
@@ -80,6 +80,7 @@ pub proof fn a_doubtful_start_needs_accepting(
   require judge(track_race(race, policy).tracks, race.course, decisions, settings).has(outcome)
   require track.route.crossings.has(began) and began.checkpoint == start
   require could_be_back(began.passage.first - track.runner.wave.gun, race.course, policy)
+    or could_be_missed(began, track, race.course, policy)
   require outcome.status is :official(_)
 
   claim decisions.get(track.runner.bib) == some(:accepted(Evidence.of(track.route, track.doubts)))
@@ -95,6 +96,15 @@ spec fn could_be_back(span: Millis, course: Course, policy: Policy) -> Bool {
   stops[start].mat == stops[stops.size - 1].mat and any at in 1..stops.size {
     stops[at].mat == stops[start].mat and span >= policy.limits.fastest * stops[at].meters
   }
+}
+
+// The start's mat has a checkpoint with no time, and they'd had time to run round to that mat again.
+spec fn could_be_missed(began: Crossing, track: Track, course: Course, policy: Policy) -> Bool {
+  (stops, span) = (course.checkpoints, began.passage.first - track.runner.wave.gun)
+  (any at in 1..stops.size { stops[at].mat == stops[start].mat and track.route.time_at(at) is none })
+    and any at in 1..stops.size {
+      stops[at].mat == stops[start].mat and span >= policy.limits.fastest * stops[at].meters
+    }
 }
 
 // Nobody is left with just a start that could be their finish. It becomes their finish, with every

@@ -12,6 +12,13 @@ pub fn one_way() -> Course {
     else panic("the distances increase")
 }
 
+// A course with a checkpoint every 5 km, on each of these mats in turn.
+pub fn laps(mats: Str) -> Course {
+  names = mats.words().list()
+  Course.of(List.filled_by(names.size, at => Checkpoint { name: "", meters: at * 5000, mat: names[at] }))
+    else panic("the distances increase")
+}
+
 // In a story such as "A1 B26", A reads the runner at minute 1 and B at minute 26. The gun is at
 // minute 0, and reads up to 5 minutes apart are one burst. The backup times are in minutes too.
 pub fn track_of(story: Str, course: Course, backups: [Int] = []) -> Track {
@@ -106,12 +113,7 @@ test "wherever a finisher wanders afterwards, they have their real times or a do
   var rng = random.new(seed), undoubted = 0
   for _ in 0..200 {
     mats = List.filled_by(2 + rng.below(3), _ => Text(["A", "B", "C"][rng.below(3)]))
-    course = Course.of(List.filled_by(mats.size, at => Checkpoint {
-      name: "",
-      meters: at * 5000,
-      mat: mats[at],
-    })) else panic("the distances increase")
-
+    course = laps(mats.join(" "))
     var story = "", minutes = rng.below(20), real = List<Millis?>()
     for at, mat in mats {
       if (at > 0 and mat == mats.last()) or rng.below(5) > 0 { story.add(" {mat}{minutes}") }

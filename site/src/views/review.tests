@@ -582,3 +582,17 @@ test "a start that may have been a missed checkpoint is doubted, and no button t
   tab.click("Strike out S at 11:15:00.0")
   expect verdict(tab) == ["Held", "Accept 4:30:00"]
 }
+
+test "on laps, the card names the mat's next checkpoint, whichever one is missed" {
+  finish_mat = each("F", "S")
+  course = "Start,0,S\nLap 1,5,S\nLap 2,10,S\nTurn,15,T\nFinish,20,{finish_mat}"
+  tab = open_race(
+    race_with(["S 9:25:00, S 9:50:00, T 10:40:00, {finish_mat} 11:05:00"], course: course)
+  )
+  opening = if finish_mat == "S" { "{begun_before("09:25:00")} " } else { "" }
+  expect cases(tab) == ["1 Ann Held"]
+  expect tab.texts(css(".case .doubts li")) == [
+    "No read at Lap 2.",
+    "{opening}{may_have_been("Lap 1", "09:25:00")}, unless another passage is then taken for the start.",
+  ]
+}
