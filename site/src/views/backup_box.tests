@@ -120,6 +120,16 @@ test "the due time isn't added as it stands, but the same time is if the crew ty
   expect verdict(tab) == ["Held", "Accept 3:29:55"]
 }
 
+const ask_for_seconds = "Type the seconds too, as two digits, from the video or the stopwatch."
+
+test "a stray space doesn't turn the due time into a backup time" {
+  tab = open_ann()
+  tab.type(box, "{tab.value(box)} ")
+  tab.press_in(box, "enter")
+  expect verdict(tab) == ["No finish"] and messages(tab) == [ask_for_seconds]
+  expect go_to_sheet(tab) == ""
+}
+
 // From the gun, she's due at 12:30:58.5.
 test "the box follows the due time as passages are struck out, until the crew types in it" {
   tab = open_ann(clocks: "F,8:59:30,9:00:00")
