@@ -1,3 +1,4 @@
+import random
 import test_tabs { BrowserTab, css, open_tab, wait }
 import ../helpers {
   backup_rows, open_race, open_runner, open_screen, open_sheet, places, race_with_backups, to_40k,
@@ -127,6 +128,28 @@ test "a stray space doesn't turn the due time into a backup time" {
   tab.type(box, "{tab.value(box)} ")
   tab.press_in(box, "enter")
   expect verdict(tab) == ["No finish"] and messages(tab) == [ask_for_seconds]
+  expect go_to_sheet(tab) == ""
+}
+
+// Each edit begins from what the box offered, and presses up to three keys anywhere in it.
+test "no keys but digits make a backup time of what the box offers" {
+  set_time_limit(120s)
+  tab = open_ann()
+  offered = tab.value(box)
+  var rng = random.new(each(1, 2))
+  for _ in 0..25 {
+    var text = copy offered
+    for _ in 0..rng.below(4) {
+      at = rng.below(text.size + 1)
+      pressed = [" ", ":", ".", ",", "-", "s", ""][rng.below(7)]
+      rest = if rng.chance(0.5) { at } else { min(at + 1, text.size) }
+      text = "{text[..at]}{pressed}{text[rest..]}"
+    }
+
+    add(tab, text)
+    expect verdict(tab) == ["No finish"] and messages(tab).size == 1
+  }
+
   expect go_to_sheet(tab) == ""
 }
 
