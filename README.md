@@ -106,19 +106,21 @@ else and its pace is possible. So check the bibs against the stopwatch's list or
 The drawer of a runner who is "No finish" or "Not seen" has a Backup time box, and nobody else's has.
 
 - If their splits have an estimate for the finish, the drawer says when they were due, as a time of day
-  cut to the second, and the box starts from that. It starts empty if there's none, or if Mat clocks has
-  checks under the name Backup, since a time is typed by that timer's clock.
+  cut to the second. The box starts from just its hours and minutes, as `12:30:`. It starts empty if
+  there's none, or if Mat clocks has checks under the name Backup, since a time is typed by that timer's
+  clock.
 - Add, or Enter, puts the time at the end of Backup times with their bib, in the columns of the sheet's
   last header and with its last row's separator. No line that was there changes. It then counts as if
   it had been typed there, so on the sample it's a change to the sheets like any other.
 - A time that's blank, can't be read, or isn't after their gun once it's corrected is refused, with a
   message.
-- So is the due time in a box that nobody has typed in, since an estimate never supplies an official
-  finish. If the video shows that very second, type it again.
+- So is one without two digits of seconds, and the message asks for them from the video or the
+  stopwatch. They always have to be typed, since an estimate never supplies an official finish.
 - A time that they've had struck out is added, but stays struck out, and the box says to restore it.
 - Closing the drawer drops whatever wasn't added.
 
-The limit is that the page can't tell a due time that someone retypes from one that they really saw.
+The limit is that the page can't tell seconds that someone copies from the due time from ones that
+they really saw.
 
 ## The rules, and what's proved
 
@@ -185,6 +187,8 @@ the limits on Steps, which are 2:30 and 15:00 a kilometer at first.
 - **A time that's typed in a drawer is refused just when it can't be read or isn't after that runner's
   gun,** once it's corrected as a line of the sheet would be. Adding it changes no line of the sheet as
   that tab has it, but can lose a line that another tab is still saving.
+- **The text that the box starts from is the same for every due time in a minute,** so it has nothing of
+  the estimate's seconds. That the box shows this text is only tested.
 - **Equal times after rounding share a rank.** Overall, by gender and by age group, a place is one more
   than the number of faster official finishers, each counted once.
 - **The lists have those places and times.** The results have every runner once, the official ones
@@ -213,8 +217,8 @@ These are only tested.
 - That a time from a drawer is really added, reads back as that runner's alone, counts as the same line
   typed into the sheet would, and leaves the other lines meaning what they did. Generated sheets mix
   headers, separators and line endings, and have bibs that need quotes.
-- Who has the Backup time box, the due time, and that it's refused until someone types in the box. Any
-  typing will do, even a space.
+- Who has the Backup time box, the due time, and that the box is refused until someone types the seconds.
+  Generated edits press other keys anywhere in it.
 - That a runner with no finish is given every doubt that applies.
 - That the sample's decisions are cleared by a change to its sheets, and that yours never are.
 - Saving, noticing a saved race that can't be read, and all that the page draws, including the wording

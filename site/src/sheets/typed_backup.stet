@@ -3,12 +3,25 @@ import unicode
 import ../rules/clocks { correct_reads, race_time }
 import ../rules/reads { Read, backup_timer }
 import ../rules/runners { Runner }
-import ../rules/times { Millis, parse_time }
+import ../rules/times { Millis, day, hour, minute, parse_time }
 import ../rules/tracking { Race }
 import ./rows { only_adds_lines, with_row }
 
 // A time that's too early is given by the race clock.
-pub type Refusal = blank | unreadable | too_early(Millis)
+pub type Refusal = blank | no_seconds | unreadable | too_early(Millis)
+
+// What the box starts from, as in 12:30:. An estimate mustn't supply a finish, so the crew has to
+// type the seconds.
+pub fn without_seconds(due: Millis) -> Text {
+  of_day = due.floor_mod(day)
+  "{(of_day / hour).zero_pad(2)}:{(of_day % hour / minute).zero_pad(2)}:"
+}
+
+// Nothing that's done to the box can get the due time's seconds out of it.
+pub proof fn seconds_are_not_offered(due: Millis, other: Millis) {
+  require due.floor_div(minute) == other.floor_div(minute)
+  claim without_seconds(due) == without_seconds(other)
+}
 
 pub fn with_typed_backup(text: Str, typed: Str, runner: Runner, race: Race) -> Text {
   claim succeeds == (parse_time(unicode.trim(typed)) is some(it) and is_after_gun(it, runner, race))
@@ -16,10 +29,19 @@ pub fn with_typed_backup(text: Str, typed: Str, runner: Runner, race: Race) -> T
 
   cell = unicode.trim(typed)
   if cell.is_empty() { fail Refusal.blank }
-  shown = parse_time(cell) else fail Refusal.unreadable
+  shown = parse_time(cell)
+    else fail if lacks_seconds(cell) { Refusal.no_seconds } else { Refusal.unreadable }
   time = correct_reads([timed_at(shown, runner)], race.clocks, race.gun)[0].time
   if time <= runner.wave.gun { fail Refusal.too_early(time) }
   with_row(:backups, text, [runner.bib, cell])
+}
+
+// It has an hour and a minute, but no two digits after them.
+fn lacks_seconds(cell: Str) -> Bool {
+  (hours, some(rest)) = cell.cut(':') else return false
+  (minutes, seconds) = rest.cut(':')
+  parse_time("{hours}:{minutes}:00") is not none
+    and (seconds else "").first_bytes(2).bytes.count(it => it.is_digit()) < 2
 }
 
 fn timed_at(shown: Millis, runner: Runner) -> Read {

@@ -1,4 +1,4 @@
-import ../rules/times { clock_text, hour, minute }
+import ../rules/times { clock_text }
 import ../rules/tracking { Policy, track_race }
 import ./inputs { read_inputs }
 import ./sheet { Sheets }
@@ -30,7 +30,23 @@ test "a time is added as it was typed, without the spaces round it" {
 
 test "nothing but one time is added" {
   expect added(each("", " \t")) fails Refusal.blank
-  expect added(each("noon", "12:31", "2,12:31:00", "12:31:00\n2,12:32:00")) fails Refusal.unreadable
+  expect added(
+    each("noon", "12:61:", "12:31:60", "2,12:31:00", "12:31:00\n2,12:32:00")
+  ) fails Refusal.unreadable
+}
+
+test "a time is refused until it has two digits of seconds" {
+  expect added(
+    each("12:31", "12:31:", "12:31: ", "12:31:5", "12:31: 55", "12:31:.5")
+  ) fails Refusal.no_seconds
+}
+
+test "what the box starts from needs its seconds, and is that minute once it has them" (
+  due: Millis,
+) {
+  offered = without_seconds(due)
+  expect added(offered) fails Refusal.no_seconds
+  expect "{offered}{(due.floor_mod(minute) / 1000).zero_pad(2)}" == clock_text(due)
 }
 
 test "a time has to be after the runner's own gun, by the race clock" {

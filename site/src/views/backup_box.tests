@@ -9,6 +9,7 @@ import ../sheets/sheet { Sheets }
 with test_tabs
 
 const box = "Backup time"
+const ask_for_seconds = "Type the seconds too, as two digits, from the video or the stopwatch."
 
 // Ann and Bea are read everywhere but the finish.
 fn open_ann(backups: Str = "", clocks: Str = "") -> BrowserTab {
@@ -43,7 +44,7 @@ fn go_to_sheet(tab: BrowserTab) -> Text {
 
 test "a time from the drawer is a held finish, which is official once it's accepted" {
   tab = open_ann()
-  expect due_and_box(tab) == ["Due at about 12:30:55", "12:30:55"]
+  expect due_and_box(tab) == ["Due at about 12:30:55", "12:30:"]
   add(tab, "12:31:00.2")
   expect verdict(tab) == ["Held", "Accept 3:30:01"] and not has_box(tab)
   expect backup_rows(tab) == ["12:31:00.2 1 Used as their finish Strike out"]
@@ -57,7 +58,7 @@ test "a time from the drawer is a held finish, which is official once it's accep
 test "Enter adds a time too, and someone with no start is timed from the gun" {
   tab = open_race(race_with_backups([to_40k, "H 10:45:00, K 12:20:00"], ""))
   open_runner(tab, "Bea")
-  expect due_and_box(tab) == ["Due at about 12:30:58", "12:30:58"]
+  expect due_and_box(tab) == ["Due at about 12:30:58", "12:30:"]
   tab.type(box, "12:31:30")
   tab.press_in(box, "enter")
   expect verdict(tab) == ["Held", "Accept 3:31:30"]
@@ -95,9 +96,11 @@ test "there's no box for someone who is official, held or disqualified, even wit
 
 test "a time that can't be used is refused, with a message that goes when they type again" {
   tab = open_ann()
-  for typed in ["noon", "12:31"] {
+  add(tab, "noon")
+  expect messages(tab) == ["That isn't a time of day like 9:05:00 or 13:05:00.25."]
+  for typed in ["12:31", "12:30:5"] {
     add(tab, typed)
-    expect messages(tab) == ["That isn't a time of day like 9:05:00 or 13:05:00.25."]
+    expect messages(tab) == [ask_for_seconds]
   }
 
   add(tab, "9:00:00")
@@ -110,18 +113,16 @@ test "a time that can't be used is refused, with a message that goes when they t
   expect verdict(tab) == ["No finish"] and go_to_sheet(tab) == ""
 }
 
-test "the due time isn't added as it stands, but the same time is if the crew types it" {
+test "the box isn't added as it stands, but is once the crew types any seconds" {
   tab = open_ann()
   if each(true, false) { tab.click("Add") } else { tab.press_in(box, "enter") }
-  expect messages(tab) == [
-    "That's only an estimate. Type the time from the video or the stopwatch, even if it's the same.",
-  ]
+  expect messages(tab) == [ask_for_seconds]
   expect verdict(tab) == ["No finish"] and backup_rows(tab).is_empty()
-  add(tab, "12:30:55")
-  expect verdict(tab) == ["Held", "Accept 3:29:55"]
+  seconds = each("55", "58")
+  tab.type(box, "{tab.value(box)}{seconds}")
+  tab.press_in(box, "enter")
+  expect verdict(tab) == ["Held", "Accept 3:29:{seconds}"]
 }
-
-const ask_for_seconds = "Type the seconds too, as two digits, from the video or the stopwatch."
 
 test "a stray space doesn't turn the due time into a backup time" {
   tab = open_ann()
@@ -157,7 +158,7 @@ test "no keys but digits make a backup time of what the box offers" {
 test "the box follows the due time as passages are struck out, until the crew types in it" {
   tab = open_ann(clocks: "F,8:59:30,9:00:00")
   tab.click("Strike out S at 09:01:00.0")
-  expect due_and_box(tab) == ["Due at about 12:30:58", "12:30:58"]
+  expect due_and_box(tab) == ["Due at about 12:30:58", "12:30:"]
   tab.click("Strike out K at 12:20:00.0")
   expect due_and_box(tab) == [""]
   tab.type(box, "12:33:00")
@@ -189,7 +190,7 @@ test "striking out a time brings the box back, and adding one never undoes a str
   add(tab, "12:31:00")
   tab.click("Strike out the backup time 12:31:00")
   expect verdict(tab) == ["No finish"] and messages(tab).is_empty()
-  expect tab.value(box) == "12:30:55"
+  expect tab.value(box) == "12:30:"
   add(tab, "12:31:00.0")
   expect verdict(tab) == ["No finish"]
   expect messages(tab) == ["That time is struck out. To use it, restore it below."]
@@ -204,9 +205,9 @@ test "closing the drawer drops what wasn't added" {
   tab.type(box, "12:33:00")
   if each(true, false) { tab.click("Close") } else { tab.press("escape") }
   open_runner(tab, "Bea")
-  expect tab.value(box) == "12:30:55"
+  expect tab.value(box) == "12:30:"
   switch_to(tab, "Ann")
-  expect tab.value(box) == "12:30:55" and go_to_sheet(tab) == ""
+  expect tab.value(box) == "12:30:" and go_to_sheet(tab) == ""
 }
 
 test "two tabs that are typing at once each add their own time" {
