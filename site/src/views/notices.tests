@@ -1,5 +1,6 @@
 import test_tabs { BrowserTab, css, open_tab, wait }
 import ../helpers { open_race, open_sheet, places, warnings }
+import ../sample/sample { make_sample }
 import ../sheets/sheet { Sheet, Sheets }
 
 with test_tabs
@@ -52,4 +53,19 @@ test "a race that's pasted over the sample is warned of its lines, until they're
 test "a check of the crew's own isn't taken for the sample's, though it means the same" {
   tab = open_race(Sheets { ..own_race, clocks: "FINISH,8:00:00,8:00:00" })
   expect warnings(tab).is_empty() and places(tab) == all_first
+}
+
+// This takes the lines from the sample, so it would notice one that's added to any optional sheet.
+test "no line of the sample's is left in a race unannounced, even if it stops the results" {
+  set_time_limit(120s)
+  made = make_sample().sheets
+  for sheet in Sheet.all.filter(it => own_race.text(it).is_empty()) {
+    for line in made.text(sheet).lines().filter(it => it != sheet.header) {
+      tab = open_race(own_race.with_text(sheet, "# ours\r\n{line}\r\n"))
+      expect warnings(tab) == [made_up(sheet.title)]
+      tab.click(remove)
+      expect warnings(tab).is_empty() and places(tab) == all_first
+      tab.close()
+    }
+  }
 }
