@@ -36,6 +36,11 @@ race saves to a file.
 You can also paste over the sample. The first change to any of its sheets clears the decisions and
 strikes that were made on it, and the page says so if there were any. The settings and the name stay.
 
+From then on, the results warn for as long as Chip swaps or Mat clocks has a swap or a check just as the
+sample wrote it, apart from spaces round the line. They do so even while there are no results to show.
+The warning names those sheets, and its button removes just those lines. A line that's been changed in
+any other way counts as your own.
+
 ## A finisher who walks back
 
 Someone who finishes, and then walks back over a mat that had missed them, can be given a route with
@@ -221,6 +226,7 @@ These are only tested.
   Generated edits press other keys anywhere in it.
 - That a runner with no finish is given every doubt that applies.
 - That the sample's decisions are cleared by a change to its sheets, and that yours never are.
+- That each of the sample's swaps and checks is warned of, and that the button changes no other line.
 - Saving, noticing a saved race that can't be read, and all that the page draws, including the wording
   of a doubt. Page tests read back the lists, figures and charts of races that were worked out by hand.
 

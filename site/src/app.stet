@@ -5,7 +5,7 @@ import widgets/toasts
 import ./desk
 import ./navigation { Screen }
 import ./views/exception_lists { Exceptions }
-import ./views/notices { DoubtfulHeaders, LeftOutLines, NoResultsYet, UnmatchedReads, UnreadableRace }
+import ./views/notices { DoubtfulHeaders, LeftOutLines, NoResultsYet, SampleLeftovers, UnmatchedReads, UnreadableRace }
 import ./views/podiums { AgeGroups }
 import ./views/race_menus { ExportMenu, RaceBar, SampleNotice }
 import ./views/results { Results }
@@ -79,6 +79,7 @@ view CurrentScreen() {
     <RaceBar/>
     <SheetScreen/>
   } else if desk.course is some(course) {
+    <SampleLeftovers/>
     <LeftOutLines/>
     <DoubtfulHeaders/>
     <UnmatchedReads/>
@@ -93,6 +94,7 @@ view CurrentScreen() {
       }
     }
   } else {
+    <SampleLeftovers/>
     <NoResultsYet/>
   }
 }

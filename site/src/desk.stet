@@ -14,6 +14,7 @@ import ./rules/status { Evidence }
 import ./rules/strikes { Strike }
 import ./rules/times { second }
 import ./rules/tracking { Policy, Tracking, track_race }
+import ./sample/leftovers { sheets_with_leftovers, without_leftovers }
 import ./sample/sample
 import ./sheets/inputs { read_inputs }
 import ./sheets/sheet { Sheet, Sheets }
@@ -45,6 +46,9 @@ pub live is_unreadable = @saved_rulings.is_unreadable
   or @are_sheets_unreadable
 
 pub live sheets: Sheets = @saved_sheets.all.get(sheets_key) else sample.make_sample().sheets
+
+// The sheets that still have some of the sample's swaps or checks, once it's no longer the sample.
+pub live leftovers: List<Sheet> = if @is_sample { [] } else { sheets_with_leftovers(@sheets) }
 
 pub live rulings = @saved_rulings.value
 pub live title = if @rulings.title.is_blank() { "Untitled race" } else { @rulings.title }
@@ -133,6 +137,11 @@ pub fn add_to_sheet(sheet: Sheet, text: Str) {
   save_draft()
   before = @sheets.text(sheet).trim_end()
   set_sheet(sheet, if before.is_empty() { text } else { "{before}\n{sheet.header}\n{text}" })
+}
+
+pub fn remove_leftovers() {
+  save_draft()
+  for sheet in copy @leftovers { set_sheet(sheet, without_leftovers(sheet, @sheets.text(sheet))) }
 }
 
 // Fails, and adds nothing, if the time is refused.

@@ -52,6 +52,17 @@ pub view DoubtfulHeaders() {
   }
 }
 
+pub view SampleLeftovers() {
+  if desk.leftovers.is_empty() { return }
+
+  named = list_text(desk.leftovers.map(it => Text(it.title)), "and")
+
+  <div class="alert warning notice">
+    <p>"Some of the sample's made-up lines are still in {named}."</p>
+    <button on.click={desk.remove_leftovers()}>"Remove the sample's lines"</button>
+  </div>
+}
+
 // A few stray chips are normal. When most are, the runners' chips are probably in the wrong column.
 pub view UnmatchedReads() {
   tally = desk.tally else return
