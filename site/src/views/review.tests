@@ -596,3 +596,49 @@ test "on laps, the card names the mat's next checkpoint, whichever one is missed
     "{opening}{may_have_been("Lap 1", "09:25:00")}, unless another passage is then taken for the start.",
   ]
 }
+
+// The fastest lap takes 12:30. Each runner's letter is their wave.
+fn two_waves(reads: [Str], waves: Str) -> Sheets {
+  sheets = race_with(reads, course: "Start,0,L\nFinish,5,L")
+  lines = sheets.runners.lines()
+  Sheets {
+    ..sheets,
+    waves: "A,9:00:00\nB,9:10:00",
+    runners: List.filled_by(lines.size, at => "{lines[at]},{waves[at..at + 1]}").join("\n"),
+  }
+}
+
+fn check_wave(time: Str) -> Text {
+  "They may have started at {time}, when the start mat saw them before their gun, so check their wave."
+}
+
+test "someone who went with an earlier wave doesn't win by their wander back" {
+  set_time_limit(120s)
+  reads = ["L 9:00:10, L 9:22:00, L 9:37:00", "L 9:00:05, L 9:18:00"]
+  tab = open_race(two_waves(reads, "BA"))
+  expect places(tab) == ["1 Bea 17:55"]
+  expect cases(tab) == ["1 Ann Held"] and times_to_accept(tab) == ["15:00"]
+  expect tab.texts(css(".case .doubts li")) == [check_wave("09:00:10")]
+
+  type_sheet(tab, "Runners", two_waves(reads, "AA").runners)
+  open_screen(tab, "Results")
+  open_runner(tab, "Ann")
+  tab.click("Strike out L at 09:37:00.0")
+  tab.click("Close")
+  expect places(tab) == ["1 Bea 17:55", "2 Ann 21:50"]
+}
+
+test "an earlier passage counts from the first gun on, if it's a lap before and not struck out" {
+  reads = [
+    "L 8:50:00, L 9:10:05, L 9:30:05",
+    "L 9:00:10, L 9:12:39, L 9:33:39",
+    "L 9:00:10, L 9:12:40, L 9:34:40",
+  ]
+  tab = open_race(two_waves(reads, "BBB"))
+  expect places(tab) == ["1 Ann 20:00", "2 Bea 21:00"]
+  open_runner(tab, "Cat")
+  expect verdict(tab) == ["Held", "Accept 22:00"]
+  tab.click("Strike out L at 09:00:10.0")
+  tab.click("Close")
+  expect places(tab) == ["1 Ann 20:00", "2 Bea 21:00", "3 Cat 22:00"]
+}
