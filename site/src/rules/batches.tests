@@ -1,5 +1,7 @@
 import random
-import ./times { minute }
+import ../sheets/inputs { read_inputs }
+import ../sheets/sheet { Sheets }
+import ./times { clock_text, hour, minute }
 import ./tracking { laps, track_of }
 
 // Nobody looks at such a finish by itself before it's official.
@@ -25,6 +27,42 @@ test "whatever the mats miss, a time that needs no decision is from the real sta
     if not needs_no_decision(track, course) { continue }
     checked += 1
     expect track.route.started() == times[0] * minute
+  }
+
+  expect checked > 0
+}
+
+// The runner is entered in the second wave, and may go at any time from the first gun on.
+test "on a loop, whichever wave someone goes with, a time that needs no decision is real" (
+  seed: u32,
+) {
+  var rng = random.new(seed), checked = 0
+  for _ in 0..50 {
+    mats =
+      [Text("L")] + List.filled_by(rng.below(3), _ => Text(["L", "M"][rng.below(2)])) + [Text("L")]
+    var sheets = Sheets {
+      waves: "A,9:00:00\nB,{clock_text(9 * hour + (1 + rng.below(40)) * minute)}",
+      runners: "1,Ann,,,B",
+    }
+
+    var time = 9 * hour + rng.below(30) * minute, real = List<Int>()
+    for at, mat in mats {
+      sheets.course += "At {at},{at * 5},{mat}\n"
+      sheets.reads += "{mat},1,{clock_text(time)}\n"
+      real.push(time)
+      time += (13 + rng.below(30)) * minute
+    }
+
+    for _ in 0..rng.below(4) {
+      sheets.reads += "{mats[rng.below(mats.size)]},1,{clock_text(time)}\n"
+      time += (6 + rng.below(30)) * minute
+    }
+
+    race = read_inputs(sheets).race else panic("the sheets have no problems")
+    track = track_race(race.value, Policy { gap: 20_000 }).tracks[0]
+    if not needs_no_decision(track.value, race.course) { continue }
+    checked += 1
+    expect track.route.crossings.map(it => it.time()) == real
   }
 
   expect checked > 0
