@@ -69,6 +69,10 @@ is the time that it takes to run to that mat's next checkpoint, at the fastest p
 - On any mat, it's doubtful if it's that late and a later checkpoint on its mat is missed. The card says
   that it may have been the mat's next checkpoint, and that striking it out times them from the gun. If
   they have another passage there since their gun, it adds that this may be taken for the start instead.
+- On the finish's mat, it's also doubtful if its first read is a lap or more after the last read of an
+  earlier passage there. That passage isn't struck out, and its last read is at or after the race's
+  first gun. If that read was before their own gun, the card gives its time, or the latest of several,
+  and says to check their wave.
 - The card gives each of these reasons that applies, but they count as one doubt. So a start that was
   accepted as doubtful stays accepted when another reason is found.
 - If a runner's only accepted passage is a start on the finish's mat, and its first read is at a
@@ -79,6 +83,9 @@ The limit is that the reads can't tell a doubtful start from a late one. With th
 who really starts a one-mat 5K 12:30 or more after their gun is held. If they then drop out, their start
 is offered as a finish, so strike it out. Where the start's mat is also Half, anyone who really starts
 52:45 or more after their gun is held with this doubt if Half misses them.
+
+Nor can they tell it from a start after a warm-up. Someone who warms up over a one-mat 5K's mat once the
+first gun has gone, and starts 12:30 or more later, is held. Strike out the warm-up, or accept them.
 
 ## Backup times
 
@@ -215,6 +222,8 @@ These are only tested.
   finish would change if it were accepted.
 - That whatever the mats miss of a run, a time that's official with no decision, or that a button takes,
   is from the runner's real start. Generated races have loops and laps.
+- That on a loop where no mat misses them, such a time is the runner's real one, whichever wave they go
+  with and wherever they wander afterwards.
 - That a card names a read from mid-race that didn't fit, and that the read it names after a recovered
   or supplied finish is the first. That a recovered finish gave up some passage is checked on every call.
 - That a repeated backup line counts once, that the lines' order doesn't affect an acceptance, and what

@@ -5,7 +5,9 @@ import widgets/toasts
 import ./desk
 import ./navigation { Screen }
 import ./views/exception_lists { Exceptions }
-import ./views/notices { DoubtfulHeaders, LeftOutLines, NoResultsYet, SampleLeftovers, UnmatchedReads, UnreadableRace }
+import ./views/notices {
+  DoubtfulHeaders, LeftOutLines, NoResultsYet, SampleLeftovers, UnmatchedReads, UnreadableRace,
+}
 import ./views/podiums { AgeGroups }
 import ./views/race_menus { ExportMenu, RaceBar, SampleNotice }
 import ./views/results { Results }

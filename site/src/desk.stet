@@ -141,7 +141,9 @@ pub fn add_to_sheet(sheet: Sheet, text: Str) {
 
 pub fn remove_leftovers() {
   save_draft()
-  for sheet in copy @leftovers { set_sheet(sheet, without_leftovers(sheet, @sheets.text(sheet))) }
+  for sheet in copy @leftovers {
+    set_sheet(sheet, without_leftovers(sheet, @sheets.text(sheet)))
+  }
 }
 
 // Fails, and adds nothing, if the time is refused.

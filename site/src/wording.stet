@@ -1,6 +1,6 @@
 // Puts the pipeline's findings into words.
 import ./rules/course { Course, start }
-import ./rules/doubts { Doubt, lap_taken_for_start }
+import ./rules/doubts { Doubt, lap_taken_for_start, start_before_gun }
 import ./rules/fates { misfit_at }
 import ./rules/legs { Leg, Limits }
 import ./rules/times { Millis, clock_text, exact_clock_text, span_text }
@@ -69,6 +69,12 @@ fn explain_missed_start(track: Track, course: Course) -> Text {
 
 fn reasons_to_doubt_start(track: Track, course: Course, limits: Limits) -> List<Text> {
   var reasons = List<Text>()
+  if start_before_gun(course, track.route, track.passages, limits, track.first_gun) is some(time) {
+    reasons.push(
+      "They may have started at {clock_text(time)}, when the start mat saw them before their gun, so check their wave."
+    )
+  }
+
   if lap_taken_for_start(course, track.route, limits) is some(lap) {
     began = track.route.crossings[0].passage
     has_another =

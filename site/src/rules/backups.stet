@@ -20,6 +20,7 @@ pub fn supply_finish(
   passages: [Passage],
   backups: [Read],
   limits: Limits,
+  first_gun: Millis,
 ) -> Supply? {
   proved require every it in by_mats.crossings { is_drawn_from(it, course, passages) }
   proved require every passage in passages {
@@ -32,9 +33,9 @@ pub fn supply_finish(
   claim if result is some(found) {
     found.doubts.has(:backup_finish)
       and (every it in found.doubts {
-        it is :backup_finish or is_true(it, course, found.route, passages, limits)
+        it is :backup_finish or is_true(it, course, found.route, passages, limits, first_gun)
       })
-      and are_complete(found.doubts, course, found.route, passages, limits)
+      and are_complete(found.doubts, course, found.route, passages, limits, first_gun)
   }
 
   claim if result is some(found) {
@@ -47,7 +48,7 @@ pub fn supply_finish(
   finish = Crossing { checkpoint: course.finish(), passage: Passage(backup) }
   route = by_mats.before(backup.time).followed_by(finish)
   var doubts: List<Doubt> = [:backup_finish]
-  doubts += doubts_about(course, route, passages, limits)
+  doubts += doubts_about(course, route, passages, limits, first_gun)
 
   // A finish that a mat had read would have been recovered, with this doubt.
   if by_mats.crossings.any(it => it.passage.last >= backup.time) {

@@ -73,7 +73,9 @@ spec fn lacks_only_a_split(track: Track, course: Course, limits: Limits) -> Bool
     and (every it in track.passages {
       not is_earlier_finish(it, course, route, track.passages, limits)
     })
-    and (every it in route.crossings { not is_doubtful_start(it, course, route, limits) })
+    and (every it in route.crossings {
+      not is_doubtful_start(it, course, route, track.passages, limits, track.first_gun)
+    })
     and route == choose_route(course, track.runner.wave.gun, track.passages, limits)
 }
 
@@ -115,7 +117,7 @@ pub proof fn backups_hide_nothing(
   }
 
   claim every it in track.route.crossings {
-    not is_doubtful_start(it, course, track.route, policy.limits)
+    not is_doubtful_start(it, course, track.route, track.passages, policy.limits, race.gun)
   }
 
   prove track_race(race, policy).tracks.has(outcome.track)

@@ -29,13 +29,14 @@ pub fn doubts_about(
   route: Route,
   passages: [Passage],
   limits: Limits,
+  first_gun: Millis,
 ) -> List<Doubt> {
   claim if result.is_empty() and route.time_at(course.finish()) is not none {
     is_believable(course, route, limits)
   }
 
-  claim every it in result { is_true(it, course, route, passages, limits) }
-  claim are_complete(result, course, route, passages, limits)
+  claim every it in result { is_true(it, course, route, passages, limits, first_gun) }
+  claim are_complete(result, course, route, passages, limits, first_gun)
 
   var doubts = missed_checkpoints(course, route).map(at => Doubt.missed(at))
   doubts += impossible_legs(course, route, limits)
@@ -47,7 +48,8 @@ pub fn doubts_about(
   if earlier is some(time) and time <= route.started() { return doubts }
   if late_start(course, route, limits) is some(time) {
     doubts.push(:earlier_finish(time))
-  } else if lap_taken_for_start(course, route, limits) is not none {
+  } else if lap_taken_for_start(course, route, limits) is not none
+      or start_before_gun(course, route, passages, limits, first_gun) is not none {
     doubts.push(:doubtful_start)
   }
 
@@ -61,6 +63,7 @@ pub spec fn is_true(
   route: Route,
   passages: [Passage],
   limits: Limits,
+  first_gun: Millis,
 ) -> Bool {
   match doubt {
     :missed(at) => was_missed(at, course, route)
@@ -72,7 +75,11 @@ pub spec fn is_true(
       or any it in route.crossings {
         it.passage.first == time and is_late_start(it, course, route, limits)
       }
-    :doubtful_start => any it in route.crossings { may_be_missed_lap(it, course, route, limits) }
+    :doubtful_start => any it in route.crossings {
+      may_be_missed_lap(it, course, route, limits) or any earlier in passages {
+        first_gun <= earlier.last < route.gun and is_a_lap_after(it, earlier, course, route, limits)
+      }
+    }
     :seen_after_finish(at, time) => any it in passages {
       is_sighting_after_finish(it, at, time, course, route)
     }
@@ -87,6 +94,7 @@ pub spec fn are_complete(
   route: Route,
   passages: [Passage],
   limits: Limits,
+  first_gun: Millis,
 ) -> Bool {
   if route.time_at(course.finish()) is none { return true }
   (every at in 0..course.checkpoints.size {
@@ -101,7 +109,9 @@ pub spec fn are_complete(
       or any it in doubts { it is :earlier_finish(_) })
     and ((every it in route.crossings { not is_late_start(it, course, route, limits) })
       or any it in doubts { it is :earlier_finish(time) and time <= route.started() })
-    and ((every it in route.crossings { not is_doubtful_start(it, course, route, limits) })
+    and ((every it in route.crossings {
+      not is_doubtful_start(it, course, route, passages, limits, first_gun)
+    })
       or any it in doubts {
         it is :doubtful_start or (it is :earlier_finish(time) and time <= route.started())
       })
@@ -146,8 +156,19 @@ pub spec fn is_earlier_finish(
   }
 }
 
-pub spec fn is_doubtful_start(it: Crossing, course: Course, route: Route, limits: Limits) -> Bool {
-  is_late_start(it, course, route, limits) or may_be_missed_lap(it, course, route, limits)
+pub spec fn is_doubtful_start(
+  it: Crossing,
+  course: Course,
+  route: Route,
+  passages: [Passage],
+  limits: Limits,
+  first_gun: Millis,
+) -> Bool {
+  is_late_start(it, course, route, limits)
+    or may_be_missed_lap(it, course, route, limits)
+    or any earlier in passages {
+      earlier.last >= first_gun and is_a_lap_after(it, earlier, course, route, limits)
+    }
 }
 
 // It's a finisher's start, on the finish's mat, and so long after their gun that it may have been
@@ -168,6 +189,22 @@ spec fn may_be_missed_lap(it: Crossing, course: Course, route: Route, limits: Li
       missed.mat == it.passage.mat and route.time_at(at) is none
     })
     and is_in_reach(it.passage, route.gun, course, limits)
+}
+
+// It's a finisher's start, on the finish's mat, and they could have run to it from this earlier
+// passage over that mat.
+spec fn is_a_lap_after(
+  it: Crossing,
+  earlier: Passage,
+  course: Course,
+  route: Route,
+  limits: Limits,
+) -> Bool {
+  it.checkpoint == start
+    and route.time_at(course.finish()) is not none
+    and it.passage.mat == course.checkpoints[course.finish()].mat
+    and earlier.mat == it.passage.mat
+    and is_in_reach(it.passage, earlier.last, course, limits)
 }
 
 // Someone who left the start at that time could have got to a later checkpoint on this mat.
@@ -283,6 +320,30 @@ pub fn lap_taken_for_start(course: Course, route: Route, limits: Limits) -> Int?
   }
 
   none
+}
+
+// When a finisher may really have started, if they went with an earlier wave. A lap after any later
+// passage would be a late start.
+pub fn start_before_gun(
+  course: Course,
+  route: Route,
+  passages: [Passage],
+  limits: Limits,
+  first_gun: Millis,
+) -> Millis? {
+  claim (result is none) == every it in route.crossings {
+    every earlier in passages {
+      not (first_gun <= earlier.last < route.gun
+        and is_a_lap_after(it, earlier, course, route, limits))
+    }
+  }
+
+  began = try finishers_start(course, route)
+  if began.mat != course.checkpoints[course.finish()].mat { return none }
+  latest = began.first - fastest_lap_of(course, limits)
+  passages.last_where(
+    it => it.mat == began.mat and first_gun <= it.last < route.gun and it.last <= latest
+  )?.last
 }
 
 fn finishers_start(course: Course, route: Route) -> read Passage? {

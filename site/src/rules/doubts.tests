@@ -3,7 +3,7 @@ import ./times { minute }
 import ./tracking { laps, track_of }
 
 pub fn doubts_in(story: Str) -> List<Doubt> {
-  doubts_about(out_and_back(), route_of(story), passages_of(story), Limits {})
+  doubts_about(out_and_back(), route_of(story), passages_of(story), Limits {}, 0)
 }
 
 fn leg(from: Int, to: Int, minutes: Int) -> Leg {
@@ -63,4 +63,23 @@ test "a start is judged by its first read, and only by a checkpoint that's misse
   course = laps("A B A C")
   expect track_of("A24 A27 B50 C100", course).doubts == [:missed(2)]
   expect track_of("A25 A75 C100", course).doubts == [:missed(1)]
+}
+
+// The race's first gun is 30 minutes before the runner's, and the fastest lap takes 25.
+fn doubts_in_second_wave(story: Str, mats: Str = "A B A", backups: [Int] = []) -> List<Doubt> {
+  track_of(story, laps(mats), backups: backups, first_gun: -30).doubts
+}
+
+test "an earlier passage is measured from its last read, to the start's first" {
+  expect doubts_in_second_wave(each("A-30 A1", "A-34 A-30 A1", "A-24 A1") + " B30 A60")
+    == [:doubtful_start]
+  expect doubts_in_second_wave(each("A-31 A1", "A-27 A-23 A1", "A-23 A1 A5") + " B30 A60")
+    .is_empty()
+}
+
+test "only an earlier passage over a start on the finish's mat counts, and only for a finisher" {
+  expect doubts_in_second_wave("B-28 A1 B30 A60").is_empty()
+  expect doubts_in_second_wave("A-28 C-28 A1 B30 C60", mats: "A B C").is_empty()
+  expect doubts_in_second_wave("A-28 A1 B30") == [:missed(2)]
+  expect doubts_in_second_wave("A-28 A1 B30", backups: [60]) == [:backup_finish, :doubtful_start]
 }

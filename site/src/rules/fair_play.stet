@@ -22,8 +22,8 @@ import ./tracking {
 part proofs/fair_play
 
 // If there's any way through a runner's passages that takes in every checkpoint at a possible pace,
-// they're given such a way, whatever else the mats heard. Only an earlier finish, or a backup
-// time that disagrees, can then hold them.
+// they're given such a way, whatever else the mats heard. Only an earlier finish, a doubtful
+// start or a backup time that disagrees can then hold them.
 pub proof fn a_believable_route_is_found(
   race: Race,
   policy: Policy,
@@ -34,7 +34,9 @@ pub proof fn a_believable_route_is_found(
   require way.gun == track.runner.wave.gun and is_believable(race.course, way, policy.limits)
   require every it in way.crossings { is_drawn_from(it, race.course, track.passages) }
   claim is_believable(race.course, track.route, policy.limits)
-  claim every it in track.doubts { it is :earlier_finish(_) | :backup_disagrees(_) }
+  claim every it in track.doubts {
+    it is :earlier_finish(_) | :doubtful_start | :backup_disagrees(_)
+  }
 
   track_is_believable(track.value, way, choice_for(track.value, race.course, policy))
 }
@@ -66,7 +68,7 @@ spec fn ends_before(a: Route, b: Route, course: Course) -> Bool {
 }
 
 // A start that could have been the runner's finish, the end of a lap or a checkpoint that they
-// missed gives an official time only if someone accepted it.
+// missed gives an official time only if someone accepted it, whichever wave they went with.
 pub proof fn a_doubtful_start_needs_accepting(
   race: Race,
   policy: Policy,
@@ -81,12 +83,18 @@ pub proof fn a_doubtful_start_needs_accepting(
   require track.route.crossings.has(began) and began.checkpoint == start
   require could_be_back(began.passage.first - track.runner.wave.gun, race.course, policy)
     or could_be_missed(began, track, race.course, policy)
+    or any it in track.passages {
+      it.mat == began.passage.mat
+        and it.last >= race.gun
+        and could_be_back(began.passage.first - it.last, race.course, policy)
+    }
+
   require outcome.status is :official(_)
 
   claim decisions.get(track.runner.bib) == some(:accepted(Evidence.of(track.route, track.doubts)))
 
   prove track_race(race, policy).tracks.has(outcome.track)
-  prove is_doubtful_start(began, race.course, track.route, policy.limits)
+  prove is_doubtful_start(began, race.course, track.route, track.passages, policy.limits, race.gun)
   prove not track.doubts.is_empty()
 }
 
@@ -98,10 +106,13 @@ spec fn could_be_back(span: Millis, course: Course, policy: Policy) -> Bool {
   }
 }
 
-// The start's mat has a checkpoint with no time, and they'd had time to run round to that mat again.
+// The start's mat has a checkpoint with no time, and they'd had time to run round to that mat
+// again.
 spec fn could_be_missed(began: Crossing, track: Track, course: Course, policy: Policy) -> Bool {
   (stops, span) = (course.checkpoints, began.passage.first - track.runner.wave.gun)
-  (any at in 1..stops.size { stops[at].mat == stops[start].mat and track.route.time_at(at) is none })
+  (any at in 1..stops.size {
+    stops[at].mat == stops[start].mat and track.route.time_at(at) is none
+  })
     and any at in 1..stops.size {
       stops[at].mat == stops[start].mat and span >= policy.limits.fastest * stops[at].meters
     }

@@ -61,7 +61,9 @@ pub fn recover_finish(
 
   spec is_theirs = every it in chosen.crossings { is_drawn_from(it, course, passages) }
   claim if is_theirs and result is some(found) {
-    is_true(found.doubt, course, found.route, passages, limits)
+    every first_gun: Millis {
+      is_true(found.doubt, course, found.route, passages, limits, first_gun)
+    }
   }
 
   if chosen.time_at(course.finish()) is not none { return none }

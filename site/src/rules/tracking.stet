@@ -60,8 +60,10 @@ pub data Policy {
 
 // `passages` are those that the route was chosen from, which leaves out the `struck` ones.
 // `backups` are the runner's backup times, by the race clock, apart from the `struck_backups`.
+// `first_gun` is the race's, since they may have gone with a wave before their own.
 pub data Track {
   runner: Runner,
+  first_gun: Millis,
   passages: List<Passage>,
   struck: List<Passage>,
   backups: List<Read>,
@@ -87,6 +89,7 @@ pub data Tracking { tracks: List<Frozen<Track>>, unclaimed: List<Read> }
 
 pub fn track_race(race: Race, policy: Policy) -> Tracking {
   claim result.tracks.map(track => track.runner) == race.runners
+  claim every track in result.tracks { track.first_gun == race.gun }
   claim every track in result.tracks { is_sound(track.value, race.course, policy) }
   claim every track in result.tracks { has_right_doubts(track.value, race.course, policy.limits) }
   claim every track in result.tracks { has_best_route(track.value, race.course, policy.limits) }
@@ -130,7 +133,7 @@ pub fn track_race(race: Race, policy: Policy) -> Tracking {
     prove every it in reads { is_own_read(it, runner, race) }
     prove timed == backups_of(runner, race)
     prove every it in timed { is_own_read(it, runner, race) and it.is_backup }
-    tracks.push(Frozen.of(track_runner(runner, reads, timed, race.course, policy)))
+    tracks.push(Frozen.of(track_runner(runner, reads, timed, race.course, policy, race.gun)))
   }
 
   Tracking { tracks, unclaimed: dealt.unclaimed }
@@ -185,7 +188,7 @@ pub spec fn holds_backups(timed: [Read], track: Track, policy: Policy) -> Bool {
 
 // The runner's track as it would be if there were no such thing as a backup time.
 pub spec fn mats_track(runner: Runner, race: Race, policy: Policy) -> Track {
-  track_by_mats(runner, reads_of(runner, race), race.course, policy)
+  track_by_mats(runner, reads_of(runner, race), race.course, policy, race.gun)
 }
 
 // A backup time supplies a finish just when the mats give none, and there's one after the gun.
@@ -262,8 +265,8 @@ spec fn is_sound(track: Track, course: Course, policy: Policy) -> Bool {
 pub spec fn has_right_doubts(track: Track, course: Course, limits: Limits) -> Bool {
   (every it in track.doubts {
     it is :backup_finish | :backup_disagrees(_)
-      or is_true(it, course, track.route, track.passages, limits)
-  }) and are_complete(track.doubts, course, track.route, track.passages, limits)
+      or is_true(it, course, track.route, track.passages, limits, track.first_gun)
+  }) and are_complete(track.doubts, course, track.route, track.passages, limits, track.first_gun)
 }
 
 // No other route through the passages is better, unless the best had no finish. Only then can a
@@ -304,27 +307,38 @@ fn track_runner(
   timed: [Read],
   course: Course,
   policy: Policy,
+  first_gun: Millis,
 ) -> Track {
   proved require are_apart(reads, timed)
-  claim result.runner == runner and is_sound(result, course, policy)
+  claim result.runner == runner
+    and result.first_gun == first_gun
+    and is_sound(result, course, policy)
   claim holds_all_of(reads, result, policy)
   claim loses_no_read(reads, result, policy)
   claim has_right_doubts(result, course, policy.limits)
   claim has_best_route(result, course, policy.limits)
   claim loses_no_finish(result, course, policy.limits)
   claim is_chosen_or_recovered(result, course, policy.limits)
-  claim builds_on(track_by_mats(runner, reads, course, policy), result, course, policy)
+  claim builds_on(track_by_mats(runner, reads, course, policy, first_gun), result, course, policy)
   claim has_right_backup_doubts(result, course, policy) and holds_backups(timed, result, policy)
   claim every crossing in result.route.crossings {
     every it in crossing.passage.reads { reads.has(it) or timed.has(it) }
   }
 
-  with_backups(track_by_mats(runner, reads, course, policy), timed, course, policy)
+  with_backups(track_by_mats(runner, reads, course, policy, first_gun), timed, course, policy)
 }
 
 // All that the mats say of a runner, before any backup time is looked at.
-fn track_by_mats(runner: Runner, reads: [Read], course: Course, policy: Policy) -> Track {
-  claim result.runner == runner and is_sound(result, course, policy)
+fn track_by_mats(
+  runner: Runner,
+  reads: [Read],
+  course: Course,
+  policy: Policy,
+  first_gun: Millis,
+) -> Track {
+  claim result.runner == runner
+    and result.first_gun == first_gun
+    and is_sound(result, course, policy)
   claim holds_all_of(reads, result, policy)
   claim loses_no_read(reads, result, policy)
   claim has_right_doubts(result, course, policy.limits)
@@ -348,15 +362,17 @@ fn track_by_mats(runner: Runner, reads: [Read], course: Course, policy: Policy) 
   recovery = recover_finish(course, so_far, passages, policy.limits)
   route = recovery?.route else so_far
   prove every it in route.crossings { is_drawn_from(it, course, passages) }
-  var doubts = doubts_about(course, route, passages, policy.limits)
+  var doubts = doubts_about(course, route, passages, policy.limits, first_gun)
   if recovery is some(it) { doubts.push(it.doubt) }
-  Track { runner, passages, struck, backups: [], struck_backups: [], route, doubts }
+  Track { runner, first_gun, passages, struck, backups: [], struck_backups: [], route, doubts }
 }
 
 spec fn is_by_mats(track: Track, course: Course, limits: Limits) -> Bool {
   track.backups.is_empty()
     and (every it in track.route.crossings { is_drawn_from(it, course, track.passages) })
-    and every it in track.doubts { is_true(it, course, track.route, track.passages, limits) }
+    and every it in track.doubts {
+      is_true(it, course, track.route, track.passages, limits, track.first_gun)
+    }
 }
 
 // `timed` has all of the runner's backup times, even those that are struck out.
@@ -366,6 +382,7 @@ fn with_backups(take track: Track, timed: [Read], course: Course, policy: Policy
   proved require every passage in track.passages { are_apart(passage.reads, timed) }
   proved require every it in timed { it.is_backup }
   claim result.runner == old track.runner
+    and result.first_gun == old track.first_gun
     and result.passages == old track.passages
     and result.struck == old track.struck
   claim holds_backups(timed, result, policy)
@@ -376,7 +393,9 @@ fn with_backups(take track: Track, timed: [Read], course: Course, policy: Policy
 
   track.backups = timed.filter(it => not is_struck(Passage(it), policy.strikes))
   track.struck_backups = timed.filter(it => is_struck(Passage(it), policy.strikes))
-  supply = supply_finish(course, track.route, track.passages, track.backups, policy.limits)
+  supply = supply_finish(
+    course, track.route, track.passages, track.backups, policy.limits, track.first_gun,
+  )
   if supply is some(it) { (track.route, track.doubts) = (it.route, it.doubts) }
   track.doubts += disagreements(course, track.route, track.backups, policy.tolerance_seconds)
   track

@@ -15,20 +15,24 @@ pub fn one_way() -> Course {
 // A course with a checkpoint every 5 km, on each of these mats in turn.
 pub fn laps(mats: Str) -> Course {
   names = mats.words().list()
-  Course.of(List.filled_by(names.size, at => Checkpoint { name: "", meters: at * 5000, mat: names[at] }))
-    else panic("the distances increase")
+  Course.of(List.filled_by(names.size, at => Checkpoint {
+    name: "",
+    meters: at * 5000,
+    mat: names[at],
+  })) else panic("the distances increase")
 }
 
 // In a story such as "A1 B26", A reads the runner at minute 1 and B at minute 26. The gun is at
-// minute 0, and reads up to 5 minutes apart are one burst. The backup times are in minutes too.
-pub fn track_of(story: Str, course: Course, backups: [Int] = []) -> Track {
+// minute 0, and reads up to 5 minutes apart are one burst. The backup times and the race's first
+// gun are in minutes too.
+pub fn track_of(story: Str, course: Course, backups: [Int] = [], first_gun: Int = 0) -> Track {
   reads = story.words().list().map(word => {
     minutes = word[1..].to_int() else panic("a story has whole minutes")
     read_at(word[..1], minutes * minute)
   })
 
   timed = backups.map(it => Read { ..read_at("BACKUP", it * minute), chip: "1", is_backup: true })
-  track_runner(runner("1"), reads, timed, course, Policy { gap: 5 * minute })
+  track_runner(runner("1"), reads, timed, course, Policy { gap: 5 * minute }, first_gun * minute)
 }
 
 fn doubts_in(story: Str) -> List<Doubt> { track_of(story, one_way()).doubts }

@@ -642,3 +642,14 @@ test "an earlier passage counts from the first gun on, if it's a lap before and 
   tab.click("Close")
   expect places(tab) == ["1 Ann 20:00", "2 Bea 21:00", "3 Cat 22:00"]
 }
+
+test "a late start that was accepted stays so when an earlier wave's read comes, which its card gives" {
+  set_time_limit(120s)
+  tab = open_race(two_waves(["L 9:25:00, L 9:40:00"], "B"))
+  open_screen(tab, "Review")
+  tab.click("Accept Ann")
+  type_sheet(tab, "Reads", two_waves(["L 9:00:02, L 9:00:10, L 9:25:00, L 9:40:00"], "B").reads)
+  expect cases(tab) == ["1 Ann Official"]
+  expect tab.texts(css(".case .doubts li"))
+    == ["{begun_before("09:25:00")} {check_wave("09:00:10")}"]
+}

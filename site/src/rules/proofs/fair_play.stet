@@ -61,7 +61,9 @@ proof fn track_is_believable(track: Track, way: Route, choice: Choice) {
   require choice.allows(way) and is_believable(choice.course, way, choice.limits)
   claim choice.allows(track.route) and is_whole(track.route, choice.course)
   claim is_believable(choice.course, track.route, choice.limits)
-  claim every it in track.doubts { it is :earlier_finish(_) | :backup_disagrees(_) }
+  claim every it in track.doubts {
+    it is :earlier_finish(_) | :doubtful_start | :backup_disagrees(_)
+  }
 
   prove every best: Route {
     if choice.is_best(best) {
@@ -243,9 +245,10 @@ proof fn track_is_the_run(run: [Read], track: Track, course: Course, policy: Pol
 
   spec choice = choice_for(track, course, policy)
   spec route = track.route
-  spec is_found = choice.allows(route)
-    and is_whole(route, course)
-    and every it in track.doubts { it is :earlier_finish(_) | :backup_disagrees(_) }
+  spec is_found = choice.allows(route) and is_whole(route, course) and every it in track.doubts {
+    it is :earlier_finish(_) | :doubtful_start | :backup_disagrees(_)
+  }
+
   run_is_a_route(run, run.size, choice)
   prove every way: Route {
     if way.crossings.size == run.size and choice.allows(way) and follows(way, run) { is_found }
