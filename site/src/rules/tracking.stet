@@ -131,7 +131,7 @@ pub fn track_race(race: Race, policy: Policy) -> Tracking {
 
     // Each was dealt to this bib from the corrected reads.
     prove every it in reads { is_own_read(it, runner, race) }
-    prove timed == backups_of(runner, race)
+    prove reads == reads_of(runner, race) and timed == backups_of(runner, race)
     prove every it in timed { is_own_read(it, runner, race) and it.is_backup }
     tracks.push(Frozen.of(track_runner(runner, reads, timed, race.course, policy, race.gun)))
   }
