@@ -653,3 +653,18 @@ test "a late start that was accepted stays so when an earlier wave's read comes,
   expect tab.texts(css(".case .doubts li"))
     == ["{begun_before("09:25:00")} {check_wave("09:00:10")}"]
 }
+
+// This is what the one-split button saved for Ann before her start was doubted.
+const accepted_by_button = `{"decisions":{"1":{"accepted":{"gun":32400000,"times":[[0,40500000],[2,48600000]],"doubts":[{"missed":1}]}}}}`
+
+test "a doubtful start that a button once took is held again, until its own decision is saved" {
+  course = "Start,0,S\nHalf,21.1,S\nFinish,42.195,F"
+  tab = open_race(race_with(["S 11:15:00, F 13:30:00"], course: course))
+  tab.store(:unsent, "rulings", accepted_by_button)
+  tab.reload()
+  expect cases(tab) == ["1 Ann Held"]
+  expect tab.is_visible("This was accepted, but the evidence has changed since.")
+  tab.click("Accept Ann")
+  tab.reload()
+  expect places(tab) == ["1 Ann 2:15:00"]
+}
