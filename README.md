@@ -74,7 +74,7 @@ is the time that it takes to run to that mat's next checkpoint, at the fastest p
   first gun. If that read was before their own gun, the card gives its time, or the latest of several,
   and says to check their wave.
 - The card gives each of these reasons that applies, but they count as one doubt. So a start that was
-  accepted as doubtful stays accepted when another reason is found.
+  accepted as doubtful stays accepted if a read with an earlier wave is added afterwards.
 - If a runner's only accepted passage is a start on the finish's mat, and its first read is at a
   possible pace from their gun to the finish, it's their finish instead. It's held, with the start and
   any other checkpoints missed, and is timed from the gun if accepted.
@@ -162,13 +162,17 @@ the limits on Steps, which are 2:30 and 15:00 a kilometer at first.
   every checkpoint at a possible pace, they get such a route, and only an earlier finish, a doubtful
   start or a backup time that disagrees can hold them.
 - **A wander back after a whole run isn't official without a review.** If a runner's passages allow
-  every checkpoint at a possible pace, any later finish has a doubt. On a loop or on laps, the wander
-  back may still be the time that's offered to accept. This says nothing of someone whom a mat missed.
+  every checkpoint at a possible pace from their own gun on, any later finish has a doubt. On a loop or
+  on laps, the wander back may still be the time that's offered to accept. This says nothing of someone
+  whom a mat missed, or who went with an earlier wave.
 - **A clean run is official.** A runner who was read just once at each checkpoint, from their gun on
   and at a possible pace, is timed by those reads, and is official unless they're disqualified. That
   supposes that none is struck out, and that two on one mat are more than the gap apart. The two
-  exceptions are a doubtful start and a backup time that disagrees, and they can have no other doubt.
-- **A doubtful start gives no official time unless someone accepted it.**
+  exceptions are a late start on the finish's mat and a backup time that disagrees, and they can have no
+  other doubt.
+- **A doubtful start, of any of the three kinds, gives no official time unless someone accepted it** with
+  the doubts that it has now. Which gun is the race's first, and the checkpoint or the time that the card
+  names, are only tested.
 - **Every doubt is true, and a finish has all of its doubts.** "Missed" means only that a checkpoint has
   no accepted time. Its mat may have a read that didn't fit, or that was taken for another lap. The
   exceptions have a row for each missed checkpoint and impossible pace among the doubts, and no others.
@@ -266,18 +270,51 @@ These are only tested.
 
 ## What the page can miss
 
+These limits are in timing a runner. Those on doubtful starts, stray reads and mistyped bibs are above.
+
 - A wander back can stand in for a finish or a lap that the finish mat missed, if the pace is
   possible. That's official.
-- An acceptance goes by a runner's accepted times and doubts. So it stands if a read that doesn't fit
-  is added or restored afterwards, though their card then names that read.
+- On laps of one mat, a missed lap can make the finish count as the lap before. They're then "No finish",
+  and the drawer has them due a lap too late.
+- The latest start wins. So a second read at the start mat, as the course passes near it, shortens the
+  race with no doubt, unless the start is doubtful by the rules above.
+- A read with an earlier wave only puts a start in doubt on the finish's mat. Elsewhere, a lap that ends
+  soon after their own gun can be taken for the start, and the one-split button takes that. So can a
+  wander back over the start, and with one over the finish, that can be official.
+- Someone who goes with an earlier wave on a loop, and finishes too soon after their own gun to have run
+  from it, is "No finish" unless they wander back. Nothing says to check their wave.
 - Two crossings of one mat within the burst gap are one passage, so keep the gap under the quickest
   turnaround.
+
+These are in reading the sheets.
+
+- A Date column is named as unused, and every read still counts, so take out another day's test reads.
+- A time from over 6 hours before the first gun is taken as the next day's, with no warning. That can
+  spoil a clock's drift, or put a swap on the eve of the race after it.
+- A swap can take a chip from another runner with no warning, and leave them "Not seen".
+- Only the letters A to Z match in either case in a mat, a chip or a bib. So the mat mål isn't MÅL, and
+  the results don't warn that its reads go unused.
+- A wrong file that takes a sheet over 1 MB can only be taken out by Clear, which takes the rest too.
+
+These are in keeping decisions.
+
+- An acceptance goes by a runner's accepted times and doubts. So it stands if a read that doesn't fit
+  is added or restored afterwards, though their card then names that read.
+- A strike names one read, and sets aside whichever passage has it. So lowering the burst gap can bring
+  back part of a struck passage, even as an official finish, and raising it can spread a strike to a real
+  finish. Set the gap before you strike anything out.
 - Decisions go by bib. On your own race they stay when the sheets are replaced, until you start a new
   race, and they don't follow a runner whose bib is changed. A race that's opened from a file counts as
   your own, as does the sample while it stands in for saved sheets that can't be read.
+- Two tabs can erase each other's changes with no message, so work in one. A backup time can be lost
+  while the other tab is still timing a slow race, and a decision if both make one within a second.
 - A browser keeps about 5 MB of decisions, which is some 25,000 acceptances on a course of ten
-  checkpoints. Beyond that the page says that it couldn't save, so save the race to a file.
-- Only the letters A to Z match in either case in a mat, a chip or a bib.
+  checkpoints. Beyond that the page says that it couldn't save, and a reload loses them without asking,
+  so save the race to a file. If you open such a file and then reload, its sheets are left with the last
+  race's name, settings and decisions, and there's no warning.
+
+Many laps freeze the page at each edit, reload or backup time. Twenty runners on the 211 laps of an
+indoor marathon took about four minutes each time.
 
 ## The code
 
