@@ -125,6 +125,9 @@ pub fn track_race(race: Race, policy: Policy) -> Tracking {
   var tracks = List<Frozen<Track>>()
   for runner in race.runners {
     invariant every track in tracks { uses_own_reads(track.value, race) }
+    invariant every track in tracks {
+      builds_on(mats_track(track.runner, race, policy), track.value, race.course, policy)
+    }
 
     reads = dealt.by_bib.get(runner.bib) else []
     timed = backups_by_bib.get(runner.bib) else []
