@@ -1,6 +1,6 @@
 import json
 import test_tabs { BrowserTab, css, open_tab, wait }
-import ./helpers { open_race, open_runner, open_screen, open_sheet, places }
+import ./helpers { open_race, open_runner, open_screen, open_sheet, places, type_over }
 
 with test_tabs
 
@@ -70,12 +70,6 @@ const own_race = Sheets {
   waves: "All,9:00:00",
   runners: "139,Ann\n140,Bea",
   reads: "S,139,9:00:00\nF,139,9:20:00\nS,140,9:00:00\nF,140,9:25:00",
-}
-
-fn type_over(tab: BrowserTab, sheet: Sheet, text: Str) {
-  open_sheet(tab, sheet.title)
-  tab.type("{sheet.title} sheet", text)
-  wait(1s)
 }
 
 fn clear_sheet(tab: BrowserTab, sheet: Sheet) {

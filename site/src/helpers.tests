@@ -1,7 +1,7 @@
 // A small race whose results were worked out by hand, for the page's tests.
 import json
-import test_tabs { BrowserTab, css, open_tab }
-import ./sheets/sheet { Sheets }
+import test_tabs { BrowserTab, css, open_tab, wait }
+import ./sheets/sheet { Sheet, Sheets }
 
 // The course goes out and back over mat B, whose clock is a minute fast.
 //
@@ -79,11 +79,11 @@ pub fn race_with(reads: [Str], course: Str = marathon_course) -> Sheets {
   sheets
 }
 
-// The reads of someone whom only the finish mat missed, in a `race_with_backups`.
+// The reads of someone whom only the finish mat missed, in a `race_via_40k`.
 pub const to_40k = "S 9:01:00, H 10:45:00, K 12:20:00"
 
-// The backup lines are separated by spaces.
-pub fn race_with_backups(reads: [Str], backups: Str) -> Sheets {
+// A marathon whose last mat before the finish is K, at 40 km. Spaces separate the backup lines.
+pub fn race_via_40k(reads: [Str], backups: Str) -> Sheets {
   course = "Start,0,S\nHalf,21.1,H\n40K,40,K\nFinish,42.195,F"
   Sheets { ..race_with(reads, course: course), backups: backups.replace(" ", "\n") }
 }
@@ -102,6 +102,17 @@ pub fn open_screen(tab: BrowserTab, title: Str) {
 pub fn open_sheet(tab: BrowserTab, title: Str) {
   open_screen(tab, "Data")
   tab.click(css(".sheet-label b", text: title))
+}
+
+pub fn type_over(tab: BrowserTab, sheet: Sheet, text: Str) {
+  open_sheet(tab, sheet.title)
+  tab.type("{sheet.title} sheet", text)
+  wait(1s)
+}
+
+pub fn text_of(tab: BrowserTab, sheet: Sheet) -> Text {
+  open_sheet(tab, sheet.title)
+  tab.value("{sheet.title} sheet")
 }
 
 // The place, name and time of each official finisher, as the Results screen shows them.

@@ -1,5 +1,5 @@
-import test_tabs { BrowserTab, css, open_tab, wait }
-import ../helpers { open_race, open_sheet, places, warnings }
+import test_tabs { open_tab }
+import ../helpers { open_race, places, text_of, type_over, warnings }
 import ../sample/sample { make_sample }
 import ../sheets/sheet { Sheet, Sheets }
 
@@ -19,17 +19,6 @@ const all_first: List<Text> = ["1 Ann 3:30:00", "1 Bea 3:30:00", "1 Cat 3:30:00"
 const remove = "Remove the sample's lines"
 
 fn made_up(sheets: Str) -> Text { "Some of the sample's made-up lines are still in {sheets}." }
-
-fn text_of(tab: BrowserTab, sheet: Sheet) -> Text {
-  open_sheet(tab, sheet.title)
-  tab.value("{sheet.title} sheet")
-}
-
-fn type_over(tab: BrowserTab, sheet: Sheet, text: Str) {
-  open_sheet(tab, sheet.title)
-  tab.type("{sheet.title} sheet", text)
-  wait(1s)
-}
 
 test "a race that's pasted over the sample is warned of its lines, until they're removed" {
   set_time_limit(120s)

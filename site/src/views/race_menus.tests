@@ -1,6 +1,6 @@
 import test_tabs { BrowserTab, css, open_tab, wait }
 import ../helpers {
-  club_race, open_race, open_runner, open_screen, open_sheet, places, race_with_backups, small_race,
+  club_race, open_race, open_runner, open_screen, open_sheet, places, race_via_40k, small_race,
   to_40k,
 }
 import ../sheets/sheet { Sheets }
@@ -131,7 +131,7 @@ test "a saved race keeps its backup times, their strikes and the tolerance" {
   set_time_limit(120s)
   finished = "{to_40k}, F 12:31:00"
   backups = "1,12:30:55 2,12:31:05 3,12:31:05.1 4,12:31:02 4,13:10:00"
-  tab = open_race(race_with_backups([finished, finished, finished, finished], backups))
+  tab = open_race(race_via_40k([finished, finished, finished, finished], backups))
   expect places(tab) == ["1 Ann 3:30:00", "1 Bea 3:30:00"]
   expect tab.texts(css(".results tbody .badge"))[2..] == ["Held", "Held"]
   open_runner(tab, "Di")
@@ -159,7 +159,7 @@ test "a saved race keeps its backup times, their strikes and the tolerance" {
 test "the export gives the source of an official time, and of no other" {
   set_time_limit(120s)
   reads = [to_40k, "{to_40k}, F 12:31:00.9", "S 9:01:00, H 10:45:00, K 12:55:00"]
-  sheets = race_with_backups(reads, "1,12:31:00.2 3,12:31:00")
+  sheets = race_via_40k(reads, "1,12:31:00.2 3,12:31:00")
   tab = open_race(sheets)
   open_screen(tab, "Review")
   tab.click("Accept Ann")

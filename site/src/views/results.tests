@@ -1,5 +1,5 @@
 import test_tabs { css }
-import ../helpers { open_race, open_screen, race_with_backups, to_40k }
+import ../helpers { open_race, open_screen, race_via_40k, to_40k }
 
 with test_tabs
 
@@ -19,7 +19,7 @@ test "the results have everyone, with places for the official finishes alone" {
 
 test "only an official time that came from a backup is marked" {
   backups = "1,12:31:00 2,12:32:01 3,12:33:00"
-  tab = open_race(race_with_backups([to_40k, "{to_40k}, F 12:32:00", to_40k], backups))
+  tab = open_race(race_via_40k([to_40k, "{to_40k}, F 12:32:00", to_40k], backups))
   open_screen(tab, "Review")
   tab.click("Accept Ann")
   open_screen(tab, "Results")

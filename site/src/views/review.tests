@@ -1,7 +1,7 @@
 import test_tabs { BrowserTab, css, open_tab, wait }
 import ../helpers {
   ann_reads, bea_reads, club_race, open_race, open_runner, open_screen, open_sheet, places,
-  race_with, race_with_backups, small_race, to_40k, verdict,
+  race_via_40k, race_with, small_race, to_40k, type_over, verdict,
 }
 import ../sheets/sheet { Sheets }
 
@@ -377,14 +377,8 @@ fn times_to_accept(tab: BrowserTab) -> List<Text> {
   tab.texts(css(".ruling .primary")).map(it => it.replace("Accept ", ""))
 }
 
-fn type_sheet(tab: BrowserTab, title: Str, text: Str) {
-  open_sheet(tab, title)
-  tab.type("{title} sheet", text)
-  wait(1s)
-}
-
 test "a backup time supplies a held finish, which is accepted anew when it changes" {
-  sheets = race_with_backups([to_40k, "{to_40k}, F 12:31:00.9"], "")
+  sheets = race_via_40k([to_40k, "{to_40k}, F 12:31:00.9"], "")
   tab = open_race(sheets)
   open_screen(tab, "Review")
   expect tab.has_text(css(".missing-finishes"), "add it to the Backup times sheet.")
@@ -400,21 +394,21 @@ test "a backup time supplies a held finish, which is accepted anew when it chang
   tab.click("Accept Ann")
   expect places(tab) == ["1 Ann 3:30:01", "1 Bea 3:30:01"]
 
-  type_sheet(tab, "Backup times", "1,12:31:10")
+  type_over(tab, :backups, "1,12:31:10")
   expect times_to_accept(tab) == ["3:30:10"]
-  type_sheet(tab, "Reads", "{sheets.reads}F,1,12:31:07")
+  type_over(tab, :reads, "{sheets.reads}F,1,12:31:07")
   expect places(tab) == ["1 Bea 3:30:01", "2 Ann 3:30:07"]
 }
 
 test "an acceptance lapses when the finish passes between backup and mat, even at the same time" {
-  sheets = race_with_backups(["S 9:01:00, K 12:20:00"], "1,12:31:00")
+  sheets = race_via_40k(["S 9:01:00, K 12:20:00"], "1,12:31:00")
   both = ["{sheets.reads}F,1,12:31:00", sheets.reads]
   tab = open_race(sheets)
   for reads in both {
     open_screen(tab, "Review")
     tab.click("Accept Ann")
     expect cases(tab) == ["1 Ann Official"]
-    type_sheet(tab, "Reads", reads)
+    type_over(tab, :reads, reads)
     expect times_to_accept(tab) == ["3:30:00"]
   }
 }
@@ -422,7 +416,7 @@ test "an acceptance lapses when the finish passes between backup and mat, even a
 test "a backup finish gives up later passages, needs no reads, and is doubted for its pace" {
   reads = ["S 9:01:00, H 10:45:00, K 12:55:00", "", "", to_40k]
   tab = open_race(
-    race_with_backups(reads, "1,12:31:00 2,8:59:00 2,12:40:00 2,12:40:02 3,9:00:00 4,12:22:00")
+    race_via_40k(reads, "1,12:31:00 2,8:59:00 2,12:40:00 2,12:40:02 3,9:00:00 4,12:22:00")
   )
   expect tab.texts(css(".results tbody .badge")) == ["Held", "Held", "Held", "Not seen"]
   expect cases(tab) == ["4 Di Held", "1 Ann Held", "2 Bea Held"]
@@ -443,7 +437,7 @@ test "a backup finish gives up later passages, needs no reads, and is doubted fo
 
 test "a backup time goes by bib and by the backup timer's clock" {
   var sheets =
-    race_with_backups(["{to_40k}, F 12:32:00", to_40k], "1,12:30:30 2,12:34:30 X7,12:34:30 1,noon")
+    race_via_40k(["{to_40k}, F 12:32:00", to_40k], "1,12:30:30 2,12:34:30 X7,12:34:30 1,noon")
   sheets.runners = "1,Ann,F,30\n2,Bea,F,31,All,X7"
   sheets.reads = sheets.reads.replace(",2,", ",X7,")
   sheets.clocks = "F,9:01:00,9:00:00\nBackup,8:59:30,9:00:00"
@@ -466,9 +460,9 @@ fn disagreement(backup: Str, finish: Str) -> Text {
 }
 
 test "a backup time that disagrees holds a clean run, and is used once that finish is struck out" {
-  tab = open_race(race_with_backups(["{to_40k}, F 12:50:00"], ""))
+  tab = open_race(race_via_40k(["{to_40k}, F 12:50:00"], ""))
   expect places(tab) == ["1 Ann 3:49:00"]
-  type_sheet(tab, "Backup times", "1,12:31:00")
+  type_over(tab, :backups, "1,12:31:00")
   expect times_to_accept(tab) == ["3:49:00"]
   expect tab.texts(css(".case .doubts li")) == [disagreement("12:31:00", "12:50:00")]
 
@@ -482,14 +476,14 @@ test "a backup time that disagrees holds a clean run, and is used once that fini
 }
 
 test "accepting a disagreement keeps the finish, whatever the lines' order, until there's another" {
-  tab = open_race(race_with_backups(["{to_40k}, F 12:50:00"], "1,12:31:00 1,12:50:05.001"))
+  tab = open_race(race_via_40k(["{to_40k}, F 12:50:00"], "1,12:31:00 1,12:50:05.001"))
   open_screen(tab, "Review")
   expect tab.texts(css(".case .doubts li"))
     == [disagreement("12:31:00", "12:50:00"), disagreement("12:50:05.001", "12:50:00")]
   tab.click("Accept Ann")
-  type_sheet(tab, "Backup times", "1,12:50:05.001\n1,12:50:01\n1,12:31:00\n1,12:31:00")
+  type_over(tab, :backups, "1,12:50:05.001\n1,12:50:01\n1,12:31:00\n1,12:31:00")
   expect places(tab) == ["1 Ann 3:49:00"]
-  type_sheet(tab, "Backup times", "1,12:50:05.001\n1,12:32:00")
+  type_over(tab, :backups, "1,12:50:05.001\n1,12:32:00")
   expect cases(tab) == ["1 Ann Held"]
 }
 
@@ -498,7 +492,7 @@ const backups_button = "Accept the 2 backup finishes with no other doubt"
 test "each button takes in only its own, and a disagreement makes an acceptance lapse" {
   set_time_limit(120s)
   no_half = "S 9:01:00, K 12:20:00"
-  sheets = race_with_backups(
+  sheets = race_via_40k(
     [
       to_40k,
       to_40k,
@@ -525,15 +519,15 @@ test "each button takes in only its own, and a disagreement makes an acceptance 
   expect tab.count(css(".section-heading button")) == 0
   expect places(tab)[2..] == ["3 Di 3:33:00", "4 Eve 3:34:00"]
 
-  type_sheet(tab, "Backup times", "{sheets.backups}\n5,12:35:03")
+  type_over(tab, :backups, "{sheets.backups}\n5,12:35:03")
   expect places(tab).last() == "4 Eve 3:34:00"
-  type_sheet(tab, "Backup times", "{sheets.backups}\n5,12:35:30")
+  type_over(tab, :backups, "{sheets.backups}\n5,12:35:30")
   expect cases(tab).has("5 Eve Held")
 }
 
 test "a backup finish with a disagreement or an impossible pace needs its own decision" {
   backups = "1,12:31:00 1,12:31:05 2,12:32:00 2,12:32:06 3,13:30:00"
-  tab = open_race(race_with_backups([to_40k, to_40k, to_40k], backups))
+  tab = open_race(race_via_40k([to_40k, to_40k, to_40k], backups))
   open_screen(tab, "Review")
   tab.click("Accept the 1 backup finish with no other doubt")
   tab.click("Accept them")
@@ -541,11 +535,11 @@ test "a backup finish with a disagreement or an impossible pace needs its own de
 }
 
 test "the backup button accepts no time that another tab changes or adds during the warning" {
-  tab = open_race(race_with_backups([to_40k, to_40k, to_40k], "1,12:31:00 2,12:32:00"))
+  tab = open_race(race_via_40k([to_40k, to_40k, to_40k], "1,12:31:00 2,12:32:00"))
   other = open_tab("/")
   open_screen(tab, "Review")
   tab.click(backups_button)
-  type_sheet(other, "Backup times", "1,12:31:00\n2,12:32:30\n3,12:33:00")
+  type_over(other, :backups, "1,12:31:00\n2,12:32:30\n3,12:33:00")
   tab.click("Accept them")
   expect cases(tab) == ["1 Ann Official", "2 Bea Held", "3 Cat Held"]
 }
@@ -620,7 +614,7 @@ test "someone who went with an earlier wave doesn't win by their wander back" {
   expect cases(tab) == ["1 Ann Held"] and times_to_accept(tab) == ["15:00"]
   expect tab.texts(css(".case .doubts li")) == [check_wave("09:00:10")]
 
-  type_sheet(tab, "Runners", two_waves(reads, "AA").runners)
+  type_over(tab, :runners, two_waves(reads, "AA").runners)
   open_screen(tab, "Results")
   open_runner(tab, "Ann")
   tab.click("Strike out L at 09:37:00.0")
@@ -648,7 +642,7 @@ test "a late start that was accepted stays so when an earlier wave's read comes,
   tab = open_race(two_waves(["L 9:25:00, L 9:40:00"], "B"))
   open_screen(tab, "Review")
   tab.click("Accept Ann")
-  type_sheet(tab, "Reads", two_waves(["L 9:00:02, L 9:00:10, L 9:25:00, L 9:40:00"], "B").reads)
+  type_over(tab, :reads, two_waves(["L 9:00:02, L 9:00:10, L 9:25:00, L 9:40:00"], "B").reads)
   expect cases(tab) == ["1 Ann Official"]
   expect tab.texts(css(".case .doubts li"))
     == ["{begun_before("09:25:00")} {check_wave("09:00:10")}"]

@@ -1,7 +1,7 @@
 import test_tabs { BrowserTab, css }
 import ../helpers {
-  ann_reads, backup_rows, club_race, open_race, open_runner, open_sheet, places, race_with,
-  race_with_backups, small_race, to_40k, verdict,
+  ann_reads, backup_rows, club_race, open_race, open_runner, open_sheet, places, race_via_40k,
+  race_with, small_race, to_40k, verdict,
 }
 import ../sheets/sheet { Sheets }
 
@@ -88,14 +88,15 @@ test "each place is the runner's own, and a pace is to the nearest second" {
   expect tab.texts(css(".splits tbody tr"))[1] == "Half 5 09:20:28.0 20:28.0 4:06/km"
 }
 
-fn open_ann(reads: Str) -> BrowserTab {
+// Opens the drawer of a race's only runner, who has these reads.
+fn drawer_with(reads: Str) -> BrowserTab {
   tab = open_race(race_with([reads]))
   open_runner(tab, "Ann")
   tab
 }
 
 test "the drawer of someone who walked back says where, and leaves that passage unused" {
-  tab = open_ann(ann_reads)
+  tab = drawer_with(ann_reads)
   expect tab.texts(css(".runner .doubts li"))
     == ["No read at 42K.", "The 42K mat saw them after this finish, at 12:37:00."]
   expect tab.texts(css(".splits tbody tr"))[3..]
@@ -105,14 +106,15 @@ test "the drawer of someone who walked back says where, and leaves that passage 
 }
 
 test "a finish read before the last checkpoint counts only at a possible pace" {
-  too_fast = open_ann(ann_reads.replace("12:31:00", "12:12:59"))
+  too_fast = drawer_with(ann_reads.replace("12:31:00", "12:12:59"))
   expect verdict(too_fast) == ["No finish"]
   expect too_fast.texts(css(".splits tbody tr"))[3] == "42K 42 12:37:00.0 3:36:00.0 6:00/km"
-  expect verdict(open_ann(ann_reads.replace("12:31:00", "12:13:00"))) == ["Held", "Accept 3:12:00"]
+  expect verdict(drawer_with(ann_reads.replace("12:31:00", "12:13:00")))
+    == ["Held", "Accept 3:12:00"]
 }
 
 test "before a walk back, the finish is the earliest that isn't struck out" {
-  tab = open_ann("{ann_reads}, F 12:34:00")
+  tab = drawer_with("{ann_reads}, F 12:34:00")
   expect verdict(tab) == ["Held", "Accept 3:30:00"]
   tab.click("Strike out F at 12:31:00.0")
   expect verdict(tab) == ["Held", "Accept 3:33:00"]
@@ -122,7 +124,7 @@ test "before a walk back, the finish is the earliest that isn't struck out" {
 }
 
 test "someone who walks back and crosses the finish again keeps that finish until it's struck out" {
-  tab = open_ann("{ann_reads}, F 12:39:00")
+  tab = drawer_with("{ann_reads}, F 12:39:00")
   expect verdict(tab) == ["Held", "Accept 3:38:00"]
   expect tab.texts(css(".doubts li")) == ["The finish mat also saw them earlier, at 12:31:00."]
   tab.click("Strike out F at 12:39:00.0")
@@ -130,7 +132,7 @@ test "someone who walks back and crosses the finish again keeps that finish unti
 }
 
 test "a drawer says what became of each backup time, and one that's struck out counts for nothing" {
-  tab = open_race(race_with_backups(["", ""], "1,12:40:02 1,8:59:00 1,12:40:00"))
+  tab = open_race(race_via_40k(["", ""], "1,12:40:02 1,8:59:00 1,12:40:00"))
   open_runner(tab, "Ann")
   expect backup_rows(tab) == [
     "08:59:00 2 Disagrees Strike out",
@@ -154,7 +156,7 @@ test "a drawer says what became of each backup time, and one that's struck out c
 }
 
 test "a backup time stays struck out when its line moves or its clock is corrected" {
-  tab = open_race(race_with_backups([to_40k, to_40k], "1,12:31:00"))
+  tab = open_race(race_via_40k([to_40k, to_40k], "1,12:31:00"))
   open_runner(tab, "Ann")
   tab.click("Strike out the backup time 12:31:00")
   tab.click("Close")

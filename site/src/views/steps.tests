@@ -1,5 +1,5 @@
 import test_tabs { BrowserTab, css, role }
-import ../helpers { open_race, open_screen, places, race_with_backups, small_race, to_40k }
+import ../helpers { open_race, open_screen, places, race_via_40k, small_race, to_40k }
 import ../sheets/sheet { Sheets }
 
 with test_tabs
@@ -80,9 +80,7 @@ test "the backup step counts finishes and not times, by a tolerance of any size 
   finished = "{to_40k}, F 12:31:00"
   backups =
     "1,12:31:00 2,12:31:00 2,12:32:00 3,12:30:00 3,12:32:00 4,12:31:06 5,12:31:00.1 6,8:00:00"
-  tab = open_race(
-    race_with_backups([to_40k, to_40k, finished, finished, finished, to_40k], backups)
-  )
+  tab = open_race(race_via_40k([to_40k, to_40k, finished, finished, finished, to_40k], backups))
   open_screen(tab, "Steps")
   expect tab.texts(css(".figure"))[4] == "2 finishes supplied, 3 finishes with a disagreement"
   set(tab, tolerance_field, "9223372036854775807")
