@@ -1,5 +1,4 @@
-import ./rules/choose { out_and_back, route_of }
-import ./rules/tracking { track_of }
+import ./rules/stories { out_and_back, route_of, track_of }
 
 const scale = Scale { from: -25 * minute, to: 175 * minute, meters: 20_000 }
 

@@ -1,10 +1,9 @@
 import random
-import ./rules/choose { out_and_back }
 import ./rules/batches { missed_one_split }
 import ./rules/settings { Settings }
 import ./rules/standings { judge }
+import ./rules/stories { out_and_back, track_of }
 import ./rules/times { minute }
-import ./rules/tracking { track_of }
 
 test "a card says that there's no read only if the mat has none to spare from their race" (
   seed: u32,

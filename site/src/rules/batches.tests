@@ -1,8 +1,8 @@
 import random
 import ../sheets/inputs { read_inputs }
 import ../sheets/sheet { Sheets }
+import ./stories { laps, track_of }
 import ./times { clock_text, hour, minute }
-import ./tracking { laps, track_of }
 
 // Nobody looks at such a finish by itself before it's official.
 fn needs_no_decision(track: Track, course: Course) -> Bool {

@@ -1,29 +1,8 @@
 import ./course { Checkpoint }
 import ./legs { legs_of }
 import ./passages { read_at }
+import ./stories { out_and_back, passages_of, route_of }
 import ./times { minute }
-
-// A 20 km race that goes out over B, turns at C and comes back over B. Its finish is the start mat.
-pub fn out_and_back() -> Course {
-  stops = [
-    ("Start", 0, "A"), ("5K", 5, "B"), ("10K", 10, "C"), ("15K", 15, "B"), ("Finish", 20, "A"),
-  ]
-  Course.of(stops.map(((name, km, mat)) => Checkpoint { name, meters: km * 1000, mat }))
-    else panic("the distances increase")
-}
-
-// Reads a story such as "A1 B26", which is a passage over A at minute 1 and over B at minute 26.
-pub fn passages_of(story: Str) -> List<Passage> {
-  story.words().list().map(word => {
-    minutes = word[1..].to_int() else panic("a story has whole minutes")
-    Passage(read_at(word[..1], minutes * minute))
-  })
-}
-
-// The gun is at minute 0.
-pub fn route_of(story: Str) -> Route {
-  choose_route(out_and_back(), 0, passages_of(story), Limits {})
-}
 
 // The minute that was accepted for each checkpoint.
 fn chosen(story: Str) -> Text {

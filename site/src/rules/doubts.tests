@@ -1,10 +1,5 @@
-import ./choose { out_and_back, passages_of, route_of }
+import ./stories { doubts_in, laps, track_of }
 import ./times { minute }
-import ./tracking { laps, track_of }
-
-pub fn doubts_in(story: Str) -> List<Doubt> {
-  doubts_about(out_and_back(), route_of(story), passages_of(story), Limits {}, 0)
-}
 
 fn leg(from: Int, to: Int, minutes: Int) -> Leg {
   Leg { from, to, meters: (to - from) * 5000, span: minutes * minute }

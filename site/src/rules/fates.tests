@@ -1,4 +1,4 @@
-import ./choose { out_and_back, passages_of, route_of }
+import ./stories { out_and_back, passages_of, route_of }
 
 test "each passage that wasn't used has a reason" {
   story = "A-5 A1 Z9 B26 C30 A3 C51 B76 A101 A110"

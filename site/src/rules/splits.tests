@@ -1,4 +1,4 @@
-import ./choose { out_and_back, route_of }
+import ./stories { out_and_back, route_of }
 import ./times { minute }
 
 fn splits_in(story: Str) -> Text {

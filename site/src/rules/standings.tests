@@ -1,7 +1,7 @@
 import ./chips { Chips, Handover, before_the_race }
-import ./choose { out_and_back }
 import ./reads { Read }
 import ./runners { Gender, runner }
+import ./stories { out_and_back }
 import ./times { minute }
 import ./tracking { Policy, Race, track_race }
 

@@ -1,5 +1,4 @@
-import ./choose { out_and_back, route_of }
-import ./doubts { doubts_in }
+import ./stories { doubts_in, out_and_back, route_of }
 import ./times { minute }
 
 fn status(story: Str, decision: Decision? = none, settings: Settings = Settings {}) -> Status {

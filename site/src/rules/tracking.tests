@@ -1,69 +1,36 @@
 import random
-import ./choose { out_and_back }
-import ./course { Checkpoint }
-import ./passages { read_at }
-import ./runners { runner }
+import ./stories { laps, one_way, out_and_back, track_of }
 import ./times { minute }
 
-// A 20 km race with a mat of its own at each checkpoint.
-pub fn one_way() -> Course {
-  stops = [("Start", 0, "A"), ("5K", 5, "B"), ("10K", 10, "C"), ("Finish", 20, "D")]
-  Course.of(stops.map(((name, km, mat)) => Checkpoint { name, meters: km * 1000, mat }))
-    else panic("the distances increase")
-}
-
-// A course with a checkpoint every 5 km, on each of these mats in turn.
-pub fn laps(mats: Str) -> Course {
-  names = mats.words().list()
-  Course.of(List.filled_by(names.size, at => Checkpoint {
-    name: "",
-    meters: at * 5000,
-    mat: names[at],
-  })) else panic("the distances increase")
-}
-
-// In a story such as "A1 B26", A reads the runner at minute 1 and B at minute 26. The gun is at
-// minute 0, and reads up to 5 minutes apart are one burst. The backup times and the race's first
-// gun are in minutes too.
-pub fn track_of(story: Str, course: Course, backups: [Int] = [], first_gun: Int = 0) -> Track {
-  reads = story.words().list().map(word => {
-    minutes = word[1..].to_int() else panic("a story has whole minutes")
-    read_at(word[..1], minutes * minute)
-  })
-
-  timed = backups.map(it => Read { ..read_at("BACKUP", it * minute), chip: "1", is_backup: true })
-  track_runner(runner("1"), reads, timed, course, Policy { gap: 5 * minute }, first_gun * minute)
-}
-
-fn doubts_in(story: Str) -> List<Doubt> { track_of(story, one_way()).doubts }
+fn one_way_doubts(story: Str) -> List<Doubt> { track_of(story, one_way()).doubts }
 
 fn seen_at(checkpoint: Int, minutes: Int) -> Doubt {
   :seen_after_finish(checkpoint, minutes * minute)
 }
 
 test "a burst that hasn't ended at the finish is given up, and named by its first read afterwards" {
-  expect doubts_in("A1 B26 C98 C101 C103 C105 D101") == [:missed(2), seen_at(2, 103)]
-  expect doubts_in("D101 A110 A112") == [:missed(0), :missed(1), :missed(2), seen_at(0, 110)]
+  expect one_way_doubts("A1 B26 C98 C101 C103 C105 D101") == [:missed(2), seen_at(2, 103)]
+  expect one_way_doubts("D101 A110 A112") == [:missed(0), :missed(1), :missed(2), seen_at(0, 110)]
 }
 
 test "a read at the instant of the finish is given up, and named only if there's none later" {
-  expect doubts_in("A1 B26 C101 D101") == [:missed(2), seen_at(2, 101)]
-  expect doubts_in("A1 B101 D101 C130") == [:missed(1), :missed(2), seen_at(2, 130)]
+  expect one_way_doubts("A1 B26 C101 D101") == [:missed(2), seen_at(2, 101)]
+  expect one_way_doubts("A1 B101 D101 C130") == [:missed(1), :missed(2), seen_at(2, 130)]
 }
 
 test "a finish read at an impossible pace is passed over, and still mentioned" {
-  expect doubts_in("A1 B26 D30 D91 C100")
+  expect one_way_doubts("A1 B26 D30 D91 C100")
     == [:missed(2), :earlier_finish(30 * minute), seen_at(2, 100)]
 }
 
 test "a finish at exactly the slowest pace is recovered, and a slower one isn't" {
-  expect doubts_in("A1 D301 B310 C335") == [:missed(1), :missed(2), seen_at(1, 310)]
+  expect one_way_doubts("A1 D301 B310 C335") == [:missed(1), :missed(2), seen_at(1, 310)]
   expect track_of("A1 D302 B310 C335", one_way()).route.time_at(3) is none
 }
 
 test "a warm-up over the finish isn't recovered, and the pace is from the end of the start's burst" {
-  expect doubts_in(each("D-60 A1 B26", "A1 A5 D54 B70")).is_empty()
-  expect doubts_in("A1 A5 D55 B70").last() == seen_at(1, 70)
+  expect one_way_doubts(each("D-60 A1 B26", "A1 A5 D54 B70")).is_empty()
+  expect one_way_doubts("A1 A5 D55 B70").last() == seen_at(1, 70)
 }
 
 test "a lone start becomes a finish by its first read, and misses every other checkpoint" {
