@@ -124,6 +124,17 @@ pub fn places(tab: BrowserTab) -> List<Text> {
   })
 }
 
+// The bib, name and status on each card of the Review screen.
+pub fn cases(tab: BrowserTab) -> List<Text> {
+  open_screen(tab, "Review")
+  tab.texts(css(".case header"))
+}
+
+pub fn times_to_accept(tab: BrowserTab) -> List<Text> {
+  open_screen(tab, "Review")
+  tab.texts(css(".ruling .primary")).map(it => it.replace("Accept ", ""))
+}
+
 // The warnings above the results.
 pub fn warnings(tab: BrowserTab) -> List<Text> {
   open_screen(tab, "Results")
