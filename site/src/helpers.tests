@@ -124,6 +124,12 @@ pub fn places(tab: BrowserTab) -> List<Text> {
   })
 }
 
+pub fn change_setting(tab: BrowserTab, field: Str, text: Str) {
+  open_screen(tab, "Steps")
+  tab.type(field, text)
+  tab.press("enter")
+}
+
 // The bib, name and status on each card of the Review screen.
 pub fn cases(tab: BrowserTab) -> List<Text> {
   open_screen(tab, "Review")

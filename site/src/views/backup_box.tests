@@ -183,6 +183,16 @@ test "a time is typed by the backup timer's clock" {
   expect verdict(tab) == ["Held", "Accept 3:30:10"]
 }
 
+test "a stopwatch that was started at the gun has its times typed as it shows them" {
+  tab = open_anns_box(clocks: "Backup,0:00:00,9:00:00")
+  expect due_and_box(tab) == ["Due at about 12:30:55", ""]
+  add(tab, "3:31:00")
+  expect verdict(tab) == ["Held", "Accept 3:30:00"]
+  expect backup_rows(tab) == ["12:31:00 1 Used as their finish Strike out"]
+  tab.click("Close")
+  expect text_of(tab, :backups) == "1,3:31:00"
+}
+
 test "striking out a time brings the box back, and adding one never undoes a strike" {
   tab = open_anns_box()
   add(tab, "12:31:00")

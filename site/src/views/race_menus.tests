@@ -1,7 +1,7 @@
 import test_tabs { BrowserTab, css, open_tab, wait }
 import ../helpers {
   club_race, open_race, open_runner, open_screen, open_sheet, places, race_via_40k, small_race,
-  to_40k,
+  times_to_accept, to_40k,
 }
 import ../sheets/sheet { Sheets }
 
@@ -12,6 +12,12 @@ fn exported(tab: BrowserTab, item: Str) -> List<Text> {
   tab.click(item)
   file = tab.downloads().last() else panic("a file was downloaded")
   file.text().lines().map(line => Text(line))
+}
+
+fn open_file(tab: BrowserTab, saved: [u8]) {
+  open_screen(tab, "Data")
+  tab.add_file("race.json", "application/json", saved)
+  tab.type(css(".race-bar input[type=file]"), "race.json")
 }
 
 test "the results are exported with measured splits, and no time for a finish that isn't official" {
@@ -51,8 +57,7 @@ test "a saved race opens on another computer, with its name and decisions" {
   other.add_file("other.json", "application/json", "\{}".bytes)
   other.type(css(".race-bar input[type=file]"), "other.json")
   expect other.is_visible("That isn't a race that this page saved.")
-  other.add_file("race.json", "application/json", saved.body)
-  other.type(css(".race-bar input[type=file]"), "race.json")
+  open_file(other, saved.body)
   expect places(other).has("4 Dee 44:00") and other.texts(css("h1")) == ["Harbor 10K"]
 }
 
@@ -91,9 +96,7 @@ const earlier_race: [u8] = embed "earlier_race.json"
 
 test "a race that an earlier version saved opens with its decisions" {
   tab = open_tab("/")
-  open_screen(tab, "Data")
-  tab.add_file("race.json", "application/json", earlier_race)
-  tab.type(css(".race-bar input[type=file]"), "race.json")
+  open_file(tab, earlier_race)
   expect places(tab) == ["1 Di 3:38:00", "2 Bea 3:49:00"]
   open_screen(tab, "Review")
   expect tab.texts(css(".case header"))
@@ -107,9 +110,7 @@ const race_before_backups: [u8] = embed "race_before_backups.json"
 test "a race from before backup times opens as it was, from a file or from the browser" {
   tab = open_tab("/")
   if each(true, false) {
-    open_screen(tab, "Data")
-    tab.add_file("race.json", "application/json", race_before_backups)
-    tab.type(css(".race-bar input[type=file]"), "race.json")
+    open_file(tab, race_before_backups)
   } else {
     parts = race_before_backups.trim().strip_prefix(`{"sheets":`)?.strip_suffix("}")
       else panic("the sheets come first")
@@ -125,6 +126,19 @@ test "a race from before backup times opens as it was, from a file or from the b
   expect tab.value("Backup times sheet") == ""
   open_screen(tab, "Steps")
   expect tab.value("Tolerance, in seconds") == "5"
+}
+
+// The page saved this with all five accepted. Ann and Cat have late starts, and Bea went with an
+// earlier wave. Di has a backup finish, and Eve a backup time that disagrees.
+const race_with_doubtful_starts: [u8] = embed "race_with_doubtful_starts.json"
+
+test "saved acceptances of doubtful starts and of backup times still stand" {
+  tab = open_tab("/")
+  open_file(tab, race_with_doubtful_starts)
+  expect places(tab) == ["1 Ann 15:00", "2 Bea 16:00", "3 Cat 17:00", "4 Di 30:00", "5 Eve 31:00"]
+  open_screen(tab, "Review")
+  for name in ["Ann", "Bea", "Cat", "Di", "Eve"] { tab.click("Reopen {name}") }
+  expect times_to_accept(tab) == ["15:00", "16:00", "17:00", "30:00", "31:00"]
 }
 
 test "a saved race keeps its backup times, their strikes and the tolerance" {
@@ -147,9 +161,7 @@ test "a saved race keeps its backup times, their strikes and the tolerance" {
   tab.click("Save the race to a file")
 
   other = open_tab("/", browser: "laptop")
-  open_screen(other, "Data")
-  other.add_file("race.json", "application/json", tab.downloads()[0].body)
-  other.type(css(".race-bar input[type=file]"), "race.json")
+  open_file(other, tab.downloads()[0].body)
   expect places(other) == all_four
   open_runner(other, "Di")
   expect other.texts(css(".backups tbody tr"))

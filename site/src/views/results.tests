@@ -1,5 +1,6 @@
-import test_tabs { css }
-import ../helpers { open_race, open_screen, race_via_40k, to_40k }
+import test_tabs { css, wait }
+import ../helpers { cases, open_race, open_screen, places, race_via_40k, race_with, to_40k }
+import ../sheets/sheet { Sheets }
 
 with test_tabs
 
@@ -28,4 +29,26 @@ test "only an official time that came from a backup is marked" {
     "2 2 Bea 3:31:00 Women #2 F 30–39 #2 All Official",
     "3 Cat Women F 30–39 All Held",
   ]
+}
+
+test "an accepted finish takes its places, and a search leaves a runner's place as it is" {
+  reads = [
+    "F 8:45:00, S 9:00:08, S 9:00:10, H 9:20:00, F 9:40:10.2, F 9:40:11, F 9:50:00",
+    "S 9:00:05, H 9:20:30, F 9:40:05.9",
+    "S 9:00:20, F 9:39:20",
+  ]
+  tab = open_race(Sheets {
+    ..race_with(reads, course: "Start,0,S\nHalf,5,H\nFinish,10,F"),
+    runners: "1,Ann,F,34\n2,Bo,M,41\n3,Cat,X,19",
+  })
+
+  expect places(tab) == ["1 Ann 40:01", "1 Bo 40:01"] and cases(tab) == ["3 Cat Held"]
+  expect tab.texts(css(".case .doubts li")) == ["No read at Half."]
+  tab.click("Accept Cat")
+  expect places(tab) == ["1 Cat 39:00", "2 Ann 40:01", "2 Bo 40:01"]
+  expect tab.texts(css(".results tbody tr"))[0]
+    == "1 3 Cat 39:00 Non-binary #1 X under 20 #1 All Official"
+  tab.type("Search", "Bo")
+  wait(1s)
+  expect tab.texts(css(".results tbody tr")) == ["2 2 Bo 40:01 Men #1 M 40–49 #1 All Official"]
 }

@@ -2,7 +2,7 @@
 import test_tabs { css, open_tab, wait }
 import ../helpers {
   ann_reads, bea_reads, cases, club_race, open_race, open_runner, open_screen, open_sheet, places,
-  race_with, small_race,
+  race_with, small_race, verdict,
 }
 import ../sheets/sheet { Sheets }
 
@@ -51,6 +51,23 @@ test "a clean finish can be disqualified from its drawer, and a missing one can'
   tab.click("Close")
   expect places(tab) == ["1 Ada 40:01", "1 Bo 40:01", "3 Hana 50:00"]
   expect cases(tab) == ["5 Eli Held", "3 Cy Disqualified", "4 Dee Held"]
+}
+
+test "a disqualification outlasts the finish, and its card then comes last until it's reopened" {
+  tab = open_race(race_with(["S 9:00:00, F 9:20:00", "F 9:25:00"], course: "Start,0,S\nFinish,5,F"))
+  open_runner(tab, "Ann")
+  tab.click("Disqualify Ann")
+  tab.click("Close")
+  expect cases(tab) == ["1 Ann Disqualified", "2 Bea Held"]
+  tab.click("Ann")
+  tab.click("Strike out F at 09:20:00.0")
+  tab.click("Close")
+  expect cases(tab) == ["2 Bea Held", "1 Ann Disqualified"]
+  tab.click("Reopen Ann")
+  expect cases(tab) == ["2 Bea Held"]
+  open_screen(tab, "Results")
+  open_runner(tab, "Ann")
+  expect verdict(tab) == ["No finish"]
 }
 
 // Hana misses the turn too, and Cy the start.

@@ -1,8 +1,8 @@
 // What Review says of a start that may not be the runner's real one.
 import test_tabs { css }
 import ../helpers {
-  cases, open_race, open_runner, open_screen, places, race_with, times_to_accept, type_over,
-  verdict,
+  cases, change_setting, open_race, open_runner, open_screen, places, race_with, times_to_accept,
+  type_over, verdict,
 }
 import ../sheets/sheet { Sheets }
 
@@ -69,6 +69,19 @@ test "a start on the finish's mat is doubted once its first read could have been
   tab = open_race(race_with(reads, course: one_mat))
   expect places(tab) == ["1 Cat 27:25", "2 Ann 27:31"]
   expect cases(tab) == ["2 Bea Held"]
+}
+
+test "the fastest pace decides which start is late, and ranking by gun time doesn't" {
+  reads = ["SF 9:14:59, SF 9:40:00", "SF 9:15:00, SF 9:40:00"]
+  tab = open_race(race_with(reads, course: one_mat))
+  expect cases(tab) == ["2 Bea Held", "1 Ann Held"]
+  change_setting(tab, "Fastest possible pace, per km", "3:00")
+  expect places(tab) == ["1 Ann 25:01"]
+  expect cases(tab) == ["2 Bea Held"] and times_to_accept(tab) == ["25:00"]
+  open_screen(tab, "Steps")
+  tab.type("Rank by", "Gun time")
+  expect places(tab) == ["1 Ann 40:00"]
+  expect cases(tab) == ["2 Bea Held"] and times_to_accept(tab) == ["40:00"]
 }
 
 test "a late start on a mat of its own is official" {

@@ -1,5 +1,5 @@
 import test_tabs { BrowserTab, css, wait }
-import ../helpers { open_race, open_sheet, places, race_with, small_race, warnings }
+import ../helpers { open_race, open_screen, open_sheet, places, race_with, small_race, warnings }
 import ../sheets/sheet { Sheets }
 
 with test_tabs
@@ -193,4 +193,35 @@ test "any sheet names a title that it doesn't use, and its lines still count" {
   tab = open_race(Sheets { ..sheets, reads: "Mat,Chip,Date,Time\n{dated}" })
   expect places(tab) == ["1 Ann 25:00"] and warnings(tab).is_empty()
   expect unused_in(tab, "Reads") == ["The title “Date” isn't used."]
+}
+
+test "a header may use the other titles, with semicolons, decimal commas and codes in either case" {
+  tab = open_race(Sheets {
+    course: "Checkpoint;Distance;Reader\nStart;0;S\nFinish;21,1;F",
+    waves: "Wave;Time\nAll;9:00:00",
+    runners: "Bib;Name;Sex;Age;Tag\n1;Ann;W;34;c7",
+    reads: "Time;Tag;Reader\n9:00:00,5;C7;s\n10:30:00,6;C7;f",
+  })
+
+  expect tab.texts(css(".results tbody tr")) == ["1 1 Ann 1:30:01 Women #1 F 30–39 #1 All Official"]
+  expect warnings(tab).is_empty()
+  for sheet in Sheet.all { expect unused_in(tab, sheet.title).is_empty() }
+}
+
+test "a long list of bad lines or stray chips is cut short, and the results count them all" {
+  var sheets = race_with(["S 9:00:00, F 9:20:00"], course: "Start,0,S\nFinish,5,F")
+  for number in 1..=9 { sheets.reads += "F,X{number},9:30:00\n" }
+  sheets.reads += "F,1,noon\n".repeat(22)
+  tab = open_race(sheets)
+  expect places(tab) == ["1 Ann 20:00"]
+  expect warnings(tab) == [
+    "These results leave out 22 bad lines of the Reads sheet.",
+    "9 of the 11 reads are of chips that no runner had.",
+  ]
+  tab.click("Mend the reads")
+  expect tab.count(css(".problems li")) == 20 and tab.texts(css(".problems p")) == ["And 2 more."]
+  open_screen(tab, "Steps")
+  expect tab.texts(css(".facts li"))
+    == List.filled_by(8, at => "X{at + 1} was read 1 time while nobody had it")
+      + [Text("And 1 more chip")]
 }

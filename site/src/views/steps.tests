@@ -1,14 +1,10 @@
-import test_tabs { BrowserTab, css, role }
-import ../helpers { open_race, open_screen, places, race_via_40k, small_race, to_40k }
+import test_tabs { css, role }
+import ../helpers {
+  change_setting, open_race, open_screen, places, race_via_40k, small_race, to_40k,
+}
 import ../sheets/sheet { Sheets }
 
 with test_tabs
-
-fn set(tab: BrowserTab, field: Str, text: Str) {
-  open_screen(tab, "Steps")
-  tab.type(field, text)
-  tab.press("enter")
-}
 
 test "each step says what it did" {
   tab = open_race(Sheets { ..small_race, reads: "{small_race.reads}\nBAR,3,11:00:00" })
@@ -48,26 +44,26 @@ test "the rounding and the basis change the times, and so who ties" {
 
 test "the pace limits decide who's held" {
   tab = open_race()
-  set(tab, "Fastest possible pace, per km", "1:00")
+  change_setting(tab, "Fastest possible pace, per km", "1:00")
   expect places(tab).first() == "1 Eli 35:00"
-  set(tab, "Slowest possible pace, per km", "4:30")
+  change_setting(tab, "Slowest possible pace, per km", "4:30")
   expect places(tab) == ["1 Cy 39:00", "2 Ada 40:01", "2 Bo 40:01"]
 }
 
 test "a pace that makes no sense is refused, and the old one stays" {
   tab = open_race()
-  set(tab, "Fastest possible pace, per km", "fast")
+  change_setting(tab, "Fastest possible pace, per km", "fast")
   expect tab.texts(role(:alert)).has("Give a pace in minutes and seconds, from 0:30 to 59:59.")
-  set(tab, "Fastest possible pace, per km", "15:00")
+  change_setting(tab, "Fastest possible pace, per km", "15:00")
   expect tab.texts(role(:alert)).has("The fastest pace has to be faster than the slowest.")
   expect tab.value("Fastest possible pace, per km") == "2:30"
 }
 
 test "a shorter gap splits a burst, and a gap of nothing is refused" {
   tab = open_race()
-  set(tab, "Longest gap in a burst, in seconds", "1")
+  change_setting(tab, "Longest gap in a burst, in seconds", "1")
   expect tab.texts(css(".funnel dd")) == ["38", "36", "33", "4"]
-  set(tab, "Longest gap in a burst, in seconds", "0")
+  change_setting(tab, "Longest gap in a burst, in seconds", "0")
   tab.reload()
   open_screen(tab, "Steps")
   expect tab.value("Longest gap in a burst, in seconds") == "1"
@@ -83,10 +79,10 @@ test "the backup step counts finishes and not times, by a tolerance of any size 
   tab = open_race(race_via_40k([to_40k, to_40k, finished, finished, finished, to_40k], backups))
   open_screen(tab, "Steps")
   expect tab.texts(css(".figure"))[4] == "2 finishes supplied, 3 finishes with a disagreement"
-  set(tab, tolerance_field, "9223372036854775807")
+  change_setting(tab, tolerance_field, "9223372036854775807")
   expect tab.texts(css(".figure"))[4] == "2 finishes supplied, 0 finishes with a disagreement"
-  set(tab, tolerance_field, "0")
-  set(tab, tolerance_field, each("-1", "2.5"))
+  change_setting(tab, tolerance_field, "0")
+  change_setting(tab, tolerance_field, each("-1", "2.5"))
   tab.reload()
   open_screen(tab, "Steps")
   expect tab.value(tolerance_field) == "0"
