@@ -17,3 +17,7 @@ pub data Read {
   // that can't tell the two apart.
   is_backup: Bool = false,
 }
+
+pub fn Read.backup(line: Int, bib: Str, shown: Millis) -> Read {
+  Read { line, mat: backup_timer, chip: bib, shown, time: shown, is_backup: true }
+}

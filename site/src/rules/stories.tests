@@ -59,8 +59,7 @@ pub fn doubts_in(story: Str) -> List<Doubt> {
 // times and the race's first gun are in minutes too.
 pub fn track_of(story: Str, course: Course, backups: [Int] = [], first_gun: Int = 0) -> Track {
   chips = Chips([Handover { bib: "1", chip: "7", time: before_the_race }])
-  backup_times =
-    backups.map(it => Read { ..read_at("BACKUP", it * minute), chip: "1", is_backup: true })
+  backup_times = backups.map(it => Read.backup(1, "1", it * minute))
   race =
     Race(course, first_gun * minute, [runner("1")], chips, Map(), reads_in(story), backup_times)
   track_race(race, Policy { gap: 5 * minute }).tracks[0].value

@@ -1,4 +1,5 @@
 // The sample's swaps and checks, which stay behind when a race is pasted over its other sheets.
+import ../sheets/lines { ended_lines }
 import ../sheets/sheet { Sheet, Sheets }
 import ./sample { make_sample }
 
@@ -27,18 +28,4 @@ pub fn sheets_with_leftovers(sheets: Sheets) -> List<Sheet> {
 
 pub fn without_leftovers(sheet: Sheet, text: Str) -> Text {
   ended_lines(text).filter(it => not is_made_up(it, sheet)).join("")
-}
-
-// Each line keeps its own ending, so that those that stay aren't changed.
-fn ended_lines(text: Str) -> List<Text> {
-  var lines = List<Text>(), from = 0
-  for at, byte in text.bytes {
-    next = text.bytes.get(at + 1)
-    if next is none or byte == '\n' or (byte == '\r' and next != '\n') {
-      lines.push(text[from..at + 1])
-      from = at + 1
-    }
-  }
-
-  lines
 }

@@ -178,14 +178,7 @@ pub fn parse_backups(text: Str, runners: [Runner]) -> Parsed<List<Read>> {
     if not bibs.has(bib) { refuse("There's no bib {bib} among the runners.") }
     if listed.has((bib, shown)) { return }
     listed.add((bib, shown))
-    backups.push(Read {
-      line: row.line,
-      mat: backup_timer,
-      chip: bib,
-      shown,
-      time: shown,
-      is_backup: true,
-    })
+    backups.push(Read.backup(row.line, bib, shown))
   })
 
   Parsed { value: backups, problems, headers }

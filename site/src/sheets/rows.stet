@@ -3,6 +3,7 @@
 import csv
 import unicode
 import ../rules/times { Millis, parse_time }
+import ./lines { has_unended_line, with_line_feeds }
 import ./sheet { Header, Problem, Sheet }
 
 // The cells are trimmed, and in the order of the sheet's columns.
@@ -25,15 +26,30 @@ pub fn for_each_row(
   text: Str,
   use_row: fn(Row) fails BadRow,
 ) -> (List<Problem>, List<Header>) {
+  walked = walk(sheet, text, use_row)
+  (walked.problems, walked.headers)
+}
+
+// The layout is the last header's, and the separator is that of the last header or row.
+data Walked {
+  problems: List<Problem>,
+  headers: List<Header>,
+  layout: Layout,
+  separator: csv.Separator,
+}
+
+fn walk(sheet: Sheet, text: Str, use_row: fn(Row) fails BadRow) -> Walked {
   columns = sheet.columns()
   var layout = usual_layout(columns)
   var problems = List<Problem>(), headers = Set<Header>()
   plain = with_line_feeds(text)
+  var last_line: Str = "", last_width = layout.width
   for index, line in plain.lines() {
     if is_comment(line) { continue }
     {
       cells = split_cells(line, layout.width)
       if cells.is_empty() { continue }
+      (last_line, last_width) = (line, layout.width)
       if header_layout(cells, columns, sheet.required) is some(found) {
         layout = found
         headers.add(layout.header(cells, columns))
@@ -45,7 +61,8 @@ pub fn for_each_row(
     }
   }
 
-  (problems, headers.into_list())
+  separator = separator_in(last_line, last_width)
+  Walked { problems, headers: headers.into_list(), layout, separator }
 }
 
 // Returns the text with one more row at its end, whose cells are in the order of the sheet's
@@ -53,8 +70,7 @@ pub fn for_each_row(
 pub fn with_row(sheet: Sheet, text: Str, cells: [Text]) -> Text {
   claim only_adds_lines(text, result)
 
-  is_line_ended = text.is_empty() or text.ends_with("\n") or text.ends_with("\r")
-  "{text}{if is_line_ended { "" } else { "\n" }}{next_line(sheet, text, cells)}"
+  "{text}{if has_unended_line(text) { "\n" } else { "" }}{next_line(sheet, text, cells)}"
 }
 
 // All of the old text is still there, and its last line is no longer than it was.
@@ -67,17 +83,7 @@ pub spec fn only_adds_lines(before: [u8], after: [u8]) -> Bool {
 // It follows the last header, since a header of its own would change how the crew's next line is
 // read.
 fn next_line(sheet: Sheet, text: Str, cells: [Text]) -> Text {
-  columns = sheet.columns()
-  var layout = usual_layout(columns), separator: csv.Separator = ','
-  plain = with_line_feeds(text)
-  for line in plain.lines() {
-    if is_comment(line) { continue }
-    found = split_cells(line, layout.width) catch _ { continue }
-    if found.is_empty() { continue }
-    separator = separator_in(line, layout.width)
-    if header_layout(found, columns, sheet.required) is some(next) { layout = next }
-  }
-
+  Walked { layout, separator, .. } = walk(sheet, text, _ => {})
   var placed = List.filled(layout.width, Text(""))
   for column, position in layout.positions {
     if position is some(at) { placed[at] = written_cell(cells[column]) }
@@ -91,9 +97,6 @@ fn written_cell(cell: Str) -> Text {
   is_plain = not is_comment(cell) and not cell.bytes.any(it => it is ',' | ';' | '\t' | '"')
   if is_plain { cell } else { "\"{cell.replace(`"`, `""`)}\"" }
 }
-
-// A spreadsheet on a Mac may end its lines with a carriage return alone.
-pub fn with_line_feeds(text: Str) -> Text { text.replace("\r\n", "\n").replace("\r", "\n") }
 
 // A comment needs a space after its sign, since a mat or a bib may be called #1.
 fn is_comment(line: Str) -> Bool { line.trim() == "#" or line.trim().starts_with("# ") }

@@ -1,7 +1,7 @@
 // Puts a time that was typed for one runner into the Backup times sheet.
 import unicode
 import ../rules/clocks { correct_reads, race_time }
-import ../rules/reads { Read, backup_timer }
+import ../rules/reads { Read }
 import ../rules/runners { Runner }
 import ../rules/times { Millis, day, hour, minute, parse_time }
 import ../rules/tracking { Race }
@@ -31,7 +31,7 @@ pub fn with_typed_backup(text: Str, typed: Str, runner: Runner, race: Race) -> T
   if cell.is_empty() { fail Refusal.blank }
   shown = parse_time(cell)
     else fail if lacks_seconds(cell) { Refusal.no_seconds } else { Refusal.unreadable }
-  time = correct_reads([timed_at(shown, runner)], race.clocks, race.gun)[0].time
+  time = correct_reads([Read.backup(0, runner.bib, shown)], race.clocks, race.gun)[0].time
   if time <= runner.wave.gun { fail Refusal.too_early(time) }
   with_row(:backups, text, [runner.bib, cell])
 }
@@ -44,11 +44,7 @@ fn lacks_seconds(cell: Str) -> Bool {
     and (seconds else "").first_bytes(2).bytes.count(it => it.is_digit()) < 2
 }
 
-fn timed_at(shown: Millis, runner: Runner) -> Read {
-  Read { line: 0, mat: backup_timer, chip: runner.bib, shown, time: shown, is_backup: true }
-}
-
 // It's after this runner's own gun, once it's corrected as a line of the sheet would be.
 spec fn is_after_gun(shown: Millis, runner: Runner, race: Race) -> Bool {
-  race_time(timed_at(shown, runner), race.clocks, race.gun) > runner.wave.gun
+  race_time(Read.backup(0, runner.bib, shown), race.clocks, race.gun) > runner.wave.gun
 }

@@ -7,7 +7,7 @@ import widgets/toasts
 import ../desk
 import ../navigation
 import ../sheets/inputs { Report }
-import ../sheets/rows { with_line_feeds }
+import ../sheets/lines { with_line_feeds }
 import ../sheets/sheet { Problem, Sheet }
 import ../wording { unused_text }
 import ./sheet_help { example, explanation, row_noun }
