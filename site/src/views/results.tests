@@ -1,4 +1,4 @@
-import test_tabs { css, wait }
+import test_tabs { BrowserTab, css, wait }
 import ../helpers { cases, open_race, open_screen, places, race_via_40k, race_with, to_40k }
 import ../sheets/sheet { Sheets }
 
@@ -51,4 +51,34 @@ test "an accepted finish takes its places, and a search leaves a runner's place 
   tab.type("Search", "Bo")
   wait(1s)
   expect tab.texts(css(".results tbody tr")) == ["2 2 Bo 40:01 Men #1 M 40–49 #1 All Official"]
+}
+
+// The badges that are green, then amber, then red.
+fn colored(tab: BrowserTab, within: Str) -> List<Text> {
+  ["success", "warning", "danger"].map(color => tab.texts(css("{within} .badge.{color}")).join(" "))
+}
+
+test "a status has its own color on every screen" {
+  tab = open_race()
+  open_screen(tab, "Review")
+  expect colored(tab, ".cases") == ["", "Held Held", ""]
+  tab.click("Accept Dee")
+  tab.click("Disqualify Eli")
+  expect colored(tab, ".cases") == ["Official", "", "Disqualified"]
+  open_screen(tab, "Exceptions")
+  expect colored(tab, ".misses") == ["Official", "", ""]
+  expect colored(tab, ".paces") == ["", "", "Disqualified"]
+  tab.click("Dee")
+  tab.click("Reopen Dee")
+  expect colored(tab, ".runner") == ["", "Held", ""]
+  tab.click("Close")
+  open_screen(tab, "Results")
+  expect colored(tab, ".results") == ["Official Official Official Official", "Held", "Disqualified"]
+}
+
+test "the Status column sorts by its words" {
+  tab = open_race()
+  tab.click(css(".results button", text: "Status"))
+  expect tab.texts(css(".results tbody .badge"))[..5]
+    == ["Held", "Held", "No finish", "Not seen", "Official"]
 }
