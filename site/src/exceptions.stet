@@ -1,14 +1,14 @@
 // The missed checkpoints and the impossible paces, as two lists.
 import fields
-import ./listing { status_label }
 import ./rules/course { Course }
 import ./rules/doubts { Doubt }
 import ./rules/splits { split_at }
 import ./rules/standings { Outcome }
+import ./rules/status { StatusKind }
 import ./rules/times { Millis }
 import ./wording { leg_name }
 
-// The estimate counts from the runner's own start.
+// The estimate counts from the runner's own start. In both lists, `status` and `kind` are as in a `listing.Entry`.
 pub data Miss {
   bib: Text,
   name: Text,
@@ -16,6 +16,7 @@ pub data Miss {
   meters: Int,
   estimate: Millis?,
   status: Text,
+  kind: StatusKind,
 }
 
 pub Miss is fields.Fields
@@ -30,6 +31,7 @@ pub data OddPace {
   pace: Millis,
   fault: Text,
   status: Text,
+  kind: StatusKind,
 }
 
 pub OddPace is fields.Fields
@@ -64,7 +66,8 @@ pub fn misses(outcomes: [Outcome], course: Course) -> List<Miss> {
         } else {
           none
         },
-        status: status_label(outcome.status).1,
+        status: outcome.status.kind().label,
+        kind: outcome.status.kind(),
       })
     }
   }
@@ -111,7 +114,8 @@ pub fn odd_paces(outcomes: [Outcome], course: Course) -> List<OddPace> {
         span: leg.span,
         pace: leg.pace(),
         fault,
-        status: status_label(outcome.status).1,
+        status: outcome.status.kind().label,
+        kind: outcome.status.kind(),
       })
     }
   }

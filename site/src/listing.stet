@@ -5,7 +5,7 @@ import ./rules/settings { AgeBands }
 import ./rules/standings {
   Outcome, Standing, are_ranked, place_in_gender, place_in_group, place_overall,
 }
-import ./rules/status { Status }
+import ./rules/status { StatusKind }
 import ./rules/times { Millis }
 import ./rules/tracking { Source }
 
@@ -18,22 +18,15 @@ pub data Entry {
   group: Text,
   group_place: Int? = none,
   wave: Text,
+  // A table sorts and filters by the words in `status`, and colors them by `kind`.
   status: Text,
+  kind: StatusKind,
   // Only an official finish has a time and a source here.
   time: Millis? = none,
   source: Source? = none,
 }
 
 pub Entry is fields.Fields
-
-// The order is the one that they're listed in.
-pub table status_label(status: Status) -> (Int, Str) {
-  :official(_)  => (0, "Official")
-  :held(_)      => (1, "Held")
-  :no_finish    => (2, "No finish")
-  :disqualified => (3, "Disqualified")
-  :not_seen     => (4, "Not seen")
-}
 
 pub fn list_everyone(standings: [Standing], outcomes: [Outcome], bands: AgeBands) -> List<Entry> {
   spec is_ranked = are_ranked(standings, outcomes, bands)
@@ -53,9 +46,9 @@ pub fn list_everyone(standings: [Standing], outcomes: [Outcome], bands: AgeBands
   }
 
   unranked =
-    outcomes.filter(it => it.status is not :official(_)).sorted_by(it => status_label(it.status).0)
+    outcomes.filter(it => it.status is not :official(_)).sorted_by(it => Int(it.status.kind()))
   placed = standings.map(it => ranked_entry(it, bands))
-  unplaced = unranked.map(it => entry_for(it.track.runner, it.status, bands))
+  unplaced = unranked.map(it => entry_for(it.track.runner, it.status.kind(), bands))
   spec official = outcomes.filter(it => it.status is :official(_))
   proof permutation_map(official + unranked, outcomes, it => it.track.runner.bib)
   prove placed.map(it => it.bib) == standings.map(it => it.finisher.runner.bib)
@@ -79,7 +72,8 @@ spec fn describes(entry: Entry, outcome: Outcome, outcomes: [Outcome], bands: Ag
   (entry.bib, entry.name, entry.wave) == (runner.bib, runner.name, runner.wave.name)
     and entry.gender == (runner.gender?.label else "")
     and entry.group == group_name(runner, bands)
-    and entry.status == status_label(outcome.status).1
+    and entry.kind == outcome.status.kind()
+    and entry.status == entry.kind.label
     and (entry.status == "Official") == (outcome.status is :official(_))
     and entry.source
       == (if outcome.status is :official(_) { some(outcome.track.source()) } else { none })
@@ -110,7 +104,7 @@ spec fn has_places(
 fn ranked_entry(standing: Standing, bands: AgeBands) -> Entry {
   finisher = standing.finisher
   Entry {
-    ..entry_for(finisher.runner, :official(finisher.time), bands),
+    ..entry_for(finisher.runner, :official, bands),
     place: standing.overall,
     gender_place: if finisher.gender.is_empty() { none } else { standing.in_gender },
     group_place: if finisher.group.is_empty() { none } else { standing.in_group },
@@ -119,13 +113,14 @@ fn ranked_entry(standing: Standing, bands: AgeBands) -> Entry {
   }
 }
 
-fn entry_for(runner: Runner, status: Status, bands: AgeBands) -> Entry {
+fn entry_for(runner: Runner, kind: StatusKind, bands: AgeBands) -> Entry {
   Entry {
     bib: runner.bib,
     name: runner.name,
     gender: runner.gender?.label else "",
     group: runner.age_group(bands) else "",
     wave: runner.wave.name,
-    status: status_label(status).1,
+    status: kind.label,
+    kind,
   }
 }

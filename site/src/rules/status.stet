@@ -25,6 +25,25 @@ pub Decision is Json
 
 pub type Status = official(Millis) | held(Millis) | disqualified | no_finish | not_seen
 
+// A status without its time. Runners are listed in this order.
+pub table StatusKind | label: Str {
+  official | "Official"
+  held | "Held"
+  no_finish | "No finish"
+  disqualified | "Disqualified"
+  not_seen | "Not seen"
+}
+
+pub fn Status.kind(self) -> StatusKind {
+  match self {
+    :official(_) => :official
+    :held(_) => :held
+    :no_finish => :no_finish
+    :disqualified => :disqualified
+    :not_seen => :not_seen
+  }
+}
+
 pub fn status_of(
   course: Course,
   route: Route,

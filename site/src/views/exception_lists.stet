@@ -44,7 +44,7 @@ view MissedCheckpoints(course: Course) {
           "estimate" => if miss.estimate is some(span) {
             <span class="estimate">"≈ {span_text(span)}"</span>
           }
-          else => <StatusBadge label={miss.status}/>
+          else => <StatusBadge kind={miss.kind}/>
         }
       }
     </DataTable>
@@ -88,7 +88,7 @@ view ImpossiblePaces(course: Course) {
           "span" => "{span_text(odd.span)}"
           "pace" => <span class="impossible">{pace_text(odd.pace)}</span>
           "fault" => "{odd.fault}"
-          else => <StatusBadge label={odd.status}/>
+          else => <StatusBadge kind={odd.kind}/>
         }
       }
     </DataTable>

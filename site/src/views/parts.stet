@@ -3,6 +3,7 @@ import icons { Icon }
 import ../desk
 import ../navigation
 import ../rules/course { Course }
+import ../rules/status { StatusKind }
 import ../rules/times { Millis, span_text }
 import ../rules/tracking { Track }
 import ../wording { explain }
@@ -14,14 +15,14 @@ pub view Bib(bib: Str) {
   <span class="bib">{bib}</span>
 }
 
-pub view StatusBadge(label: Str) {
+pub view StatusBadge(kind: StatusKind) {
   <span
     class="badge"
-    class.success={label == "Official"}
-    class.warning={label == "Held"}
-    class.danger={label == "Disqualified"}
+    class.success={kind is :official}
+    class.warning={kind is :held}
+    class.danger={kind is :disqualified}
   >
-    {label}
+    {kind.label}
   </span>
 }
 

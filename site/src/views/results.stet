@@ -56,7 +56,7 @@ view Cell(entry: Entry, field: Str) {
     "gender" => <PlaceIn group={entry.gender} place={entry.gender_place}/>
     "group" => <PlaceIn group={entry.group} place={entry.group_place}/>
     "wave" => "{entry.wave}"
-    else => <StatusBadge label={entry.status}/>
+    else => <StatusBadge kind={entry.kind}/>
   }
 }
 

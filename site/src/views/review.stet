@@ -3,7 +3,6 @@ import icons { Icon }
 import extra/data_table/pagination { Pagination }
 import widgets/dialog
 import ../desk
-import ../listing { status_label }
 import ../navigation
 import ../rules/course { Course }
 import ../rules/batches { Batch }
@@ -139,7 +138,7 @@ view Case(outcome: Outcome, course: Course) {
     <header>
       <Bib bib={runner.bib}/>
       <RunnerLink bib={runner.bib} name={runner.name}/>
-      <StatusBadge label={status_label(outcome.status).1}/>
+      <StatusBadge kind={outcome.status.kind()}/>
     </header>
     <RunnerChart track={outcome.track} course={course}/>
     <Doubts track={outcome.track.value} course={course}/>

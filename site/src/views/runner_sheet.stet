@@ -60,7 +60,7 @@ view Heading(outcome: Outcome, entry: Entry) {
         "{wave.name} wave, gun at {clock_text(wave.gun)}"
       </p>
     </hgroup>
-    <StatusBadge label={entry.status}/>
+    <StatusBadge kind={entry.kind}/>
     <button class="ghost icon" aria-label="Close" on.click={navigation.close_runner()}>
       <Icon name={icons.x}/>
     </button>
