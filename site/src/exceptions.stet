@@ -8,7 +8,8 @@ import ./rules/status { StatusKind }
 import ./rules/times { Millis }
 import ./wording { leg_name }
 
-// The estimate counts from the runner's own start. In both lists, `status` and `kind` are as in a `listing.Entry`.
+// The estimate counts from the runner's own start. In both lists, `status` and `kind` are as in a
+// `listing.Entry`.
 pub data Miss {
   bib: Text,
   name: Text,

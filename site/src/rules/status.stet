@@ -27,11 +27,11 @@ pub type Status = official(Millis) | held(Millis) | disqualified | no_finish | n
 
 // A status without its time. Runners are listed in this order.
 pub table StatusKind | label: Str {
-  official | "Official"
-  held | "Held"
-  no_finish | "No finish"
-  disqualified | "Disqualified"
-  not_seen | "Not seen"
+  official           | "Official"
+  held               | "Held"
+  no_finish          | "No finish"
+  disqualified       | "Disqualified"
+  not_seen           | "Not seen"
 }
 
 pub fn Status.kind(self) -> StatusKind {

@@ -72,6 +72,19 @@ pub view Splits(track: Track, course: Course) {
   </Table>
 }
 
+// `name` tells this row's button from the others, for someone who can't see the row.
+view StrikeButton(passage: Passage, name: Str, is_struck: Bool) {
+  verb = if is_struck { "Restore" } else { "Strike out" }
+
+  <button
+    class="link"
+    aria-label="{verb} {name}"
+    on.click={if is_struck { desk.restore(passage) } else { desk.strike_out(passage) }}
+  >
+    {verb}
+  </button>
+}
+
 data PassageRow { line: Int, mat: Text, clock: Text, chip: Text, reads: Int, use: Text, fate: Fate }
 PassageRow is fields.Fields
 
@@ -94,6 +107,7 @@ fn passage_row(passage: Passage, track: Track, course: Course) -> PassageRow {
 
 pub view Passages(track: Track, course: Course) {
   live passages = track.all_passages().sorted_by(it => it.first)
+  live by_line = Map.of(@passages, it => (it.reads[0].line, it))
   live columns = [
     column("clock", "First read", sortable: false, width: 104),
     column("mat", "Mat", sortable: false, width: 100),
@@ -106,11 +120,6 @@ pub view Passages(track: Track, course: Course) {
   live rows = @passages.map(it => passage_row(it, track, course))
   live table = data_table.table(@rows, row => "{row.line}", @columns, is_paged: false)
 
-  fn toggle(row: PassageRow) {
-    passage = @passages.first_where(it => it.reads[0].line == row.line) else return
-    if row.fate is :struck { desk.restore(passage) } else { desk.strike_out(passage) }
-  }
-
   <Table
     table={@table}
     label="Passages"
@@ -120,10 +129,12 @@ pub view Passages(track: Track, course: Course) {
   >
     view cell(row, field) {
       if field == "actions" {
-        verb = if row.fate is :struck { "Restore" } else { "Strike out" }
-        <button class="link" aria-label="{verb} {row.mat} at {row.clock}" on.click={toggle(row)}>
-          {verb}
-        </button>
+        passage = @by_line.get(row.line) else return
+        <StrikeButton
+          passage={passage}
+          name="{row.mat} at {row.clock}"
+          is_struck={row.fate is :struck}
+        />
       } else {
         <span
           class.muted={row.fate is not :accepted}
@@ -141,6 +152,7 @@ BackupRow is fields.Fields
 
 pub view Backups(track: Track, course: Course) {
   live backups = (track.backups + track.struck_backups).sorted_by(it => (it.time, it.line))
+  live by_line = Map.of(@backups, it => (it.line, it))
   live columns = [
     column("clock", "Time of day", sortable: false, width: 120),
     column("line", "From line", sortable: false, width: 96, numeric: true),
@@ -154,20 +166,17 @@ pub view Backups(track: Track, course: Course) {
 
   live table = data_table.table(@rows, row => "{row.line}", @columns, is_paged: false)
 
-  fn toggle(row: BackupRow) {
-    passage = Passage(@backups.first_where(it => it.line == row.line) else return)
-    if row.fate is :struck { desk.restore(passage) } else { desk.strike_out(passage) }
-  }
-
   if @rows.is_empty() { return }
   <h3>"Backup times"</h3>
   <Table table={@table} label="Backup times" cards={false} class="backups">
     view cell(row, field) {
       if field == "actions" {
-        verb = if row.fate is :struck { "Restore" } else { "Strike out" }
-        <button class="link" aria-label="{verb} the backup time {row.clock}" on.click={toggle(row)}>
-          {verb}
-        </button>
+        backup = @by_line.get(row.line) else return
+        <StrikeButton
+          passage={Passage(backup)}
+          name="the backup time {row.clock}"
+          is_struck={row.fate is :struck}
+        />
       } else {
         <span
           class.muted={row.fate is :struck | :too_early}
