@@ -2,7 +2,7 @@
 // The expected rows come from what each runner really did, by none of the page's own code.
 import random
 import ./listing { list_everyone }
-import ./rules/batches { Batch, missed_one_split }
+import ./rules/batches { Batch }
 import ./rules/rounding { Rounding }
 import ./rules/settings { AgeBands, Basis }
 import ./rules/standings { judge, standings_of }
@@ -187,6 +187,6 @@ test "the export has the true places and times, at any hour and however far out 
     expect [0, 3, 5, 7].map(at => row[at]) == expected_cells(me, field, settings)
     source = if me.story == :backed_up { "Backup" } else { "Mat" }
     expect row.last() == (if me.story.status == "Official" { source } else { "" })
-    expect missed_one_split(outcomes[me.bib], race.course) == (me.story == :no_turn)
+    expect Batch.one_split.takes(outcomes[me.bib], race.course) == (me.story == :no_turn)
   }
 }

@@ -1,5 +1,5 @@
 import random
-import ./rules/batches { missed_one_split }
+import ./rules/batches { Batch }
 import ./rules/settings { Settings }
 import ./rules/standings { judge }
 import ./rules/stories { out_and_back, track_of }
@@ -46,7 +46,7 @@ test "the one-split button takes in a runner just when their card names no read"
     [:missed(at)] = track.doubts[..] else continue
     outcome = judge([Frozen.of(track)], course, Map(), Settings {})[0]
     is_unread = explain(:missed(at), track, course, Limits {}).starts_with("No read")
-    expect missed_one_split(outcome, course) == is_unread
+    expect Batch.one_split.takes(outcome, course) == is_unread
     if is_unread { taken += 1 } else { left_out += 1 }
   }
 

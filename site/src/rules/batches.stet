@@ -15,21 +15,16 @@ import ./tracking {
 pub type Batch = one_split | backups
 
 pub fn Batch.takes(self, outcome: Outcome, course: Course) -> Bool {
-  match self {
-    :one_split => missed_one_split(outcome, course)
-    :backups => outcome.status is :held(_) and outcome.track.doubts[..] is [:backup_finish]
+  track = outcome.track.value
+  outcome.status is :held(_) and match self {
+    :one_split =>
+      track.doubts[..] is [:missed(at)] and at != start and misfit_at(at, track, course) is none
+    :backups => track.doubts[..] is [:backup_finish]
   }
 }
 
-pub fn missed_one_split(outcome: Outcome, course: Course) -> Bool {
-  outcome.status is :held(_)
-    and outcome.track.doubts[..] is [:missed(at)]
-    and at != start
-    and misfit_at(at, outcome.track.value, course) is none
-}
-
 // In any race, nothing else is wrong with a finish that the one-split button accepts.
-pub proof fn hides_nothing(
+pub proof fn one_split_hides_nothing(
   race: Race,
   policy: Policy,
   decisions: Map<Text, Decision>,
@@ -37,7 +32,7 @@ pub proof fn hides_nothing(
   outcome: Outcome,
 ) {
   require judge(track_race(race, policy).tracks, race.course, decisions, settings).has(outcome)
-  require missed_one_split(outcome, race.course)
+  require Batch.one_split.takes(outcome, race.course)
   claim lacks_only_a_split(outcome.track.value, race.course, policy.limits)
   claim outcome.track.source() is :mat and is_undisputed(outcome.track.value, race.course, policy)
 
@@ -47,7 +42,7 @@ pub proof fn hides_nothing(
 proof fn follows_from_doubts(outcome: Outcome, course: Course, limits: Limits) {
   require has_right_doubts(outcome.track.value, course, limits)
   require is_chosen_or_recovered(outcome.track.value, course, limits)
-  require missed_one_split(outcome, course)
+  require Batch.one_split.takes(outcome, course)
     and outcome.track.route.time_at(course.finish()) is not none
   claim lacks_only_a_split(outcome.track.value, course, limits)
 
