@@ -112,7 +112,7 @@ pub proof fn backups_hide_nothing(
   }
 
   claim every it in track.route.crossings {
-    not is_doubtful_start(it, course, track.route, track.passages, policy.limits, race.gun)
+    not is_doubtful_start(it, course, track.route, track.passages, policy.limits, race.first_gun)
   }
 
   prove track_race(race, policy).tracks.has(outcome.track)

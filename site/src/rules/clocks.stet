@@ -62,20 +62,20 @@ pub proof fn keeps_order(clock: Clock, earlier: Millis, later: Millis) {
 }
 
 // Places a time that this clock showed on the race's day, even if the clock is hours out.
-pub fn Clock.unwrap(self, shown: Millis, gun: Millis) -> Millis {
+pub fn Clock.unwrap(self, shown: Millis, first_gun: Millis) -> Millis {
   error = @checks.first().map(check => check.shown - check.actual) else 0
-  on_race_day(shown, gun + error)
+  on_race_day(shown, first_gun + error)
 }
 
 // A mat that has no checks is trusted.
-pub fn correct_reads(reads: [Read], clocks: Map<Text, Clock>, gun: Millis) -> List<Read> {
+pub fn correct_reads(reads: [Read], clocks: Map<Text, Clock>, first_gun: Millis) -> List<Read> {
   claim result.size == reads.size
-  claim every at, it in result { is_corrected(it, reads[at], clocks, gun) }
+  claim every at, it in result { is_corrected(it, reads[at], clocks, first_gun) }
 
   reads.map(it => {
     time = match clocks.get(it.mat) {
-      some(clock) => clock.correct(clock.unwrap(it.shown, gun))
-      none => on_race_day(it.shown, gun)
+      some(clock) => clock.correct(clock.unwrap(it.shown, first_gun))
+      none => on_race_day(it.shown, first_gun)
     }
 
     Read { ..it, time }
@@ -83,16 +83,21 @@ pub fn correct_reads(reads: [Read], clocks: Map<Text, Clock>, gun: Millis) -> Li
 }
 
 // It's the pasted read, with nothing changed but that it has its time by the race clock.
-pub spec fn is_corrected(it: Read, pasted: Read, clocks: Map<Text, Clock>, gun: Millis) -> Bool {
-  it == Read { ..pasted, time: it.time } and it.time == race_time(pasted, clocks, gun)
+pub spec fn is_corrected(
+  it: Read,
+  pasted: Read,
+  clocks: Map<Text, Clock>,
+  first_gun: Millis,
+) -> Bool {
+  it == Read { ..pasted, time: it.time } and it.time == race_time(pasted, clocks, first_gun)
 }
 
 // When a pasted read happened. That follows from the time of day that its mat showed, and the
-// checks of that mat alone. The race's day begins six hours before the gun.
-pub spec fn race_time(pasted: Read, clocks: Map<Text, Clock>, gun: Millis) -> Millis {
+// checks of that mat alone. The race's day begins six hours before the first gun.
+pub spec fn race_time(pasted: Read, clocks: Map<Text, Clock>, first_gun: Millis) -> Millis {
   checks = clocks.get(pasted.mat)?.checks else []
   error = if checks.is_empty() { 0 } else { checks[0].shown - checks[0].actual }
-  shown_at_dawn = gun - 6 * hour + error
+  shown_at_dawn = first_gun - 6 * hour + error
   actual_time(shown_at_dawn + (pasted.shown - shown_at_dawn).floor_mod(day), checks)
 }
 

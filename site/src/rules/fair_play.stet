@@ -85,7 +85,7 @@ pub proof fn a_doubtful_start_needs_accepting(
     or could_be_missed(began, track, race.course, policy)
     or any it in track.passages {
       it.mat == began.passage.mat
-        and it.last >= race.gun
+        and it.last >= race.first_gun
         and could_be_back(began.passage.first - it.last, race.course, policy)
     }
 
@@ -94,7 +94,9 @@ pub proof fn a_doubtful_start_needs_accepting(
   claim decisions.get(track.runner.bib) == some(:accepted(Evidence.of(track.route, track.doubts)))
 
   prove track_race(race, policy).tracks.has(outcome.track)
-  prove is_doubtful_start(began, race.course, track.route, track.passages, policy.limits, race.gun)
+  prove is_doubtful_start(
+    began, race.course, track.route, track.passages, policy.limits, race.first_gun,
+  )
   prove not track.doubts.is_empty()
 }
 

@@ -32,15 +32,15 @@ fn parse_fraction(digits: Str) -> Millis? {
 
 // The gun that the others follow most closely, so 23:50 comes before 00:10. With none, it's
 // midnight.
-pub fn first_gun(guns: [Millis]) -> Millis {
+pub fn first_to_go(guns: [Millis]) -> Millis {
   guns.min_by(gun => guns.map(other => (other - gun).floor_mod(day)).max() else 0) else 0
 }
 
-// A race's day begins six hours before its gun, so 00:30 comes after a gun at 23:00.
-pub fn on_race_day(time: Millis, gun: Millis) -> Millis {
-  claim gun - 6 * hour <= result < gun + 18 * hour and (result - time) % day == 0
+// A race's day begins six hours before its first gun, so 00:30 comes after a gun at 23:00.
+pub fn on_race_day(time: Millis, first_gun: Millis) -> Millis {
+  claim first_gun - 6 * hour <= result < first_gun + 18 * hour and (result - time) % day == 0
 
-  dawn = gun - 6 * hour
+  dawn = first_gun - 6 * hour
   dawn + (time - dawn).floor_mod(day)
 }
 

@@ -21,7 +21,7 @@ import ./times { Millis }
 pub type Race {
   pub readonly course: Course,
   // The gun of the first wave to go, which says where the race's day begins.
-  pub readonly gun: Millis,
+  pub readonly first_gun: Millis,
   pub readonly runners: List<Runner>,
   pub readonly chips: Chips,
   pub readonly clocks: Map<Text, Clock>,
@@ -38,7 +38,7 @@ spec fn are_apart(reads: [Read], backups: [Read]) -> Bool {
 
 pub fn Race.new(
   take course: Course,
-  gun: Millis,
+  first_gun: Millis,
   take runners: List<Runner>,
   take chips: Chips,
   take clocks: Map<Text, Clock>,
@@ -47,7 +47,7 @@ pub fn Race.new(
 ) -> Race {
   proved require runners.all_distinct(it => it.bib) and are_apart(reads, backups)
 
-  Race { course, gun, runners, chips, clocks, reads, backups }
+  Race { course, first_gun, runners, chips, clocks, reads, backups }
 }
 
 // All that the crew has said about how to treat the reads.
@@ -89,7 +89,7 @@ pub data Tracking { tracks: List<Frozen<Track>>, unclaimed: List<Read> }
 
 pub fn track_race(race: Race, policy: Policy) -> Tracking {
   claim result.tracks.map(track => track.runner) == race.runners
-  claim every track in result.tracks { track.first_gun == race.gun }
+  claim every track in result.tracks { track.first_gun == race.first_gun }
   claim every track in result.tracks { is_sound(track.value, race.course, policy) }
   claim every track in result.tracks { has_right_doubts(track.value, race.course, policy.limits) }
   claim every track in result.tracks { has_best_route(track.value, race.course, policy.limits) }
@@ -120,8 +120,8 @@ pub fn track_race(race: Race, policy: Policy) -> Tracking {
     loses_no_read(reads_of(track.runner, race), track.value, policy)
   }
 
-  dealt = race.chips.deal(correct_reads(race.reads, race.clocks, race.gun))
-  backups_by_bib = correct_reads(race.backups, race.clocks, race.gun).group_by(it => it.chip)
+  dealt = race.chips.deal(correct_reads(race.reads, race.clocks, race.first_gun))
+  backups_by_bib = correct_reads(race.backups, race.clocks, race.first_gun).group_by(it => it.chip)
   var tracks = List<Frozen<Track>>()
   for runner in race.runners {
     invariant every track in tracks { uses_own_reads(track.value, race) }
@@ -130,13 +130,15 @@ pub fn track_race(race: Race, policy: Policy) -> Tracking {
     }
 
     reads = dealt.by_bib.get(runner.bib) else []
-    timed = backups_by_bib.get(runner.bib) else []
+    backups = backups_by_bib.get(runner.bib) else []
 
     // Each was dealt to this bib from the corrected reads.
     prove every it in reads { is_own_read(it, runner, race) }
-    prove reads == reads_of(runner, race) and timed == backups_of(runner, race)
-    prove every it in timed { is_own_read(it, runner, race) and it.is_backup }
-    tracks.push(Frozen.of(track_runner(runner, reads, timed, race.course, policy, race.gun)))
+    prove reads == reads_of(runner, race) and backups == backups_of(runner, race)
+    prove every it in backups { is_own_read(it, runner, race) and it.is_backup }
+    tracks.push(
+      Frozen.of(track_runner(runner, reads, backups, race.course, policy, race.first_gun))
+    )
   }
 
   Tracking { tracks, unclaimed: dealt.unclaimed }
@@ -166,32 +168,33 @@ spec fn uses_own_reads(track: Track, race: Race) -> Bool {
 spec fn is_own_read(it: Read, runner: Runner, race: Race) -> Bool {
   if it.is_backup {
     return it.chip == runner.bib
-      and any pasted in race.backups { is_corrected(it, pasted, race.clocks, race.gun) }
+      and any pasted in race.backups { is_corrected(it, pasted, race.clocks, race.first_gun) }
   }
 
   race.chips.wearer(it) == runner.bib
-    and any pasted in race.reads { is_corrected(it, pasted, race.clocks, race.gun) }
+    and any pasted in race.reads { is_corrected(it, pasted, race.clocks, race.first_gun) }
 }
 
 // The reads of any chip while this runner was wearing it, with their times corrected.
 pub spec fn reads_of(runner: Runner, race: Race) -> [Read] {
-  correct_reads(race.reads, race.clocks, race.gun).filter(it => race.chips.wearer(it) == runner.bib)
+  correct_reads(race.reads, race.clocks, race.first_gun)
+    .filter(it => race.chips.wearer(it) == runner.bib)
 }
 
 // The backup times for this runner's bib, corrected.
 pub spec fn backups_of(runner: Runner, race: Race) -> [Read] {
-  correct_reads(race.backups, race.clocks, race.gun).filter(it => it.chip == runner.bib)
+  correct_reads(race.backups, race.clocks, race.first_gun).filter(it => it.chip == runner.bib)
 }
 
 // Each backup time counts unless it was struck out.
-pub spec fn holds_backups(timed: [Read], track: Track, policy: Policy) -> Bool {
-  track.backups == timed.filter(it => not is_named(it, policy.strikes))
-    and track.struck_backups == timed.filter(it => is_named(it, policy.strikes))
+pub spec fn holds_backups(backups: [Read], track: Track, policy: Policy) -> Bool {
+  track.backups == backups.filter(it => not is_named(it, policy.strikes))
+    and track.struck_backups == backups.filter(it => is_named(it, policy.strikes))
 }
 
 // The runner's track as it would be if there were no such thing as a backup time.
 pub spec fn mats_track(runner: Runner, race: Race, policy: Policy) -> Track {
-  track_by_mats(runner, reads_of(runner, race), race.course, policy, race.gun)
+  track_by_mats(runner, reads_of(runner, race), race.course, policy, race.first_gun)
 }
 
 // A backup time supplies a finish just when the mats give none, and there's one after the gun.
@@ -307,12 +310,12 @@ pub spec fn is_chosen_or_recovered(track: Track, course: Course, limits: Limits)
 fn track_runner(
   runner: Runner,
   reads: [Read],
-  timed: [Read],
+  backups: [Read],
   course: Course,
   policy: Policy,
   first_gun: Millis,
 ) -> Track {
-  proved require are_apart(reads, timed)
+  proved require are_apart(reads, backups)
   claim result.runner == runner
     and result.first_gun == first_gun
     and is_sound(result, course, policy)
@@ -323,12 +326,12 @@ fn track_runner(
   claim loses_no_finish(result, course, policy.limits)
   claim is_chosen_or_recovered(result, course, policy.limits)
   claim builds_on(track_by_mats(runner, reads, course, policy, first_gun), result, course, policy)
-  claim has_right_backup_doubts(result, course, policy) and holds_backups(timed, result, policy)
+  claim has_right_backup_doubts(result, course, policy) and holds_backups(backups, result, policy)
   claim every crossing in result.route.crossings {
-    every it in crossing.passage.reads { reads.has(it) or timed.has(it) }
+    every it in crossing.passage.reads { reads.has(it) or backups.has(it) }
   }
 
-  with_backups(track_by_mats(runner, reads, course, policy, first_gun), timed, course, policy)
+  with_backups(track_by_mats(runner, reads, course, policy, first_gun), backups, course, policy)
 }
 
 // All that the mats say of a runner, before any backup time is looked at.
@@ -378,24 +381,24 @@ spec fn is_by_mats(track: Track, course: Course, limits: Limits) -> Bool {
     }
 }
 
-// `timed` has all of the runner's backup times, even those that are struck out.
-fn with_backups(take track: Track, timed: [Read], course: Course, policy: Policy) -> Track {
+// `backups` has all of the runner's backup times, even those that are struck out.
+fn with_backups(take track: Track, backups: [Read], course: Course, policy: Policy) -> Track {
   proved require is_by_mats(track, course, policy.limits) and is_sound(track, course, policy)
   proved require has_right_doubts(track, course, policy.limits)
-  proved require every passage in track.passages { are_apart(passage.reads, timed) }
-  proved require every it in timed { it.is_backup }
+  proved require every passage in track.passages { are_apart(passage.reads, backups) }
+  proved require every it in backups { it.is_backup }
   claim result.runner == old track.runner
     and result.first_gun == old track.first_gun
     and result.passages == old track.passages
     and result.struck == old track.struck
-  claim holds_backups(timed, result, policy)
+  claim holds_backups(backups, result, policy)
   claim builds_on(old track, result, course, policy)
   claim is_sound(result, course, policy)
   claim has_right_doubts(result, course, policy.limits)
   claim has_right_backup_doubts(result, course, policy)
 
-  track.backups = timed.filter(it => not is_struck(Passage(it), policy.strikes))
-  track.struck_backups = timed.filter(it => is_struck(Passage(it), policy.strikes))
+  track.backups = backups.filter(it => not is_struck(Passage(it), policy.strikes))
+  track.struck_backups = backups.filter(it => is_struck(Passage(it), policy.strikes))
   supply = supply_finish(
     course, track.route, track.passages, track.backups, policy.limits, track.first_gun,
   )

@@ -1,6 +1,6 @@
 // All seven sheets, read together.
 import ../rules/chips { Chips, Handover, before_the_race }
-import ../rules/times { first_gun }
+import ../rules/times { first_to_go }
 import ../rules/tracking { Race }
 import ./parse {
   parse_backups, parse_clocks, parse_course, parse_reads, parse_runners, parse_swaps, parse_waves,
@@ -45,11 +45,11 @@ pub data Inputs { reports: List<Report>, race: Frozen<Race>? }
 pub fn read_inputs(sheets: Sheets) -> Inputs {
   course = parse_course(sheets.course)
   waves = parse_waves(sheets.waves)
-  gun = first_gun(waves.value.map(it => it.gun))
+  first_gun = first_to_go(waves.value.map(it => it.gun))
   runners = parse_runners(sheets.runners, waves.value)
   reads = parse_reads(sheets.reads)
-  swaps = parse_swaps(sheets.swaps, runners.value, gun)
-  clocks = parse_clocks(sheets.clocks, course.value, gun)
+  swaps = parse_swaps(sheets.swaps, runners.value, first_gun)
+  clocks = parse_clocks(sheets.clocks, course.value, first_gun)
   backups = parse_backups(sheets.backups, runners.value)
   checks = clocks.value.values().sum(clock => clock.checks.size)
   reports: List<Report> = [
@@ -67,7 +67,7 @@ pub fn read_inputs(sheets: Sheets) -> Inputs {
   issued = runners.value.map(it => Handover { bib: it.bib, chip: it.chip, time: before_the_race })
   race = Race(
     course.value else panic("a course that can't be read stops the results"),
-    gun,
+    first_gun,
     runners.value,
     Chips(issued + swaps.value),
     clocks.value,

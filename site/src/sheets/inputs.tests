@@ -83,7 +83,7 @@ test "a semicolon in a name doesn't become the separator" {
 
 test "a column with the sheet's own name for it wins over one with another name" {
   race = read_inputs(Sheets { ..small, waves: "wave,time,gun\nAll,8:50:00,9:00:00" }).race
-  expect race?.gun == parse_time("9:00:00")
+  expect race?.first_gun == parse_time("9:00:00")
 }
 
 // The clock times of the first runner's route.

@@ -5,7 +5,7 @@ import ../rules/clocks { Check, Clock }
 import ../rules/course { Checkpoint, Course }
 import ../rules/reads { Read, backup_timer }
 import ../rules/runners { Age, Gender, Runner, Wave }
-import ../rules/times { Millis, day, first_gun, on_race_day }
+import ../rules/times { Millis, day, first_to_go, on_race_day }
 import ./rows { BadRow, Row, for_each_row }
 import ./sheet { Parsed, Problem }
 
@@ -48,8 +48,8 @@ pub fn parse_waves(text: Str) -> Parsed<List<Wave>> {
     waves.push(Wave { name, gun })
   })
 
-  first = first_gun(waves.map(it => it.gun))
-  for edit wave in waves { wave.gun = on_race_day(wave.gun, first) }
+  first_gun = first_to_go(waves.map(it => it.gun))
+  for edit wave in waves { wave.gun = on_race_day(wave.gun, first_gun) }
 
   Parsed { value: waves, problems, headers }
 }
@@ -127,12 +127,17 @@ pub fn parse_reads(text: Str) -> Parsed<List<Read>> {
   Parsed { value: reads, problems, headers }
 }
 
-pub fn parse_swaps(text: Str, runners: [Runner], gun: Millis) -> Parsed<List<Handover>> {
+pub fn parse_swaps(text: Str, runners: [Runner], first_gun: Millis) -> Parsed<List<Handover>> {
   bibs = Set.of(runners.map(it => it.bib))
   var swaps = List<Handover>()
   (problems, headers) = for_each_row(:swaps, text, row => {
     (bib, chip) = (row.code(0, "bib"), row.code(1, "chip"))
-    time = if row.cells[2].is_empty() { before_the_race } else { on_race_day(row.time(2), gun) }
+    time = if row.cells[2].is_empty() {
+      before_the_race
+    } else {
+      on_race_day(row.time(2), first_gun)
+    }
+
     if not bibs.has(bib) { refuse("There's no bib {bib} among the runners.") }
     if swaps.first_where(it => it.time == time and (it.bib == bib or it.chip == chip)) is some(it) {
       refuse("Bib {it.bib} was given chip {it.chip} at the same time.")
@@ -145,7 +150,7 @@ pub fn parse_swaps(text: Str, runners: [Runner], gun: Millis) -> Parsed<List<Han
 }
 
 // The mats can only be checked once there's a course.
-pub fn parse_clocks(text: Str, course: Course?, gun: Millis) -> Parsed<Map<Text, Clock>> {
+pub fn parse_clocks(text: Str, course: Course?, first_gun: Millis) -> Parsed<Map<Text, Clock>> {
   var clocks = Map<Text, Clock>(), listed = Set<(Text, Millis, Millis)>()
   (problems, headers) = for_each_row(:clocks, text, row => {
     (mat, shown, actual) = (row.code(0, "mat"), row.time(1), row.time(2))
@@ -155,12 +160,12 @@ pub fn parse_clocks(text: Str, course: Course?, gun: Millis) -> Parsed<Map<Text,
 
     // A repeat is known by its line, since a clock that has gained checks may put it on another
     // day.
-    line = (mat, on_race_day(shown, gun), on_race_day(actual, gun))
+    line = (mat, on_race_day(shown, first_gun), on_race_day(actual, first_gun))
     if listed.has(line) { return }
     listed.add(line)
 
     edit clock = clocks.get_or_insert(mat, Clock())
-    check = Check { shown: clock.unwrap(shown, gun), actual: on_race_day(actual, gun) }
+    check = Check { shown: clock.unwrap(shown, first_gun), actual: on_race_day(actual, first_gun) }
     if not clock.add(check) { refuse("This contradicts another check of {mat}'s clock.") }
   })
 

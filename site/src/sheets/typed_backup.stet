@@ -31,7 +31,7 @@ pub fn with_typed_backup(text: Str, typed: Str, runner: Runner, race: Race) -> T
   if cell.is_empty() { fail Refusal.blank }
   shown = parse_time(cell)
     else fail if lacks_seconds(cell) { Refusal.no_seconds } else { Refusal.unreadable }
-  time = correct_reads([Read.backup(0, runner.bib, shown)], race.clocks, race.gun)[0].time
+  time = correct_reads([Read.backup(0, runner.bib, shown)], race.clocks, race.first_gun)[0].time
   if time <= runner.wave.gun { fail Refusal.too_early(time) }
   with_row(:backups, text, [runner.bib, cell])
 }
@@ -46,5 +46,5 @@ fn lacks_seconds(cell: Str) -> Bool {
 
 // It's after this runner's own gun, once it's corrected as a line of the sheet would be.
 spec fn is_after_gun(shown: Millis, runner: Runner, race: Race) -> Bool {
-  race_time(Read.backup(0, runner.bib, shown), race.clocks, race.gun) > runner.wave.gun
+  race_time(Read.backup(0, runner.bib, shown), race.clocks, race.first_gun) > runner.wave.gun
 }

@@ -276,14 +276,14 @@ proof fn uses_every_passage(route: Route, run: [Read], choice: Choice) {
 }
 
 proof fn disputes_are_disagreements(
-  timed: [Read],
+  backups: [Read],
   track: Track,
   finished: Millis,
   course: Course,
   policy: Policy,
 ) {
-  require holds_backups(timed, track, policy) and track.route.time_at(course.finish()) == finished
-  claim every it in timed {
+  require holds_backups(backups, track, policy) and track.route.time_at(course.finish()) == finished
+  claim every it in backups {
     not disputes(it, finished, policy)
       or (track.backups.has(it)
         and disagrees(it.time, course, track.route, policy.tolerance_seconds))
@@ -291,6 +291,6 @@ proof fn disputes_are_disagreements(
 
   claim every it in track.backups {
     not disagrees(it.time, course, track.route, policy.tolerance_seconds)
-      or (timed.has(it) and disputes(it, finished, policy))
+      or (backups.has(it) and disputes(it, finished, policy))
   }
 }
