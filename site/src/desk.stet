@@ -7,13 +7,14 @@ import ./race_file { RaceFile, Rulings }
 import ./rules/course { Course }
 import ./rules/batches { Batch }
 import ./rules/passages { Passage }
+import ./rules/race { Policy }
 import ./rules/runners { Runner }
 import ./rules/settings { Settings }
 import ./rules/standings { Outcome, Standing, judge, standings_of }
 import ./rules/status { Evidence }
 import ./rules/strikes { Strike }
 import ./rules/times { second }
-import ./rules/tracking { Policy, Tracking, track_race }
+import ./rules/tracking { Tracking, track_race }
 import ./sample/leftovers { sheets_with_leftovers, without_leftovers }
 import ./sample/sample
 import ./sheets/inputs { read_inputs }

@@ -3,11 +3,12 @@
 import random
 import ./listing { list_everyone }
 import ./rules/batches { Batch }
+import ./rules/race { Policy }
 import ./rules/rounding { Rounding }
 import ./rules/settings { AgeBands, Basis }
 import ./rules/standings { judge, standings_of }
 import ./rules/status { Decision, Evidence }
-import ./rules/tracking { Policy, track_race }
+import ./rules/tracking { track_race }
 import ./sheets/inputs { read_inputs }
 import ./sheets/sheet { Sheets }
 

@@ -7,7 +7,7 @@ import ./rules/standings {
 }
 import ./rules/status { StatusKind }
 import ./rules/times { Millis }
-import ./rules/tracking { Source }
+import ./rules/track { Source }
 
 pub data Entry {
   place: Int? = none,

@@ -4,7 +4,7 @@ import ./rules/course { Course, start }
 import ./rules/route { Route }
 import ./rules/splits { split_at }
 import ./rules/times { Millis, minute }
-import ./rules/tracking { Track }
+import ./rules/track { Track }
 
 pub data Scale { from: Millis, to: Millis, meters: Int }
 

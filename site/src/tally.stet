@@ -1,6 +1,7 @@
 // What went into and came out of each step.
 import ./rules/fates { Fate, fate_of }
-import ./rules/tracking { Race, Tracking }
+import ./rules/race { Race }
+import ./rules/tracking { Tracking }
 
 pub data Tally {
   reads: Int,

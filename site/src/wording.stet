@@ -4,7 +4,7 @@ import ./rules/doubts { Doubt, lap_taken_for_start, start_before_gun }
 import ./rules/fates { misfit_at }
 import ./rules/legs { Leg, Limits }
 import ./rules/times { Millis, clock_text, exact_clock_text, span_text }
-import ./rules/tracking { Track }
+import ./rules/track { Track }
 
 // Writes 5000 meters as "5", and 42,195 as "42.195".
 pub fn km_text(meters: Int) -> Text { "{F64(meters) / 1000.0}" }

@@ -1,7 +1,7 @@
 import random
 import ./stories { laps, one_way, out_and_back, track_of }
 import ./times { minute }
-import ./tracking { Track }
+import ./track { Track }
 
 fn minutes_of(track: Track) -> List<(Int, Int)> {
   track.route.crossings.map(it => (it.checkpoint, it.time() / minute))

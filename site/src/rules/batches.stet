@@ -5,12 +5,13 @@ import ./course { Course, start }
 import ./doubts { is_believable, is_doubtful_start, is_earlier_finish, keeps_pace }
 import ./fates { misfit_at }
 import ./legs { Limits }
+import ./race { Policy, Race }
 import ./settings { Settings }
 import ./standings { Outcome, judge }
 import ./status { Decision }
-import ./tracking {
-  Policy, Race, Track, has_right_doubts, mats_track, is_chosen_or_recovered, track_race,
-}
+import ./track { Track }
+import ./track_specs { has_right_doubts, is_chosen_or_recovered }
+import ./tracking { mats_track, track_race }
 
 pub type Batch = one_split | backups
 

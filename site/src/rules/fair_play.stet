@@ -7,6 +7,7 @@ import ./course { Course, start }
 import ./doubts { is_believable, is_doubtful_start, is_earlier_finish }
 import ./legs { meters_between }
 import ./passages { Passage, is_unbroken }
+import ./race { Policy, Race }
 import ./reads { Read }
 import ./route { Crossing, Route }
 import ./settings { Settings }
@@ -14,10 +15,12 @@ import ./standings { Outcome, judge }
 import ./status { Decision, Evidence }
 import ./strikes { is_named }
 import ./times { Millis }
-import ./tracking {
-  Policy, Race, Track, backups_of, mats_track, has_best_route, has_right_backup_doubts,
-  holds_backups, has_right_doubts, loses_no_read, reads_of, track_race,
+import ./track { Track }
+import ./track_specs {
+  backups_of, has_best_route, has_right_backup_doubts, has_right_doubts, holds_backups,
+  loses_no_read, reads_of,
 }
+import ./tracking { mats_track, track_race }
 
 part proofs/fair_play
 

@@ -3,7 +3,7 @@ import ./course { Course }
 import ./passages { Passage }
 import ./reads { Read }
 import ./route { Route }
-import ./tracking { Track }
+import ./track { Track }
 
 pub table Fate     | label: Str {
   accepted         | "Accepted"

@@ -5,7 +5,7 @@ import ./runners { Runner, group_name }
 import ./settings { AgeBands, Settings }
 import ./status { Decision, Status, is_measured, status_of }
 import ./times { Millis }
-import ./tracking { Source, Track }
+import ./track { Source, Track }
 
 pub data Outcome { track: Frozen<Track>, status: Status }
 

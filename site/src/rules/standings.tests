@@ -1,9 +1,10 @@
 import ./chips { Chips, Handover, before_the_race }
+import ./race { Policy, Race }
 import ./reads { Read }
 import ./runners { Gender, runner }
 import ./stories { out_and_back }
 import ./times { minute }
-import ./tracking { Policy, Race, track_race }
+import ./tracking { track_race }
 
 // Each runner starts at the gun, and finishes this many milliseconds after 100 minutes.
 fn race_of(field: [(Runner, Millis)]) -> Race {

@@ -6,11 +6,13 @@ import ./course { Checkpoint, Course }
 import ./doubts { Doubt, doubts_about }
 import ./legs { Limits }
 import ./passages { Passage, read_at }
+import ./race { Policy, Race }
 import ./reads { Read }
 import ./route { Route }
 import ./runners { runner }
 import ./times { minute }
-import ./tracking { Policy, Race, Track, track_race }
+import ./track { Track }
+import ./tracking { track_race }
 
 fn course_of(stops: [(Str, Int, Str)]) -> Course {
   Course.of(stops.map(((name, km, mat)) => Checkpoint { name, meters: km * 1000, mat }))

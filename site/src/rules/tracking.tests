@@ -1,4 +1,7 @@
 import random
+import ./course { start }
+import ./doubts { Doubt }
+import ./legs { Limits }
 import ./stories { laps, one_way, out_and_back, track_of }
 import ./times { minute }
 

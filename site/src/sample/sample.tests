@@ -1,4 +1,5 @@
 // The sample knows what really happened, so it checks the whole pipeline from text to status.
+import ../rules/race { Policy }
 import ../rules/settings { Settings }
 import ../rules/standings { Outcome, judge }
 import ../rules/tracking
@@ -8,7 +9,7 @@ fn outcomes_of(sample: Sample) -> List<Outcome> {
   inputs = read_inputs(sample.sheets)
   expect inputs.reports.all(it => it.problems.is_empty())
   race = inputs.race else panic("the sample has no problems")
-  tracks = tracking.track_race(race.value, tracking.Policy { gap: 20 * second }).tracks
+  tracks = tracking.track_race(race.value, Policy { gap: 20 * second }).tracks
   judge(tracks, race.course, Map(), Settings {})
 }
 

@@ -1,7 +1,7 @@
 // All seven sheets, read together.
 import ../rules/chips { Chips, Handover, before_the_race }
+import ../rules/race { Race }
 import ../rules/times { first_to_go }
-import ../rules/tracking { Race }
 import ./parse {
   parse_backups, parse_clocks, parse_course, parse_reads, parse_runners, parse_swaps, parse_waves,
 }

@@ -1,6 +1,7 @@
 import random
+import ../rules/race { Policy }
 import ../rules/times { clock_text, hour, parse_time }
-import ../rules/tracking { Policy, track_race }
+import ../rules/tracking { track_race }
 
 const small = Sheets {
   course: "Start,0,A\n5K,5,B\nFinish,10,A",

@@ -1,10 +1,10 @@
 // Puts a time that was typed for one runner into the Backup times sheet.
 import unicode
 import ../rules/clocks { correct_reads, race_time }
+import ../rules/race { Race }
 import ../rules/reads { Read }
 import ../rules/runners { Runner }
 import ../rules/times { Millis, day, hour, minute, parse_time }
-import ../rules/tracking { Race }
 import ./rows { only_adds_lines, with_row }
 
 // A time that's too early is given by the race clock.

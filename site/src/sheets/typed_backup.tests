@@ -1,5 +1,6 @@
+import ../rules/race { Policy }
 import ../rules/times { clock_text }
-import ../rules/tracking { Policy, track_race }
+import ../rules/tracking { track_race }
 import ./inputs { read_inputs }
 import ./sheet { Sheets }
 

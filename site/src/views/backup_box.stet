@@ -4,7 +4,7 @@ import ../rules/course { Course }
 import ../rules/reads { backup_timer }
 import ../rules/splits { split_at }
 import ../rules/times { Millis, clock_text, exact_clock_text }
-import ../rules/tracking { Track }
+import ../rules/track { Track }
 import ../sheets/typed_backup { Refusal, without_seconds }
 
 pub view BackupBox(track: Track, course: Course) {

@@ -7,7 +7,7 @@ import ../rules/legs { Leg, legs_of }
 import ../rules/splits { split_at }
 import ../rules/standings { Outcome }
 import ../rules/times { clock_text }
-import ../rules/tracking { Track }
+import ../rules/track { Track }
 
 // More lines than these only blur together, and are slow to draw.
 const most_lines = 240

@@ -5,7 +5,7 @@ import ../navigation
 import ../rules/course { Course }
 import ../rules/status { StatusKind }
 import ../rules/times { Millis, span_text }
-import ../rules/tracking { Track }
+import ../rules/track { Track }
 import ../wording { explain }
 
 // Writes a time that has been rounded, to as many decimals as the rounding keeps.

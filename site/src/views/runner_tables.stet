@@ -8,7 +8,7 @@ import ../rules/legs { legs_of }
 import ../rules/passages { Passage }
 import ../rules/splits { split_at }
 import ../rules/times { clock_text, exact_clock_text, span_text }
-import ../rules/tracking { Track }
+import ../rules/track { Track }
 import ../wording { km_text, pace_text }
 
 data SplitRow {
