@@ -2,8 +2,7 @@
 // other.
 import ./choose { is_drawn_from }
 import ./course { Course }
-import ./doubts { Doubt, are_complete, doubts_about, is_true }
-import ./legs { Limits }
+import ./doubts { Doubt, is_seen_after_finish }
 import ./passages { Passage }
 import ./reads { Read }
 import ./recover { first_seen_after }
@@ -11,7 +10,8 @@ import ./route { Crossing, Route }
 import ./settings { ToleranceSeconds }
 import ./times { Millis, second }
 
-pub data Supply { route: Route, doubts: List<Doubt> }
+// If a passage was given up, there's the doubt that a recovered finish would have.
+pub data Supply { route: Route, doubt: Doubt? }
 
 // Returns the mats' route with a backup time as its finish, if it had none of its own.
 pub fn supply_finish(
@@ -19,8 +19,6 @@ pub fn supply_finish(
   by_mats: Route,
   passages: [Passage],
   backups: [Read],
-  limits: Limits,
-  first_gun: Millis,
 ) -> Supply? {
   proved require every it in by_mats.crossings { is_drawn_from(it, course, passages) }
   proved require every passage in passages {
@@ -31,38 +29,28 @@ pub fn supply_finish(
   claim (result is not none) == (by_mats.time_at(course.finish()) is none and has_candidate)
   claim if result is some(found) { ends_at_backup(found.route, course, by_mats, backups) }
   claim if result is some(found) {
-    found.doubts.has(:backup_finish)
-      and (every it in found.doubts {
-        it is :backup_finish or is_true(it, course, found.route, passages, limits, first_gun)
-      })
-      and are_complete(found.doubts, course, found.route, passages, limits, first_gun)
-  }
-
-  claim if result is some(found) {
-    (every it in by_mats.crossings { found.route.crossings.has(it) })
-      or any it in found.doubts { it is :seen_after_finish(_, _) }
+    match found.doubt {
+      some(it) => is_seen_after_finish(it, course, found.route, passages)
+      none => every it in by_mats.crossings { found.route.crossings.has(it) }
+    }
   }
 
   if by_mats.time_at(course.finish()) is not none { return none }
   backup = try backups.filter(it => it.time > by_mats.gun).min_by(it => it.time)
   finish = Crossing { checkpoint: course.finish(), passage: Passage(backup) }
   route = by_mats.before(backup.time).followed_by(finish)
-  var doubts: List<Doubt> = [:backup_finish]
-  doubts += doubts_about(course, route, passages, limits, first_gun)
-
-  // A finish that a mat had read would have been recovered, with this doubt.
-  if by_mats.crossings.any(it => it.passage.last >= backup.time) {
-    prove every given_up in by_mats.crossings {
-      if given_up.passage.last >= backup.time {
-        route.time_at(given_up.checkpoint) is none
-          and every it in route.crossings { it.passage != given_up.passage }
-      }
-    }
-
-    doubts.push(first_seen_after(backup.time, by_mats))
+  if by_mats.crossings.all(it => it.passage.last < backup.time) {
+    return Supply { route, doubt: none }
   }
 
-  Supply { route, doubts }
+  prove every given_up in by_mats.crossings {
+    if given_up.passage.last >= backup.time {
+      route.time_at(given_up.checkpoint) is none
+        and every it in route.crossings { it.passage != given_up.passage }
+    }
+  }
+
+  Supply { route, doubt: first_seen_after(backup.time, by_mats) }
 }
 
 // The finish is the earliest backup time after the gun, and just the passages that had ended before

@@ -3,8 +3,8 @@ import ./backups { disagrees }
 import ./choose { choose_route }
 import ./course { Course, start }
 import ./doubts { is_believable, is_doubtful_start, is_earlier_finish, keeps_pace }
+import ./facts { Facts }
 import ./fates { misfit_at }
-import ./legs { Limits }
 import ./race { Policy, Race }
 import ./settings { Settings }
 import ./standings { Outcome, judge }
@@ -34,18 +34,21 @@ pub proof fn one_split_hides_nothing(
 ) {
   require judge(track_race(race, policy).tracks, race.course, decisions, settings).has(outcome)
   require Batch.one_split.takes(outcome, race.course)
-  claim lacks_only_a_split(outcome.track.value, race.course, policy.limits)
+  claim lacks_only_a_split(outcome.track.value, race, policy)
   claim outcome.track.source() is :mat and is_undisputed(outcome.track.value, race.course, policy)
 
-  follows_from_doubts(outcome, race.course, policy.limits)
+  follows_from_doubts(outcome, race, policy)
 }
 
-proof fn follows_from_doubts(outcome: Outcome, course: Course, limits: Limits) {
-  require has_right_doubts(outcome.track.value, course, limits)
-  require is_chosen_or_recovered(outcome.track.value, course, limits)
+proof fn follows_from_doubts(outcome: Outcome, race: Race, policy: Policy) {
+  spec course = race.course
+
+  require has_right_doubts(outcome.track.value, race, policy)
+  require is_chosen_or_recovered(outcome.track.value, course, policy.limits)
   require Batch.one_split.takes(outcome, course)
     and outcome.track.route.time_at(course.finish()) is not none
-  claim lacks_only_a_split(outcome.track.value, course, limits)
+
+  claim lacks_only_a_split(outcome.track.value, race, policy)
 
   if outcome.track.doubts[0] is :missed(missed) {
     prove every at in 0..course.checkpoints.size {
@@ -57,8 +60,9 @@ proof fn follows_from_doubts(outcome: Outcome, course: Course, limits: Limits) {
 // One checkpoint has no time, and it's neither the start nor the finish. Its mat really did miss
 // them. Every pace is possible, the finish mat didn't see them earlier, their start isn't doubtful,
 // and their finish wasn't recovered.
-spec fn lacks_only_a_split(track: Track, course: Course, limits: Limits) -> Bool {
-  route = track.route
+spec fn lacks_only_a_split(track: Track, race: Race, policy: Policy) -> Bool {
+  facts = track.facts(race, policy)
+  Facts { course, limits, route, .. } = facts
   (any missed in 1..course.finish() {
     every at in 0..course.checkpoints.size { (route.time_at(at) is none) == (at == missed) }
   })
@@ -66,12 +70,8 @@ spec fn lacks_only_a_split(track: Track, course: Course, limits: Limits) -> Bool
       route.time_at(at) is not none or has_no_spare(course.checkpoints[at].mat, track, course)
     })
     and keeps_pace(course, route, limits)
-    and (every it in track.passages {
-      not is_earlier_finish(it, course, route, track.passages, limits)
-    })
-    and (every it in route.crossings {
-      not is_doubtful_start(it, course, route, track.passages, limits, track.first_gun)
-    })
+    and (every it in track.passages { not is_earlier_finish(it, facts) })
+    and (every it in route.crossings { not is_doubtful_start(it, facts) })
     and route == choose_route(course, track.runner.wave.gun, track.passages, limits)
 }
 
@@ -98,6 +98,7 @@ pub proof fn backups_hide_nothing(
 ) {
   spec track = outcome.track.value
   spec course = race.course
+  spec facts = track.facts(race, policy)
 
   require judge(track_race(race, policy).tracks, course, decisions, settings).has(outcome)
   require Batch.backups.takes(outcome, course)
@@ -108,13 +109,8 @@ pub proof fn backups_hide_nothing(
     track.route.crossings.has(it)
   }
 
-  claim every it in track.passages {
-    not is_earlier_finish(it, course, track.route, track.passages, policy.limits)
-  }
-
-  claim every it in track.route.crossings {
-    not is_doubtful_start(it, course, track.route, track.passages, policy.limits, race.first_gun)
-  }
+  claim every it in track.passages { not is_earlier_finish(it, facts) }
+  claim every it in track.route.crossings { not is_doubtful_start(it, facts) }
 
   prove track_race(race, policy).tracks.has(outcome.track)
 }

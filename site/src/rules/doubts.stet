@@ -1,6 +1,8 @@
 // Step 6: find the reasons to doubt a route.
 import json { Json }
+import ./backups { disagrees }
 import ./course { Course, start }
+import ./facts { Facts }
 import ./legs { Leg, Limits, is_leg_of, legs_of, meters_between }
 import ./passages { Passage }
 import ./route { Crossing, Route }
@@ -24,23 +26,22 @@ pub type Doubt =
 
 pub Doubt is Json
 
-pub fn doubts_about(
-  course: Course,
-  route: Route,
-  passages: [Passage],
-  limits: Limits,
-  first_gun: Millis,
-) -> List<Doubt> {
-  claim if result.is_empty() and route.time_at(course.finish()) is not none {
-    is_believable(course, route, limits)
+// These are the doubts that the route and its passages show, whatever gave it its finish.
+pub fn doubts_about(facts: Facts) -> List<Doubt> {
+  claim if result.is_empty() and facts.route.time_at(facts.course.finish()) is not none {
+    is_believable(facts.course, facts.route, facts.limits)
   }
 
-  claim every it in result { is_true(it, course, route, passages, limits, first_gun) }
-  claim are_complete(result, course, route, passages, limits, first_gun)
+  claim every it in result {
+    is_true(it, facts) and it is not :backup_finish | :backup_disagrees(_)
+  }
 
+  claim are_complete(result, facts)
+
+  Facts { course, first_gun, limits, route, passages, .. } = facts
   var doubts = missed_checkpoints(course, route).map(at => Doubt.missed(at))
   doubts += impossible_legs(course, route, limits)
-  earlier = earlier_finish(course, route, passages, limits)
+  earlier = earlier_finish(facts)
   if earlier is some(time) { doubts.push(:earlier_finish(time)) }
 
   // A start gets one doubt, however many reasons there are, so that another reason doesn't make its
@@ -56,21 +57,15 @@ pub fn doubts_about(
   doubts
 }
 
-// What a doubt tells the reviewer really is so, and the route and the passages show it.
-pub spec fn is_true(
-  doubt: Doubt,
-  course: Course,
-  route: Route,
-  passages: [Passage],
-  limits: Limits,
-  first_gun: Millis,
-) -> Bool {
+// What a doubt tells the reviewer really is so, and the facts show it.
+pub spec fn is_true(doubt: Doubt, facts: Facts) -> Bool {
+  Facts { course, first_gun, limits, route, passages, .. } = facts
   match doubt {
     :missed(at) => was_missed(at, course, route)
     :too_fast(leg) => is_leg_of(leg, course, route) and leg.span < limits.fastest * leg.meters
     :too_slow(leg) => is_leg_of(leg, course, route) and leg.span > limits.slowest * leg.meters
     :earlier_finish(time) => (any it in passages {
-      it.first == time and is_earlier_finish(it, course, route, passages, limits)
+      it.first == time and is_earlier_finish(it, facts)
     })
       or any it in route.crossings {
         it.passage.first == time and is_late_start(it, course, route, limits)
@@ -80,22 +75,17 @@ pub spec fn is_true(
         first_gun <= earlier.last < route.gun and is_a_lap_after(it, earlier, course, route, limits)
       }
     }
-    :seen_after_finish(at, time) => any it in passages {
-      is_sighting_after_finish(it, at, time, course, route)
-    }
-    :backup_finish | :backup_disagrees(_) => false
+    :seen_after_finish(_, _) => is_seen_after_finish(doubt, course, route, passages)
+    :backup_finish => any it in route.crossings { it.passage.reads[0].is_backup }
+    :backup_disagrees(time) => (any it in facts.backups { it.time == time })
+      and disagrees(time, course, route, facts.tolerance_seconds)
   }
 }
 
-// Nothing that's wrong with a finish goes unmentioned, whatever other doubts there are.
-pub spec fn are_complete(
-  doubts: [Doubt],
-  course: Course,
-  route: Route,
-  passages: [Passage],
-  limits: Limits,
-  first_gun: Millis,
-) -> Bool {
+// Nothing that the route and its passages show to be wrong with a finish goes unmentioned, whatever
+// other doubts there are.
+pub spec fn are_complete(doubts: [Doubt], facts: Facts) -> Bool {
+  Facts { course, limits, route, passages, .. } = facts
   if route.time_at(course.finish()) is none { return true }
   (every at in 0..course.checkpoints.size {
     route.time_at(at) is not none or doubts.has(:missed(at))
@@ -105,16 +95,13 @@ pub spec fn are_complete(
     })
     and (keeps_pace(course, route, limits)
       or any it in doubts { it is :too_fast(_) | :too_slow(_) })
-    and ((every it in passages { not is_earlier_finish(it, course, route, passages, limits) })
+    and ((every it in passages { not is_earlier_finish(it, facts) })
       or any it in doubts { it is :earlier_finish(_) })
     and ((every it in route.crossings { not is_late_start(it, course, route, limits) })
       or any it in doubts { it is :earlier_finish(time) and time <= route.started() })
-    and ((every it in route.crossings {
-      not is_doubtful_start(it, course, route, passages, limits, first_gun)
+    and ((every it in route.crossings { not is_doubtful_start(it, facts) }) or any it in doubts {
+      it is :doubtful_start or (it is :earlier_finish(time) and time <= route.started())
     })
-      or any it in doubts {
-        it is :doubtful_start or (it is :earlier_finish(time) and time <= route.started())
-      })
 }
 
 spec fn covers(doubts: [Doubt], leg: Leg, limits: Limits) -> Bool {
@@ -134,13 +121,8 @@ spec fn was_missed(at: Int, course: Course, route: Route) -> Bool {
 // - Unused, and in the middle of the runner's race.
 // - Unused, and before their start, but late enough that they could have run there from the gun.
 // - Taken for their start, though they could have run there from an earlier start.
-pub spec fn is_earlier_finish(
-  passage: Passage,
-  course: Course,
-  route: Route,
-  passages: [Passage],
-  limits: Limits,
-) -> Bool {
+pub spec fn is_earlier_finish(passage: Passage, facts: Facts) -> Bool {
+  Facts { course, limits, route, passages, .. } = facts
   finished = route.time_at(course.finish()) else return false
   is_unused = every it in route.crossings { it.passage != passage }
   if passage.mat != course.checkpoints[course.finish()].mat { return false }
@@ -156,14 +138,8 @@ pub spec fn is_earlier_finish(
   }
 }
 
-pub spec fn is_doubtful_start(
-  it: Crossing,
-  course: Course,
-  route: Route,
-  passages: [Passage],
-  limits: Limits,
-  first_gun: Millis,
-) -> Bool {
+pub spec fn is_doubtful_start(it: Crossing, facts: Facts) -> Bool {
+  Facts { course, first_gun, limits, route, passages, .. } = facts
   is_late_start(it, course, route, limits)
     or may_be_missed_lap(it, course, route, limits)
     or any earlier in passages {
@@ -208,28 +184,28 @@ spec fn is_a_lap_after(
 }
 
 // Someone who left the start at that time could have got to a later checkpoint on this mat.
-spec fn is_in_reach(passage: Passage, left: Millis, course: Course, limits: Limits) -> Bool {
+pub spec fn is_in_reach(passage: Passage, left: Millis, course: Course, limits: Limits) -> Bool {
   any it in course.checkpoints {
     it.mat == passage.mat and 0 < limits.fastest * it.meters <= passage.first - left
   }
 }
 
-// It's an unused passage over the mat of a checkpoint that has no time, with a read that isn't
-// before the finish.
-spec fn is_sighting_after_finish(
-  passage: Passage,
-  at: Int,
-  time: Millis,
+// The doubt names a read that isn't before the finish, in an unused passage over the mat of a
+// checkpoint that has no time.
+pub spec fn is_seen_after_finish(
+  doubt: Doubt,
   course: Course,
   route: Route,
+  passages: [Passage],
 ) -> Bool {
+  :seen_after_finish(at, time) = doubt else return false
   finished = route.time_at(course.finish()) else return false
   checkpoint = course.checkpoints.get(at) else return false
-  passage.mat == checkpoint.mat
-    and route.time_at(at) is none
-    and time >= finished
-    and (any it in passage.reads { it.time == time })
-    and every it in route.crossings { it.passage != passage }
+  route.time_at(at) is none and time >= finished and any passage in passages {
+    passage.mat == checkpoint.mat
+      and (any it in passage.reads { it.time == time })
+      and every it in route.crossings { it.passage != passage }
+  }
 }
 
 // The runner was seen at every checkpoint, and went from each to the next at a possible pace.
@@ -275,13 +251,12 @@ fn missed_checkpoints(course: Course, route: Route) -> List<Int> {
   missed
 }
 
-fn earlier_finish(course: Course, route: Route, passages: [Passage], limits: Limits) -> Millis? {
-  claim (result is none)
-    == every it in passages { not is_earlier_finish(it, course, route, passages, limits) }
-  claim result is none or any it in passages {
-    it.first == result and is_earlier_finish(it, course, route, passages, limits)
-  }
+fn earlier_finish(facts: Facts) -> Millis? {
+  claim (result is none) == every it in facts.passages { not is_earlier_finish(it, facts) }
+  claim result is none
+    or any it in facts.passages { it.first == result and is_earlier_finish(it, facts) }
 
+  Facts { course, limits, route, passages, .. } = facts
   finished = try route.time_at(course.finish())
   (start_mat, mat) = (course.checkpoints[start].mat, course.checkpoints[course.finish()].mat)
   fastest_lap = fastest_lap_of(course, limits)

@@ -4,7 +4,7 @@ import ./backups { disagreements, disagrees }
 import ./best_route { Choice }
 import ./choose { choose_route, is_drawn_from }
 import ./course { Course, start }
-import ./doubts { is_believable, is_doubtful_start, is_earlier_finish }
+import ./doubts { is_believable, is_doubtful_start, is_earlier_finish, is_in_reach }
 import ./legs { meters_between }
 import ./passages { Passage, is_unbroken }
 import ./race { Policy, Race }
@@ -17,8 +17,7 @@ import ./strikes { is_named }
 import ./times { Millis }
 import ./track { Track }
 import ./track_specs {
-  backups_of, has_best_route, has_right_backup_doubts, has_right_doubts, holds_backups,
-  loses_no_read, reads_of,
+  backups_of, has_best_route, has_right_doubts, holds_backups, loses_no_read, reads_of,
 }
 import ./tracking { mats_track, track_race }
 
@@ -41,7 +40,7 @@ pub proof fn a_believable_route_is_found(
     it is :earlier_finish(_) | :doubtful_start | :backup_disagrees(_)
   }
 
-  track_is_believable(track.value, way, choice_for(track.value, race.course, policy))
+  track_is_believable(track.value, way, race, policy)
 }
 
 // Once a runner has been read at every checkpoint at a possible pace, no later crossing of the
@@ -59,9 +58,9 @@ pub proof fn a_later_finish_is_doubted(
   claim any it in track.doubts { it is :earlier_finish(_) }
 
   spec choice = choice_for(track.value, race.course, policy)
-  track_is_believable(track.value, way, choice)
+  track_is_believable(track.value, way, race, policy)
   believable_is_whole(way, choice)
-  leads_to_earlier_finish(way, track.route, race.course.finish(), choice)
+  leads_to_earlier_finish(way, race.course.finish(), track.value, race, policy)
 }
 
 spec fn ends_before(a: Route, b: Route, course: Course) -> Bool {
@@ -97,9 +96,7 @@ pub proof fn a_doubtful_start_needs_accepting(
   claim decisions.get(track.runner.bib) == some(:accepted(Evidence.of(track.route, track.doubts)))
 
   prove track_race(race, policy).tracks.has(outcome.track)
-  prove is_doubtful_start(
-    began, race.course, track.route, track.passages, policy.limits, race.first_gun,
-  )
+  prove is_doubtful_start(began, track.facts(race, policy))
   prove not track.doubts.is_empty()
 }
 
@@ -181,7 +178,7 @@ pub proof fn a_clean_run_is_official(
 
   prove track_race(race, policy).tracks.has(outcome.track)
   passages_are_the_reads(run, reads_of(track.runner, race), track, race.course, policy)
-  track_is_the_run(run, track, race.course, policy)
+  track_is_the_run(run, track, race, policy)
   disputes_are_disagreements(
     backups_of(track.runner, race),
     track,
@@ -189,7 +186,7 @@ pub proof fn a_clean_run_is_official(
     race.course,
     policy,
   )
-  prove has_right_backup_doubts(track, race.course, policy)
+  prove has_right_doubts(track, race, policy)
   prove is_disputed or every it in track.backups {
     not disagrees(it.time, race.course, track.route, policy.tolerance_seconds)
   }

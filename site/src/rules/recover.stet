@@ -2,7 +2,7 @@
 // to later passages.
 import ./choose { is_drawn_from }
 import ./course { Course, start }
-import ./doubts { Doubt, is_true }
+import ./doubts { Doubt, is_seen_after_finish }
 import ./legs { Limits, leg_to }
 import ./passages { Passage }
 import ./route { Crossing, Route }
@@ -61,9 +61,7 @@ pub fn recover_finish(
 
   spec is_theirs = every it in chosen.crossings { is_drawn_from(it, course, passages) }
   claim if is_theirs and result is some(found) {
-    every first_gun: Millis {
-      is_true(found.doubt, course, found.route, passages, limits, first_gun)
-    }
+    is_seen_after_finish(found.doubt, course, found.route, passages)
   }
 
   if chosen.time_at(course.finish()) is not none { return none }

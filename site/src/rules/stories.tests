@@ -4,6 +4,7 @@ import ./chips { Chips, Handover, before_the_race }
 import ./choose { choose_route }
 import ./course { Checkpoint, Course }
 import ./doubts { Doubt, doubts_about }
+import ./facts { Facts }
 import ./legs { Limits }
 import ./passages { Passage, read_at }
 import ./race { Policy, Race }
@@ -54,7 +55,16 @@ pub fn route_of(story: Str) -> Route {
 
 // The doubts about that route.
 pub fn doubts_in(story: Str) -> List<Doubt> {
-  doubts_about(out_and_back(), route_of(story), passages_of(story), Limits {}, 0)
+  (course, route, passages) = (out_and_back(), route_of(story), passages_of(story))
+  doubts_about(Facts {
+    course,
+    first_gun: 0,
+    limits: Limits {},
+    tolerance_seconds: 0,
+    route,
+    passages,
+    backups: [],
+  })
 }
 
 // Takes the story through every step, where reads up to 5 minutes apart are one burst. The backup

@@ -1,6 +1,8 @@
 // All that steps 1 to 6 find out about one runner.
 import ./doubts { Doubt }
+import ./facts { Facts }
 import ./passages { Passage }
+import ./race { Policy, Race }
 import ./reads { Read }
 import ./route { Route }
 import ./runners { Runner }
@@ -14,13 +16,30 @@ pub data Track {
   first_gun: Millis,
   passages: List<Passage>,
   struck: List<Passage>,
-  backups: List<Read>,
-  struck_backups: List<Read>,
+  backups: List<Read> = [],
+  struck_backups: List<Read> = [],
   route: Route,
-  doubts: List<Doubt>,
+  doubts: List<Doubt> = [],
 }
 
 pub fn Track.all_passages(self) -> List<Passage> { @passages + @struck }
+
+pub fn Track.facts(self, race: Race, policy: Policy) -> Facts {
+  // The claims about doubts go through this too, so they'd share a slip in it.
+  claim result.course == race.course and result.first_gun == race.first_gun
+  claim result.limits == policy.limits and result.tolerance_seconds == policy.tolerance_seconds
+  claim result.route == @route and result.passages == @passages and result.backups == @backups
+
+  Facts {
+    course: race.course,
+    first_gun: race.first_gun,
+    limits: policy.limits,
+    tolerance_seconds: policy.tolerance_seconds,
+    route: @route,
+    passages: @passages,
+    backups: @backups,
+  }
+}
 
 pub table Source | label: Str {
   mat            | "Mat"

@@ -66,18 +66,13 @@ pub spec fn builds_on(by_mats: Track, track: Track, course: Course, policy: Poli
     }
 }
 
-// The doubts say so just when the route has a backup time, and name just those that disagree.
-pub spec fn has_right_backup_doubts(track: Track, course: Course, policy: Policy) -> Bool {
-  (route, tolerance) = (track.route, policy.tolerance_seconds)
-  track.doubts.has(:backup_finish) == (any it in route.crossings { it.passage.reads[0].is_backup })
-    and (every it in track.backups {
+// The doubts say so if the route has a backup time, and name each one that disagrees.
+pub spec fn has_all_backup_doubts(track: Track, course: Course, policy: Policy) -> Bool {
+  (track.doubts.has(:backup_finish)
+      or every it in track.route.crossings { not it.passage.reads[0].is_backup })
+    and every it in track.backups {
       track.doubts.has(:backup_disagrees(it.time))
-        or not disagrees(it.time, course, route, tolerance)
-    })
-    and every doubt in track.doubts {
-      doubt is not :backup_disagrees(_) or any it in track.backups {
-        doubt == :backup_disagrees(it.time) and disagrees(it.time, course, route, tolerance)
-      }
+        or not disagrees(it.time, course, track.route, policy.tolerance_seconds)
     }
 }
 
@@ -117,13 +112,10 @@ pub spec fn is_sound(track: Track, course: Course, policy: Policy) -> Bool {
     and (not is_unquestioned or is_believable(course, route, policy.limits))
 }
 
-// Every doubt is true, and none about a finish is left out. Those about backup times are left to
-// `has_right_backup_doubts`.
-pub spec fn has_right_doubts(track: Track, course: Course, limits: Limits) -> Bool {
-  (every it in track.doubts {
-    it is :backup_finish | :backup_disagrees(_)
-      or is_true(it, course, track.route, track.passages, limits, track.first_gun)
-  }) and are_complete(track.doubts, course, track.route, track.passages, limits, track.first_gun)
+// Every doubt is true, and none that a finish's route and passages show is left out.
+pub spec fn has_right_doubts(track: Track, race: Race, policy: Policy) -> Bool {
+  facts = track.facts(race, policy)
+  (every it in track.doubts { is_true(it, facts) }) and are_complete(track.doubts, facts)
 }
 
 // No other route through the passages is better, unless the best had no finish. Only then can a
@@ -158,10 +150,9 @@ pub spec fn is_chosen_or_recovered(track: Track, course: Course, limits: Limits)
       and any it in track.doubts { it is :seen_after_finish(_, _) })
 }
 
-pub spec fn is_by_mats(track: Track, course: Course, limits: Limits) -> Bool {
+// No backup time has had any part in it.
+pub spec fn is_by_mats(track: Track, course: Course) -> Bool {
   track.backups.is_empty()
     and (every it in track.route.crossings { is_drawn_from(it, course, track.passages) })
-    and every it in track.doubts {
-      is_true(it, course, track.route, track.passages, limits, track.first_gun)
-    }
+    and every it in track.doubts { it is not :backup_finish | :backup_disagrees(_) }
 }

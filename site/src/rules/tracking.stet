@@ -3,18 +3,16 @@
 import ./backups { disagreements, supply_finish }
 import ./choose { choose_route, is_drawn_from }
 import ./clocks { correct_reads }
-import ./course { Course }
-import ./doubts { doubts_about }
+import ./doubts { Doubt, doubts_about }
 import ./passages { Passage, collapse }
 import ./race { Policy, Race, are_apart }
 import ./reads { Read }
 import ./recover { recover_finish, start_as_finish }
 import ./runners { Runner }
 import ./strikes { is_struck }
-import ./times { Millis }
 import ./track { Track }
 import ./track_specs {
-  backups_of, builds_on, has_best_route, has_right_backup_doubts, has_right_doubts, holds_all_of,
+  backups_of, builds_on, has_all_backup_doubts, has_best_route, has_right_doubts, holds_all_of,
   holds_backups, is_by_mats, is_chosen_or_recovered, is_own_read, is_sound, loses_no_finish,
   loses_no_read, reads_of, uses_own_reads,
 }
@@ -24,9 +22,8 @@ pub data Tracking { tracks: List<Frozen<Track>>, unclaimed: List<Read> }
 
 pub fn track_race(race: Race, policy: Policy) -> Tracking {
   claim result.tracks.map(track => track.runner) == race.runners
-  claim every track in result.tracks { track.first_gun == race.first_gun }
   claim every track in result.tracks { is_sound(track.value, race.course, policy) }
-  claim every track in result.tracks { has_right_doubts(track.value, race.course, policy.limits) }
+  claim every track in result.tracks { has_right_doubts(track.value, race, policy) }
   claim every track in result.tracks { has_best_route(track.value, race.course, policy.limits) }
   claim every track in result.tracks { loses_no_finish(track.value, race.course, policy.limits) }
   claim every track in result.tracks {
@@ -37,7 +34,7 @@ pub fn track_race(race: Race, policy: Policy) -> Tracking {
     builds_on(mats_track(track.runner, race, policy), track.value, race.course, policy)
   }
 
-  claim every track in result.tracks { has_right_backup_doubts(track.value, race.course, policy) }
+  claim every track in result.tracks { has_all_backup_doubts(track.value, race.course, policy) }
   claim every track in result.tracks {
     holds_backups(backups_of(track.runner, race), track.value, policy)
   }
@@ -71,9 +68,7 @@ pub fn track_race(race: Race, policy: Policy) -> Tracking {
     prove every it in reads { is_own_read(it, runner, race) }
     prove reads == reads_of(runner, race) and backups == backups_of(runner, race)
     prove every it in backups { is_own_read(it, runner, race) and it.is_backup }
-    tracks.push(
-      Frozen.of(track_runner(runner, reads, backups, race.course, policy, race.first_gun))
-    )
+    tracks.push(Frozen.of(track_runner(runner, reads, backups, race, policy)))
   }
 
   Tracking { tracks, unclaimed: dealt.unclaimed }
@@ -98,47 +93,37 @@ fn track_runner(
   runner: Runner,
   reads: [Read],
   backups: [Read],
-  course: Course,
+  race: Race,
   policy: Policy,
-  first_gun: Millis,
 ) -> Track {
   proved require are_apart(reads, backups)
-  claim result.runner == runner
-    and result.first_gun == first_gun
-    and is_sound(result, course, policy)
+  claim result.runner == runner and is_sound(result, race.course, policy)
   claim holds_all_of(reads, result, policy)
   claim loses_no_read(reads, result, policy)
-  claim has_right_doubts(result, course, policy.limits)
-  claim has_best_route(result, course, policy.limits)
-  claim loses_no_finish(result, course, policy.limits)
-  claim is_chosen_or_recovered(result, course, policy.limits)
-  claim builds_on(track_by_mats(runner, reads, course, policy, first_gun), result, course, policy)
-  claim has_right_backup_doubts(result, course, policy) and holds_backups(backups, result, policy)
+  claim has_right_doubts(result, race, policy)
+  claim has_best_route(result, race.course, policy.limits)
+  claim loses_no_finish(result, race.course, policy.limits)
+  claim is_chosen_or_recovered(result, race.course, policy.limits)
+  claim builds_on(track_by_mats(runner, reads, race, policy), result, race.course, policy)
+  claim has_all_backup_doubts(result, race.course, policy)
+    and holds_backups(backups, result, policy)
   claim every crossing in result.route.crossings {
     every it in crossing.passage.reads { reads.has(it) or backups.has(it) }
   }
 
-  with_backups(track_by_mats(runner, reads, course, policy, first_gun), backups, course, policy)
+  with_backups(track_by_mats(runner, reads, race, policy), backups, race, policy)
 }
 
 // All that the mats say of a runner, before any backup time is looked at.
-fn track_by_mats(
-  runner: Runner,
-  reads: [Read],
-  course: Course,
-  policy: Policy,
-  first_gun: Millis,
-) -> Track {
-  claim result.runner == runner
-    and result.first_gun == first_gun
-    and is_sound(result, course, policy)
+fn track_by_mats(runner: Runner, reads: [Read], race: Race, policy: Policy) -> Track {
+  claim result.runner == runner and is_sound(result, race.course, policy)
   claim holds_all_of(reads, result, policy)
   claim loses_no_read(reads, result, policy)
-  claim has_right_doubts(result, course, policy.limits)
-  claim has_best_route(result, course, policy.limits)
-  claim loses_no_finish(result, course, policy.limits)
-  claim is_chosen_or_recovered(result, course, policy.limits)
-  claim is_by_mats(result, course, policy.limits)
+  claim has_right_doubts(result, race, policy)
+  claim has_best_route(result, race.course, policy.limits)
+  claim loses_no_finish(result, race.course, policy.limits)
+  claim is_chosen_or_recovered(result, race.course, policy.limits)
+  claim is_by_mats(result, race.course)
   claim every crossing in result.route.crossings {
     every it in crossing.passage.reads { reads.has(it) }
   }
@@ -150,43 +135,45 @@ fn track_by_mats(
 
   passages = found.filter(it => not is_struck(it, policy.strikes))
   struck = found.filter(it => is_struck(it, policy.strikes))
-  chosen = choose_route(course, runner.wave.gun, passages, policy.limits)
-  so_far = start_as_finish(course, chosen, policy.limits) else chosen
-  recovery = recover_finish(course, so_far, passages, policy.limits)
+  chosen = choose_route(race.course, runner.wave.gun, passages, policy.limits)
+  so_far = start_as_finish(race.course, chosen, policy.limits) else chosen
+  recovery = recover_finish(race.course, so_far, passages, policy.limits)
   route = recovery?.route else so_far
-  prove every it in route.crossings { is_drawn_from(it, course, passages) }
-  var doubts = doubts_about(course, route, passages, policy.limits, first_gun)
-  if recovery is some(it) { doubts.push(it.doubt) }
-  Track { runner, first_gun, passages, struck, backups: [], struck_backups: [], route, doubts }
+  prove every it in route.crossings { is_drawn_from(it, race.course, passages) }
+  var track = Track { runner, first_gun: race.first_gun, passages, struck, route }
+  track.doubts = doubts_about(track.facts(race, policy))
+  if recovery is some(it) { track.doubts.push(it.doubt) }
+  track
 }
 
 // The runner's track as it would be if there were no such thing as a backup time.
 pub spec fn mats_track(runner: Runner, race: Race, policy: Policy) -> Track {
-  track_by_mats(runner, reads_of(runner, race), race.course, policy, race.first_gun)
+  track_by_mats(runner, reads_of(runner, race), race, policy)
 }
 
 // `backups` has all of the runner's backup times, even those that are struck out.
-fn with_backups(take track: Track, backups: [Read], course: Course, policy: Policy) -> Track {
-  proved require is_by_mats(track, course, policy.limits) and is_sound(track, course, policy)
-  proved require has_right_doubts(track, course, policy.limits)
+fn with_backups(take track: Track, backups: [Read], race: Race, policy: Policy) -> Track {
+  proved require is_by_mats(track, race.course) and is_sound(track, race.course, policy)
+  proved require has_right_doubts(track, race, policy)
   proved require every passage in track.passages { are_apart(passage.reads, backups) }
   proved require every it in backups { it.is_backup }
   claim result.runner == old track.runner
-    and result.first_gun == old track.first_gun
     and result.passages == old track.passages
     and result.struck == old track.struck
   claim holds_backups(backups, result, policy)
-  claim builds_on(old track, result, course, policy)
-  claim is_sound(result, course, policy)
-  claim has_right_doubts(result, course, policy.limits)
-  claim has_right_backup_doubts(result, course, policy)
+  claim builds_on(old track, result, race.course, policy)
+  claim is_sound(result, race.course, policy)
+  claim has_right_doubts(result, race, policy)
+  claim has_all_backup_doubts(result, race.course, policy)
 
   track.backups = backups.filter(it => not is_struck(Passage(it), policy.strikes))
   track.struck_backups = backups.filter(it => is_struck(Passage(it), policy.strikes))
-  supply = supply_finish(
-    course, track.route, track.passages, track.backups, policy.limits, track.first_gun,
-  )
-  if supply is some(it) { (track.route, track.doubts) = (it.route, it.doubts) }
-  track.doubts += disagreements(course, track.route, track.backups, policy.tolerance_seconds)
+  if supply_finish(race.course, track.route, track.passages, track.backups) is some(supply) {
+    track.route = supply.route
+    track.doubts = [Doubt.backup_finish] + doubts_about(track.facts(race, policy))
+    if supply.doubt is some(it) { track.doubts.push(it) }
+  }
+
+  track.doubts += disagreements(race.course, track.route, track.backups, policy.tolerance_seconds)
   track
 }

@@ -3,7 +3,7 @@ import ./course { start }
 import ./doubts { Doubt }
 import ./legs { Limits }
 import ./stories { laps, one_way, out_and_back, track_of }
-import ./times { minute }
+import ./times { Millis, minute }
 
 fn one_way_doubts(story: Str) -> List<Doubt> { track_of(story, one_way()).doubts }
 

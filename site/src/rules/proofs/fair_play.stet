@@ -54,11 +54,13 @@ proof fn best_is_believable(best: Route, way: Route, choice: Choice) {
   counts_impossible_legs(best, count, choice)
 }
 
-proof fn track_is_believable(track: Track, way: Route, choice: Choice) {
-  require choice.passages == track.passages and choice.gun == track.runner.wave.gun
+proof fn track_is_believable(track: Track, way: Route, race: Race, policy: Policy) {
+  spec choice = choice_for(track, race.course, policy)
+
   require has_best_route(track, choice.course, choice.limits)
-  require has_right_doubts(track, choice.course, choice.limits)
+  require has_right_doubts(track, race, policy)
   require choice.allows(way) and is_believable(choice.course, way, choice.limits)
+
   claim choice.allows(track.route) and is_whole(track.route, choice.course)
   claim is_believable(choice.course, track.route, choice.limits)
   claim every it in track.doubts {
@@ -92,8 +94,11 @@ proof fn takes_its_time(way: Route, at: Int, choice: Choice) {
 
 // `way` is ahead of `route` at a checkpoint on the finish mat. If the route has that passage for an
 // earlier lap, then `way` is ahead there too. So this ends at one that's unused, or by the start.
-proof fn leads_to_earlier_finish(way: Route, route: Route, at: Int, choice: Choice) {
-  spec course = choice.course
+proof fn leads_to_earlier_finish(way: Route, at: Int, track: Track, race: Race, policy: Policy) {
+  spec course = race.course
+  spec route = track.route
+  spec choice = choice_for(track, course, policy)
+  spec facts = track.facts(race, policy)
 
   require choice.allows(way) and is_whole(way, course) and is_believable(course, way, choice.limits)
   require choice.allows(route) and is_whole(route, course)
@@ -102,16 +107,17 @@ proof fn leads_to_earlier_finish(way: Route, route: Route, at: Int, choice: Choi
   require way.crossings[at].time() < route.crossings[at].time()
   decreases at
 
-  claim any it in choice.passages {
-    is_earlier_finish(it, course, route, choice.passages, choice.limits)
-  }
+  claim any it in track.passages { is_earlier_finish(it, facts) }
 
   spec passage = way.crossings[at].passage
   if route.use_of(passage) is some(lap) and lap > 0 {
-    leads_to_earlier_finish(way, route, lap, choice)
+    leads_to_earlier_finish(way, lap, track, race, policy)
   } else {
     takes_its_time(way, at, choice)
-    prove is_earlier_finish(passage, course, route, choice.passages, choice.limits)
+    prove route.time_at(start) == route.crossings[0].time()
+    prove route.time_at(course.finish()) is some(finished) and passage.first < finished
+    prove is_in_reach(passage, way.crossings[0].time(), course, policy.limits)
+    prove is_earlier_finish(passage, facts)
   }
 }
 
@@ -231,11 +237,14 @@ proof fn run_is_believable(way: Route, run: [Read], course: Course, policy: Poli
   prove every at in 0..run.size { way.time_at(at) == way.crossings[at].time() }
 }
 
-proof fn track_is_the_run(run: [Read], track: Track, course: Course, policy: Policy) {
+proof fn track_is_the_run(run: [Read], track: Track, race: Race, policy: Policy) {
+  spec course = race.course
+
   require is_clean(run, track.runner.wave.gun, course, policy)
   require is_in_order(run) and pair_up(track.passages, run)
   require has_best_route(track, course, policy.limits)
-  require has_right_doubts(track, course, policy.limits)
+  require has_right_doubts(track, race, policy)
+
   claim every at, it in run { track.route.time_at(at) == it.time }
   claim every it in track.doubts {
     it is :backup_disagrees(_)
@@ -254,7 +263,7 @@ proof fn track_is_the_run(run: [Read], track: Track, course: Course, policy: Pol
     if way.crossings.size == run.size and choice.allows(way) and follows(way, run) { is_found }
   } by {
     run_is_believable(way, run, course, policy)
-    track_is_believable(track, way, choice)
+    track_is_believable(track, way, race, policy)
   }
 
   uses_every_passage(route, run, choice)
