@@ -1,8 +1,8 @@
 // Puts the pipeline's findings into words.
 import ./rules/course { Course, start }
-import ./rules/doubts { Doubt, lap_taken_for_start, start_before_gun }
+import ./rules/doubts { Doubt }
 import ./rules/fates { misfit_at }
-import ./rules/legs { Leg, Limits }
+import ./rules/legs { Leg }
 import ./rules/times { Millis, clock_text, exact_clock_text, span_text }
 import ./rules/track { Track }
 
@@ -27,18 +27,15 @@ pub fn unused_text(titles: [Text]) -> Text {
   if titles.size == 1 { "title {named} isn't used." } else { "titles {named} aren't used." }
 }
 
-pub fn explain(doubt: Doubt, track: Track, course: Course, limits: Limits) -> Text {
+pub fn explain(doubt: Doubt, track: Track, course: Course) -> Text {
   match doubt {
     :missed(at) if at == start => explain_missed_start(track, course)
     :missed(at) => explain_missed(at, track, course)
     :too_fast(leg) => "Too fast from {describe(leg, course)}."
     :too_slow(leg) => "Too slow from {describe(leg, course)}."
-    :doubtful_start => reasons_to_doubt_start(track, course, limits).join(" ")
-    :earlier_finish(time) if time <= track.route.started() => {
-      opening: Text = "Their race may have begun before this start, since the finish mat saw them at {clock_text(time)}. If this finish was a wander back, striking it out gives the earlier one."
-      ([opening] + reasons_to_doubt_start(track, course, limits)).join(" ")
-    }
-    :earlier_finish(time) => "The finish mat also saw them earlier, at {clock_text(time)}."
+    :earlier_finish(time) if not doubt.is_about_start(track.route) =>
+      "The finish mat also saw them earlier, at {clock_text(time)}."
+    :earlier_finish(_) | :doubtful_start => explain_start(doubt, track, course)
     :seen_after_finish(at, time) =>
       "The {course.name(at)} mat saw them after this finish, at {clock_text(time)}."
     :backup_finish => "The mats gave no finish, so this is a backup time."
@@ -67,15 +64,22 @@ fn explain_missed_start(track: Track, course: Course) -> Text {
   "{opening} The start mat saw them {span_text(gun - early.last)} before it, so check their wave."
 }
 
-fn reasons_to_doubt_start(track: Track, course: Course, limits: Limits) -> List<Text> {
-  var reasons = List<Text>()
-  if start_before_gun(course, track.route, track.passages, limits, track.first_gun) is some(time) {
-    reasons.push(
+fn explain_start(doubt: Doubt, track: Track, course: Course) -> Text {
+  var sentences = List<Text>()
+  if doubt is :earlier_finish(time) {
+    sentences.push(
+      "Their race may have begun before this start, since the finish mat saw them at {clock_text(time)}."
+    )
+    sentences.push("If this finish was a wander back, striking it out gives the earlier one.")
+  }
+
+  if track.start_reasons.earlier_wave is some(time) {
+    sentences.push(
       "They may have started at {clock_text(time)}, when the start mat saw them before their gun, so check their wave."
     )
   }
 
-  if lap_taken_for_start(course, track.route, limits) is some(lap) {
+  if track.start_reasons.missed_lap is some(lap) {
     began = track.route.crossings[0].passage
     has_another =
       track.passages.any(it => it.mat == began.mat and it.last >= track.route.gun and it != began)
@@ -85,13 +89,13 @@ fn reasons_to_doubt_start(track: Track, course: Course, limits: Limits) -> List<
       ""
     }
 
-    reasons.push(
+    sentences.push(
       "Their start, at {clock_text(began.first)}, may have been {course.name(lap)}, which is on the same mat."
     )
-    reasons.push("Striking it out times them from the gun{exception}.")
+    sentences.push("Striking it out times them from the gun{exception}.")
   }
 
-  reasons
+  sentences.join(" ")
 }
 
 fn explain_disagreement(time: Millis, track: Track, course: Course) -> Text {

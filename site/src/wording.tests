@@ -24,7 +24,7 @@ test "a card says that there's no read only if the mat has none to spare from th
           and began <= it.first <= ended
           and track.route.use_of(it) is none
       )
-      text = explain(doubt, track, course, Limits {})
+      text = explain(doubt, track, course)
       expect if spare.first() is some(it) {
         text.contains(clock_text(it.first))
       } else {
@@ -45,7 +45,7 @@ test "the one-split button takes in a runner just when their card names no read"
     track = track_of("{gappy} {stray}", course)
     [:missed(at)] = track.doubts[..] else continue
     outcome = judge([Frozen.of(track)], course, Map(), Settings {})[0]
-    is_unread = explain(:missed(at), track, course, Limits {}).starts_with("No read")
+    is_unread = explain(:missed(at), track, course).starts_with("No read")
     expect Batch.one_split.takes(outcome, course) == is_unread
     if is_unread { taken += 1 } else { left_out += 1 }
   }

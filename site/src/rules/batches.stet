@@ -2,12 +2,13 @@
 import ./backups { disagrees }
 import ./choose { choose_route }
 import ./course { Course, start }
-import ./doubts { is_believable, is_doubtful_start, is_earlier_finish, keeps_pace }
+import ./doubts { is_believable, is_earlier_finish, keeps_pace }
 import ./facts { Facts }
 import ./fates { misfit_at }
 import ./race { Policy, Race }
 import ./settings { Settings }
 import ./standings { Outcome, judge }
+import ./starts { is_doubtful_start }
 import ./status { Decision }
 import ./track { Track }
 import ./track_specs { has_right_doubts, is_chosen_or_recovered }

@@ -23,6 +23,12 @@ pub fn Course.of(checkpoints: [Checkpoint]) -> Course? {
 
 pub fn Course.finish(self) -> Int { @checkpoints.size - 1 }
 
+pub fn Course.finish_mat(self) -> Str {
+  claim result == @checkpoints.last()?.mat
+
+  @checkpoints[@finish()].mat
+}
+
 pub fn Course.meters(self, checkpoint: Int) -> Int { @checkpoints[checkpoint].meters }
 
 pub fn Course.name(self, checkpoint: Int) -> Str { @checkpoints[checkpoint].name }

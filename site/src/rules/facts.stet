@@ -18,3 +18,18 @@ pub data Facts {
   passages: [Passage],
   backups: [Read],
 }
+
+// The least time that it takes to run from the start to the finish mat's next checkpoint.
+pub fn Facts.fastest_lap(self) -> Millis {
+  mat = @course.finish_mat()
+  lap = @course.checkpoints.first_where(it => it.mat == mat and it.meters > 0)
+    else panic("the finish is on its own mat")
+  @limits.fastest * lap.meters
+}
+
+// Someone who left the start at that time could have got to a later checkpoint on this mat.
+pub spec fn is_in_reach(passage: Passage, left: Millis, facts: Facts) -> Bool {
+  any it in facts.course.checkpoints {
+    it.mat == passage.mat and 0 < facts.limits.fastest * it.meters <= passage.first - left
+  }
+}

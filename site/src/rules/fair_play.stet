@@ -4,7 +4,8 @@ import ./backups { disagreements, disagrees }
 import ./best_route { Choice }
 import ./choose { choose_route, is_drawn_from }
 import ./course { Course, start }
-import ./doubts { is_believable, is_doubtful_start, is_earlier_finish, is_in_reach }
+import ./doubts { is_believable, is_earlier_finish }
+import ./facts { is_in_reach }
 import ./legs { meters_between }
 import ./passages { Passage, is_unbroken }
 import ./race { Policy, Race }
@@ -12,6 +13,7 @@ import ./reads { Read }
 import ./route { Crossing, Route }
 import ./settings { Settings }
 import ./standings { Outcome, judge }
+import ./starts { is_doubtful_start }
 import ./status { Decision, Evidence }
 import ./strikes { is_named }
 import ./times { Millis }

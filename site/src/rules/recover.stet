@@ -16,7 +16,7 @@ pub fn start_as_finish(course: Course, chosen: Route, limits: Limits) -> Route? 
 
   [only] = chosen.crossings[..] else return none
   if only.checkpoint != start { return none }
-  if only.passage.mat != course.checkpoints[course.finish()].mat { return none }
+  if only.passage.mat != course.finish_mat() { return none }
   finish = Crossing { checkpoint: course.finish(), passage: only.passage }
   if not leg_to(course, chosen.gun, [], finish).is_possible(limits) { return none }
   Route(chosen.gun).followed_by(finish)
@@ -122,7 +122,7 @@ pub spec fn could_be_finish(
 fn is_possible_finish(passage: Passage, course: Course, route: Route, limits: Limits) -> Bool {
   claim result == could_be_finish(passage, course, route, limits)
 
-  if passage.mat != course.checkpoints[course.finish()].mat { return false }
+  if passage.mat != course.finish_mat() { return false }
   if route.use_of(passage) is not none { return false }
   finish = Crossing { checkpoint: course.finish(), passage }
   leg_to(course, route.gun, route.before(passage.first).crossings, finish).is_possible(limits)

@@ -11,6 +11,7 @@ import ./race { Policy, Race }
 import ./reads { Read }
 import ./route { Route }
 import ./runners { runner }
+import ./starts { reasons_to_doubt_start }
 import ./times { minute }
 import ./track { Track }
 import ./tracking { track_race }
@@ -56,7 +57,7 @@ pub fn route_of(story: Str) -> Route {
 // The doubts about that route.
 pub fn doubts_in(story: Str) -> List<Doubt> {
   (course, route, passages) = (out_and_back(), route_of(story), passages_of(story))
-  doubts_about(Facts {
+  facts = Facts {
     course,
     first_gun: 0,
     limits: Limits {},
@@ -64,7 +65,9 @@ pub fn doubts_in(story: Str) -> List<Doubt> {
     route,
     passages,
     backups: [],
-  })
+  }
+
+  doubts_about(facts, reasons_to_doubt_start(facts))
 }
 
 // Takes the story through every step, where reads up to 5 minutes apart are one burst. The backup

@@ -1,25 +1,24 @@
 // All that steps 1 to 6 find out about one runner.
-import ./doubts { Doubt }
+import ./doubts { Doubt, doubts_about }
 import ./facts { Facts }
 import ./passages { Passage }
 import ./race { Policy, Race }
 import ./reads { Read }
 import ./route { Route }
 import ./runners { Runner }
-import ./times { Millis }
+import ./starts { StartReasons, reasons_to_doubt_start }
 
 // `passages` are those that the route was chosen from, which leaves out the `struck` ones.
 // `backups` are the runner's backup times, by the race clock, apart from the `struck_backups`.
-// `first_gun` is the race's, since they may have gone with a wave before their own.
 pub data Track {
   runner: Runner,
-  first_gun: Millis,
   passages: List<Passage>,
   struck: List<Passage>,
   backups: List<Read> = [],
   struck_backups: List<Read> = [],
   route: Route,
   doubts: List<Doubt> = [],
+  start_reasons: StartReasons = StartReasons {},
 }
 
 pub fn Track.all_passages(self) -> List<Passage> { @passages + @struck }
@@ -39,6 +38,12 @@ pub fn Track.facts(self, race: Race, policy: Policy) -> Facts {
     passages: @passages,
     backups: @backups,
   }
+}
+
+// Replaces any doubts with those that the route and its passages show.
+pub fn Track.find_doubts(edit self, race: Race, policy: Policy) {
+  @start_reasons = reasons_to_doubt_start(@facts(race, policy))
+  @doubts = doubts_about(@facts(race, policy), @start_reasons)
 }
 
 pub table Source | label: Str {

@@ -12,6 +12,7 @@ import ./reads { Read }
 import ./recover { could_be_finish, ends_at_earliest, is_lone_start, is_moved }
 import ./route { Route }
 import ./runners { Runner }
+import ./starts { are_the_reasons }
 import ./strikes { is_named, is_struck }
 import ./track { Track }
 
@@ -112,10 +113,13 @@ pub spec fn is_sound(track: Track, course: Course, policy: Policy) -> Bool {
     and (not is_unquestioned or is_believable(course, route, policy.limits))
 }
 
-// Every doubt is true, and none that a finish's route and passages show is left out.
+// Every doubt is true, and none that a finish's route and passages show is left out. The card has
+// the right reasons to doubt the start.
 pub spec fn has_right_doubts(track: Track, race: Race, policy: Policy) -> Bool {
   facts = track.facts(race, policy)
-  (every it in track.doubts { is_true(it, facts) }) and are_complete(track.doubts, facts)
+  (every it in track.doubts { is_true(it, facts) })
+    and are_complete(track.doubts, facts)
+    and are_the_reasons(track.start_reasons, facts)
 }
 
 // No other route through the passages is better, unless the best had no finish. Only then can a

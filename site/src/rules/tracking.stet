@@ -3,7 +3,6 @@
 import ./backups { disagreements, supply_finish }
 import ./choose { choose_route, is_drawn_from }
 import ./clocks { correct_reads }
-import ./doubts { Doubt, doubts_about }
 import ./passages { Passage, collapse }
 import ./race { Policy, Race, are_apart }
 import ./reads { Read }
@@ -140,8 +139,8 @@ fn track_by_mats(runner: Runner, reads: [Read], race: Race, policy: Policy) -> T
   recovery = recover_finish(race.course, so_far, passages, policy.limits)
   route = recovery?.route else so_far
   prove every it in route.crossings { is_drawn_from(it, race.course, passages) }
-  var track = Track { runner, first_gun: race.first_gun, passages, struck, route }
-  track.doubts = doubts_about(track.facts(race, policy))
+  var track = Track { runner, passages, struck, route }
+  track.find_doubts(race, policy)
   if recovery is some(it) { track.doubts.push(it.doubt) }
   track
 }
@@ -170,7 +169,8 @@ fn with_backups(take track: Track, backups: [Read], race: Race, policy: Policy) 
   track.struck_backups = backups.filter(it => is_struck(Passage(it), policy.strikes))
   if supply_finish(race.course, track.route, track.passages, track.backups) is some(supply) {
     track.route = supply.route
-    track.doubts = [Doubt.backup_finish] + doubts_about(track.facts(race, policy))
+    track.find_doubts(race, policy)
+    track.doubts.insert(0, :backup_finish)
     if supply.doubt is some(it) { track.doubts.push(it) }
   }
 

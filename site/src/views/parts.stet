@@ -37,7 +37,7 @@ pub view Doubts(track: Track, course: Course) {
       is_pace = doubt is :too_fast(_) | :too_slow(_)
       <li class.is-pace={is_pace}>
         <Icon name={if is_pace { icons.gauge } else { icons.circle_dashed }}/>
-        <span>{explain(doubt, track, course, desk.settings.limits)}</span>
+        <span>{explain(doubt, track, course)}</span>
       </li>
     }
   </ul>

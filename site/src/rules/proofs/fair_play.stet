@@ -103,7 +103,7 @@ proof fn leads_to_earlier_finish(way: Route, at: Int, track: Track, race: Race, 
   require choice.allows(way) and is_whole(way, course) and is_believable(course, way, choice.limits)
   require choice.allows(route) and is_whole(route, course)
   require 0 < at < course.checkpoints.size
-  require course.checkpoints[at].mat == course.checkpoints[course.finish()].mat
+  require course.checkpoints[at].mat == course.finish_mat()
   require way.crossings[at].time() < route.crossings[at].time()
   decreases at
 
@@ -116,7 +116,7 @@ proof fn leads_to_earlier_finish(way: Route, at: Int, track: Track, race: Race, 
     takes_its_time(way, at, choice)
     prove route.time_at(start) == route.crossings[0].time()
     prove route.time_at(course.finish()) is some(finished) and passage.first < finished
-    prove is_in_reach(passage, way.crossings[0].time(), course, policy.limits)
+    prove is_in_reach(passage, way.crossings[0].time(), facts)
     prove is_earlier_finish(passage, facts)
   }
 }
