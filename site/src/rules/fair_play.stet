@@ -188,7 +188,6 @@ pub proof fn a_clean_run_is_official(
     race.course,
     policy,
   )
-  prove has_right_doubts(track, race, policy)
   prove is_disputed or every it in track.backups {
     not disagrees(it.time, race.course, track.route, policy.tolerance_seconds)
   }
